@@ -1,0 +1,63 @@
+// Heights, rates and weights, and how they're read from text.
+//
+// All three are whole numbers of a small unit, so that sums are exact and don't depend on their
+// order. Reading rounds up, so nothing above zero becomes zero.
+
+// The highest run-up on record is 524 m, so anything above 600 m is a simulator's mark for no data.
+pub const max_height = 60_000
+
+// A height in centimeters.
+pub type Height = Int where 0 <= it <= max_height
+
+// Rates and weights count in parts of this.
+pub const one = 1_000_000_000_000_000
+
+// A scenario's yearly rate or a branch's weight, from 0 to 1.
+pub type Fraction = Int where 0 <= it <= one
+
+// A yearly rate, which may be the sum of many scenarios'.
+pub type Rate = Int where it >= 0
+
+// The mean number of years between two events.
+pub type ReturnPeriod = Int where it >= 1
+
+type Meters = Decimal(2)
+type Fine = Decimal(15)
+type Term = Decimal(6)
+
+// Reads a height in meters, such as 3.25 or 0.325E+01.
+pub fn read_height(text: Str) -> Height? {
+  meters = try Meters.from_float(try text.to_float(), :up)
+  Height.of(meters.units)
+}
+
+// Reads a number from 0 to 1, such as 0.002, 2e-3 or 1/500.
+pub fn read_fraction(text: Str) -> Fraction? {
+  value = match text.cut('/') {
+    (above, some(below)) => {
+      numerator = try Term.read(above.trim())
+      denominator = try Term.read(below.trim())
+      try Fine.from_ratio(numerator.units, denominator.units, :up)
+    }
+    (_, none) => try Fine.from_float(try text.to_float(), :up)
+  }
+
+  Fraction.of(value.units)
+}
+
+// Returns `a` times `b`, rounded up.
+pub fn multiply(a: Fraction, b: Fraction) -> Fraction { Int((i128(a) * b + (one - 1)) / one) }
+
+// Returns the lowest rate at which something happens at least once in `years`.
+pub fn once_in(years: ReturnPeriod) -> Rate {
+  claim result * years >= one and (result - 1) * years < one
+
+  (one - 1) / years + 1
+}
+
+pub fn to_float(parts: Int) -> F64 { F64(parts) / F64(one) }
+
+// Returns the chance of at least one event in a year, if events are independent of each other.
+pub fn yearly_chance(rate: Rate) -> F64 { -(-to_float(rate)).expm1() }
+
+pub fn meters_text(height: Height) -> Text { Meters.units(height).text() }

@@ -1,0 +1,48 @@
+test "a height is read in centimeters, and rounded up" {
+  expect read_height("3.25") == 325
+  expect read_height("0.325E+01") == 325
+  expect read_height("1.1") == 110
+  expect read_height("1.001") == 101
+  expect read_height("1e-30") == 1
+  expect read_height("0") == 0
+  expect read_height("-0.0") == 0
+  expect read_height("600") == max_height
+}
+
+test "a mark for no data isn't a height" {
+  mark = each("", "NaN", "inf", "****", "-9999", "-0.001", "600.01", "999.9", "9.96921e36")
+  expect read_height(mark) is none
+}
+
+test "a height that's written reads back" (height: Height) {
+  expect read_height(meters_text(height)) == height
+}
+
+test "a fraction can be written in several ways" {
+  expect read_fraction(each("0.002", "2e-3", "1/500", "1 / 500", "0.5/250")) == one / 500
+  expect read_fraction("1") == one
+  expect read_fraction("0") == 0
+  expect read_fraction(each("1e-40", "1/3")) is some(parts) and parts > 0
+}
+
+test "a fraction is from 0 to 1" {
+  expect read_fraction(each("", "500", "1.0001", "-1e-40", "3/2", "1/0", "1/", "1/2/3")) is none
+}
+
+test "a rate of 1/N is once in N years, and not once in fewer" {
+  years = each(2, 3, 300, 475, 1000, 2475, 1_000_000)
+  rate = read_fraction("1/{years}") else panic("that's a fraction")
+  expect once_in(years) <= rate < once_in(years - 1)
+}
+
+test "a product of fractions is zero only if one of them is" (a: Fraction, b: Fraction) {
+  expect (multiply(a, b) == 0) == (a == 0 or b == 0)
+  expect multiply(a, one) == a
+}
+
+test "a chance is a little below its rate" {
+  expect yearly_chance(0) == 0.0
+  expect yearly_chance(1).is_near(1e-15, 1e-25)
+  expect yearly_chance(one / 100).is_near(0.009950166250832, 1e-14)
+  expect yearly_chance(one).is_near(0.632120558828558, 1e-14)
+}
