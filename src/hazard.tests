@@ -1,0 +1,53 @@
+import ./curve { unbounded }
+import ./units { one, read_fraction }
+
+fn fraction(text: Str) -> Fraction { read_fraction(text) else panic("that's a fraction") }
+
+// Each alternative has a weight, and one scenario with a rate.
+fn source_of(alternatives: [(Str, Size, Str)]) -> Source {
+  Source {
+    name: "fault",
+    alternatives: alternatives.map(((weight, scenario, rate)) => Alternative {
+      weight: fraction(weight),
+      terms: [Term { scenario, rate: fraction(rate) }],
+    }),
+  }
+}
+
+test "rivals are averaged by their weights" {
+  hazard = Hazard([source_of([("0.75", 0, "0.004"), ("0.25", 1, "0.002")])], [100, 500])
+  expect hazard.mean_above(0) == fraction("0.0035")
+  expect hazard.mean_above(100) == fraction("0.0005")
+  expect hazard.mean_above(500) == 0
+}
+
+test "sources are added" {
+  hazard = Hazard([source_of([("1", 0, "0.004")]), source_of([("1", 1, "0.002")])], [100, 500])
+  expect hazard.mean_above(0) == fraction("0.006")
+  expect hazard.mean_above(100) == fraction("0.002")
+}
+
+test "rivals that agree give the rate that they agree on" (weights: [Weight], first: Weight) {
+  terms: List<Term> = [Term { scenario: 0, rate: one / 700 }]
+  alternatives = ([first] + weights).map(weight => Alternative { weight, terms })
+  expect Hazard([Source { name: "fault", alternatives }], [100]).mean_above(0) == one / 700
+}
+
+test "a wave that comes exactly once in a period is that period's height" {
+  source = each(
+    source_of([("1", 0, "1/300")]),
+    source_of([("1/3", 0, "1/100"), ("2/3", 1, "1/100")]),
+    source_of([("2/3", 0, "1/200"), ("1/3", 1, "1/100")]),
+  )
+
+  hazard = Hazard([source], [500, 0])
+  expect hazard.mean_level(299) == 0
+  expect hazard.mean_level(300) == 500
+}
+
+test "a period's level is unbounded if unbounded waves come that often" {
+  sources = [source_of([("1", 0, "1/100")]), source_of([("1", 1, "1/1000")])]
+  hazard = Hazard(sources, [100, unbounded])
+  expect hazard.mean_level(999) == 100
+  expect hazard.mean_level(1000) == unbounded
+}
