@@ -52,3 +52,17 @@ pub fn Hazard.mean_above(self, height: Height) -> Rate {
 pub fn Hazard.mean_level(self, years: ReturnPeriod) -> Level {
   level_at(once_in(years), height => @mean_above(height))
 }
+
+// Returns the yearly rate of exceeding `height` if each source's alternative is the one in `picks`.
+pub fn Hazard.picked_above(self, picks: [Size], height: Height) -> Rate {
+  require picks.size == @sources.size
+
+  var rate: Rate = 0
+  for at, source in @sources { rate += source.rivals[picks[at]].curve.above(height) }
+  rate
+}
+
+// Returns the greatest level that those alternatives reach at least once in `years`.
+pub fn Hazard.picked_level(self, picks: [Size], years: ReturnPeriod) -> Level {
+  level_at(once_in(years), height => @picked_above(picks, height))
+}

@@ -1,0 +1,42 @@
+import ./combinations { choose }
+import ./curve { Term }
+import ./hazard { Alternative, Source }
+import ./units { one }
+
+fn percentiles_of(pairs: [(Weight, Int)]) -> List<Int> {
+  percentiles(pairs.map(((weight, value)) => Outcome { weight, value }))
+}
+
+test "percentiles follow the weights, in any order" {
+  expect percentiles_of([(1, 7)]) == [7, 7, 7, 7, 7]
+  expect percentiles_of([(10, 3), (80, 2), (10, 1)]) == [1, 2, 2, 2, 3]
+  expect percentiles_of([(96, 1), (4, 9)]) == [1, 1, 1, 1, 1]
+}
+
+test "a percentile between two values is the higher one" {
+  expect percentiles_of([(1, 1), (1, 2)]) == [1, 1, 2, 2, 2]
+  expect percentiles_of([(95, 1), (5, 9)]) == [1, 1, 1, 1, 9]
+  expect percentiles_of([(one / 2 + 3, 1), (one / 2, 2)]) == [1, 1, 2, 2, 2]
+}
+
+fn alternative(percent: Int, scenario: Size, years: Int) -> Alternative {
+  Alternative { weight: one / 100 * percent, terms: [Term { scenario, rate: one / years }] }
+}
+
+test "each combination adds one alternative of each source" {
+  sources = [
+    Source { name: "near", alternatives: [alternative(70, 0, 1000), alternative(30, 1, 500)] },
+    Source { name: "far", alternatives: [alternative(90, 2, 100), alternative(10, 2, 50)] },
+  ]
+
+  hazard = Hazard(sources, [400, 900, 100])
+  combinations = choose(sources, 100).list
+  per_mille = one / 1000
+  expect of_rate(hazard, combinations, 50) == Spread {
+    mean: per_mille * 123 / 10,
+    percentiles: [11, 11, 11, 12, 21].map(rate => rate * per_mille),
+  }
+
+  expect of_level(hazard, combinations, 1000)
+    == Spread { mean: 400, percentiles: [400, 400, 400, 900, 900] }
+}
