@@ -1,7 +1,7 @@
 // The ways that the world could be, each of which takes one alternative from every source.
 import random
 import ./hazard { Source, Weight }
-import ./units { multiply, one }
+import ./units { multiply, one, share }
 
 // `picks` has the position of the chosen alternative for each source.
 pub data Combination { weight: Weight, picks: List<Size> }
@@ -33,8 +33,7 @@ fn every_combination(sources: [Source]) -> List<Combination> {
     var longer = List<Combination>()
     for start in partial {
       for pick, alternative in source.alternatives {
-        share = alternative.weight.mul_div(one, total, :up) else panic("a share is at most 1")
-        weight = multiply(start.weight, share)
+        weight = multiply(start.weight, share(alternative.weight, total))
         longer.push(Combination { weight, picks: start.picks + [pick] })
       }
     }

@@ -48,6 +48,13 @@ pub fn read_fraction(text: Str) -> Fraction? {
 // Returns `a` times `b`, rounded up.
 pub fn multiply(a: Fraction, b: Fraction) -> Fraction { Int((i128(a) * b + (one - 1)) / one) }
 
+// Returns the fraction of `whole` that `part` is, rounded up.
+pub fn share(part: Int, whole: Int) -> Fraction {
+  require 0 <= part <= whole, whole > 0
+
+  Int((i128(part) * one + (whole - 1)) / whole)
+}
+
 // Returns the lowest rate at which something happens at least once in `years`.
 pub fn once_in(years: ReturnPeriod) -> Rate {
   claim result * years >= one and (result - 1) * years < one
