@@ -55,11 +55,13 @@ pub fn share(part: Int, whole: Int) -> Fraction {
   Int((i128(part) * one + (whole - 1)) / whole)
 }
 
-// Returns the lowest rate at which something happens at least once in `years`.
+// Returns the lowest rate that counts as once in `years`. It's a billionth below the exact one, so
+// that the rounding of weights can't drop a wave that comes exactly that often.
 pub fn once_in(years: ReturnPeriod) -> Rate {
-  claim result * years >= one and (result - 1) * years < one
+  claim result > 0 and (result - 1) * years < one
 
-  (one - 1) / years + 1
+  exact = (one - 1) / years + 1
+  exact - exact / 1_000_000_000
 }
 
 pub fn to_float(parts: Int) -> F64 { F64(parts) / F64(one) }

@@ -1,0 +1,112 @@
+// Reads scenarios.csv, which says what can happen on each branch of the trees, and how often.
+import ./curve { Term }
+import ./hazard { Alternative, Source }
+import ./sheet { Problem, Row }
+import ./tree { Leaf, Tree }
+import ./units { Fraction, one, read_fraction }
+
+pub data Scenario { name: Text, source: Text }
+
+// `scenarios` has each scenario once, and the sources' terms refer to them by position.
+pub data Catalog { sources: List<Source>, scenarios: List<Scenario> }
+
+// Rates are summed in Ints, and this keeps every sum well inside one.
+const max_events_per_year = 9000
+
+// A row of the file. One with no scenario says that its branch has no earthquakes.
+data Entry { line: Size, scenario: Size?, rate: Fraction }
+
+type Entries {
+  scenarios: List<Scenario> = [],
+  positions: Map<Text, Size> = Map(),
+  by_branch: Map<(Text, Text), List<Entry>> = Map(),  // by source and path
+}
+
+pub fn read_catalog(bytes: [u8], trees: Map<Text, Tree>) -> Catalog {
+  var entries = Entries {}
+  sheet.each_row(bytes, ["source", "branch", "scenario", "rate"], row => entries.add(row, trees))
+  sources = trees.map((name, tree) => entries.source(name, tree))
+  if highest_rate(sources) > i128(max_events_per_year) * one {
+    message = "the rates add up to more than {max_events_per_year.with_commas()} a year"
+    fail Problem { line: none, message }
+  }
+
+  Catalog { sources, scenarios: entries.scenarios }
+}
+
+fn Entries.add(edit self, row: Row, trees: Map<Text, Tree>) {
+  [source, branch, name, rate_cell] = row.cells else panic("a row has a cell for each column")
+  path = tree.path_of(branch)
+  source_tree = trees.get(source) else fail row.problem("the tree has no source \"{source}\"")
+  if not source_tree.has(path) { fail row.problem("{source} has no branch called {path}") }
+  rate = read_fraction(rate_cell)
+    else fail row.problem("the rate \"{rate_cell}\" isn't a number from 0 to 1, such as 1/500")
+  if name.is_empty() and rate > 0 { fail row.problem("the scenario has no name") }
+  scenario: Size? = if name.is_empty() { none } else { @position(row, name, source) }
+  @by_branch.get_or_insert((source, path), []).push(Entry { line: row.line, scenario, rate })
+}
+
+// Returns the position of the scenario called `name`, and adds it if it's new.
+fn Entries.position(edit self, row: Row, name: Str, source: Str) -> Size {
+  if @positions.get(name) is some(at) {
+    // Sources are added, so this would count one fault's rival rates as though both were true.
+    owner = @scenarios[at].source
+    if owner != source {
+      fail row.problem("{name} already belongs to the source {owner}")
+    }
+
+    return at
+  }
+
+  if name.has('\0') or name.split('/').any(part => part is "" | "." | "..") {
+    fail row.problem("\"{name}\" can't be the name of a file inside runs/")
+  }
+
+  at = @scenarios.size
+  @positions[name] = at
+  @scenarios.push(Scenario { name, source })
+  at
+}
+
+fn Entries.source(self, name: Str, source_tree: Tree) -> Source {
+  var alternatives = List<Alternative>()
+  for leaf in source_tree.leaves() {
+    if leaf.weight == 0 { continue }
+    alternatives.push(Alternative { weight: leaf.weight, terms: @terms(name, leaf) })
+  }
+
+  Source { name, alternatives }
+}
+
+// Returns the scenarios on a leaf and on the branches that lead to it, and none from its rivals.
+fn Entries.terms(self, source: Str, leaf: Leaf) -> List<Term> {
+  entries = leaf.lineage.flat_map(path => @by_branch.get((source, path)) else [])
+  if entries.is_empty() {
+    // A forgotten row mustn't pass for calm water.
+    advice = "If it has no earthquakes, give it a row with no scenario and a rate of 0"
+    fail Problem { line: none, message: "{leaf.path} in {source} has no scenarios. {advice}" }
+  }
+
+  var terms = List<Term>(), lines = Map<Size, Size>()
+  for entry in entries.sorted_by(entry => entry.line) {
+    scenario = entry.scenario else continue
+    if lines.get(scenario) is some(earlier) {
+      name = @scenarios[scenario].name
+      message = "{name} would count twice in {leaf.path}, since it's also on line {earlier}"
+      fail Problem { line: entry.line, message }
+    }
+
+    lines[scenario] = entry.line
+    terms.push(Term { scenario, rate: entry.rate })
+  }
+
+  terms
+}
+
+// Returns the total rate of the busiest combination of alternatives.
+fn highest_rate(sources: [Source]) -> i128 {
+  sources.sum(source => {
+    totals = source.alternatives.map(each => each.terms.sum(term => i128(term.rate)))
+    totals.max() else panic("a source has an alternative")
+  })
+}

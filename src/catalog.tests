@@ -1,0 +1,89 @@
+import ./units { to_float }
+
+const trees_file = """
+  source,branch,weight
+  A,whole,0.6
+  A,whole/often,0.5
+  A,whole/rare,0.5
+  A,parts,0.4
+  B,active,1
+  B,ruled out,0
+  """
+
+// Returns each alternative's weight and scenarios, or else the problem.
+fn alternatives_of(rows: Str) -> Text {
+  catalog = read_catalog(
+    "source,branch,scenario,rate\n{rows}",
+    tree.read_trees(trees_file),
+  ) catch problem {
+    return "{problem}"
+  }
+
+  var lines = List<Text>()
+  for source in catalog.sources {
+    for alternative in source.alternatives {
+      terms = alternative.terms.map(
+        term => "{catalog.scenarios[term.scenario].name}={to_float(term.rate)}"
+      )
+      lines.push("{source.name} {to_float(alternative.weight)}: {terms.join(" ")}")
+    }
+  }
+
+  lines.join("; ")
+}
+
+test "an alternative has the scenarios on its own path, and none of its rivals'" {
+  rows = """
+    A,,small,0.01
+    A,whole,big,1/1000
+    A,whole/often,huge,0.002
+    A,whole/rare,huge,0.0005
+    A,parts,east,0.003
+    B,active,far/1,0.1
+    """
+  expect alternatives_of(rows)
+    == [
+      "A 0.3: small=0.01 big=0.001 huge=0.002",
+      "A 0.3: small=0.01 big=0.001 huge=0.0005",
+      "A 0.4: small=0.01 east=0.003",
+      "B 1: far/1=0.1",
+    ].join("; ")
+}
+
+test "an alternative with no earthquakes has to say so" {
+  expect alternatives_of("A,,a,0.1").starts_with("active in B has no scenarios.")
+  expect alternatives_of("A,,,0\nB,active,,0") == "A 0.3: ; A 0.3: ; A 0.4: ; B 1: "
+}
+
+test "rival rates for one scenario can't be written so that they add up" {
+  expect alternatives_of("A,,a,0.1\nB,,a,0.2") == "line 3: a already belongs to the source A"
+  expect alternatives_of("A,{each("", "whole", "whole/often")},a,0.1\nA,whole/often,a,0.2")
+    == "line 3: a would count twice in whole/often, since it's also on line 2"
+}
+
+test "a row that makes no sense is refused" {
+  expect alternatives_of("a,,x,0.1") == "line 2: the tree has no source \"a\""
+  expect alternatives_of("A,often,x,0.1") == "line 2: A has no branch called often"
+  expect alternatives_of("A,,,0.1") == "line 2: the scenario has no name"
+  rate = each("", "500", "-0.1")
+  expect alternatives_of("A,,x,{rate}")
+    == "line 2: the rate \"{rate}\" isn't a number from 0 to 1, such as 1/500"
+}
+
+test "a scenario's name stays inside runs/" {
+  name = each("../x", "/x", "x/", "./x", "x\0")
+  expect alternatives_of("A,,{name},0.1")
+    == "line 2: \"{name}\" can't be the name of a file inside runs/"
+}
+
+test "rates too large to add up are refused" {
+  rows = List.filled_by(9001, n => "B,,s{n},1").join("\n")
+  expect alternatives_of("A,,,0\n{rows}") == "the rates add up to more than 9,000 a year"
+}
+
+test "a wave that comes exactly once in a period still does after many weights are rounded" {
+  leaves = List.filled_by(2999, n => "A,quiet/{n},1/2999").join("\n")
+  trees = tree.read_trees("source,branch,weight\nA,active,0.5\nA,quiet,0.5\n{leaves}")
+  catalog = read_catalog("source,branch,scenario,rate\nA,active,a,1/50\nA,quiet,,0", trees)
+  expect hazard.Hazard(catalog.sources, [500]).mean_level(100) == 500
+}
