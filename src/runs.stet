@@ -1,0 +1,93 @@
+// What a scenario's simulation says about each town, including what it leaves unknown.
+import ./curve { Level, unbounded }
+import ./sheet { Problem }
+import ./towns { Town, Towns }
+import ./units { Height, read_height }
+
+// The water at a town rose to `known` at least. If some point has no height, it may have gone
+// higher.
+pub data Peak { known: Height, is_complete: Bool }
+
+// Every figure is worked out twice, with the least and the most that the missing heights could be.
+pub type Bound = at_least | at_most
+
+pub fn Peak.level(self, bound: Bound) -> Level {
+  if bound is :at_most and not @is_complete { unbounded } else { @known }
+}
+
+// `peaks` has one for each town. `reason` says why some are incomplete, and is otherwise empty.
+pub data Run { peaks: List<Peak>, reason: Text }
+
+pub table Status | label: Str {
+  used           | "used"
+  partly_missing | "partly missing"
+  missing        | "missing"
+}
+
+pub fn Run.status(self) -> Status {
+  if @peaks.all(peak => peak.is_complete) {
+    :used
+  } else if @peaks.any(peak => peak.is_complete or peak.known > 0) {
+    :partly_missing
+  } else {
+    :missing
+  }
+}
+
+// Returns a run that says nothing about any town.
+pub fn missing(towns: Towns, reason: Str) -> Run {
+  Run { peaks: List.filled(towns.list.size, Peak { known: 0, is_complete: false }), reason }
+}
+
+// Reads a run's file. One that's damaged counts as missing, since none of it can be trusted.
+pub fn read_run(bytes: [u8], towns: Towns) -> Run {
+  // A simulation that died while writing 12.5 may have left just the 1.
+  whole_lines = if bytes.find_last('\n') is some(at) { at + 1 } else { bytes.size }
+  heights = read_heights(bytes[..whole_lines], towns.points) catch problem {
+    return missing(towns, "{problem}")
+  }
+
+  absent = towns.points.filter_map((name, at) => if heights[at] is none { name } else { none })
+  var reason = describe_absent(absent)
+  if not absent.is_empty() and not bytes[whole_lines..].trim().is_empty() {
+    reason += "; the last line has no line break, so it may be cut short and wasn't read"
+  }
+
+  Run { peaks: towns.list.map(town => peak_at(town, heights)), reason }
+}
+
+// Returns the height at each of `points`, or none where the file doesn't give one.
+fn read_heights(bytes: [u8], points: Map<Text, Size>) -> List<Height?> {
+  var heights: List<Height?> = List.filled(points.size, none)
+  var is_seen = List.filled(points.size, false)
+  sheet.each_row(bytes, ["point", "height"], row => {
+    [point, height] = row.cells else panic("a row has a cell for each column")
+    at = points.get(point) else return
+    if is_seen[at] { fail row.problem("the point {point} appears twice") }
+    is_seen[at] = true
+    heights[at] = read_height(height)
+  })
+
+  heights
+}
+
+// A town's height is that of its highest point.
+fn peak_at(town: Town, heights: [Height?]) -> Peak {
+  var peak = Peak { known: 0, is_complete: true }
+  for point in town.points {
+    match heights[point] {
+      some(height) => peak.known = max(peak.known, height)
+      none => peak.is_complete = false
+    }
+  }
+
+  peak
+}
+
+fn describe_absent(points: [Str]) -> Text {
+  if points.is_empty() { return "" }
+  named = points.first_items(3)
+  others = points.size - named.size
+  rest = if others > 0 { " and {others.with_noun("other point", "other points")}" } else { "" }
+  "no valid height at {named.join(", ")}{rest}"
+}

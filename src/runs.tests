@@ -1,0 +1,50 @@
+fn run_of(file: [u8]) -> Run {
+  read_run(file, towns.read_towns("town,point\nA,1\nA,2\nB,3\nB,4\n"))
+}
+
+fn Run.levels(self) -> List<(Level, Level)> {
+  @peaks.map(peak => (peak.level(:at_least), peak.level(:at_most)))
+}
+
+test "a town's height is its highest point's, and other points are ignored" {
+  run = run_of("point,height\n4,0\n2,1.5\n1,2.5\n3,0\n9,junk\n")
+  expect run.status() == :used and run.reason == ""
+  expect run.levels() == [(250, 250), (0, 0)]
+}
+
+test "a point with no valid height leaves its town's height open above" {
+  run = run_of("point,height\n1,2.5\n{each("", "2,\n", "2,NaN\n", "2,-9999\n")}3,1\n4,1\n")
+  expect run.status() == :partly_missing and run.reason == "no valid height at 2"
+  expect run.levels() == [(250, unbounded), (100, 100)]
+}
+
+test "a file with no heights is missing" {
+  run = run_of(each("point,height\n", "point,height"))
+  expect run.status() == :missing
+  expect run.reason == "no valid height at 1, 2, 3 and 1 other point"
+}
+
+test "a damaged file is missing" {
+  (file, reason) = each(
+    ("", "it's empty"),
+    ("point,depth\n1,1\n", "the header has no column called height"),
+    ("point,height\n1,1\n2,1\n3,1\n4,1\n1,0\n", "line 6: the point 1 appears twice"),
+    ("point,height\n1,1\n2,0,5\n", "line 3: it has 3 cells, but the header has 2"),
+  )
+
+  run = run_of(file)
+  expect run.status() == :missing and run.reason == reason
+  expect run.levels() == [(0, unbounded), (0, unbounded)]
+}
+
+test "a file that's cut short anywhere never makes a town look calmer" {
+  file = "point,height\n1,0.5\n2,12.5\n3,0.25\n4,0.95\n"
+  run = run_of(file.bytes[..each(0..file.size)])
+  expect run.status() != :used
+  for at, truth in [1250, 95] { expect run.levels()[at].0 <= truth <= run.levels()[at].1 }
+}
+
+test "a last line with no line break is explained" {
+  expect run_of("point,height\n1,1\n2,1\n3,1\n4,1").reason
+    == "no valid height at 4; the last line has no line break, so it may be cut short and wasn't read"
+}
