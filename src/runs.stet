@@ -10,6 +10,7 @@ pub data Peak { known: Height, is_complete: Bool }
 
 // Every figure is worked out twice, with the least and the most that the missing heights could be.
 pub type Bound = at_least | at_most
+pub data Bounds<T> { at_least: T, at_most: T }
 
 pub fn Peak.level(self, bound: Bound) -> Level {
   if bound is :at_most and not @is_complete { unbounded } else { @known }
