@@ -1,0 +1,58 @@
+// Reads a study from its folder.
+import cores
+import io
+import ./assessment { Study }
+import ./catalog { Scenario }
+import ./runs { Run }
+import ./sheet { Problem }
+import ./towns { Towns }
+import ./tree
+
+// One of the three files that define the study can't be used.
+pub data BadFile { name: Text, problem: Problem }
+
+pub fn load(folder: Path) -> Study {
+  trees = tree.read_trees(io.read("{folder}/tree.csv")) catch Problem(problem) {
+    fail BadFile { name: "tree.csv", problem }
+  }
+
+  expected = catalog.read_catalog(io.read("{folder}/scenarios.csv"), trees) catch Problem(problem) {
+    fail BadFile { name: "scenarios.csv", problem }
+  }
+
+  places = towns.read_towns(io.read("{folder}/towns.csv")) catch Problem(problem) {
+    fail BadFile { name: "towns.csv", problem }
+  }
+
+  found = cores.map(expected.scenarios, scenario => load_run("{folder}/runs", scenario, places))
+  Study { catalog: expected, towns: places, runs: found }
+}
+
+// A run that can't be read, for any reason, is missing, and the reason is reported with it.
+fn load_run(runs_folder: Path, scenario: Scenario, places: Towns) -> Run {
+  name = "{scenario.name}.csv"
+  path = runs_folder.inside(name) else panic("the catalog checks scenarios' names")
+  bytes = io.read(path) catch error { return runs.missing(places, "{error.reason}") }
+  runs.read_run(bytes, places)
+}
+
+// Returns the names of the runs that no scenario asks for, which may be typos or forgotten rows.
+pub fn unexpected_runs(folder: Path, scenarios: [Scenario]) -> List<Text> {
+  // If a subfolder can't be read, any expected runs in it have already been found missing.
+  entries = io.walk(
+    "{folder}/runs",
+    enter: _ => true,
+    on_failure: (_, _) => {},
+  ) catch io.Error { reason: :missing, .. } {
+    return []
+  }
+
+  expected = Set.of(scenarios.map(scenario => scenario.name))
+  var names = List<Text>()
+  for entry in entries {
+    name = entry.name.strip_suffix(".csv") else continue
+    if not expected.has(name) { names.push(name) }
+  }
+
+  names
+}
