@@ -4,15 +4,11 @@
 import cli
 import io
 import system
+import ./assessment
+import ./combinations
 import ./loading { BadFile }
+import ./options { Options }
 import ./tables
-
-// Works out the yearly chance of exceeding each tsunami height at each town, and ranks the sources.
-// STUDY is a folder with tree.csv, scenarios.csv, towns.csv and runs/. The results are saved in
-// OUT.
-data Options { study: cli.File, out: cli.File }
-
-Options is cli.Cli { study as "STUDY", out as "OUT" }
 
 table Ending    | code: u8 {
   complete      | 0
@@ -38,13 +34,21 @@ fn save_results(out: Path, files: [ResultFile]) {
 fn bad_input(message: Str) -> Stop { Stop { ending: :bad_input, message } }
 
 // Fails with a Stop, or with an io.Error if the study can't be read.
-fn run(options: Options) -> Ending {
-  folder = options.study.path()
-  out = options.out.path()
+fn run(given: Options) -> Ending {
+  folder = given.study.path()
+  out = given.out.path()
   study = loading.load(folder) catch BadFile(bad) { fail bad_input("{bad.name}: {bad.problem}") }
   if io.is_within(out, "{folder}/runs") { fail bad_input("OUT can't be inside the study's runs/") }
   unexpected = loading.unexpected_runs(folder, study.catalog.scenarios)
-  files = [ResultFile { name: "runs.csv", contents: tables.runs_csv(study, unexpected) }]
+  chosen = combinations.choose(study.catalog.sources, given.combinations)
+  towns = assessment.assess(study, chosen.list, given.questions())
+  files = [
+    ResultFile { name: "runs.csv", contents: tables.runs_csv(study, unexpected) },
+    ResultFile { name: "curves.csv", contents: tables.curves_csv(towns) },
+    ResultFile { name: "heights.csv", contents: tables.heights_csv(towns) },
+    ResultFile { name: "ranking.csv", contents: tables.ranking_csv(towns) },
+  ]
+
   save_results(out, files) catch error {
     fail Stop { ending: :output_failed, message: "can't save the results: {error.unquoted()}" }
   }
@@ -56,14 +60,14 @@ fn run(options: Options) -> Ending {
 }
 
 fn main() -> u8 {
-  options = cli.read<Options>("coastal-hazard") catch error { return cli.report(error) }
-  ending = run(options) catch failure {
-    stop = match failure {
-      Stop(given) => given
+  given = cli.read<Options>("coastal-hazard") catch error { return cli.report(error) }
+  ending = run(given) catch failure {
+    why = match failure {
+      Stop(stop) => stop
       io.Error(error) => bad_input(error.unquoted())
     }
 
-    return io.report(stop.ending.code, "coastal-hazard: {system.unquoted_line(stop.message)}")
+    return io.report(why.ending.code, "coastal-hazard: {system.unquoted_line(why.message)}")
   }
 
   ending.code

@@ -1,5 +1,7 @@
 // These tests run the real main on a simulated machine.
-import server/scenarios { CommandResult, read_file, remove_file, run_command, write_file }
+import server/scenarios {
+  CommandResult, check_concurrent, read_file, remove_file, run_command, write_file,
+}
 
 const tree_file = """
   source,branch,weight
@@ -58,6 +60,54 @@ test "missing and unexpected runs are listed, and the exit code says so" with sc
       "far,Far,missing,no such file or folder",
       "Far,,unexpected,it isn't in scenarios.csv",
     ]
+  })
+}
+
+// Returns the rows of a result file that are about Kuji.
+fn kuji_rows(name: Str) -> List<Text> { rows_of(name).filter(row => row.starts_with("Kuji,")) }
+
+test "the results match those worked out by hand" with scenarios {
+  with_study(() => {
+    expect run_command("study out --heights 1 --periods 500").exit_code == 0
+
+    // Far exceeds 1 m at 0.01 a year. Near adds 0.002 if it breaks whole, and otherwise nothing.
+    expect kuji_rows("curves.csv") == [
+      "Kuji,1.00,mean,1.14341e-02,1.14341e-02",
+      "Kuji,1.00,p5,9.95017e-03,9.95017e-03",
+      "Kuji,1.00,p16,9.95017e-03,9.95017e-03",
+      "Kuji,1.00,p50,1.19283e-02,1.19283e-02",
+      "Kuji,1.00,p84,1.19283e-02,1.19283e-02",
+      "Kuji,1.00,p95,1.19283e-02,1.19283e-02",
+    ]
+    expect kuji_rows("heights.csv") == [
+      "Kuji,500,mean,2.00,2.00",
+      "Kuji,500,p5,2.00,2.00",
+      "Kuji,500,p16,2.00,2.00",
+      "Kuji,500,p50,6.00,6.00",
+      "Kuji,500,p84,6.00,6.00",
+      "Kuji,500,p95,6.00,6.00",
+    ]
+    expect kuji_rows("ranking.csv") == [
+      "Kuji,500,2.00,1,Far,1.00000e-02,1.00000e-02,0.869565,0.869565",
+      "Kuji,500,2.00,2,Near,1.50000e-03,1.50000e-03,0.130435,0.130435",
+    ]
+  })
+}
+
+test "a missing run widens the results, and doesn't pass for calm water" with scenarios {
+  with_study(() => {
+    remove_file("study/runs/near/all.csv")
+    expect run_command("study out --heights 30 --periods 1000").exit_code == 1
+    expect kuji_rows("curves.csv")[0] == "Kuji,30.00,mean,0.00000e+00,1.49888e-03"
+    expect kuji_rows("heights.csv")[0] == "Kuji,1000,mean,2.00,inf"
+    expect kuji_rows("ranking.csv")[1]
+      == "Kuji,1000,2.00,2,Near,0.00000e+00,1.50000e-03,0.000000,0.130435"
+  })
+}
+
+test "two commands that save to one folder act as if one ran after the other" with scenarios {
+  with_study(() => {
+    check_concurrent("study out --heights 1 --periods 100", "study out --heights 2 --periods 500")
   })
 }
 

@@ -10,6 +10,12 @@ pub const percents: [Percent; 5] = [5, 16, 50, 84, 95]
 // `percentiles` has a value for each of `percents`.
 pub data Spread { mean: Int, percentiles: List<Int> }
 
+// Returns the mean, and then the percentiles.
+pub fn Spread.values(self) -> List<Int> { [@mean] + @percentiles }
+
+// Returns a name for each of a Spread's values.
+pub fn labels() -> List<Text> { ["mean"] + percents.map(percent => "p{percent}") }
+
 // The yearly rate of exceeding `height`.
 pub fn of_rate(hazard: Hazard, combinations: [Combination], height: Height) -> Spread {
   outcomes = combinations.map(each => Outcome {

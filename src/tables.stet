@@ -1,6 +1,11 @@
 // Writes the results as CSV.
 import csv
-import ./assessment { Study }
+import printf
+import ./assessment { Study, TownResult }
+import ./curve { Level, unbounded }
+import ./runs { Bounds }
+import ./spread { Spread }
+import ./units { meters_text, to_float, yearly_chance }
 
 fn writer_with(header: [Text]) -> csv.Writer {
   var writer = csv.Writer.for_people(',', line_ending: :lf)
@@ -24,4 +29,76 @@ pub fn runs_csv(study: Study, unexpected: [Text]) -> Text {
   }
 
   finish(writer)
+}
+
+pub fn curves_csv(towns: [TownResult]) -> Text {
+  var writer = writer_with(["town", "height_m", "statistic", "chance_at_least", "chance_at_most"])
+  for town in towns {
+    for point in town.curve {
+      start: List<Text> = [town.name, meters_text(point.height)]
+      write_spread(edit writer, start, point.rate, rate => scientific(yearly_chance(rate)))
+    }
+  }
+
+  finish(writer)
+}
+
+pub fn heights_csv(towns: [TownResult]) -> Text {
+  var writer = writer_with(["town", "years", "statistic", "height_m_at_least", "height_m_at_most"])
+  for town in towns {
+    for rarity in town.rarities {
+      start: List<Text> = [town.name, "{rarity.years}"]
+      write_spread(edit writer, start, rarity.level, level => level_text(level))
+    }
+  }
+
+  finish(writer)
+}
+
+pub fn ranking_csv(towns: [TownResult]) -> Text {
+  var writer = writer_with([
+    "town", "years", "height_m", "rank", "source",
+    "rate_at_least", "rate_at_most", "share_at_least", "share_at_most",
+  ])
+
+  for town in towns {
+    for rarity in town.rarities {
+      for at, each in rarity.ranking {
+        writer.write_row([
+          town.name,
+          "{rarity.years}",
+          meters_text(rarity.ranked_at),
+          "{at + 1}",
+          each.source,
+          scientific(to_float(each.rate.at_least)),
+          scientific(to_float(each.rate.at_most)),
+          to_float(each.share.at_least).to_fixed(6),
+          to_float(each.share.at_most).to_fixed(6),
+        ])
+      }
+    }
+  }
+
+  finish(writer)
+}
+
+// Writes a row for the mean and for each percentile, each of which begins with `start`.
+fn write_spread(
+  edit writer: csv.Writer,
+  start: [Text],
+  figure: Bounds<Spread>,
+  text: fn(Int) -> Text,
+) {
+  least = figure.at_least.values()
+  most = figure.at_most.values()
+  for at, label in spread.labels() {
+    writer.write_row(start + [label, text(least[at]), text(most[at])])
+  }
+}
+
+fn scientific(number: F64) -> Text { printf.format_double(number, 'e', 5) }
+
+// An empty cell would be taken for 0 by a spreadsheet, while R and pandas read inf as it's meant.
+fn level_text(level: Level) -> Text {
+  if level == unbounded { "inf" } else { meters_text(level) }
 }

@@ -21,7 +21,7 @@ pub type Rate = Int where it >= 0
 // The mean number of years between two events.
 pub type ReturnPeriod = Int where it >= 1
 
-type Meters = Decimal(2)
+pub type Meters = Decimal(2)
 type Fine = Decimal(15)
 type Term = Decimal(6)
 

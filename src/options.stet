@@ -1,0 +1,65 @@
+// The command line.
+import cli
+import ./assessment { Questions }
+import ./combinations { SampleSize }
+import ./units { Height, ReturnPeriod }
+
+// Works out the yearly chance of exceeding each tsunami height at each town, and ranks the sources.
+// STUDY is a folder with tree.csv, scenarios.csv, towns.csv and runs/. The results are saved in
+// OUT.
+pub data Options {
+  study: cli.File,
+  out: cli.File,
+  heights: Heights?,                  // heights to report, in meters, such as 1,3,10
+  periods: Periods?,                  // return periods to report, in years, such as 100,1000
+  combinations: SampleSize = 10_000,  // if the trees have more combinations, sample this many
+}
+
+pub Options is cli.Cli {
+  study as "STUDY", out as "OUT", heights as "--heights LIST", periods as "--periods LIST"
+}
+
+const usual_heights: List<Height> = [20, 50, 100, 200, 300, 500, 750, 1000, 1500, 2000, 3000]
+const usual_periods: List<ReturnPeriod> = [50, 100, 250, 500, 1000, 2500, 5000, 10_000]
+
+pub fn Options.questions(self) -> Questions {
+  Questions {
+    heights: if @heights is some(given) { given.list } else { usual_heights },
+    periods: if @periods is some(given) { given.list } else { usual_periods },
+  }
+}
+
+pub type Heights { list: List<Height> }
+
+pub Heights is Shown, FromText {
+  misfit = "must be meters from 0 to 600, with up to two decimals, such as 0.5,3,10"
+
+  fn text(self) -> Text { @list.map(height => units.meters_text(height)).join(",") }
+
+  fn read(text: Str) -> Heights? {
+    var list = List<Height>()
+    for item in text.split(',') { list.push(try read_whole_centimeters(item.trim())) }
+    list.sort()
+    list.dedup()
+    Heights { list }
+  }
+}
+
+// Rounding a height that's asked about would answer a different question.
+fn read_whole_centimeters(text: Str) -> Height? { Height.of((try units.Meters.read(text)).units) }
+
+pub type Periods { list: List<ReturnPeriod> }
+
+pub Periods is Shown, FromText {
+  misfit = "must be whole numbers of years, such as 100,1000"
+
+  fn text(self) -> Text { @list.map(years => "{years}").join(",") }
+
+  fn read(text: Str) -> Periods? {
+    var list = List<ReturnPeriod>()
+    for item in text.split(',') { list.push(try ReturnPeriod.of(try item.trim().to_int())) }
+    list.sort()
+    list.dedup()
+    Periods { list }
+  }
+}
