@@ -1,6 +1,7 @@
 // coastal-hazard STUDY OUT
 //
-// Reads the study in the folder STUDY, and saves its results in the folder OUT.
+// Reads the study in the folder STUDY, and saves its results in the folder OUT, and prints a
+// report.
 import cli
 import io
 import system
@@ -8,6 +9,7 @@ import ./assessment
 import ./combinations
 import ./loading { BadFile }
 import ./options { Options }
+import ./report
 import ./tables
 
 table Ending    | code: u8 {
@@ -42,17 +44,20 @@ fn run(given: Options) -> Ending {
   unexpected = loading.unexpected_runs(folder, study.catalog.scenarios)
   chosen = combinations.choose(study.catalog.sources, given.combinations)
   towns = assessment.assess(study, chosen.list, given.questions())
+  summary = report.text(study, unexpected, chosen, towns)
   files = [
     ResultFile { name: "runs.csv", contents: tables.runs_csv(study, unexpected) },
     ResultFile { name: "curves.csv", contents: tables.curves_csv(towns) },
     ResultFile { name: "heights.csv", contents: tables.heights_csv(towns) },
     ResultFile { name: "ranking.csv", contents: tables.ranking_csv(towns) },
+    ResultFile { name: "report.txt", contents: summary },
   ]
 
   save_results(out, files) catch error {
     fail Stop { ending: :output_failed, message: "can't save the results: {error.unquoted()}" }
   }
 
+  Console.print(summary.trim_end())
   incomplete = study.runs.count(each => each.status() != :used)
   if incomplete == 0 { return :complete }
   io.print_error("coastal-hazard: missing runs: {incomplete} of {study.runs.size}. See runs.csv.")

@@ -105,6 +105,23 @@ test "a missing run widens the results, and doesn't pass for calm water" with sc
   })
 }
 
+const small_report: [u8] = embed "../test/small_report.txt"
+
+test "the report is printed, and saved too" with scenarios {
+  with_study(() => {
+    write_file("study/runs/near/all.csv", "point,height\nP1,9.5\n")
+    result = run_command("study out --heights 1,5 --periods 100,1000")
+    expect result.stdout.bytes == small_report
+    expect read_file("out/report.txt") == result.stdout
+  })
+}
+
+test "the report says when the spread comes from a sample" with scenarios {
+  with_study(() => {
+    expect run_command("study out --combinations 1").stdout.contains("a sample of 1, so")
+  })
+}
+
 test "two commands that save to one folder act as if one ran after the other" with scenarios {
   with_study(() => {
     check_concurrent("study out --heights 1 --periods 100", "study out --heights 2 --periods 500")

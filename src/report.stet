@@ -1,0 +1,144 @@
+// Writes the results for a person to read. The CSV files have more digits, rows and columns.
+import printf
+import unicode
+import ./assessment { Study, TownResult }
+import ./combinations { Combinations }
+import ./curve { Level, unbounded }
+import ./ranking { Contribution }
+import ./runs { Bounds, Status }
+import ./spread { Spread }
+import ./units { Fraction, Rate, meters_text, to_float, yearly_chance }
+
+const shown_statistics: List<Text> = ["mean", "p5", "p50", "p95"]
+const shown_sources = 3
+const shown_runs = 20
+
+pub fn text(study: Study, unexpected: [Text], chosen: Combinations, towns: [TownResult]) -> Text {
+  var sections: List<Text> = [overview(study, chosen)]
+  gaps = gap_rows(study, unexpected)
+  if not gaps.is_empty() { sections.push(gap_table(gaps)) }
+  for town in towns {
+    sections.append([heading(town), height_table(town), ranking_table(town), chance_table(town)])
+  }
+
+  sections.join("\n")
+}
+
+fn overview(study: Study, chosen: Combinations) -> Text {
+  counts = Status.all.map(
+    status => "{study.runs.count(run => run.status() == status).with_commas()} {status.label}"
+  )
+  size = chosen.list.size.with_commas()
+  extent = if chosen.is_sample {
+    "a sample of {size}, so the percentiles are estimates"
+  } else {
+    "all {size}"
+  }
+
+  """
+    Sources: {study.catalog.sources.size.with_commas()}
+    Scenarios: {counts.join(", ")}
+    Combinations of alternatives: {extent}
+
+    """
+}
+
+// Returns a row for each run that wasn't used in full.
+fn gap_rows(study: Study, unexpected: [Text]) -> List<List<Text>> {
+  var rows = List<List<Text>>()
+  for at, run in study.runs {
+    if run.status() == :used { continue }
+    rows.push([study.catalog.scenarios[at].name, run.status().label, run.reason])
+  }
+
+  for name in unexpected { rows.push([name, "unexpected", "it isn't in scenarios.csv"]) }
+  rows
+}
+
+fn gap_table(rows: [List<Text>]) -> Text {
+  var listing = unicode.format_table(rows.first_items(shown_runs), [])
+  if rows.size > shown_runs {
+    listing += "and {(rows.size - shown_runs).with_commas()} more, which runs.csv lists\n"
+  }
+
+  "Runs to look into\n{listing}"
+}
+
+fn heading(town: TownResult) -> Text {
+  title = "== {printf.replace_control_chars(town.name)} ==\n"
+  if town.missing == 0 { return title }
+  count = town.missing.with_noun("scenario has", "scenarios have")
+  "{title}{count} no height here, so a range shows all that a figure could be.\n"
+}
+
+fn height_table(town: TownResult) -> Text {
+  rows = town.rarities.map(
+    rarity => [years_text(rarity.years)] + spread_cells(rarity.level, level_range)
+  )
+  spread_table("Height in meters, by rarity", "once in", rows)
+}
+
+fn chance_table(town: TownResult) -> Text {
+  rows = town.curve.map(
+    point => ["{meters_text(point.height)} m"] + spread_cells(point.rate, chance_range)
+  )
+  spread_table("Yearly chance of exceeding a height", "height", rows)
+}
+
+fn ranking_table(town: TownResult) -> Text {
+  var rows: List<List<Text>> = [["once in", "reaching", "largest shares"]]
+  for rarity in town.rarities {
+    height = "{meters_text(rarity.ranked_at)} m"
+    rows.push([years_text(rarity.years), height, leading_sources(rarity.ranking)])
+  }
+
+  "Sources responsible\n{unicode.format_table(rows, [:right, :right])}"
+}
+
+fn leading_sources(ranking: [Contribution]) -> Text {
+  if ranking.is_empty() { return "none" }
+  var parts = ranking.first_items(shown_sources).map(
+    each => "{each.source} {range(percent_text(each.share.at_least), percent_text(each.share.at_most))}"
+  )
+  if ranking.size > shown_sources { parts.push("and {ranking.size - shown_sources} more") }
+  parts.join(", ")
+}
+
+fn spread_table(title: Str, first_column: Str, rows: [List<Text>]) -> Text {
+  header: List<Text> = [first_column] + shown_statistics
+  alignments = List.filled(header.size, unicode.Align.right)
+  "{title}\n{unicode.format_table([header] + rows, alignments)}"
+}
+
+fn spread_cells(figure: Bounds<Spread>, cell: fn(Int, Int) -> Text) -> List<Text> {
+  least = figure.at_least.values()
+  most = figure.at_most.values()
+  var cells = List<Text>()
+  for at, label in spread.labels() {
+    if shown_statistics.has(label) { cells.push(cell(least[at], most[at])) }
+  }
+
+  cells
+}
+
+fn range(low: Str, high: Str) -> Text {
+  if low == high { low } else { "{low} to {high}" }
+}
+
+fn level_range(low: Level, high: Level) -> Text {
+  if high == unbounded { return "{meters_text(low)} or more" }
+  range(meters_text(low), meters_text(high))
+}
+
+fn chance_range(low: Rate, high: Rate) -> Text { range(chance_text(low), chance_text(high)) }
+
+fn chance_text(rate: Rate) -> Text {
+  if rate == 0 { "0" } else { printf.format_double(yearly_chance(rate), 'e', 2) }
+}
+
+fn percent_text(share: Fraction) -> Text {
+  percent = (to_float(share) * 100.0).to_fixed(0)
+  if share > 0 and percent == "0" { "<1%" } else { "{percent}%" }
+}
+
+fn years_text(years: Int) -> Text { years.with_noun("year", "years") }
