@@ -161,3 +161,37 @@ test "results that can't be saved end with 3" with scenarios {
     expect result.stderr.starts_with("coastal-hazard: can't save the results: taken")
   })
 }
+
+// Returns the result files that depend on the options, or none for each one that isn't there.
+fn saved_results() -> List<Text?> {
+  ["curves.csv", "heights.csv", "ranking.csv", "report.txt"].map(name => read_file("out/{name}"))
+}
+
+test "whatever fails, the results of two commands are never mixed" with scenarios {
+  with_study(() => {
+    command = "study out --heights 2 --periods 500"
+    expect run_command(command).exit_code == 0
+    later = saved_results()
+    expect run_command("study out --heights 1 --periods 100").exit_code == 0
+    earlier = saved_results()
+
+    var exit_code = 0
+    simulate(() => { exit_code = run_command(command).exit_code })
+    left = saved_results()
+    if exit_code == 0 { expect left == later }
+
+    // A run that can't be read gives results of its own, so the new files needn't be `later`.
+    kept = left.filter(file => file is not none)
+    expect kept.count(file => earlier.has(file)) is 0 or kept.all(file => earlier.has(file))
+  })
+}
+
+test "a run that the disk can't read is missing" with scenarios {
+  with_study(() => {
+    simulate(replay: "error(Fs.read, 4, failed(other))", () => {
+      expect run_command("study out").exit_code == 1
+    })
+
+    expect rows_of("runs.csv")[0] == "near/all,Near,missing,the system reported an error"
+  })
+}
