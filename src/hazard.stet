@@ -1,7 +1,9 @@
 // A town's hazard: a curve for each alternative of each source. The alternatives of a source are
 // rivals, so they're averaged or chosen among. Sources are independent, so they're added.
-import ./curve { Curve, Level, Term, level_at }
-import ./units { Fraction, Height, Rate, ReturnPeriod, once_in }
+part proofs/hazard
+
+import ./curve { Curve, Level, Term, is_no_higher, level_at, rate_above, unbounded }
+import ./units { Fraction, Height, Rate, ReturnPeriod, max_height, once_in }
 
 pub type Weight = Fraction where it > 0
 
@@ -19,16 +21,47 @@ data Rival { weight: Weight, curve: Curve }
 // The curves of one source's alternatives.
 pub type SourceHazard { rivals: List<Rival> } where rivals.size > 0
 
+// Whether each rival has its own alternative's weight, and the rates of just its scenarios.
+pub spec fn SourceHazard.is_for(self, source: Source, levels: [Level]) -> Bool {
+  @rivals.size == source.alternatives.size and every at in 0..@rivals.size {
+    @rivals[at].weight == source.alternatives[at].weight and every height in 0..=max_height {
+      @rivals[at].curve.above(height) == rate_above(source.alternatives[at].terms, levels, height)
+    }
+  }
+}
+
 pub fn SourceHazard.new(source: Source, levels: [Level]) -> SourceHazard {
+  claim result.is_for(source, levels)
+
   rivals =
     source.alternatives.map(each => Rival { weight: each.weight, curve: Curve(each.terms, levels) })
   SourceHazard { rivals }
 }
 
+spec fn total_weight(rivals: [Rival]) -> Int { rivals.sum(rival => rival.weight) }
+
+spec fn weighted_rates(rivals: [Rival], height: Height) -> Int {
+  rivals.sum(rival => rival.weight * rival.curve.above(height))
+}
+
+pub spec fn SourceHazard.mean(self, height: Height) -> Int {
+  weighted_rates(@rivals, height).ceil_div(total_weight(@rivals))
+}
+
 // Returns the weighted mean of the alternatives' rates of exceeding `height`, rounded up.
 pub fn SourceHazard.mean_above(self, height: Height) -> Rate {
+  claim result == @mean(height)
+
+  // Rivals are never added: together they count for no more than one of them does alone.
+  claim any rival in @rivals { result <= rival.curve.above(height) }
+  claim any rival in @rivals { result >= rival.curve.above(height) }
+
+  proof mean_is_between(@rivals, height)
   var weighted: i128 = 0, total: i128 = 0
-  for rival in @rivals {
+  for at, rival in @rivals {
+    invariant weighted == weighted_rates(@rivals[..at], height)
+      and total == total_weight(@rivals[..at])
+
     weighted += i128(rival.weight) * rival.curve.above(height)
     total += rival.weight
   }
@@ -38,31 +71,149 @@ pub fn SourceHazard.mean_above(self, height: Height) -> Rate {
 
 pub type Hazard { pub readonly sources: List<SourceHazard> }
 
+pub spec fn Hazard.is_for(self, sources: [Source], levels: [Level]) -> Bool {
+  @sources.size == sources.size
+    and every at in 0..sources.size { @sources[at].is_for(sources[at], levels) }
+}
+
 // `levels` has the level that each scenario reaches at the town.
 pub fn Hazard.new(sources: [Source], levels: [Level]) -> Hazard {
+  claim result.is_for(sources, levels)
+
   Hazard { sources: sources.map(source => SourceHazard(source, levels)) }
 }
 
+pub spec fn Hazard.mean(self, height: Height) -> Int { @sources.sum(source => source.mean(height)) }
+
 // Returns the mean yearly rate of exceeding `height`.
 pub fn Hazard.mean_above(self, height: Height) -> Rate {
-  @sources.sum(source => source.mean_above(height))
+  claim result == @mean(height)
+
+  var rate: Rate = 0
+  for at, source in @sources {
+    invariant rate == @sources[..at].sum(each => each.mean(height))
+
+    rate += source.mean_above(height)
+  }
+
+  rate
+}
+
+// Whether the mean curve reaches `level` once in `years`, and exceeds it less often.
+pub spec fn Hazard.is_mean_level(self, years: ReturnPeriod, level: Level) -> Bool {
+  (level == 0 or @mean(level - 1) >= once_in(years))
+    and (level == unbounded or @mean(level) < once_in(years))
 }
 
 // Returns the greatest level that the mean curve reaches at least once in `years`.
 pub fn Hazard.mean_level(self, years: ReturnPeriod) -> Level {
+  claim @is_mean_level(years, result)
+
   level_at(once_in(years), height => @mean_above(height))
+}
+
+// The rate of a source's alternative, if it has one at `pick`.
+pub spec fn SourceHazard.picked(self, pick: Int, height: Height) -> Int {
+  if @rivals.get(pick) is some(rival) { rival.curve.above(height) } else { 0 }
+}
+
+// The sum, over the sources, of the rate of one alternative from each.
+pub spec fn Hazard.picked(self, picks: [Size], height: Height) -> Int {
+  range_list(0, min(@sources.size, picks.size)).sum(at => @sources[at].picked(picks[at], height))
 }
 
 // Returns the yearly rate of exceeding `height` if each source's alternative is the one in `picks`.
 pub fn Hazard.picked_above(self, picks: [Size], height: Height) -> Rate {
   require picks.size == @sources.size
+  claim result == @picked(picks, height)
 
   var rate: Rate = 0
-  for at, source in @sources { rate += source.rivals[picks[at]].curve.above(height) }
+  for at, source in @sources {
+    invariant rate == range_list(0, at).sum(done => @sources[done].picked(picks[done], height))
+
+    rate += source.rivals[picks[at]].curve.above(height)
+  }
+
   rate
+}
+
+pub spec fn Hazard.is_picked_level(self, picks: [Size], years: ReturnPeriod, level: Level) -> Bool {
+  (level == 0 or @picked(picks, level - 1) >= once_in(years))
+    and (level == unbounded or @picked(picks, level) < once_in(years))
 }
 
 // Returns the greatest level that those alternatives reach at least once in `years`.
 pub fn Hazard.picked_level(self, picks: [Size], years: ReturnPeriod) -> Level {
+  claim @is_picked_level(picks, years, result)
+
   level_at(once_in(years), height => @picked_above(picks, height))
+}
+
+// Whether no rate at `height` is above the same rate of `other` at `other_height`.
+pub spec fn Hazard.is_below(self, height: Height, other: Hazard, other_height: Height) -> Bool {
+  @mean(height) <= other.mean(other_height)
+    and every picks: List<Size> { @picked(picks, height) <= other.picked(picks, other_height) }
+}
+
+// No rate rises with the height, and none falls when a scenario's water is higher.
+pub proof fn rates_are_ordered(
+  sources: [Source],
+  a: Hazard,
+  less: [Level],
+  high: Height,
+  b: Hazard,
+  more: [Level],
+  low: Height,
+) {
+  require a.is_for(sources, less), b.is_for(sources, more), is_no_higher(less, more), low <= high
+  claim a.is_below(high, b, low)
+
+  prove every at in 0..sources.size {
+    a.sources[at].mean(high) <= b.sources[at].mean(low) and every pick: Int {
+      a.sources[at].picked(pick, high) <= b.sources[at].picked(pick, low)
+    }
+  } by {
+    source_is_ordered(sources[at], a.sources[at], less, high, b.sources[at], more, low)
+  }
+}
+
+// A height never falls when the period is longer, or when a scenario's water is higher.
+pub proof fn mean_levels_are_ordered(
+  sources: [Source],
+  a: Hazard,
+  less: [Level],
+  short: ReturnPeriod,
+  b: Hazard,
+  more: [Level],
+  long: ReturnPeriod,
+  x: Level,
+  y: Level,
+) {
+  require a.is_for(sources, less), b.is_for(sources, more), is_no_higher(less, more), short <= long
+  require a.is_mean_level(short, x), b.is_mean_level(long, y)
+  claim x <= y
+
+  units.longer_is_rarer(short, long)
+  if x > y { rates_are_ordered(sources, a, less, x - 1, b, more, y) }
+}
+
+// The same holds for each combination of alternatives.
+pub proof fn picked_levels_are_ordered(
+  sources: [Source],
+  picks: List<Size>,
+  a: Hazard,
+  less: [Level],
+  short: ReturnPeriod,
+  b: Hazard,
+  more: [Level],
+  long: ReturnPeriod,
+  x: Level,
+  y: Level,
+) {
+  require a.is_for(sources, less), b.is_for(sources, more), is_no_higher(less, more), short <= long
+  require a.is_picked_level(picks, short, x), b.is_picked_level(picks, long, y)
+  claim x <= y
+
+  units.longer_is_rarer(short, long)
+  if x > y { rates_are_ordered(sources, a, less, x - 1, b, more, y) }
 }

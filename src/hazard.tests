@@ -1,4 +1,3 @@
-import ./curve { unbounded }
 import ./units { one, read_fraction }
 
 fn fraction(text: Str) -> Fraction { read_fraction(text) else panic("that's a fraction") }

@@ -64,6 +64,11 @@ pub fn once_in(years: ReturnPeriod) -> Rate {
   exact - exact / 1_000_000_000
 }
 
+pub proof fn longer_is_rarer(short: ReturnPeriod, long: ReturnPeriod) {
+  require short <= long
+  claim once_in(long) <= once_in(short)
+}
+
 pub fn to_float(parts: Int) -> F64 { F64(parts) / F64(one) }
 
 // Returns the chance of at least one event in a year, if events are independent of each other.

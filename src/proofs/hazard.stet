@@ -1,0 +1,68 @@
+// Lemmas for the claims in hazard.stet.
+part of hazard
+
+proof fn weighted_is_between(rivals: [Rival], height: Height) {
+  require rivals.size > 0
+  claim total_weight(rivals) > 0
+  claim any rival in rivals {
+    weighted_rates(rivals, height) <= rival.curve.above(height) * total_weight(rivals)
+  }
+
+  claim any rival in rivals {
+    weighted_rates(rivals, height) >= rival.curve.above(height) * total_weight(rivals)
+  }
+
+  if rivals.size > 1 { weighted_is_between(rivals[..rivals.size - 1], height) }
+}
+
+proof fn mean_is_between(rivals: [Rival], height: Height) {
+  require rivals.size > 0
+  claim total_weight(rivals) > 0
+  claim any rival in rivals {
+    weighted_rates(rivals, height).ceil_div(total_weight(rivals)) <= rival.curve.above(height)
+  }
+
+  claim any rival in rivals {
+    weighted_rates(rivals, height).ceil_div(total_weight(rivals)) >= rival.curve.above(height)
+  }
+
+  weighted_is_between(rivals, height)
+}
+
+spec fn are_below(a: [Rival], high: Height, b: [Rival], low: Height) -> Bool {
+  a.size == b.size and every at in 0..a.size {
+    a[at].weight == b[at].weight and a[at].curve.above(high) <= b[at].curve.above(low)
+  }
+}
+
+proof fn weighted_is_ordered(a: [Rival], high: Height, b: [Rival], low: Height) {
+  require are_below(a, high, b, low)
+  claim total_weight(a) == total_weight(b)
+  claim weighted_rates(a, high) <= weighted_rates(b, low)
+
+  if a.size > 0 {
+    weighted_is_ordered(a[..a.size - 1], high, b[..b.size - 1], low)
+  }
+}
+
+proof fn source_is_ordered(
+  source: Source,
+  a: SourceHazard,
+  less: [Level],
+  high: Height,
+  b: SourceHazard,
+  more: [Level],
+  low: Height,
+) {
+  require a.is_for(source, less), b.is_for(source, more), is_no_higher(less, more), low <= high
+  claim a.mean(high) <= b.mean(low)
+  claim every pick: Int { a.picked(pick, high) <= b.picked(pick, low) }
+
+  prove every at in 0..a.rivals.size {
+    a.rivals[at].curve.above(high) <= b.rivals[at].curve.above(low)
+  } by {
+    curve.rate_is_ordered(source.alternatives[at].terms, less, high, more, low)
+  }
+
+  weighted_is_ordered(a.rivals, high, b.rivals, low)
+}
