@@ -1,6 +1,9 @@
 // The mean of a figure, and its spread among the combinations of alternatives.
+part proofs/spread
+
 import ./combinations { Combination }
-import ./hazard { Hazard, Weight }
+import ./curve { Level, is_no_higher }
+import ./hazard { Hazard, Source, Weight }
 import ./units { Height, ReturnPeriod }
 
 pub type Percent = Int where 0 < it < 100
@@ -38,7 +41,21 @@ pub fn of_level(hazard: Hazard, combinations: [Combination], years: ReturnPeriod
 
 data Outcome { weight: Weight, value: Int }
 
+spec fn weight_up_to(outcomes: [Outcome], value: Int) -> Int {
+  outcomes.sum(outcome => if outcome.value <= value { outcome.weight } else { 0 })
+}
+
+// Whether `percent` of the weight is used up at `value`, and not before.
+spec fn is_percentile(outcomes: [Outcome], percent: Percent, value: Int) -> Bool {
+  total = outcomes.sum(outcome => outcome.weight)
+  limit = total * percent / 100 + total / 1_000_000_000
+  weight_up_to(outcomes, value - 1) <= limit < weight_up_to(outcomes, value)
+}
+
 fn percentiles(take outcomes: List<Outcome>) -> List<Int> {
+  claim result.size == percents.size
+  claim every at in 0..percents.size { is_percentile(old outcomes, percents[at], result[at]) }
+
   total = outcomes.sum(outcome => outcome.weight)
   outcomes.sort_by_int(outcome => outcome.value)
   percents.map(percent => first_past(outcomes, weight_below(total, percent)))
@@ -52,11 +69,83 @@ fn weight_below(total: Int, percent: Percent) -> Int {
 
 // Returns the first value at which the weights so far add up to more than `limit`.
 fn first_past(sorted: [Outcome], limit: Int) -> Int {
+  proved require limit >= 0
+  proved require every i in 0..sorted.size {
+    every j in i..sorted.size { sorted[i].value <= sorted[j].value }
+  }
+
+  claim weight_up_to(sorted, result - 1) <= limit < weight_up_to(sorted, result)
+
   var so_far = 0
-  for outcome in sorted {
+  for at, outcome in sorted {
+    invariant so_far == sorted[..at].sum(each => each.weight) and so_far <= limit
+
     so_far += outcome.weight
     if so_far > limit { return outcome.value }
   }
 
   panic("a percentile leaves some of the weight above it")
+}
+
+pub spec fn Spread.is_below(self, other: Spread) -> Bool {
+  @mean <= other.mean
+    and @percentiles.size == other.percentiles.size
+    and every at in 0..@percentiles.size { @percentiles[at] <= other.percentiles[at] }
+}
+
+// No mean or percentile of a rate rises with the height, or falls when some water is higher.
+pub proof fn rates_are_ordered(
+  sources: [Source],
+  combinations: [Combination],
+  a: Hazard,
+  less: [Level],
+  high: Height,
+  b: Hazard,
+  more: [Level],
+  low: Height,
+) {
+  require a.is_for(sources, less), b.is_for(sources, more), is_no_higher(less, more), low <= high
+  claim if of_rate(a, combinations, high) returns x and of_rate(b, combinations, low) returns y {
+    x.is_below(y)
+  }
+
+  hazard.rates_are_ordered(sources, a, less, high, b, more, low)
+}
+
+// No mean or percentile of a height falls with a longer period, or when some water is higher.
+pub proof fn levels_are_ordered(
+  sources: [Source],
+  combinations: [Combination],
+  a: Hazard,
+  less: [Level],
+  short: ReturnPeriod,
+  b: Hazard,
+  more: [Level],
+  long: ReturnPeriod,
+) {
+  require a.is_for(sources, less), b.is_for(sources, more), is_no_higher(less, more), short <= long
+  claim if of_level(a, combinations, short) returns x
+      and of_level(b, combinations, long) returns y {
+    x.is_below(y)
+  }
+
+  prove every x: Level {
+    every y: Level {
+      if a.is_mean_level(short, x) and b.is_mean_level(long, y) { x <= y }
+    }
+  } by {
+    hazard.mean_levels_are_ordered(sources, a, less, short, b, more, long, x, y)
+  }
+
+  prove every each in combinations {
+    every x: Level {
+      every y: Level {
+        if a.is_picked_level(each.picks, short, x) and b.is_picked_level(each.picks, long, y) {
+          x <= y
+        }
+      }
+    }
+  } by {
+    hazard.picked_levels_are_ordered(sources, each.picks, a, less, short, b, more, long, x, y)
+  }
 }
