@@ -1,12 +1,12 @@
 // coastal-hazard STUDY OUT
 //
-// Reads the study in the folder STUDY, and saves its results in the folder OUT, and prints a
-// report.
+// Reads the study in the folder STUDY, saves its results in the folder OUT, and prints a report.
 import cli
 import io
 import system
 import ./assessment
 import ./combinations
+import ./ledger
 import ./loading { BadFile }
 import ./options { Options }
 import ./report
@@ -41,12 +41,12 @@ fn run(given: Options) -> Ending {
   out = given.out.path()
   study = loading.load(folder) catch BadFile(bad) { fail bad_input("{bad.name}: {bad.problem}") }
   if io.is_within(out, "{folder}/runs") { fail bad_input("OUT can't be inside the study's runs/") }
-  unexpected = loading.unexpected_runs(folder, study.catalog.scenarios)
+  entries = ledger.entries(study, loading.unexpected_runs(folder, study.catalog.scenarios))
   chosen = combinations.choose(study.catalog.sources, given.combinations)
   towns = assessment.assess(study, chosen.list, given.questions())
-  summary = report.text(study, unexpected, chosen, towns)
+  summary = report.text(entries, chosen, towns)
   files = [
-    ResultFile { name: "runs.csv", contents: tables.runs_csv(study, unexpected) },
+    ResultFile { name: "runs.csv", contents: tables.runs_csv(entries) },
     ResultFile { name: "curves.csv", contents: tables.curves_csv(towns) },
     ResultFile { name: "heights.csv", contents: tables.heights_csv(towns) },
     ResultFile { name: "ranking.csv", contents: tables.ranking_csv(towns) },

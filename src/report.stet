@@ -1,9 +1,10 @@
 // Writes the results for a person to read. The CSV files have more digits, rows and columns.
 import printf
 import unicode
-import ./assessment { Study, TownResult }
+import ./assessment { TownResult }
 import ./combinations { Combinations }
 import ./curve { Level, unbounded }
+import ./ledger { Entry }
 import ./ranking { Contribution }
 import ./runs { Bounds, Status }
 import ./spread { Spread }
@@ -13,9 +14,9 @@ const shown_statistics: List<Text> = ["mean", "p5", "p50", "p95"]
 const shown_sources = 3
 const shown_runs = 20
 
-pub fn text(study: Study, unexpected: [Text], chosen: Combinations, towns: [TownResult]) -> Text {
-  var sections: List<Text> = [overview(study, chosen)]
-  gaps = gap_rows(study, unexpected)
+pub fn text(entries: [Entry], chosen: Combinations, towns: [TownResult]) -> Text {
+  var sections: List<Text> = [overview(entries, chosen)]
+  gaps = entries.filter(entry => entry.status != :used)
   if not gaps.is_empty() { sections.push(gap_table(gaps)) }
   for town in towns {
     sections.append([heading(town), height_table(town), ranking_table(town), chance_table(town)])
@@ -24,9 +25,9 @@ pub fn text(study: Study, unexpected: [Text], chosen: Combinations, towns: [Town
   sections.join("\n")
 }
 
-fn overview(study: Study, chosen: Combinations) -> Text {
+fn overview(entries: [Entry], chosen: Combinations) -> Text {
   counts = Status.all.map(
-    status => "{study.runs.count(run => run.status() == status).with_commas()} {status.label}"
+    status => "{entries.count(entry => entry.status == status).with_commas()} {status.label}"
   )
   size = chosen.list.size.with_commas()
   extent = if chosen.is_sample {
@@ -36,29 +37,18 @@ fn overview(study: Study, chosen: Combinations) -> Text {
   }
 
   """
-    Sources: {study.catalog.sources.size.with_commas()}
-    Scenarios: {counts.join(", ")}
+    Runs: {counts.join(", ")}
     Combinations of alternatives: {extent}
 
     """
 }
 
-// Returns a row for each run that wasn't used in full.
-fn gap_rows(study: Study, unexpected: [Text]) -> List<List<Text>> {
-  var rows = List<List<Text>>()
-  for at, run in study.runs {
-    if run.status() == :used { continue }
-    rows.push([study.catalog.scenarios[at].name, run.status().label, run.reason])
-  }
-
-  for name in unexpected { rows.push([name, "unexpected", "it isn't in scenarios.csv"]) }
-  rows
-}
-
-fn gap_table(rows: [List<Text>]) -> Text {
-  var listing = unicode.format_table(rows.first_items(shown_runs), [])
-  if rows.size > shown_runs {
-    listing += "and {(rows.size - shown_runs).with_commas()} more, which runs.csv lists\n"
+fn gap_table(gaps: [Entry]) -> Text {
+  rows: List<List<Text>> =
+    gaps.first_items(shown_runs).map(gap => [gap.scenario, gap.status.label, gap.reason])
+  var listing = unicode.format_table(rows, [])
+  if gaps.size > shown_runs {
+    listing += "and {(gaps.size - shown_runs).with_commas()} more, which runs.csv lists\n"
   }
 
   "Runs to look into\n{listing}"
@@ -67,8 +57,8 @@ fn gap_table(rows: [List<Text>]) -> Text {
 fn heading(town: TownResult) -> Text {
   title = "== {printf.replace_control_chars(town.name)} ==\n"
   if town.missing == 0 { return title }
-  count = town.missing.with_noun("scenario has", "scenarios have")
-  "{title}{count} no height here, so a range shows all that a figure could be.\n"
+  count = town.missing.with_noun("scenario lacks", "scenarios lack")
+  "{title}{count} a height here, so a range shows all that a figure could be.\n"
 }
 
 fn height_table(town: TownResult) -> Text {

@@ -22,6 +22,12 @@ test "only the leading sources are named, and a small share isn't shown as none"
 }
 
 test "a long list of missing runs is cut short, and says so" {
-  rows: List<List<Text>> = List.filled_by(23, n => ["run{n}"])
-  expect gap_table(rows).ends_with("run19\nand 3 more, which runs.csv lists\n")
+  gaps = List.filled_by(23, n => Entry {
+    scenario: "run{n}",
+    source: "A",
+    status: :missing,
+    reason: "lost",
+  })
+
+  expect gap_table(gaps).ends_with("run19  missing  lost\nand 3 more, which runs.csv lists\n")
 }

@@ -13,7 +13,20 @@ pub type Bound = at_least | at_most
 pub data Bounds<T> { at_least: T, at_most: T }
 
 pub fn Peak.level(self, bound: Bound) -> Level {
+  // A height that's missing is never taken for calm water, nor for any other height.
+  claim if @is_complete or bound == :at_least {
+    result == @known
+  } else {
+    result > units.max_height
+  }
+
   if bound is :at_most and not @is_complete { unbounded } else { @known }
+}
+
+// Whatever a missing height really was, it's between the bounds.
+pub proof fn truth_is_between(peak: Peak, truth: Height) {
+  require if peak.is_complete { truth == peak.known } else { truth >= peak.known }
+  claim peak.level(:at_least) <= truth <= peak.level(:at_most)
 }
 
 // `peaks` has one for each town. `reason` says why some are incomplete, and is otherwise empty.
@@ -23,6 +36,7 @@ pub table Status | label: Str {
   used           | "used"
   partly_missing | "partly missing"
   missing        | "missing"
+  unexpected     | "unexpected"
 }
 
 pub fn Run.status(self) -> Status {
@@ -37,6 +51,8 @@ pub fn Run.status(self) -> Status {
 
 // Returns a run that says nothing about any town.
 pub fn missing(towns: Towns, reason: Str) -> Run {
+  claim result.peaks.size == towns.list.size and result.peaks.all(peak => not peak.is_complete)
+
   Run { peaks: List.filled(towns.list.size, Peak { known: 0, is_complete: false }), reason }
 }
 
@@ -74,6 +90,10 @@ fn read_heights(bytes: [u8], points: Map<Text, Size>) -> List<Height?> {
 
 // A town's height is that of its highest point.
 fn peak_at(town: Town, heights: [Height?]) -> Peak {
+  claim result.is_complete == town.points.all(point => heights[point] is not none)
+  claim every point in town.points { (heights[point] else 0) <= result.known }
+  claim result.known == 0 or any point in town.points { heights[point] == result.known }
+
   var peak = Peak { known: 0, is_complete: true }
   for point in town.points {
     match heights[point] {

@@ -1,8 +1,9 @@
 // Writes the results as CSV.
 import csv
 import printf
-import ./assessment { Study, TownResult }
+import ./assessment { TownResult }
 import ./curve { Level, unbounded }
+import ./ledger { Entry }
 import ./runs { Bounds }
 import ./spread { Spread }
 import ./units { meters_text, to_float, yearly_chance }
@@ -16,16 +17,10 @@ fn writer_with(header: [Text]) -> csv.Writer {
 // Without a byte-order mark, Excel in Japan reads a file as Shift JIS.
 fn finish(take writer: csv.Writer) -> Text { "\u{feff}{writer.take_text()}" }
 
-// Lists every expected scenario, and then the runs that nothing expected.
-pub fn runs_csv(study: Study, unexpected: [Text]) -> Text {
+pub fn runs_csv(entries: [Entry]) -> Text {
   var writer = writer_with(["scenario", "source", "status", "reason"])
-  for at, scenario in study.catalog.scenarios {
-    run = study.runs[at]
-    writer.write_row([scenario.name, scenario.source, run.status().label, run.reason])
-  }
-
-  for name in unexpected {
-    writer.write_row([name, "", "unexpected", "it isn't in scenarios.csv"])
+  for entry in entries {
+    writer.write_row([entry.scenario, entry.source, entry.status.label, entry.reason])
   }
 
   finish(writer)

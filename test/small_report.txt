@@ -1,5 +1,4 @@
-Sources: 2
-Scenarios: 2 used, 1 partly missing, 0 missing
+Runs: 2 used, 1 partly missing, 0 missing, 0 unexpected
 Combinations of alternatives: all 2
 
 Runs to look into
@@ -23,7 +22,7 @@ height      mean        p5       p50       p95
 5.00 m  1.50e-03         0  2.00e-03  2.00e-03
 
 == Kuji ==
-1 scenario has no height here, so a range shows all that a figure could be.
+1 scenario lacks a height here, so a range shows all that a figure could be.
 
 Height in meters, by rarity
     once in          mean    p5           p50           p95
