@@ -33,6 +33,14 @@ fn save_results(out: Path, files: [ResultFile]) {
   for file in files { io.save("{out}/{file.name}", file.contents) }
 }
 
+fn print_report(text: Str) {
+  io.write_stdout(text) catch error {
+    // The report has been saved, so a reader such as `head` is welcome to stop early.
+    if error.reason is :closed { return }
+    fail Stop { ending: :output_failed, message: "can't print the report: {error.unquoted()}" }
+  }
+}
+
 fn bad_input(message: Str) -> Stop { Stop { ending: :bad_input, message } }
 
 // Fails with a Stop, or with an io.Error if the study can't be read.
@@ -57,7 +65,7 @@ fn run(given: Options) -> Ending {
     fail Stop { ending: :output_failed, message: "can't save the results: {error.unquoted()}" }
   }
 
-  Console.print(summary.trim_end())
+  print_report(summary)
   incomplete = study.runs.count(each => each.status() != :used)
   if incomplete == 0 { return :complete }
   io.print_error("coastal-hazard: missing runs: {incomplete} of {study.runs.size}. See runs.csv.")

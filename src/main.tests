@@ -1,6 +1,6 @@
 // These tests run the real main on a simulated machine.
 import server/scenarios {
-  CommandResult, check_concurrent, read_file, remove_file, run_command, write_file,
+  CommandResult, check_concurrent, read_file, remove_file, run_command, start_command, write_file,
 }
 
 const tree_file = """
@@ -159,6 +159,16 @@ test "results that can't be saved end with 3" with scenarios {
     result = run_command("study taken")
     expect result.exit_code == 3
     expect result.stderr.starts_with("coastal-hazard: can't save the results: taken")
+  })
+}
+
+test "a reader that stops early doesn't hide that runs are missing" with scenarios {
+  with_study(() => {
+    remove_file("study/runs/far.csv")
+    process = start_command("study out")
+    process.close_output()
+    expect process.wait_for_exit(1m) == 1
+    expect process.stderr().contains("missing runs: 1 of 3")
   })
 }
 

@@ -29,6 +29,11 @@ printf 'point,height\nP1,6.5\n' > study/runs/near/big.csv
 expect_exit 0 "$PROGRAM" study results
 expect_text results/runs.csv 'near/big,Near,used,'
 
+if [ -w /dev/full ]; then
+  expect_exit 3 sh -c '"$PROGRAM" study results > /dev/full'
+  expect_text err "can't print the report"
+fi
+
 # The results may go beside the study's own files.
 expect_exit 0 "$PROGRAM" study study
 
