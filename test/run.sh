@@ -37,7 +37,14 @@ fi
 # The results may go beside the study's own files.
 expect_exit 0 "$PROGRAM" study study
 
-# runs/ may be a link to another disk.
+# A link inside runs/ can't lead out of it.
+mv study/runs/near outside
+ln -s ../../outside study/runs/near
+expect_exit 1 "$PROGRAM" study results
+rm study/runs/near
+mv outside study/runs/near
+
+# runs/ itself may be a link to another disk.
 mv study/runs elsewhere
 ln -s ../elsewhere study/runs
 expect_exit 0 "$PROGRAM" study results
@@ -46,6 +53,10 @@ expect_exit 2 "$PROGRAM" study elsewhere/results
 # With no runs/ at all, every run is missing.
 rm study/runs
 expect_exit 1 "$PROGRAM" study results
+
+# This is the README's example.
+expect_exit 1 "$PROGRAM" "$(dirname "$0")/../example" results --periods 100,500,2500 --heights 1,3,10
+expect_text out '500 years  2.90 to 5.40  2.90  2.90 to 5.40  8.35 to 11.90'
 
 expect_exit 2 "$PROGRAM" nowhere results
 expect_text err 'no such file or folder'
