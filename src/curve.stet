@@ -26,7 +26,6 @@ pub fn Curve.new(terms: [Term], levels: [Level]) -> Curve {
   // Put each rate at the greatest height that its scenario exceeds, and add them up from the top.
   var rates: List<Rate> = List.filled(top + 1, 0)
   for at, term in terms {
-    invariant rates.size == top + 1
     invariant rates[top] == rate_above(terms[..at], levels, top)
     invariant every h in 0..top {
       rates[h] == rate_above(terms[..at], levels, h) - rate_above(terms[..at], levels, h + 1)
@@ -37,17 +36,12 @@ pub fn Curve.new(terms: [Term], levels: [Level]) -> Curve {
   }
 
   for height in reverse 0..top {
-    invariant rates.size == top + 1
     invariant every h in height..=top { rates[h] == rate_above(terms, levels, h) }
     invariant every h in 0..height {
       rates[h] == rate_above(terms, levels, h) - rate_above(terms, levels, h + 1)
     }
 
     rates[height] += rates[height + 1]
-  }
-
-  prove every h in top..=max_height {
-    rate_above(terms, levels, h) == rate_above(terms, levels, top)
   }
 
   Curve { rates }

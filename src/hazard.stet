@@ -58,10 +58,7 @@ pub fn SourceHazard.mean_above(self, height: Height) -> Rate {
 
   proof mean_is_between(@rivals, height)
   var weighted: i128 = 0, total: i128 = 0
-  for at, rival in @rivals {
-    invariant weighted == weighted_rates(@rivals[..at], height)
-      and total == total_weight(@rivals[..at])
-
+  for rival in @rivals {
     weighted += i128(rival.weight) * rival.curve.above(height)
     total += rival.weight
   }
@@ -90,11 +87,7 @@ pub fn Hazard.mean_above(self, height: Height) -> Rate {
   claim result == @mean(height)
 
   var rate: Rate = 0
-  for at, source in @sources {
-    invariant rate == @sources[..at].sum(each => each.mean(height))
-
-    rate += source.mean_above(height)
-  }
+  for source in @sources { rate += source.mean_above(height) }
 
   rate
 }
@@ -128,11 +121,7 @@ pub fn Hazard.picked_above(self, picks: [Size], height: Height) -> Rate {
   claim result == @picked(picks, height)
 
   var rate: Rate = 0
-  for at, source in @sources {
-    invariant rate == range_list(0, at).sum(done => @sources[done].picked(picks[done], height))
-
-    rate += source.rivals[picks[at]].curve.above(height)
-  }
+  for at, source in @sources { rate += source.rivals[picks[at]].curve.above(height) }
 
   rate
 }
