@@ -44,12 +44,12 @@ fn every_combination(sources: [Source]) -> List<Combination> {
   partial
 }
 
-// Draws a Latin hypercube, in which each alternative appears as often as its weight says.
+// Draws a Latin hypercube, in which each alternative appears about as often as its weight says.
 fn sample(sources: [Source], size: SampleSize) -> List<Combination> {
   var rng = random.new(seed)
   var drawn = List.filled(size, Combination { weight: 1, picks: [] })
   for source in sources {
-    var picks = picks_by_weight(source, size)
+    var picks = picks_by_weight(source, size, edit rng)
     rng.shuffle(edit picks)
     for at, pick in picks { drawn[at].picks.push(pick) }
   }
@@ -57,14 +57,19 @@ fn sample(sources: [Source], size: SampleSize) -> List<Combination> {
   drawn
 }
 
-// Shares out `size` picks among the source's alternatives, in order.
-fn picks_by_weight(source: Source, size: SampleSize) -> List<Size> {
+// Cuts the source's weight into `size` equal slices, and picks the alternative at a random place in
+// each. A fixed place would land on the same branch of every subtree, and never on a light one.
+fn picks_by_weight(source: Source, size: SampleSize, edit rng: random.Rng) -> List<Size> {
   total = source.total_weight()
-  var picks = List<Size>(), so_far = 0
-  for pick, alternative in source.alternatives {
-    so_far += alternative.weight
-    end = size.mul_div(so_far, total, :half_up) else panic("a share is at most the whole")
-    picks.grow_to(end, pick)
+  var picks = List<Size>(), pick: Size = 0, end: Int = source.alternatives[0].weight
+  for slice in 0..size {
+    place = (i128(slice) * total + rng.below(total)) / size
+    while end <= place {
+      pick += 1
+      end += source.alternatives[pick].weight
+    }
+
+    picks.push(pick)
   }
 
   picks
