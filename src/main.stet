@@ -24,11 +24,24 @@ data Stop { ending: Ending, message: Text }
 
 data ResultFile { name: Str, contents: Text }
 
-fn save_results(out: Path, files: [ResultFile]) {
+// One of the study's files may be a link into OUT. A link in OUT is harmless, since it's replaced.
+fn refuse_to_overwrite(study: Path, out: Path, files: [ResultFile]) {
+  paths: List<Path> = ["{study}/tree.csv", "{study}/scenarios.csv", "{study}/towns.csv"]
+  inputs = paths.filter_map(path => io.stat(path))
+  for entry in io.list(out) {
+    is_result = files.any(file => file.name == entry.name)
+    if is_result and inputs.any(input => input.is_same_file(entry.stat)) {
+      fail bad_input("the study reads OUT's {entry.name}, which the results would overwrite")
+    }
+  }
+}
+
+fn save_results(study: Path, out: Path, files: [ResultFile]) {
   io.make_folders(out)
 
   // Take turns with other runs, and clear the last one's files first, so that two are never mixed.
   _lock = io.lock("{out}/")
+  refuse_to_overwrite(study, out, files)
   for file in files { io.remove("{out}/{file.name}") }
   for file in files { io.save("{out}/{file.name}", file.contents) }
 }
@@ -61,7 +74,7 @@ fn run(given: Options) -> Ending {
     ResultFile { name: "report.txt", contents: summary },
   ]
 
-  save_results(out, files) catch error {
+  save_results(folder, out, files) catch io.Error(error) {
     fail Stop { ending: :output_failed, message: "can't save the results: {error.unquoted()}" }
   }
 

@@ -37,6 +37,23 @@ fi
 # The results may go beside the study's own files.
 expect_exit 0 "$PROGRAM" study study
 
+# An input that's a link to a result's name isn't overwritten.
+for input in tree scenarios towns; do
+  mv study/$input.csv results/ranking.csv
+  cp results/ranking.csv before
+  ln -s ../results/ranking.csv study/$input.csv
+  expect_exit 2 "$PROGRAM" study results
+  expect_text err "the study reads OUT's ranking.csv"
+  cmp before study/$input.csv
+  mv results/ranking.csv study/$input.csv
+done
+
+# A result's name that's a link to an input is replaced, and the input is left alone.
+ln -s ../study/towns.csv results/ranking.csv
+expect_exit 0 "$PROGRAM" study results
+cmp before study/towns.csv
+[ ! -s err ]
+
 # A link inside runs/ can't lead out of it.
 mv study/runs/near outside
 ln -s ../../outside study/runs/near
