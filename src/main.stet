@@ -12,6 +12,9 @@ import ./options { Options }
 import ./report
 import ./tables
 
+// Only `save_results` changes any file.
+claim never uses files except [files.read, save_results]
+
 table Ending    | code: u8 {
   complete      | 0
   runs_missing  | 1
@@ -37,6 +40,15 @@ fn refuse_to_overwrite(study: Path, out: Path, files: [ResultFile]) {
 }
 
 fn save_results(study: Path, out: Path, files: [ResultFile]) {
+  // Nothing is removed until the lock is held and the inputs are known to be safe, and nothing is
+  // saved until there has been a removal for every file.
+  claim before io.remove(_, _) { io.lock returned _ and refuse_to_overwrite returned _ }
+  claim before io.save(_, _, _) {
+    io.remove.calls.size == files.size and io.remove never failed
+  }
+
+  claim never uses files except [files.read, io.make_folders, io.lock, io.remove, io.save]
+
   io.make_folders(out)
 
   // Take turns with other runs, and clear the last one's files first, so that two are never mixed.

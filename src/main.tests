@@ -172,9 +172,10 @@ test "a reader that stops early doesn't hide that runs are missing" with scenari
   })
 }
 
-// Returns the result files that depend on the options, or none for each one that isn't there.
+// Returns the result files, or none for each one that isn't there.
 fn saved_results() -> List<Text?> {
-  ["curves.csv", "heights.csv", "ranking.csv", "report.txt"].map(name => read_file("out/{name}"))
+  names = ["runs.csv", "curves.csv", "heights.csv", "ranking.csv", "report.txt"]
+  names.map(name => read_file("out/{name}"))
 }
 
 test "whatever fails, the results of two commands are never mixed" with scenarios {
@@ -182,8 +183,12 @@ test "whatever fails, the results of two commands are never mixed" with scenario
     command = "study out --heights 2 --periods 500"
     expect run_command(command).exit_code == 0
     later = saved_results()
+
+    // The spare run makes runs.csv differ too.
+    write_file("study/runs/spare.csv", "")
     expect run_command("study out --heights 1 --periods 100").exit_code == 0
     earlier = saved_results()
+    remove_file("study/runs/spare.csv")
 
     var exit_code = 0
     simulate(() => { exit_code = run_command(command).exit_code })
