@@ -1,3 +1,4 @@
+import ./sketch { Sketch }
 import ./units { to_float }
 
 const trees_file = """
@@ -86,4 +87,35 @@ test "a wave that comes exactly once in a period still does after many weights a
   trees = tree.read_trees("source,branch,weight\nA,active,0.5\nA,quiet,0.5\n{leaves}")
   catalog = read_catalog("source,branch,scenario,rate\nA,active,a,1/50\nA,quiet,,0", trees)
   expect hazard.Hazard(catalog.sources, [500]).mean_level(100) == 500
+}
+
+// An alternative's weight and its rows, in an order that doesn't depend on the files'. The nudge
+// keeps a weight such as 1/1024 off the edge between two roundings.
+fn describe(weight: F64, rows: [(Text, F64)]) -> Text {
+  terms = rows.map(((name, rate)) => "{name}={rate.round_to(9)}").sorted()
+  "{(weight + 1e-13).round_to(9)}: {terms.join(" ")}"
+}
+
+test "in a tree of any shape, a leaf has its path's rows and the product of its weights" (
+  seed: u32,
+) {
+  study = Sketch(seed)
+  files = study.files()
+  catalog = read_catalog(files[1].1, tree.read_trees(files[0].1))
+  expect catalog.scenarios
+    == study.waves.map(wave => Scenario { name: wave.scenario, source: wave.fault })
+  expect catalog.sources.map(source => source.name) == study.faults.map(fault => fault.name)
+  for at, source in catalog.sources {
+    found = source.alternatives.map(
+      each => describe(
+        to_float(each.weight),
+        each.terms.map(term => (catalog.scenarios[term.scenario].name, to_float(term.rate))),
+      )
+    )
+
+    expected = study.faults[at].beliefs
+      .filter(each => each.weight > 0.0)
+      .map(each => describe(each.weight, each.quakes.map(quake => (quake.scenario, quake.rate()))))
+    expect found.sorted() == expected.sorted()
+  }
 }
