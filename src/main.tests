@@ -2,6 +2,9 @@
 import server/scenarios {
   CommandResult, check_concurrent, read_file, remove_file, run_command, start_command, write_file,
 }
+import ./expected
+import ./results
+import ./sketch { Sketch }
 
 const tree_file = """
   source,branch,weight
@@ -208,5 +211,37 @@ test "a run that the disk can't read is missing" with scenarios {
     })
 
     expect rows_of("runs.csv")[0] == "near/all,Near,missing,the system reported an error"
+  })
+}
+
+// Puts a made-up study in `folder`, runs the command on it, and checks its exit code.
+fn run_sketch(study: Sketch, folder: Str) -> CommandResult {
+  for (name, contents) in study.files() { write_file("{folder}/{name}", contents) }
+  result = run_command("{folder} out {results.options}")
+  is_complete = study.waves.all(wave => expected.status(wave, study.places) == "used")
+  expect result.exit_code == if is_complete { 0 } else { 1 }
+  result
+}
+
+test "a generated study's saved files say what the model does" (seed: u32) with scenarios {
+  scenarios.run(main, autostart: false, () => {
+    study = Sketch(seed)
+    _ = run_sketch(study, "study")
+    results.check_files(study)
+  })
+}
+
+test "what the damaged runs would have shown is between the saved bounds" (seed: u32)
+    with scenarios {
+  scenarios.run(main, autostart: false, () => {
+    study = Sketch(seed)
+    _ = run_sketch(study.undamaged(), "whole")
+    truths = results.curve_rows() + results.height_rows()
+    _ = run_sketch(study, "damaged")
+    bounds = results.curve_rows() + results.height_rows()
+    expect bounds.map(row => row.0) == truths.map(row => row.0)
+    for at, (_, truth) in truths {
+      expect truth.least == truth.most and bounds[at].1.least <= truth.least <= bounds[at].1.most
+    }
   })
 }

@@ -30,3 +30,17 @@ test "a source whose run is missing keeps its place, and makes every share uncer
     == [("C", 0, 60), ("B", 30, 75), ("A", 10, 25)]
   expect ranking_of([0, 0, 0], [0, 0, unbounded]) == [("C", 0, 100)]
 }
+
+test "a tie goes to the source that surely contributes more, and then to the first" {
+  sources = [("A", 0), ("B", 1), ("C", 2), ("D", 3)].map(((name, scenario)) => Source {
+    name,
+    alternatives: [Alternative { weight: one, terms: [Term { scenario, rate: 5 }] }],
+  })
+
+  hazard = Bounds {
+    at_least: Hazard(sources, [0, 200, 0, 900]),
+    at_most: Hazard(sources, [unbounded, 200, unbounded, 900]),
+  }
+
+  expect rank(sources, hazard, 100).map(each => each.source).join("") == "BDAC"
+}

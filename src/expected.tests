@@ -1,0 +1,137 @@
+// Works out what a made-up study's results should say, slowly and from the words of README.md and
+// NOTES.md. It calls none of the program's code.
+import ./sketch { Belief, Fault, Place, Sketch, Wave }
+
+// A figure's least and most. Heights are in meters.
+pub data Range { least: F64, most: F64 }
+
+pub const statistics: List<Text> = ["mean", "p5", "p16", "p50", "p84", "p95"]
+
+// Ties are to within this.
+const billionth = 1e-9
+
+fn Wave.gives(self, point: Size) -> Bool { @fate is :saved and @readings[point] is :given }
+
+fn Wave.known_meters(self, place: Place) -> F64 {
+  given = place.points.filter(point => @gives(point)).map(point => @millimeters[point])
+  F64((given.max() else 0).ceil_div(10)) / 100.0
+}
+
+fn Wave.covers(self, place: Place) -> Bool { place.points.all(point => @gives(point)) }
+
+pub fn status(wave: Wave, places: [Place]) -> Text {
+  if places.all(place => wave.covers(place)) { return "used" }
+  says_something = places.any(place => wave.covers(place) or wave.known_meters(place) > 0.0)
+  if says_something { "partly missing" } else { "missing" }
+}
+
+// Each scenario's height at a town, in meters.
+type Water = Map<Text, F64>
+
+fn Belief.rate(self, water: Water, counts: fn(F64) -> Bool) -> F64 {
+  @quakes.filter(quake => counts(water[quake.scenario])).map(quake => quake.rate()).sum()
+}
+
+fn mean_rate(beliefs: [Belief], water: Water, counts: fn(F64) -> Bool) -> F64 {
+  beliefs.map(belief => belief.weight * belief.rate(water, counts)).sum()
+}
+
+// The greatest height that's reached once in `years`, on average over `beliefs`.
+fn height_once_in(beliefs: [Belief], water: Water, years: Int) -> F64 {
+  for meters in reverse water.values().sorted_by(meters => meters) {
+    rate = mean_rate(beliefs, water, height => height >= meters)
+    if rate * F64(years) >= 1.0 - billionth { return meters }
+  }
+
+  0.0
+}
+
+// A town as the model sees it. `worlds` has every combination of alternatives.
+pub type Model { faults: List<Fault>, worlds: List<Belief>, least: Water, most: Water }
+
+pub fn Model.new(study: Sketch, place: Place) -> Model {
+  var worlds: List<Belief> = [Belief { weight: 1.0, quakes: [] }]
+  for fault in study.faults {
+    worlds = worlds.flat_map(
+      world => fault.beliefs.filter(each => each.weight > 0.0).map(each => Belief {
+        weight: world.weight * each.weight,
+        quakes: world.quakes + each.quakes,
+      })
+    )
+  }
+
+  var least = Water(), most = Water()
+  for wave in study.waves {
+    least[wave.scenario] = wave.known_meters(place)
+    most[wave.scenario] = if wave.covers(place) { wave.known_meters(place) } else { F64.infinity() }
+  }
+
+  Model { faults: study.faults, worlds, least, most }
+}
+
+pub fn Model.combinations(self) -> Size { @worlds.size }
+
+// Each percentile is the greatest value that has no more than that much of the weight below it.
+fn Model.percentiles(self, figure: fn(Belief) -> F64) -> List<F64> {
+  outcomes = @worlds.map(world => (figure(world), world.weight)).sorted_by(pair => pair.0)
+  [0.05, 0.16, 0.5, 0.84, 0.95].map(part => {
+    var below = 0.0, found = 0.0
+    for (value, weight) in outcomes {
+      if below <= part + billionth { found = value }
+      below += weight
+    }
+
+    found
+  })
+}
+
+fn Model.at_both_bounds(self, figures: fn(Water) -> List<F64>) -> List<Range> {
+  (least, most) = (figures(@least), figures(@most))
+  List.filled_by(least.size, at => Range { least: least[at], most: most[at] })
+}
+
+// Returns the yearly chance of exceeding `meters`, for each of `statistics`.
+pub fn Model.chances(self, meters: F64) -> List<Range> {
+  @at_both_bounds(water => {
+    mean = mean_rate(@worlds, water, height => height > meters)
+    rates = [mean] + @percentiles(world => world.rate(water, height => height > meters))
+    rates.map(rate => 1.0 - (-rate).exp())
+  })
+}
+
+// Returns the height that comes once in `years`, for each of `statistics`.
+pub fn Model.heights(self, years: Int) -> List<Range> {
+  @at_both_bounds(water => {
+    spread = @percentiles(world => height_once_in([Belief { ..world, weight: 1.0 }], water, years))
+    [height_once_in(@worlds, water, years)] + spread
+  })
+}
+
+pub data Culprit { name: Text, rate: Range, share: Range }
+
+// Returns the faults that may bring the water to `meters`, in the order of tree.csv.
+pub fn Model.culprits(self, meters: F64) -> List<Culprit> {
+  rates = @faults.map(
+    fault => (
+      fault.name,
+      Range {
+        least: mean_rate(fault.beliefs, @least, height => height >= meters),
+        most: mean_rate(fault.beliefs, @most, height => height >= meters),
+      },
+    )
+  )
+
+  rates.filter(pair => pair.1.most > 0.0).map(((name, rate)) => {
+    others = rates.filter(pair => pair.0 != name).map(pair => pair.1)
+    share = Range {
+      least: if rate.least == 0.0 {
+        0.0
+      } else {
+        rate.least / (rate.least + others.map(other => other.most).sum())
+      },
+      most: rate.most / (rate.most + others.map(other => other.least).sum()),
+    }
+
+    Culprit { name, rate, share }
+  })
+}

@@ -1,0 +1,127 @@
+// Checks the files that the command saved in `out` against what the model expects of a study.
+import server/scenarios { read_file }
+import ./expected { Model, Range, statistics, status }
+import ./sketch { Sketch }
+
+// What the command is asked, in order.
+pub const options = "--heights 0,0.5,1,3,7.77 --periods 30,100,300,475,10000"
+
+const heights: List<(Text, F64)> = [
+  ("0.00", 0.0),
+  ("0.50", 0.5),
+  ("1.00", 1.0),
+  ("3.00", 3.0),
+  ("7.77", 7.77),
+]
+
+const periods: List<Int> = [30, 100, 300, 475, 10_000]
+
+// Returns the cells of a result file's rows, after checking its header.
+fn saved_rows(name: Str, header: Str) -> List<List<Text>> {
+  text = read_file("out/{name}") else panic("{name} wasn't saved")
+  expect text.replace("\"", "").starts_with("\u{feff}{header}\n")
+  text.lines()[1..].map(line => line.split(',').map(cell => cell.replace("\"", "")))
+}
+
+fn number(cell: Str) -> F64 {
+  if cell == "inf" { F64.infinity() } else { cell.to_float() else panic("{cell} isn't a number") }
+}
+
+fn range_of(least: Str, most: Str) -> Range { Range { least: number(least), most: number(most) } }
+
+// Whether `printed` is `exact`, rounded to that many significant digits.
+fn has_digits(printed: Range, exact: Range, digits: Int) -> Bool {
+  error = 5.001 / F64(10.pow(digits))
+  (printed.least - exact.least).abs() <= exact.least * error
+    and (printed.most - exact.most).abs() <= exact.most * error
+}
+
+fn is_within(printed: Range, exact: Range, error: F64) -> Bool {
+  (printed.least - exact.least).abs() <= error and (printed.most - exact.most).abs() <= error
+}
+
+pub fn curve_rows() -> List<(List<Text>, Range)> {
+  saved_rows("curves.csv", "town,height_m,statistic,chance_at_least,chance_at_most")
+    .map(row => (copy row[..3], range_of(row[3], row[4])))
+}
+
+pub fn height_rows() -> List<(List<Text>, Range)> {
+  saved_rows("heights.csv", "town,years,statistic,height_m_at_least,height_m_at_most")
+    .map(row => (copy row[..3], range_of(row[3], row[4])))
+}
+
+fn check_runs(study: Sketch) {
+  rows = saved_rows("runs.csv", "scenario,source,status,reason")
+  expect rows.map(row => (row[0], row[1], row[2]))
+    == study.waves.map(wave => (wave.scenario, wave.fault, status(wave, study.places)))
+  for row in rows { expect (row[3] == "") == (row[2] == "used") }
+}
+
+fn check_curves(towns: [(Text, Model)]) {
+  var rows = Deque.of(curve_rows())
+  for (town, model) in towns {
+    for (height, meters) in heights {
+      for at, chance in model.chances(meters) {
+        (key, printed) = rows.pop_front() else panic("curves.csv ends early")
+        expect key == [town, height, statistics[at]] and has_digits(printed, chance, 6)
+      }
+    }
+  }
+
+  expect rows.is_empty()
+}
+
+fn check_heights(towns: [(Text, Model)]) {
+  var rows = List<(List<Text>, Range)>()
+  for (town, model) in towns {
+    for years in periods {
+      for at, height in model.heights(years) {
+        rows.push(([town, "{years}", statistics[at]], height))
+      }
+    }
+  }
+
+  expect height_rows() == rows
+}
+
+fn ranked_at(model: Model, years: Int) -> F64 {
+  model.heights(years)[0].least.max_ignoring_nan(0.01)
+}
+
+fn ranking_rows() -> List<List<Text>> {
+  saved_rows(
+    "ranking.csv",
+    "town,years,height_m,rank,source,rate_at_least,rate_at_most,share_at_least,share_at_most",
+  )
+}
+
+fn check_ranking(towns: [(Text, Model)]) {
+  var rows = Deque.of(ranking_rows())
+  for (town, model) in towns {
+    for years in periods {
+      meters = ranked_at(model, years)
+      var unlisted = model.culprits(meters)
+      for rank in 1..=unlisted.size {
+        row = rows.pop_front() else panic("ranking.csv ends early")
+        expect row[..4] == [town, "{years}", meters.to_fixed(2), "{rank}"]
+        at = unlisted.find_where(each => each.name == row[4]) else panic("{row[4]} isn't due")
+        culprit = unlisted.remove(at)
+        expect has_digits(range_of(row[5], row[6]), culprit.rate, 6)
+        expect is_within(range_of(row[7], row[8]), culprit.share, 5.001e-7)
+
+        // The rounding of weights may break a tie either way, so ranking.tests tries exact ones.
+        expect unlisted.all(each => each.rate.most <= culprit.rate.most + 1e-13)
+      }
+    }
+  }
+
+  expect rows.is_empty()
+}
+
+pub fn check_files(study: Sketch) {
+  towns = study.places.map(place => (place.name, Model(study, place)))
+  check_runs(study)
+  check_curves(towns)
+  check_heights(towns)
+  check_ranking(towns)
+}
