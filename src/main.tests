@@ -231,6 +231,13 @@ test "a generated study's saved files say what the model does" (seed: u32) with 
   })
 }
 
+test "a generated study's report says what the model does" (seed: u32) with scenarios {
+  scenarios.run(main, autostart: false, () => {
+    study = Sketch(seed)
+    results.check_report(study, run_sketch(study, "study").stdout)
+  })
+}
+
 test "what the damaged runs would have shown is between the saved bounds" (seed: u32)
     with scenarios {
   scenarios.run(main, autostart: false, () => {

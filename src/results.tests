@@ -1,7 +1,7 @@
-// Checks the files that the command saved in `out` against what the model expects of a study.
+// Checks the files that the command saved in `out`, and its report, against what the model expects.
 import server/scenarios { read_file }
 import ./expected { Model, Range, statistics, status }
-import ./sketch { Sketch }
+import ./sketch { Place, Sketch }
 
 // What the command is asked, in order.
 pub const options = "--heights 0,0.5,1,3,7.77 --periods 30,100,300,475,10000"
@@ -124,4 +124,83 @@ pub fn check_files(study: Sketch) {
   check_curves(towns)
   check_heights(towns)
   check_ranking(towns)
+}
+
+// Returns the cells of a table in the report, without its title and header.
+fn table_rows(section: Str) -> List<List<Text>> {
+  section.lines()[2..]
+    .map(line => line.split_text("  ").map(cell => "{cell.trim()}").filter(cell => cell != ""))
+}
+
+// Reads "1.00", "1.00 to 2.00" or "1.00 or more".
+fn shown_range(cell: Str) -> Range {
+  if cell.strip_suffix(" or more") is some(least) { return range_of(least, "inf") }
+  (least, most) = cell.cut_text(" to ")
+  range_of(least, most else least)
+}
+
+// The report's columns are the mean, p5, p50 and p95.
+fn shown(figures: [Range]) -> List<Range> { [0, 1, 3, 5].map(at => figures[at]) }
+
+// Checks the sources that the report names for a period, against their rows in ranking.csv.
+fn check_leaders(cell: Str, ranked: [List<Text>]) {
+  parts = cell.split_text(", ").map(part => "{part}")
+  if ranked.is_empty() { expect parts == ["none"] }
+  if ranked.size > 3 { expect parts[3..] == ["and {ranked.size - 3} more"] }
+  if 0 < ranked.size <= 3 { expect parts.size == ranked.size }
+  for at, row in ranked.first_items(3) {
+    percents = parts[at].strip_prefix("{row[4]} ") else panic("{parts[at]} isn't {row[4]}'s")
+    printed = shown_range(percents.replace("%", "").replace("<1", "0.25"))
+    share = range_of(row[7], row[8])
+    expect is_within(
+      printed,
+      Range { least: share.least * 100.0, most: share.most * 100.0 },
+      0.5001,
+    )
+  }
+}
+
+// `sections` has the town's heading and its three tables.
+fn check_town(study: Sketch, place: Place, sections: [Text]) {
+  model = Model(study, place)
+  lacking = study.waves.count(wave => status(wave, [place]) != "used")
+  [title, ..] = sections[0].lines() else panic("a town has a heading")
+  expect title == "== {place.name} =="
+  expect sections[0].lines()[1..].map(line => line.cut(' ').0.to_int() else 0)
+    == if lacking == 0 { [] } else { [lacking] }
+
+  (by_rarity, sources, chances) =
+    (table_rows(sections[1]), table_rows(sections[2]), table_rows(sections[3]))
+  expect by_rarity.size == periods.size and sources.size == periods.size
+  for at, years in periods {
+    label = "{years.with_commas()} years"
+    expect by_rarity[at][0] == label
+    expect by_rarity[at][1..].map(cell => shown_range(cell)) == shown(model.heights(years))
+    expect sources[at][..2] == [label, "{ranked_at(model, years).to_fixed(2)} m"]
+    ranked = ranking_rows().filter(row => row[0] == place.name and row[1] == "{years}")
+    check_leaders(sources[at][2], ranked)
+  }
+
+  expect chances.map(row => row[0]) == heights.map(height => "{height.0} m")
+  for at, (_, meters) in heights {
+    for column, chance in shown(model.chances(meters)) {
+      expect has_digits(shown_range(chances[at][1 + column]), chance, 3)
+    }
+  }
+}
+
+pub fn check_report(study: Sketch, report: Str) {
+  sections = report.split_text("\n\n").map(section => "{section}")
+  statuses = study.waves.map(wave => status(wave, study.places))
+  counts = ["used", "partly missing", "missing"].map(
+    name => "{statuses.count(each => each == name)} {name}"
+  )
+  expect sections[0].lines() == [
+    "Runs: {counts.join(", ")}, 0 unexpected",
+    "Combinations of alternatives: all {Model(study, study.places[0]).combinations()}",
+  ]
+
+  first = if statuses.all(each => each == "used") { 1 } else { 2 }
+  expect sections.size == first + 4 * study.places.size
+  for at, place in study.places { check_town(study, place, sections[first + 4 * at..][..4]) }
 }
