@@ -2,7 +2,7 @@
 part proofs/spread
 
 import ./combinations { Combination }
-import ./curve { Level, is_no_higher }
+import ./curve { Level, is_no_higher, unbounded }
 import ./hazard { Hazard, Source, Weight }
 import ./units { Height, ReturnPeriod }
 
@@ -21,6 +21,8 @@ pub fn labels() -> List<Text> { ["mean"] + percents.map(percent => "p{percent}")
 
 // The yearly rate of exceeding `height`.
 pub fn of_rate(hazard: Hazard, combinations: [Combination], height: Height) -> Spread {
+  claim result.is_rate(hazard, combinations, height)
+
   outcomes = combinations.map(each => Outcome {
     weight: each.weight,
     value: hazard.picked_above(each.picks, height),
@@ -31,6 +33,8 @@ pub fn of_rate(hazard: Hazard, combinations: [Combination], height: Height) -> S
 
 // The greatest level that's reached at least once in `years`.
 pub fn of_level(hazard: Hazard, combinations: [Combination], years: ReturnPeriod) -> Spread {
+  claim result.is_level(hazard, combinations, years)
+
   outcomes = combinations.map(each => Outcome {
     weight: each.weight,
     value: hazard.picked_level(each.picks, years),
@@ -40,6 +44,54 @@ pub fn of_level(hazard: Hazard, combinations: [Combination], years: ReturnPeriod
 }
 
 data Outcome { weight: Weight, value: Int }
+
+// Whether this has the mean rate, and the percentiles of the combinations' rates by their weights.
+pub spec fn Spread.is_rate(
+  self,
+  hazard: Hazard,
+  combinations: [Combination],
+  height: Height,
+) -> Bool {
+  @mean == hazard.mean(height) and any outcomes: List<Outcome> {
+    are_rates(outcomes, hazard, combinations, height) and are_percentiles(outcomes, @percentiles)
+  }
+}
+
+spec fn are_rates(
+  outcomes: [Outcome],
+  hazard: Hazard,
+  combinations: [Combination],
+  height: Height,
+) -> Bool {
+  outcomes.size == combinations.size and every at, each in combinations {
+    outcomes[at].weight == each.weight and outcomes[at].value == hazard.picked(each.picks, height)
+  }
+}
+
+// Whether this has the mean curve's level, and the percentiles of the combinations' levels.
+pub spec fn Spread.is_level(
+  self,
+  hazard: Hazard,
+  combinations: [Combination],
+  years: ReturnPeriod,
+) -> Bool {
+  0 <= @mean <= unbounded and hazard.is_mean_level(years, @mean) and any outcomes: List<Outcome> {
+    are_levels(outcomes, hazard, combinations, years) and are_percentiles(outcomes, @percentiles)
+  }
+}
+
+spec fn are_levels(
+  outcomes: [Outcome],
+  hazard: Hazard,
+  combinations: [Combination],
+  years: ReturnPeriod,
+) -> Bool {
+  outcomes.size == combinations.size and every at, each in combinations {
+    outcomes[at].weight == each.weight
+      and 0 <= outcomes[at].value <= unbounded
+      and hazard.is_picked_level(each.picks, years, outcomes[at].value)
+  }
+}
 
 spec fn weight_up_to(outcomes: [Outcome], value: Int) -> Int {
   outcomes.sum(outcome => if outcome.value <= value { outcome.weight } else { 0 })
@@ -52,9 +104,13 @@ spec fn is_percentile(outcomes: [Outcome], percent: Percent, value: Int) -> Bool
   weight_up_to(outcomes, value - 1) <= limit < weight_up_to(outcomes, value)
 }
 
+spec fn are_percentiles(outcomes: [Outcome], values: [Int]) -> Bool {
+  values.size == percents.size
+    and every at in 0..percents.size { is_percentile(outcomes, percents[at], values[at]) }
+}
+
 fn percentiles(take outcomes: List<Outcome>) -> List<Int> {
-  claim result.size == percents.size
-  claim every at in 0..percents.size { is_percentile(old outcomes, percents[at], result[at]) }
+  claim are_percentiles(old outcomes, result)
 
   total = outcomes.sum(outcome => outcome.weight)
   outcomes.sort_by_int(outcome => outcome.value)
@@ -103,13 +159,21 @@ pub proof fn rates_are_ordered(
   b: Hazard,
   more: [Level],
   low: Height,
+  x: Spread,
+  y: Spread,
 ) {
   require a.is_for(sources, less), b.is_for(sources, more), is_no_higher(less, more), low <= high
-  claim if of_rate(a, combinations, high) returns x and of_rate(b, combinations, low) returns y {
-    x.is_below(y)
-  }
+  require x.is_rate(a, combinations, high), y.is_rate(b, combinations, low)
+  claim x.is_below(y)
 
   hazard.rates_are_ordered(sources, a, less, high, b, more, low)
+  prove every lower: List<Outcome> {
+    every higher: List<Outcome> {
+      if are_rates(lower, a, combinations, high) and are_rates(higher, b, combinations, low) {
+        are_below(lower, higher)
+      }
+    }
+  }
 }
 
 // No mean or percentile of a height falls with a longer period, or when some water is higher.
@@ -122,30 +186,34 @@ pub proof fn levels_are_ordered(
   b: Hazard,
   more: [Level],
   long: ReturnPeriod,
+  x: Spread,
+  y: Spread,
 ) {
   require a.is_for(sources, less), b.is_for(sources, more), is_no_higher(less, more), short <= long
-  claim if of_level(a, combinations, short) returns x
-      and of_level(b, combinations, long) returns y {
-    x.is_below(y)
-  }
+  require x.is_level(a, combinations, short), y.is_level(b, combinations, long)
+  claim x.is_below(y)
 
-  prove every x: Level {
-    every y: Level {
-      if a.is_mean_level(short, x) and b.is_mean_level(long, y) { x <= y }
-    }
-  } by {
-    hazard.mean_levels_are_ordered(sources, a, less, short, b, more, long, x, y)
-  }
-
-  prove every each in combinations {
-    every x: Level {
-      every y: Level {
-        if a.is_picked_level(each.picks, short, x) and b.is_picked_level(each.picks, long, y) {
-          x <= y
-        }
+  hazard.mean_levels_are_ordered(sources, a, less, short, b, more, long, x.mean, y.mean)
+  prove every lower: List<Outcome> {
+    every higher: List<Outcome> {
+      if are_levels(lower, a, combinations, short) and are_levels(higher, b, combinations, long) {
+        are_below(lower, higher)
       }
     }
   } by {
-    hazard.picked_levels_are_ordered(sources, each.picks, a, less, short, b, more, long, x, y)
+    prove every at, each in combinations { lower[at].value <= higher[at].value } by {
+      hazard.picked_levels_are_ordered(
+        sources,
+        each.picks,
+        a,
+        less,
+        short,
+        b,
+        more,
+        long,
+        lower[at].value,
+        higher[at].value,
+      )
+    }
   }
 }
