@@ -1,7 +1,10 @@
 // Works out everything that's reported about each town.
+part proofs/assessment
+
 import parallel
 import ./catalog { Catalog }
 import ./combinations { Combination }
+import ./curve { Level, is_no_higher, unbounded }
 import ./hazard { Hazard, Source }
 import ./ranking { Contribution }
 import ./runs { Bounds, Peak, Run }
@@ -29,7 +32,74 @@ pub data Rarity {
 // `missing` counts the scenarios whose height at this town isn't known.
 pub data TownResult { name: Text, missing: Size, curve: List<CurvePoint>, rarities: List<Rarity> }
 
+spec fn Study.peaks_at(self, town: Int) -> [Peak] {
+  @runs.map(run => run.peaks.get(town) else Peak { known: 0, is_complete: false })
+}
+
+// The scenarios' levels if the water went no higher than is known.
+spec fn lowest(peaks: [Peak]) -> [Level] { peaks.map(peak => Level(peak.known)) }
+
+// The scenarios' levels if each height that's missing was above every height.
+spec fn highest(peaks: [Peak]) -> [Level] {
+  peaks.map(peak => if peak.is_complete { Level(peak.known) } else { Level(unbounded) })
+}
+
+// Whether `figure` is the rate of exceeding `height`, if the scenarios reach `levels`.
+spec fn is_rate(
+  figure: Spread,
+  sources: [Source],
+  levels: [Level],
+  combinations: [Combination],
+  height: Height,
+) -> Bool {
+  any hazard: Hazard {
+    hazard.is_for(sources, levels) and figure.is_rate(hazard, combinations, height)
+  }
+}
+
+// Whether `figure` is the level that comes once in `years`, if the scenarios reach `levels`.
+spec fn is_level(
+  figure: Spread,
+  sources: [Source],
+  levels: [Level],
+  combinations: [Combination],
+  years: ReturnPeriod,
+) -> Bool {
+  any hazard: Hazard {
+    hazard.is_for(sources, levels) and figure.is_level(hazard, combinations, years)
+  }
+}
+
+// Whether each question is answered, with one bound from the lowest levels and one from the
+// highest.
+spec fn TownResult.is_for(
+  self,
+  peaks: [Peak],
+  sources: [Source],
+  combinations: [Combination],
+  questions: Questions,
+) -> Bool {
+  @missing == peaks.count(peak => not peak.is_complete)
+    and @curve.map(point => point.height) == questions.heights
+    and @rarities.map(rarity => rarity.years) == questions.periods
+    and (every point in @curve {
+      is_rate(point.rate.at_least, sources, lowest(peaks), combinations, point.height)
+        and is_rate(point.rate.at_most, sources, highest(peaks), combinations, point.height)
+    })
+    and every rarity in @rarities {
+      is_level(rarity.level.at_least, sources, lowest(peaks), combinations, rarity.years)
+        and is_level(rarity.level.at_most, sources, highest(peaks), combinations, rarity.years)
+    }
+}
+
 pub fn assess(study: Study, combinations: [Combination], questions: Questions) -> List<TownResult> {
+  spec sources = study.catalog.sources
+  claim result.size == study.towns.list.size
+  claim every town, told in result {
+    told.name == study.towns.list[town].name
+      and told.is_for(study.peaks_at(town), sources, combinations, questions)
+  }
+
   parallel.filled_by(study.towns.list.size, town => {
     peaks = study.runs.map(run => run.peaks[town])
     assess_town(study.towns.list[town].name, peaks, study.catalog.sources, combinations, questions)
@@ -43,6 +113,8 @@ fn assess_town(
   combinations: [Combination],
   questions: Questions,
 ) -> TownResult {
+  claim result.name == name and result.is_for(peaks, sources, combinations, questions)
+
   missing = peaks.count(peak => not peak.is_complete)
   hazard = Bounds {
     at_least: Hazard(sources, peaks.map(peak => peak.level(:at_least))),
@@ -69,4 +141,81 @@ fn assess_town(
 fn both(hazard: Bounds<Hazard>, is_complete: Bool, figure: fn(Hazard) -> Spread) -> Bounds<Spread> {
   at_least = figure(hazard.at_least)
   Bounds { at_least, at_most: if is_complete { at_least } else { figure(hazard.at_most) } }
+}
+
+// Whether the scenarios could really have reached `truth`, given what their runs say.
+spec fn could_be(peaks: [Peak], truth: [Level]) -> Bool {
+  truth.size == peaks.size and every at, peak in peaks {
+    if peak.is_complete { truth[at] == peak.known } else { truth[at] >= peak.known }
+  }
+}
+
+spec fn is_between(truth: Spread, bounds: Bounds<Spread>) -> Bool {
+  bounds.at_least.is_below(truth) and truth.is_below(bounds.at_most)
+}
+
+// A missing run never counts as calm water. Whatever the missing heights really were, the mean and
+// each percentile that they'd have given lie between the bounds that the town is told.
+pub proof fn truth_is_between_bounds(
+  study: Study,
+  combinations: [Combination],
+  questions: Questions,
+  town: Size,
+  truth: [Level],
+  figure: Spread,
+) {
+  require town < study.towns.list.size, could_be(study.peaks_at(town), truth)
+
+  spec sources = study.catalog.sources
+  claim if assess(study, combinations, questions) returns towns {
+    every point in towns[town].curve {
+      if is_rate(figure, sources, truth, combinations, point.height) {
+        is_between(figure, point.rate)
+      }
+    }
+  }
+
+  claim if assess(study, combinations, questions) returns towns {
+    every rarity in towns[town].rarities {
+      if is_level(figure, sources, truth, combinations, rarity.years) {
+        is_between(figure, rarity.level)
+      }
+    }
+  }
+
+  prove is_no_higher(lowest(study.peaks_at(town)), truth)
+  prove is_no_higher(truth, highest(study.peaks_at(town)))
+}
+
+spec fn are_below(a: Bounds<Spread>, b: Bounds<Spread>) -> Bool {
+  a.at_least.is_below(b.at_least) and a.at_most.is_below(b.at_most)
+}
+
+// In what a town is told, no bound of a rate rises with the height, and no bound of a height falls
+// with a longer period.
+pub proof fn figures_are_in_order(
+  study: Study,
+  combinations: [Combination],
+  questions: Questions,
+  town: Size,
+) {
+  require town < study.towns.list.size
+  claim if assess(study, combinations, questions) returns towns {
+    every low in towns[town].curve {
+      every high in towns[town].curve {
+        if low.height <= high.height { are_below(high.rate, low.rate) }
+      }
+    }
+  }
+
+  claim if assess(study, combinations, questions) returns towns {
+    every common in towns[town].rarities {
+      every rare in towns[town].rarities {
+        if common.years <= rare.years { are_below(common.level, rare.level) }
+      }
+    }
+  }
+
+  prove is_no_higher(lowest(study.peaks_at(town)), lowest(study.peaks_at(town)))
+  prove is_no_higher(highest(study.peaks_at(town)), highest(study.peaks_at(town)))
 }
