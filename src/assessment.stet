@@ -70,6 +70,15 @@ spec fn is_level(
   }
 }
 
+// Whether the sources are ranked at the lower bound of the mean's height, or at 1 cm.
+spec fn Rarity.is_ranked(self, peaks: [Peak], sources: [Source]) -> Bool {
+  @ranked_at == max(@level.at_least.mean, 1) and any hazard: Bounds<Hazard> {
+    hazard.at_least.is_for(sources, lowest(peaks))
+      and hazard.at_most.is_for(sources, highest(peaks))
+      and ranking.is_ranking(@ranking, sources, hazard, @ranked_at - 1)
+  }
+}
+
 // Whether each question is answered, with one bound from the lowest levels and one from the
 // highest.
 spec fn TownResult.is_for(
@@ -89,6 +98,7 @@ spec fn TownResult.is_for(
     and every rarity in @rarities {
       is_level(rarity.level.at_least, sources, lowest(peaks), combinations, rarity.years)
         and is_level(rarity.level.at_most, sources, highest(peaks), combinations, rarity.years)
+        and rarity.is_ranked(peaks, sources)
     }
 }
 
@@ -185,6 +195,41 @@ pub proof fn truth_is_between_bounds(
 
   prove is_no_higher(lowest(study.peaks_at(town)), truth)
   prove is_no_higher(truth, highest(study.peaks_at(town)))
+}
+
+// Nor can a missing run hide a source. If it really reaches the ranked height, then it's in the
+// ranking, and its true rate and share lie between their bounds.
+pub proof fn true_sources_are_ranked(
+  study: Study,
+  combinations: [Combination],
+  questions: Questions,
+  town: Size,
+  truth: [Level],
+  world: Hazard,
+  at: Size,
+) {
+  require town < study.towns.list.size, could_be(study.peaks_at(town), truth)
+  require world.is_for(study.catalog.sources, truth), at < study.catalog.sources.size
+
+  spec sources = study.catalog.sources
+  claim if assess(study, combinations, questions) returns towns {
+    every rarity in towns[town].rarities { rarity.ranks(sources[at].name, world, at) }
+  }
+
+  prove every rarity: Rarity {
+    if rarity.is_ranked(study.peaks_at(town), sources) { rarity.ranks(sources[at].name, world, at) }
+  } by {
+    source_is_ranked(rarity, study.peaks_at(town), sources, truth, world, at)
+  }
+}
+
+spec fn Rarity.ranks(self, name: Text, world: Hazard, at: Size) -> Bool {
+  @ranked_at > 0 and world.sources.get(at) is some(source) and {
+    rate = source.mean(@ranked_at - 1)
+    rate == 0 or any each in @ranking {
+      each.source == name and each.allows(rate, world.mean(@ranked_at - 1))
+    }
+  }
 }
 
 spec fn are_below(a: Bounds<Spread>, b: Bounds<Spread>) -> Bool {

@@ -156,6 +156,7 @@ pub proof fn rates_are_ordered(
 ) {
   require a.is_for(sources, less), b.is_for(sources, more), is_no_higher(less, more), low <= high
   claim a.is_below(high, b, low)
+  claim every at in 0..sources.size { 0 <= a.sources[at].mean(high) <= b.sources[at].mean(low) }
 
   prove every at in 0..sources.size {
     a.sources[at].mean(high) <= b.sources[at].mean(low) and every pick: Int {

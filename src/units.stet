@@ -46,11 +46,16 @@ pub fn read_fraction(text: Str) -> Fraction? {
 }
 
 // Returns `a` times `b`, rounded up.
-pub fn multiply(a: Fraction, b: Fraction) -> Fraction { Int((i128(a) * b + (one - 1)) / one) }
+pub fn multiply(a: Fraction, b: Fraction) -> Fraction {
+  claim result == (a * b).ceil_div(one)
+
+  Int((i128(a) * b + (one - 1)) / one)
+}
 
 // Returns the fraction of `whole` that `part` is, rounded up.
 pub fn share(part: Int, whole: Int) -> Fraction {
   require 0 <= part <= whole, whole > 0
+  claim result == (part * one).ceil_div(whole)
 
   Int((i128(part) * one + (whole - 1)) / whole)
 }

@@ -65,3 +65,29 @@ proof fn levels_are_ordered(
     spread.levels_are_ordered(sources, combinations, a, less, short, b, more, long, x, y)
   }
 }
+
+proof fn source_is_ranked(
+  rarity: Rarity,
+  peaks: [Peak],
+  sources: [Source],
+  truth: [Level],
+  world: Hazard,
+  at: Size,
+) {
+  require rarity.is_ranked(peaks, sources), could_be(peaks, truth), world.is_for(sources, truth)
+  require at < sources.size
+  claim rarity.ranks(sources[at].name, world, at)
+
+  spec height = rarity.ranked_at - 1
+  prove every bounds: Bounds<Hazard> {
+    if bounds.at_least.is_for(sources, lowest(peaks))
+        and bounds.at_most.is_for(sources, highest(peaks))
+        and ranking.is_ranking(rarity.ranking, sources, bounds, height) {
+      rarity.ranks(sources[at].name, world, at)
+    }
+  } by {
+    hazard.rates_are_ordered(sources, bounds.at_least, lowest(peaks), height, world, truth, height)
+    hazard.rates_are_ordered(sources, world, truth, height, bounds.at_most, highest(peaks), height)
+    ranking.truth_is_ranked(rarity.ranking, sources, bounds, height, world, at)
+  }
+}
