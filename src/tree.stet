@@ -2,43 +2,75 @@
 //
 // A branch is named by its path, as in whole/frequent. The root's path is empty. The branches under
 // one parent are rivals, and each leaf is one of the source's alternatives.
+part proofs/tree
+
 import unicode
 import ./sheet { Problem, Row }
 import ./units { Fraction, multiply, one, read_fraction, to_float }
 
 data Branch { line: Size, weight: Fraction }
 
-pub type Tree {
+// A tree as far as it has been read.
+type Draft {
   branches: Map<Text, Branch> = Map(),
   totals: Map<Text, Int> = Map(),  // the sum of the weights under each parent
 }
+  claim not @branches.has("")
+  claim every parent: Text {
+    (@totals.get(parent) else 0) == weight_under(@branches, parent)
+  }
+  claim every parent: Text { @totals.has(parent) == has_children(@branches, parent) }
+
+spec fn weight_under(branches: Map<Text, Branch>, parent: Text) -> Int {
+  branches.entry_list()
+    .sum(each => if parent_of(each.key) == parent { each.value.weight } else { 0 })
+}
+
+spec fn has_children(branches: Map<Text, Branch>, parent: Text) -> Bool {
+  any path, _ in branches { parent_of(path) == parent }
+}
+
+// A draft in which every branch leads back to the root.
+pub type Tree { draft: Draft }
+  claim every path, _ in @draft.branches { @draft.has(parent_of(path)) }
 
 // `lineage` has the paths from the leaf up to the root, and `weight` is the product along them.
 pub data Leaf { path: Text, lineage: List<Text>, weight: Fraction }
 
 // Returns each source's tree, in the order of the file.
 pub fn read_trees(bytes: [u8]) -> Map<Text, Tree> {
-  var trees = Map<Text, Tree>()
+  var drafts = Map<Text, Draft>()
   sheet.each_row(bytes, ["source", "branch", "weight"], row => {
     [source, branch, weight] = row.cells else panic("a row has a cell for each column")
     if source.is_empty() { fail row.problem("the source has no name") }
-    trees.get_or_insert(source, Tree {}).add(row, path_of(branch), weight)
+    drafts.get_or_insert(source, Draft {}).add(row, path_of(branch), weight)
   })
 
-  if trees.is_empty() { fail Problem { line: none, message: "it has no sources" } }
-  for source, tree in trees { tree.check(source) }
+  if drafts.is_empty() { fail Problem { line: none, message: "it has no sources" } }
+  var trees = Map<Text, Tree>()
+  for source, draft in drafts { trees[source] = draft.checked(source) }
   trees
 }
 
 // Returns the path that a cell names, without the spaces around its slashes.
 pub fn path_of(cell: Str) -> Text { cell.split('/').map(name => unicode.trim(name)).join("/") }
 
+// Whether `branch` is the root, or `leaf` itself, or a branch on the way from one to the other.
+pub spec fn is_on_path(branch: [u8], leaf: [u8]) -> Bool {
+  branch.size == 0 or branch == leaf or (branch + ['/']).is_prefix_of(leaf)
+}
+
 fn parent_of(path: Str) -> Str {
+  claim path.is_empty() or result.size < path.size
+  claim every branch: Text {
+    is_on_path(branch, path) == (branch == path or is_on_path(branch, result))
+  }
+
   (parent, last) = path.cut_last('/')
   if last is none { "" } else { parent }
 }
 
-fn Tree.add(edit self, row: Row, path: Str, weight_cell: Str) {
+fn Draft.add(edit self, row: Row, path: Str, weight_cell: Str) {
   if path.split('/').any(name => name.is_empty()) { fail row.problem("the branch has no name") }
   if @branches.get(path) is some(earlier) {
     fail row.problem("the branch {path} is already on line {earlier.line}")
@@ -53,7 +85,7 @@ fn Tree.add(edit self, row: Row, path: Str, weight_cell: Str) {
 // This lets 0.3333333 stand for a third.
 const weight_tolerance = one / 1_000_000
 
-fn Tree.check(self, source: Str) {
+fn Draft.checked(self, source: Str) -> Tree {
   for path, branch in @branches {
     parent = parent_of(path)
     if not @has(parent) {
@@ -67,24 +99,90 @@ fn Tree.check(self, source: Str) {
       fail Problem { line: branch.line, message }
     }
   }
+
+  Tree { draft: self }
 }
 
-fn Tree.total_under(self, parent: Str) -> Int {
+fn Draft.total_under(self, parent: Str) -> Int {
   @totals.get(parent) else panic("every parent has a total")
 }
 
-pub fn Tree.has(self, path: Str) -> Bool { path.is_empty() or @branches.has(path) }
+fn Draft.has(self, path: Str) -> Bool { path.is_empty() or @branches.has(path) }
+
+pub fn Tree.has(self, path: Str) -> Bool { @draft.has(path) }
+
+// The product of the branches' weights.
+spec fn Draft.weight_product(self, paths: [Text]) -> Int {
+  claim result >= 0
+
+  last = paths.last() else return 1
+  @weight_product(paths[..paths.size - 1])
+    * if @branches.get(last) is some(branch) { branch.weight } else { 1 }
+}
+
+// The product, over the branches, of the weight that each has together with its rivals.
+spec fn Draft.total_product(self, paths: [Text]) -> Int {
+  last = paths.last() else return 1
+  @total_product(paths[..paths.size - 1])
+    * if @branches.has(last) { weight_under(@branches, parent_of(last)) } else { 1 }
+}
+
+// Whether `weight` is `above / below`, or is over it by no more than `error` parts.
+spec fn is_rounded_up(weight: Int, above: Int, below: Int, error: Int) -> Bool {
+  below > 0
+    and (weight - error) * below <= above * one <= weight * below
+    and (weight == 0) == (above == 0)
+}
+
+// Whether `weight` is the product of the branches' shares. Rounding may add two parts for each.
+spec fn Draft.is_product(self, weight: Int, paths: [Text]) -> Bool {
+  is_rounded_up(weight, @weight_product(paths), @total_product(paths), 2 * paths.size)
+}
+
+// Whether the lineage has just the branches on the leaf's path, once each.
+pub spec fn Leaf.has_own_lineage(self) -> Bool {
+  every branch: Text { @lineage.count_of(branch) == Int(is_on_path(branch, @path)) }
+}
+
+// The branches that have none below them.
+spec fn Tree.leaf_paths(self) -> [Text] {
+  @draft.branches.entry_list()
+    .map(each => each.key)
+    .filter(path => not has_children(@draft.branches, path))
+}
+
+// Whether these are the tree's leaves, each weighted by the product along its own path.
+pub spec fn Tree.has_leaves(self, leaves: [Leaf]) -> Bool {
+  leaves.map(leaf => leaf.path) == @leaf_paths() and every leaf in leaves {
+    leaf.has_own_lineage() and @draft.is_product(leaf.weight, leaf.lineage)
+  }
+}
 
 pub fn Tree.leaves(self) -> List<Leaf> {
-  @branches.keys().filter(path => not @totals.has(path)).map(path => @leaf(path))
+  claim @has_leaves(result)
+
+  @draft.branches.keys().filter(path => not @draft.totals.has(path)).map(path => @leaf(path))
 }
 
 fn Tree.leaf(self, path: Str) -> Leaf {
+  require @has(path)
+  claim result.path == path and result.has_own_lineage()
+  claim @draft.is_product(result.weight, result.lineage)
+
   var leaf = Leaf { path, lineage: [path], weight: one }, at = path
-  while @branches.get(at) is some(branch) {
+  while @draft.branches.get(at) is some(branch) {
+    spec done = leaf.lineage[..leaf.lineage.size - 1]
+
+    invariant leaf.path == path and @draft.has(at) and leaf.lineage.last() == at
+    invariant @draft.is_product(leaf.weight, done)
+    invariant every other: Text {
+      done.count_of(other) + Int(is_on_path(other, at)) == Int(is_on_path(other, path))
+    }
+
+    proof product_extends(@draft, leaf.weight, done, at)
     at = parent_of(at)
     leaf.lineage.push(at)
-    leaf.weight = multiply(leaf.weight, units.share(branch.weight, @total_under(at)))
+    leaf.weight = multiply(leaf.weight, units.share(branch.weight, @draft.total_under(at)))
   }
 
   leaf
