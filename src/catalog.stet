@@ -13,62 +13,106 @@ pub data Catalog { sources: List<Source>, scenarios: List<Scenario> }
 // Rates are summed in Ints, and this keeps every sum well inside one.
 const max_events_per_year = 9000
 
-// A row of the file. One with no scenario says that its branch has no earthquakes.
-data Entry { line: Size, scenario: Size?, rate: Fraction }
-
-type Entries {
-  scenarios: List<Scenario> = [],
-  positions: Map<Text, Size> = Map(),
-  by_branch: Map<(Text, Text), List<Entry>> = Map(),  // by source and path
-}
+// A row of the file. One whose scenario is empty says that its branch has no earthquakes.
+pub data Entry { line: Size, source: Text, path: Text, scenario: Text, rate: Fraction }
 
 pub fn read_catalog(bytes: [u8], trees: Map<Text, Tree>) -> Catalog {
-  var entries = Entries {}
-  sheet.each_row(bytes, ["source", "branch", "scenario", "rate"], row => entries.add(row, trees))
-  sources = trees.map((name, tree) => entries.source(name, tree))
-  if highest_rate(sources) > i128(max_events_per_year) * one {
-    message = "the rates add up to more than {max_events_per_year.with_commas()} a year"
-    fail Problem { line: none, message }
-  }
-
-  Catalog { sources, scenarios: entries.scenarios }
+  Catalog(read_entries(bytes, trees), trees)
 }
 
-fn Entries.add(edit self, row: Row, trees: Map<Text, Tree>) {
+pub fn read_entries(bytes: [u8], trees: Map<Text, Tree>) -> List<Entry> {
+  var entries = List<Entry>()
+  sheet.each_row(
+    bytes,
+    ["source", "branch", "scenario", "rate"],
+    row => entries.push(read_entry(row, trees)),
+  )
+  entries
+}
+
+fn read_entry(row: Row, trees: Map<Text, Tree>) -> Entry {
   [source, branch, name, rate_cell] = row.cells else panic("a row has a cell for each column")
   path = tree.path_of(branch)
   source_tree = trees.get(source) else fail row.problem("the tree has no source \"{source}\"")
   if not source_tree.has(path) { fail row.problem("{source} has no branch called {path}") }
   rate = read_fraction(rate_cell)
     else fail row.problem("the rate \"{rate_cell}\" isn't a number from 0 to 1, such as 1/500")
-  if name.is_empty() and rate > 0 { fail row.problem("the scenario has no name") }
-  scenario: Size? = if name.is_empty() { none } else { @position(row, name, source) }
-  @by_branch.get_or_insert((source, path), []).push(Entry { line: row.line, scenario, rate })
-}
-
-// Returns the position of the scenario called `name`, and adds it if it's new.
-fn Entries.position(edit self, row: Row, name: Str, source: Str) -> Size {
-  if @positions.get(name) is some(at) {
-    // Sources are added, so this would count one fault's rival rates as though both were true.
-    owner = @scenarios[at].source
-    if owner != source {
-      fail row.problem("{name} already belongs to the source {owner}")
-    }
-
-    return at
-  }
-
-  if name.has('\0') or name.split('/').any(part => part is "" | "." | "..") {
+  if name.is_empty() {
+    if rate > 0 { fail row.problem("the scenario has no name") }
+  } else if name.has('\0') or name.split('/').any(part => part is "" | "." | "..") {
     fail row.problem("\"{name}\" can't be the name of a file inside runs/")
   }
 
-  at = @scenarios.size
-  @positions[name] = at
-  @scenarios.push(Scenario { name, source })
-  at
+  Entry { line: row.line, source, path, scenario: name, rate }
 }
 
-fn Entries.source(self, name: Str, source_tree: Tree) -> Source {
+// Whether these are just the scenarios that the rows name, once each, with their rows' source.
+pub spec fn are_listed(scenarios: [Scenario], entries: [Entry]) -> Bool {
+  (every entry in entries {
+    entry.scenario.is_empty()
+      or (scenarios.count(each => each.name == entry.scenario) == 1
+        and any each in scenarios { each.name == entry.scenario and each.source == entry.source })
+  })
+    and every each in scenarios {
+      not each.name.is_empty() and any entry in entries { entry.scenario == each.name }
+    }
+}
+
+pub fn Catalog.new(entries: [Entry], trees: Map<Text, Tree>) -> Catalog {
+  claim if succeeds { are_listed(result.scenarios, entries) }
+
+  index = Index(entries)
+  sources = trees.map((name, tree) => index.source(name, tree))
+  if highest_rate(sources) > i128(max_events_per_year) * one {
+    message = "the rates add up to more than {max_events_per_year.with_commas()} a year"
+    fail Problem { line: none, message }
+  }
+
+  Catalog { sources, scenarios: index.scenarios }
+}
+
+type Index {
+  scenarios: List<Scenario> = [],
+  positions: Map<Text, Size> = Map(),
+  by_branch: Map<(Text, Text), List<Entry>> = Map(),  // by source and path
+}
+  claim every name, at in @positions { at < @scenarios.size and @scenarios[at].name == name }
+  claim every name: Text {
+    @scenarios.count(each => each.name == name) == Int(@positions.has(name))
+  }
+
+fn Index.new(entries: [Entry]) -> Index {
+  claim if succeeds { are_listed(result.scenarios, entries) }
+
+  var index = Index {}
+  for at, entry in entries {
+    invariant are_listed(index.scenarios, entries[..at])
+
+    if not entry.scenario.is_empty() { index.add_scenario(entry) }
+    index.by_branch.get_or_insert((entry.source, entry.path), []).push(entry)
+  }
+
+  index
+}
+
+// Adds the row's scenario, if it's new.
+fn Index.add_scenario(edit self, entry: Entry) {
+  name = entry.scenario
+  if @positions.get(name) is some(at) {
+    // Sources are added, so this would count one fault's rival rates as though both were true.
+    owner = @scenarios[at].source
+    if owner != entry.source {
+      fail Problem { line: entry.line, message: "{name} already belongs to the source {owner}" }
+    }
+
+    return
+  }
+
+  @positions[name] = @scenarios.size
+  @scenarios.push(Scenario { name, source: entry.source })
+}
+
+fn Index.source(self, name: Str, source_tree: Tree) -> Source {
   var alternatives = List<Alternative>()
   for leaf in source_tree.leaves() {
     if leaf.weight == 0 { continue }
@@ -79,7 +123,7 @@ fn Entries.source(self, name: Str, source_tree: Tree) -> Source {
 }
 
 // Returns the scenarios on a leaf and on the branches that lead to it, and none from its rivals.
-fn Entries.terms(self, source: Str, leaf: Leaf) -> List<Term> {
+fn Index.terms(self, source: Str, leaf: Leaf) -> List<Term> {
   entries = leaf.lineage.flat_map(path => @by_branch.get((source, path)) else [])
   if entries.is_empty() {
     // A forgotten row mustn't pass for calm water.
@@ -89,10 +133,11 @@ fn Entries.terms(self, source: Str, leaf: Leaf) -> List<Term> {
 
   var terms = List<Term>(), lines = Map<Size, Size>()
   for entry in entries.sorted_by(entry => entry.line) {
-    scenario = entry.scenario else continue
+    if entry.scenario.is_empty() { continue }
+    scenario = @positions[entry.scenario]
     if lines.get(scenario) is some(earlier) {
-      name = @scenarios[scenario].name
-      message = "{name} would count twice in {leaf.path}, since it's also on line {earlier}"
+      message =
+        "{entry.scenario} would count twice in {leaf.path}, since it's also on line {earlier}"
       fail Problem { line: entry.line, message }
     }
 

@@ -1,21 +1,32 @@
 // The account of which runs were used.
 import ./assessment { Study }
+import ./catalog
 import ./runs { Status }
+import ./tree { Tree }
 
 // `reason` says what's wrong, and is empty if the run was used.
 pub data Entry { scenario: Text, source: Text, status: Status, reason: Text }
 
-// Lists the expected scenarios, and then the runs that nothing expected.
-pub fn entries(study: Study, unexpected: [Text]) -> List<Entry> {
+// Lists the expected scenarios, and then any other runs that were `found`, which may be typos or
+// forgotten rows.
+pub fn entries(study: Study, found: [Text]) -> List<Entry> {
   // Every scenario is listed, and it's called used just when its height is known at every town.
-  claim result.size == study.catalog.scenarios.size + unexpected.size
-  claim every at, scenario in study.catalog.scenarios {
+  spec scenarios = study.catalog.scenarios
+  claim result.size
+    == scenarios.size + found.count(name => not scenarios.any(each => each.name == name))
+  claim every at, scenario in scenarios {
     result[at].scenario == scenario.name
+      and result[at].source == scenario.source
       and if study.runs[at].peaks.all(peak => peak.is_complete) {
         result[at].status == :used
       } else {
         result[at].status is :partly_missing | :missing
       }
+  }
+
+  // No scenario is listed again among the unexpected runs.
+  claim every at in scenarios.size..result.size {
+    result[at].status == :unexpected and not scenarios.any(each => each.name == result[at].scenario)
   }
 
   expected = List.filled_by(study.runs.size, at => {
@@ -29,7 +40,28 @@ pub fn entries(study: Study, unexpected: [Text]) -> List<Entry> {
     }
   })
 
+  names = Set.of(study.catalog.scenarios.map(scenario => scenario.name))
+  unexpected = found.filter(name => not names.has(name))
   reason = "it isn't in scenarios.csv"
   expected
     + unexpected.map(name => Entry { scenario: name, source: "", status: :unexpected, reason })
+}
+
+// Each scenario that a row of scenarios.csv names is in the list just once, as used or missing.
+pub proof fn every_row_is_listed_once(
+  file: [u8],
+  trees: Map<Text, Tree>,
+  study: Study,
+  found: [Text],
+) {
+  claim if catalog.read_entries(file, trees) returns rows
+      and catalog.read_catalog(file, trees) returns read
+      and read.scenarios == study.catalog.scenarios
+      and entries(study, found) returns list {
+    every row in rows {
+      row.scenario.is_empty()
+        or (list.count(each => each.scenario == row.scenario) == 1
+          and any each in list { each.scenario == row.scenario and each.status != :unexpected })
+    }
+  }
 }

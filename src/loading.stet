@@ -36,8 +36,8 @@ fn load_run(runs_folder: Path, scenario: Scenario, places: Towns) -> Run {
   runs.read_run(bytes, places)
 }
 
-// Returns the names of the runs that no scenario asks for, which may be typos or forgotten rows.
-pub fn unexpected_runs(folder: Path, scenarios: [Scenario]) -> List<Text> {
+// Returns the name of every run in the folder, whether or not a scenario asks for it.
+pub fn run_names(folder: Path) -> List<Text> {
   // If a subfolder can't be read, any expected runs in it have already been found missing.
   entries = io.walk(
     "{folder}/runs",
@@ -47,11 +47,9 @@ pub fn unexpected_runs(folder: Path, scenarios: [Scenario]) -> List<Text> {
     return []
   }
 
-  expected = Set.of(scenarios.map(scenario => scenario.name))
   var names = List<Text>()
   for entry in entries {
-    name = entry.name.strip_suffix(".csv") else continue
-    if not expected.has(name) { names.push(name) }
+    if entry.name.strip_suffix(".csv") is some(name) { names.push(name) }
   }
 
   names

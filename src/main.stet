@@ -74,7 +74,7 @@ fn run(given: Options) -> Ending {
   out = given.out.path()
   study = loading.load(folder) catch BadFile(bad) { fail bad_input("{bad.name}: {bad.problem}") }
   if io.is_within(out, "{folder}/runs") { fail bad_input("OUT can't be inside the study's runs/") }
-  entries = ledger.entries(study, loading.unexpected_runs(folder, study.catalog.scenarios))
+  entries = ledger.entries(study, loading.run_names(folder))
   chosen = combinations.choose(study.catalog.sources, given.combinations)
   towns = assessment.assess(study, chosen.list, given.questions())
   summary = report.text(entries, chosen, towns)
