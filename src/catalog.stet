@@ -2,7 +2,7 @@
 import ./curve { Term }
 import ./hazard { Alternative, Source }
 import ./sheet { Problem, Row }
-import ./tree { Leaf, Tree }
+import ./tree { Leaf, Tree, is_on_path }
 import ./units { Fraction, one, read_fraction }
 
 pub data Scenario { name: Text, source: Text }
@@ -58,11 +58,68 @@ pub spec fn are_listed(scenarios: [Scenario], entries: [Entry]) -> Bool {
     }
 }
 
+// Whether the row has a scenario, and is on the way to that source's leaf.
+spec fn Entry.holds_at(self, source: Text, leaf: Text) -> Bool {
+  not @scenario.is_empty() and @source == source and is_on_path(@path, leaf)
+}
+
+spec fn Entry.gives(self, term: Term, scenarios: [Scenario]) -> Bool {
+  term.rate == @rate and scenarios.get(term.scenario) is some(it) and it.name == @scenario
+}
+
+// Whether `terms` has the rows on the way to the leaf, and none of its rivals', and no scenario
+// twice.
+spec fn are_terms_of(
+  terms: [Term],
+  source: Text,
+  leaf: Text,
+  entries: [Entry],
+  scenarios: [Scenario],
+) -> Bool {
+  (every term in terms {
+    any entry in entries {
+      entry.holds_at(source, leaf) and entry.gives(term, scenarios)
+    }
+  })
+    and (every entry in entries {
+      if entry.holds_at(source, leaf) {
+        any term in terms { entry.gives(term, scenarios) }
+      }
+    })
+    and every term in terms { terms.count(other => other.scenario == term.scenario) == 1 }
+}
+
+// Whether the source has an alternative for each leaf that has any weight, with that leaf's weight
+// and rows.
+spec fn is_source_of(
+  source: Source,
+  leaves: [Leaf],
+  entries: [Entry],
+  scenarios: [Scenario],
+) -> Bool {
+  weighted = leaves.filter(leaf => leaf.weight > 0)
+  source.alternatives.size == weighted.size and every at, each in source.alternatives {
+    each.weight == weighted[at].weight
+      and are_terms_of(each.terms, source.name, weighted[at].path, entries, scenarios)
+  }
+}
+
 pub fn Catalog.new(entries: [Entry], trees: Map<Text, Tree>) -> Catalog {
   claim if succeeds { are_listed(result.scenarios, entries) }
 
+  // Rivals are never added: an alternative has just its own path's rows, and its own path's weight.
+  claim if succeeds {
+    result.sources.size == trees.size and every at, each in trees.entry_list() {
+      result.sources[at].name == each.key and any leaves: List<Leaf> {
+        each.value.has_leaves(leaves)
+          and is_source_of(result.sources[at], leaves, entries, result.scenarios)
+      }
+    }
+  }
+
   index = Index(entries)
-  sources = trees.map((name, tree) => index.source(name, tree))
+  var sources = List<Source>()
+  for name, source_tree in trees { sources.push(index.source(name, source_tree)) }
   if highest_rate(sources) > i128(max_events_per_year) * one {
     message = "the rates add up to more than {max_events_per_year.with_commas()} a year"
     fail Problem { line: none, message }
@@ -75,24 +132,38 @@ type Index {
   scenarios: List<Scenario> = [],
   positions: Map<Text, Size> = Map(),
   by_branch: Map<(Text, Text), List<Entry>> = Map(),  // by source and path
+  entries: ProofOnly<List<Entry>> = proof_only([]),
 }
   claim every name, at in @positions { at < @scenarios.size and @scenarios[at].name == name }
   claim every name: Text {
     @scenarios.count(each => each.name == name) == Int(@positions.has(name))
   }
+  claim every source: Text {
+    every path: Text {
+      (@by_branch.get((source, path)) else [])
+        == @entries.filter(entry => entry.source == source and entry.path == path)
+    }
+  }
 
 fn Index.new(entries: [Entry]) -> Index {
-  claim if succeeds { are_listed(result.scenarios, entries) }
+  claim if succeeds {
+    result.entries == entries and are_listed(result.scenarios, entries)
+  }
 
   var index = Index {}
   for at, entry in entries {
-    invariant are_listed(index.scenarios, entries[..at])
+    invariant index.entries == entries[..at] and are_listed(index.scenarios, entries[..at])
 
     if not entry.scenario.is_empty() { index.add_scenario(entry) }
-    index.by_branch.get_or_insert((entry.source, entry.path), []).push(entry)
+    index.add_row(entry)
   }
 
   index
+}
+
+fn Index.add_row(edit self, entry: Entry) {
+  @by_branch.get_or_insert((entry.source, entry.path), []).push(entry)
+  @entries = proof_only(@entries + [entry])
 }
 
 // Adds the row's scenario, if it's new.
@@ -113,18 +184,38 @@ fn Index.add_scenario(edit self, entry: Entry) {
 }
 
 fn Index.source(self, name: Str, source_tree: Tree) -> Source {
-  var alternatives = List<Alternative>()
-  for leaf in source_tree.leaves() {
-    if leaf.weight == 0 { continue }
-    alternatives.push(Alternative { weight: leaf.weight, terms: @terms(name, leaf) })
+  claim if succeeds {
+    result.name == name and any leaves: List<Leaf> {
+      source_tree.has_leaves(leaves) and is_source_of(result, leaves, @entries, @scenarios)
+    }
   }
 
+  weighted = source_tree.leaves().filter(leaf => leaf.weight > 0)
+  alternatives =
+    weighted.map(leaf => Alternative { weight: leaf.weight, terms: @terms(name, leaf) })
   Source { name, alternatives }
+}
+
+// Returns the rows on the way to a leaf, in the order of the file.
+fn Index.rows_along(self, source: Str, leaf: Leaf) -> List<Entry> {
+  proved require leaf.has_own_lineage()
+  claim every entry: Entry {
+    result.has(entry)
+      == (@entries.has(entry) and entry.source == source and is_on_path(entry.path, leaf.path))
+  }
+
+  rows = leaf.lineage.flat_map(path => @by_branch.get((source, path)) else [])
+  rows.sorted_by(entry => entry.line)
 }
 
 // Returns the scenarios on a leaf and on the branches that lead to it, and none from its rivals.
 fn Index.terms(self, source: Str, leaf: Leaf) -> List<Term> {
-  entries = leaf.lineage.flat_map(path => @by_branch.get((source, path)) else [])
+  proved require leaf.has_own_lineage()
+  claim if succeeds {
+    are_terms_of(result, source, leaf.path, @entries, @scenarios)
+  }
+
+  entries = @rows_along(source, leaf)
   if entries.is_empty() {
     // A forgotten row mustn't pass for calm water.
     advice = "If it has no earthquakes, give it a row with no scenario and a rate of 0"
@@ -132,7 +223,21 @@ fn Index.terms(self, source: Str, leaf: Leaf) -> List<Term> {
   }
 
   var terms = List<Term>(), lines = Map<Size, Size>()
-  for entry in entries.sorted_by(entry => entry.line) {
+  for at, entry in entries {
+    invariant every term in terms {
+      any done in entries[..at] {
+        not done.scenario.is_empty() and done.gives(term, @scenarios)
+      }
+    }
+
+    invariant every done in entries[..at] {
+      done.scenario.is_empty() or any term in terms { done.gives(term, @scenarios) }
+    }
+
+    invariant every scenario: Size {
+      terms.count(term => term.scenario == scenario) == Int(lines.has(scenario))
+    }
+
     if entry.scenario.is_empty() { continue }
     scenario = @positions[entry.scenario]
     if lines.get(scenario) is some(earlier) {
