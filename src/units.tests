@@ -46,3 +46,9 @@ test "a chance is a little below its rate" {
   expect yearly_chance(one / 100).is_near(0.009950166250832, 1e-14)
   expect yearly_chance(one).is_near(0.632120558828558, 1e-14)
 }
+
+// Rates of every size are tried, up to the 9,000 a year that a study may have.
+test "a higher rate never gives a lower chance" (parts: Fraction, shift: u8, step: u8) {
+  rate = (parts * 9000) >> (shift % 64)
+  expect 0.0 <= yearly_chance(rate) <= yearly_chance(rate + 1 + step) <= 1.0
+}
