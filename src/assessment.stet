@@ -193,8 +193,9 @@ pub proof fn truth_is_between_bounds(
     }
   }
 
-  prove is_no_higher(lowest(study.peaks_at(town)), truth)
-  prove is_no_higher(truth, highest(study.peaks_at(town)))
+  // The truth is between the two sets of levels, and higher water never lowers a figure.
+  spec peaks = study.peaks_at(town)
+  prove is_no_higher(lowest(peaks), truth) and is_no_higher(truth, highest(peaks))
 }
 
 // Nor can a missing run hide a source. If it really reaches the ranked height, then it's in the
@@ -261,6 +262,7 @@ pub proof fn figures_are_in_order(
     }
   }
 
-  prove is_no_higher(lowest(study.peaks_at(town)), lowest(study.peaks_at(town)))
-  prove is_no_higher(highest(study.peaks_at(town)), highest(study.peaks_at(town)))
+  // Each bound is compared with itself, so the water is the same on both sides.
+  spec peaks = study.peaks_at(town)
+  prove is_no_higher(lowest(peaks), lowest(peaks)) and is_no_higher(highest(peaks), highest(peaks))
 }

@@ -48,8 +48,4 @@ proof fn step_is_rounded_up(weight: Int, part: Int, whole: Int, share: Int, next
   claim (next - 2) * whole <= weight * part <= next * whole
 
   prove weight * (part * one) <= weight * (share * whole)
-  prove (weight * share) * whole <= (next * one) * whole
-  prove weight * ((share - 1) * whole) <= weight * (part * one)
-  prove ((next - 1) * one) * whole <= (weight * share) * whole
-  prove weight * whole <= one * whole
 }
