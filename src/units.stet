@@ -64,6 +64,7 @@ pub fn share(part: Int, whole: Int) -> Fraction {
 // that the rounding of weights can't drop a wave that comes exactly that often.
 pub fn once_in(years: ReturnPeriod) -> Rate {
   claim result > 0 and (result - 1) * years < one
+  claim result * years >= one - one / 1_000_000_000
 
   exact = (one - 1) / years + 1
   exact - exact / 1_000_000_000
