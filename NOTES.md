@@ -25,6 +25,7 @@
   curve's height doesn't exceed it.
 - Ties go to the greater hazard. A wave that comes exactly once in a period, to within a billionth, is
   that period's height, and a percentile that falls exactly between two values is the higher one.
+- A sample gives each alternative its weight's share of the combinations, to within two.
 - A run's height is missing if it's blank, not a number, negative or above 600 m, since simulators mark
   no data in those ways. A 0 is taken as real calm water.
 - A run is missing as a whole if it can't be read, isn't a valid table, or gives a town's point twice.
@@ -33,13 +34,14 @@
   exit code.
 - Rivals' weights may miss 1 by a millionth, and are then scaled to it. A branch with a weight of 0 is
   left out of the figures, but its scenarios are still expected.
-- A scenario can't belong to two sources, or appear twice on the way to one leaf.
+- A scenario can't belong to two sources, or appear twice on the way to a leaf that has any weight.
 - A rate above 1 is refused, since it's probably a return period. So is a study whose rates can add up
   to more than 9,000 a year, and a sample of more than a million combinations.
 - Names are compared exactly, apart from the spaces around them. Columns' names ignore case.
 - Sources are ranked by the most that they could contribute, at the lower bound of the mean height, or
-  at 1 cm if that's 0. Ties go by the least that they could contribute, and then by tree.csv's order. A
-  source that can't reach the height isn't listed.
+  at 1 cm if that's 0. Ties go by the least that they could contribute, and then by tree.csv's order. Rates
+  are compared once rounded, so weights such as thirds may break a tie. A source that can't reach the
+  height isn't listed.
 - The report shows the first 20 runs to look into, and three sources for each period.
 - The CSV results begin with a byte-order mark, and a name that could run as a formula gets a ' before it.
 - A refused study leaves earlier results alone. A failure while saving may leave only some of the

@@ -76,19 +76,40 @@ On four cores, 5,000 scenarios, 900 alternatives and 600 towns take about 30 s a
 `--combinations 1000`. Memory grows with the alternatives: 10,000 that each reach 30 m take 2 GB.
 
 ## What's proved, and what's tested
-These are proved for every input. Sums are in whole numbers, so they're exact.
-- The rate of exceeding a height never rises with the height, and a longer period never gives a lower
-  height. That holds for the mean and for each percentile. Turning a rate into a chance is only tested.
-- An alternative's rate is the sum of its own scenarios' rates. A source counts as the weighted mean of
-  its alternatives, which is never more than one of them alone, and a combination adds just one
-  alternative from each source. Working out the alternatives and their weights from the files, and
-  choosing the combinations, are only tested.
-- A height that's missing lies between its two bounds, and higher water never lowers a rate or a
-  height. So the true mean and percentiles lie between their bounds. Noticing that a run is absent or
-  damaged, and passing each bound on to its own column, are only tested.
-- The list of runs has an entry for each scenario, which says "used" just when its height is known at
-  every town. Collecting the scenarios from scenarios.csv is only tested.
+The proofs start from the rows once they've been read, and end at each town's figures and the list of
+runs, before those are written out. They hold for every study that's accepted, in exact whole numbers.
 
-The rankings, the report and the CSV files are only tested. The tests compare the figures with a plain
-model on generated studies, and check that crashes, failing disks and two commands at once never mix
-two sets of results. Indexes and overflow that aren't proved safe are checked at run time.
+- **Rivals are never added.** Each leaf with any weight is one alternative. It has the rows on its own
+  path and no others, and no scenario twice, and no scenario belongs to two sources. Its weight is the
+  product along that path, rounded up by a few parts in 1e15. Its rate is the sum of its scenarios'. A
+  source counts as the weighted mean of its alternatives, which is never more than the highest of
+  them, and a combination adds just one alternative from each source. Choosing the combinations and
+  their weights is only tested.
+- **A missing height never counts as calm water.** A town's lower bounds are its figures if the water
+  rose no further than is known, and its upper bounds are those if each missing height was above every
+  height. Whatever the missing heights were, the true mean and percentiles of each rate and height lie
+  between the bounds. If the combinations are a sample, that's about the same sample's percentiles.
+  Noticing that a run is absent or damaged, and matching its points to the towns, are only tested.
+- **Nor can it hide a source.** One that really reaches the ranked height is in the ranking, and its
+  true rate and share lie between their bounds, to within 1e-15. The ranking is in order of the most
+  that each could contribute. Ties, and that no source is ranked twice, are only tested.
+- **A town's rates never rise with the height,** and a longer period never gives it a lower height.
+  That holds for both bounds of the mean and of each percentile. Turning a rate into a chance is only
+  tested.
+- **Each scenario that a row names is in the list of runs just once,** and is "used" just when its
+  height is known at every town. Otherwise it's missing or partly missing, and which is only tested.
+- **Only one function changes files.** It removes none until it holds a lock and has checked for
+  inputs among them, and saves none until it has made as many removals as there are results. That
+  those are the right files, and the check itself, are only tested.
+
+Also only tested are reading the CSV files and their numbers, that a valid study is accepted, passing
+each step's results on to the next, and writing the CSV results and the report.
+- Generated studies, with trees of many shapes, several towns and damaged runs, go through the whole
+  command. Its saved figures and its report are compared with a plain model, to the digits printed.
+- Sampled percentiles are compared with exact ones on a few made-up studies, some of national size.
+  There each is the exact one for a percent within 1.5 points of its own with 10,000 combinations, or
+  4.8 points with 1,000. A sample can miss by more, and the bounds don't include that error.
+- Crashes, failing disks and two commands at once never mix two sets of results.
+
+Indexes, overflow and ranges that aren't proved safe are checked at run time, as is that a combination
+has one alternative for each source. The proofs don't say that the command finishes, or never panics.
