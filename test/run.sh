@@ -48,6 +48,14 @@ for input in tree scenarios towns; do
   mv results/ranking.csv study/$input.csv
 done
 
+# Nor is a run, though the command can't follow its link.
+mv study/runs/near/big.csv results/heights.csv
+cp results/heights.csv simulated
+ln -s ../../../results/heights.csv study/runs/near/big.csv
+expect_exit 2 "$PROGRAM" study results
+cmp simulated results/heights.csv
+mv results/heights.csv study/runs/near/big.csv
+
 # A result's name that's a link to an input is replaced, and the input is left alone.
 ln -s ../study/towns.csv results/ranking.csv
 expect_exit 0 "$PROGRAM" study results
