@@ -45,5 +45,6 @@
 - The report shows the first 20 runs to look into, and three sources for each period.
 - The CSV results begin with a byte-order mark, and a name that could run as a formula gets a ' before it.
 - A refused study leaves earlier results alone. A failure while saving may leave only some of the
-  files. The results folder can't be inside runs/, and a study is refused if one of its files is a
-  link to a result's name there.
+  files. The results folder can't be inside runs/.
+- Only an earlier result, known by its first line, or an empty file is replaced. If any other file, a
+  link or a folder has a result's name, the command is refused, since the study may lead to it.

@@ -98,9 +98,9 @@ runs, before those are written out. They hold for every study that's accepted, i
   tested.
 - **Each scenario that a row names is in the list of runs just once,** and is "used" just when its
   height is known at every town. Otherwise it's missing or partly missing, and which is only tested.
-- **Only one function changes files.** It removes none until it holds a lock and has checked for
-  inputs among them, and saves none until it has made as many removals as there are results. That
-  those are the right files, and the check itself, are only tested.
+- **Only one function changes files.** It removes none until it has taken a lock and checked that
+  they're earlier results, and saves none until it has made as many removals as there are results.
+  That those are the right files, that it keeps the lock, and the check itself, are only tested.
 
 Also only tested are reading the CSV files and their numbers, that a valid study is accepted, passing
 each step's results on to the next, and writing the CSV results and the report.

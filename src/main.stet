@@ -27,20 +27,33 @@ data Stop { ending: Ending, message: Text }
 
 data ResultFile { name: Str, contents: Text }
 
-// One of the study's files may be a link into OUT. A link in OUT is harmless, since it's replaced.
-fn refuse_to_overwrite(study: Path, out: Path, files: [ResultFile]) {
-  paths: List<Path> = ["{study}/tree.csv", "{study}/scenarios.csv", "{study}/towns.csv"]
-  inputs = paths.filter_map(path => io.stat(path))
+// More than the first line of any result.
+const opening_bytes = 256
+
+// The letters of the first line. They're the same in every run, and a spreadsheet keeps them.
+fn wording(contents: [u8]) -> List<u8> { contents.cut('\n').0.filter(byte => byte.is_letter()) }
+
+// Whether what's at this one's name is an earlier result, or an empty file.
+fn ResultFile.may_replace(self, out: Path, there: io.Stat) -> Bool {
+  if there.kind is not :file { return false }
+  var opening = List.filled(opening_bytes, u8(0))
+  size = io.open("{out}/{@name}").read_at(0, edit opening)
+  size == 0 or wording(opening[..size]) == wording(@contents)
+}
+
+// Anything else at a result's name could be an input, or a link on the way to one. The study's own
+// links can't settle that, since those that lead out of runs/ can't be followed.
+fn refuse_to_overwrite(out: Path, files: [ResultFile]) {
   for entry in io.list(out) {
-    is_result = files.any(file => file.name == entry.name)
-    if is_result and inputs.any(input => input.is_same_file(entry.stat)) {
-      fail bad_input("the study reads OUT's {entry.name}, which the results would overwrite")
+    file = files.first_where(each => each.name == entry.name) else continue
+    if not file.may_replace(out, entry.stat) {
+      fail bad_input("OUT's {entry.name} isn't an earlier result, so move it or choose another OUT")
     }
   }
 }
 
-fn save_results(study: Path, out: Path, files: [ResultFile]) {
-  // Nothing is removed until the lock is held and the inputs are known to be safe, and nothing is
+fn save_results(out: Path, files: [ResultFile]) {
+  // Nothing is removed until the lock has been taken and OUT has been checked, and nothing is
   // saved until there has been a removal for every file.
   claim before io.remove(_, _) { io.lock returned _ and refuse_to_overwrite returned _ }
   claim before io.save(_, _, _) {
@@ -53,7 +66,7 @@ fn save_results(study: Path, out: Path, files: [ResultFile]) {
 
   // Take turns with other runs, and clear the last one's files first, so that two are never mixed.
   _lock = io.lock("{out}/")
-  refuse_to_overwrite(study, out, files)
+  refuse_to_overwrite(out, files)
   for file in files { io.remove("{out}/{file.name}") }
   for file in files { io.save("{out}/{file.name}", file.contents) }
 }
@@ -86,7 +99,7 @@ fn run(given: Options) -> Ending {
     ResultFile { name: "report.txt", contents: summary },
   ]
 
-  save_results(folder, out, files) catch io.Error(error) {
+  save_results(out, files) catch io.Error(error) {
     fail Stop { ending: :output_failed, message: "can't save the results: {error.unquoted()}" }
   }
 

@@ -156,6 +156,28 @@ test "the results can't be saved among the runs" with scenarios {
   })
 }
 
+test "a file that isn't an earlier result is never replaced" with scenarios {
+  with_study(() => {
+    expect run_command("study out").exit_code == 0
+    name = each("runs.csv", "curves.csv", "heights.csv", "ranking.csv", "report.txt")
+    write_file("out/{name}", each("point,height\nP1,6.5\n", "\n1,2\n", "メモ"))
+    before = saved_results()
+    expect run_command("study out --heights 1")
+      == refusal("OUT's {name} isn't an earlier result, so move it or choose another OUT")
+    expect saved_results() == before
+  })
+}
+
+test "earlier results are replaced, even if a spreadsheet has saved them again" with scenarios {
+  with_study(() => {
+    expect run_command("study out").exit_code == 0
+    write_file("out/runs.csv", "\"scenario\",\"source\",\"status\",\"reason\"\r\n")
+    remove_file("study/runs/far.csv")
+    expect run_command("study out").exit_code == 1
+    expect rows_of("runs.csv")[2] == "far,Far,missing,no such file or folder"
+  })
+}
+
 test "results that can't be saved end with 3" with scenarios {
   with_study(() => {
     write_file("taken", "a file")

@@ -43,7 +43,7 @@ for input in tree scenarios towns; do
   cp results/ranking.csv before
   ln -s ../results/ranking.csv study/$input.csv
   expect_exit 2 "$PROGRAM" study results
-  expect_text err "the study reads OUT's ranking.csv"
+  expect_text err "OUT's ranking.csv isn't an earlier result"
   cmp before study/$input.csv
   mv results/ranking.csv study/$input.csv
 done
@@ -56,10 +56,16 @@ expect_exit 2 "$PROGRAM" study results
 cmp simulated results/heights.csv
 mv results/heights.csv study/runs/near/big.csv
 
-# A result's name that's a link to an input is replaced, and the input is left alone.
+# A result's name that's a link to an input is refused too, and the input is left alone.
 ln -s ../study/towns.csv results/ranking.csv
-expect_exit 0 "$PROGRAM" study results
+expect_exit 2 "$PROGRAM" study results
+expect_text err "OUT's ranking.csv isn't an earlier result"
 cmp before study/towns.csv
+rm results/ranking.csv
+
+# The shell empties report.txt before the command starts.
+expect_exit 0 sh -c '"$PROGRAM" study results > results/report.txt'
+expect_text results/report.txt 'Runs: 1 used'
 [ ! -s err ]
 
 # A link inside runs/ can't lead out of it.
