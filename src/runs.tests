@@ -48,3 +48,8 @@ test "a last line with no line break is explained" {
   expect run_of("point,height\n1,1\n2,1\n3,1\n4,1").reason
     == "no valid height at 4; the last line has no line break, so it may be cut short and wasn't read"
 }
+
+test "a point that's given again on a last line with no line break makes the run missing" {
+  run = run_of("point,height\n1,0\n2,0\n3,0\n4,0\n1,12.5")
+  expect run.status() == :missing and run.reason == "line 6: the point 1 appears twice"
+}
