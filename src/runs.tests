@@ -53,3 +53,23 @@ test "a point that's given again on a last line with no line break makes the run
   run = run_of("point,height\n1,0\n2,0\n3,0\n4,0\n1,12.5")
   expect run.status() == :missing and run.reason == "line 6: the point 1 appears twice"
 }
+
+// Points 1 to 4 are the towns', and 5 is nobody's.
+type Point = Int where 1 <= it <= 5
+type Given = List<(Point, Height)> where it.size <= 8
+
+test "no height that's in a file is above its town's upper bound, however the file ends" (
+  given: Given,
+  starts_calm: Bool,
+  is_height_first: Bool,
+) {
+  calm: List<(Point, Height)> = if starts_calm { [(1, 0), (2, 0), (3, 0), (4, 0)] } else { [] }
+  rows = [("point", "height")].map(((a, b)) => ("{a}", "{b}"))
+    + (calm + given).map(((point, height)) => ("{point}", units.meters_text(height)))
+  lines = rows.map(((a, b)) => if is_height_first { "{b},{a}" } else { "{a},{b}" })
+  (between, end) = each(("\n", "\n"), ("\n", ""), ("\r\n", "\r\n"), ("\r\n", "\r"), ("\r\n", ""))
+  levels = run_of(lines.join(between) + end).levels()
+  for (point, height) in given {
+    if point != 5 { expect height <= levels[(point - 1) / 2].1 }
+  }
+}
