@@ -29,6 +29,7 @@
 - A run's height is missing if it's blank, not a number, negative or above 600 m, since simulators mark
   no data in those ways. A 0 is taken as real calm water.
 - A run is missing as a whole if it can't be read, isn't a valid table, or gives a town's point twice.
+  A last line with no line break gives no height, but if it reads as a row, it can be a repeat.
 - runs/ may be a link, but a link inside it can't lead out of it. Such a run is missing.
 - Unexpected runs are those in runs/ that end in .csv and that no row names. They don't change the
   exit code.

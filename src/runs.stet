@@ -60,7 +60,7 @@ pub fn missing(towns: Towns, reason: Str) -> Run {
 pub fn read_run(bytes: [u8], towns: Towns) -> Run {
   // A simulation that died while writing 12.5 may have left just the 1.
   whole_lines = if bytes.find_last('\n') is some(at) { at + 1 } else { bytes.size }
-  heights = read_heights(bytes[..whole_lines], towns.points) catch problem {
+  heights = read_heights(bytes, whole_lines, towns.points) catch problem {
     return missing(towns, "{problem}")
   }
 
@@ -73,19 +73,45 @@ pub fn read_run(bytes: [u8], towns: Towns) -> Run {
   Run { peaks: towns.list.map(town => peak_at(town, heights)), reason }
 }
 
-// Returns the height at each of `points`, or none where the file doesn't give one.
-fn read_heights(bytes: [u8], points: Map<Text, Size>) -> List<Height?> {
-  var heights: List<Height?> = List.filled(points.size, none)
-  var is_seen = List.filled(points.size, false)
+// A row that's about a town's point. `at` is the point's position.
+data Reading { line: Size, at: Size, height: Height? }
+
+fn readings(bytes: [u8], points: Map<Text, Size>) -> List<Reading> {
+  var found = List<Reading>()
   sheet.each_row(bytes, ["point", "height"], row => {
     [point, height] = row.cells else panic("a row has a cell for each column")
     at = points.get(point) else return
-    if is_seen[at] { fail row.problem("the point {point} appears twice") }
-    is_seen[at] = true
-    heights[at] = read_height(height)
+    found.push(Reading { line: row.line, at, height: read_height(height) })
   })
 
+  found
+}
+
+// Returns the height at each of `points`, or none where the first `whole_lines` bytes give none.
+fn read_heights(bytes: [u8], whole_lines: Size, points: Map<Text, Size>) -> List<Height?> {
+  finished = readings(bytes[..whole_lines], points)
+  refuse_repeats(finished, points)
+
+  // An unfinished line's height isn't trusted, but if it reads as a row, it can repeat a point.
+  if whole_lines < bytes.size {
+    all = readings(bytes.trim_end(), points) catch Problem(_) { [] }
+    refuse_repeats(all, points)
+  }
+
+  var heights: List<Height?> = List.filled(points.size, none)
+  for each in finished { heights[each.at] = each.height }
   heights
+}
+
+fn refuse_repeats(found: [Reading], points: Map<Text, Size>) {
+  var is_seen = List.filled(points.size, false)
+  for each in found {
+    if is_seen[each.at] {
+      fail Problem { line: each.line, message: "the point {points.keys()[each.at]} appears twice" }
+    }
+
+    is_seen[each.at] = true
+  }
 }
 
 // A town's height is that of its highest point.
