@@ -1,36 +1,66 @@
 #!/bin/sh
-# Runs a study with thousands of sources that have no rival assumptions through the built program,
-# $PROGRAM. It takes a few seconds.
+# Sources that have no rival assumptions add nothing to the spread. So thousands of them should give
+# the figures that they would as one source, and take seconds in the built program, $PROGRAM.
 set -e
 
-mkdir -p study/runs
-awk 'BEGIN {
-  srand(1)
-  towns = 40
-  print "town,point" > "study/towns.csv"
-  for (p = 0; p < towns; p++) print "town" p ",P" p > "study/towns.csv"
-  print "source,branch,weight" > "study/tree.csv"
-  print "source,branch,scenario,rate" > "study/scenarios.csv"
-
-  # Four trenches with ten alternatives each make 10,000 combinations.
-  for (s = 0; s < 4; s++) for (a = 0; a < 10; a++) {
-    print "trench" s ",a" a ",0.1" > "study/tree.csv"
-    scenario("trench" s, "a" a, s "-" a, 1e-3 * (a + 1), 20)
+# Makes the study $1, with 3,000 such faults that come first or last ($2), or that are merged.
+make_study() {
+  mkdir -p "$1/runs"
+  awk -v study="$1" -v place="$2" 'BEGIN {
+    towns = 40
+    print "town,point" > (study "/towns.csv")
+    for (p = 0; p < towns; p++) print "town" p ",P" p > (study "/towns.csv")
+    tree = study "/tree.csv"; scenarios = study "/scenarios.csv"
+    print "source,branch,weight" > tree
+    print "source,branch,scenario,rate" > scenarios
+    if (place == "first") { faults(); trenches() } else { trenches(); faults() }
   }
 
-  for (s = 0; s < 3000; s++) {
-    print "fault" s ",only,1" > "study/tree.csv"
-    scenario("fault" s, "", s, 1e-5, 5)
+  # These make 10,000 combinations.
+  function trenches(   s, a) {
+    srand(1)
+    for (s = 0; s < 4; s++) for (a = 0; a < 10; a++) {
+      print "trench" s ",a" a ",0.1" > tree
+      scenario("trench" s, "a" a, s "-" a, 1e-3 * (a + 1), 20)
+    }
   }
+
+  function faults(   s) {
+    srand(2)
+    for (s = 0; s < 3000; s++) {
+      if (s == 0 || place != "merged") print "fault" s ",only,1" > tree
+      scenario("fault" (place == "merged" ? 0 : s), "", s, 1e-5, 5)
+    }
+  }
+
+  function scenario(source, branch, name, rate, meters,   file, p) {
+    print source "," branch "," name "," rate > scenarios
+    file = study "/runs/" name ".csv"
+    print "point,height" > file
+    for (p = 0; p < towns; p++) printf "P%d,%.2f\n", p, meters * rand() > file
+    close(file)
+  }'
 }
 
-function scenario(source, branch, name, rate, meters,   file, p) {
-  print source "," branch "," name "," rate > "study/scenarios.csv"
-  file = "study/runs/" name ".csv"
-  print "point,height" > file
-  for (p = 0; p < towns; p++) printf "P%d,%.2f\n", p, meters * rand() > file
-  close(file)
-}'
+# Runs the study $1 with at most $2 combinations. Each takes a few seconds.
+run() {
+  timeout 60 "$PROGRAM" "$1" "$1-$2" --combinations "$2" > printed ||
+    { echo "$1, with $2 combinations: exit code $?"; exit 1; }
+}
 
-timeout 60 "$PROGRAM" study results > printed || { echo "exit code $?"; exit 1; }
+expect_as_merged() {
+  run "$1" "$2"
+  cmp "$1-$2/curves.csv" "merged-$2/curves.csv"
+  cmp "$1-$2/heights.csv" "merged-$2/heights.csv"
+}
+
+for place in merged first last; do make_study $place $place; done
+
+run merged 10000
 grep -q 'all 10,000' printed
+expect_as_merged first 10000
+expect_as_merged last 10000
+
+run merged 9999
+grep -q 'a sample of 9,999' printed
+expect_as_merged last 9999
