@@ -131,13 +131,21 @@ fn assess_town(
     at_most: Hazard(sources, peaks.map(peak => peak.level(:at_most))),
   }
 
+  prove hazard.at_least.is_for(sources, lowest(peaks))
+  prove hazard.at_most.is_for(sources, highest(peaks))
+  prove if missing == 0 { lowest(peaks) == highest(peaks) }
+  prove if missing == 0 { hazard.at_least.is_for(sources, highest(peaks)) }
   curve = questions.heights.map(height => {
     rate = both(hazard, missing == 0, each => spread.of_rate(each, combinations, height))
+    prove is_rate(rate.at_least, sources, lowest(peaks), combinations, height)
+    prove is_rate(rate.at_most, sources, highest(peaks), combinations, height)
     CurvePoint { height, rate }
   })
 
   rarities = questions.periods.map(years => {
     level = both(hazard, missing == 0, each => spread.of_level(each, combinations, years))
+    prove is_level(level.at_least, sources, lowest(peaks), combinations, years)
+    prove is_level(level.at_most, sources, highest(peaks), combinations, years)
 
     // Every source reaches 0 m, so there the ranking is of those that raise the water at all.
     ranked_at: Height = max(level.at_least.mean, 1)

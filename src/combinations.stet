@@ -29,6 +29,12 @@ pub fn choose(sources: [Source], limit: SampleSize) -> Combinations {
 fn every_combination(sources: [Source]) -> List<Combination> {
   var partial: List<Combination> = [Combination { weight: one, picks: [] }]
   for source in sources {
+    // There may be thousands of these, so their picks are added without copying the others.
+    if source.alternatives.size == 1 {
+      for edit each in partial { each.picks.push(0) }
+      continue
+    }
+
     total = source.total_weight()
     var longer = List<Combination>()
     for start in partial {

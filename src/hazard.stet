@@ -66,7 +66,26 @@ pub fn SourceHazard.mean_above(self, height: Height) -> Rate {
   Int((weighted + total - 1) / total)
 }
 
-pub type Hazard { pub readonly sources: List<SourceHazard> }
+// A source with just one alternative is the same in every combination, so those are added up once,
+// in `settled`. `disputed` has the positions of the others.
+pub type Hazard { pub readonly sources: List<SourceHazard>, settled: Curve, disputed: List<Size> }
+  claim every height in 0..=max_height { @settled.above(height) == settled_rate(@sources, height) }
+  claim @disputed == disputed_among(@sources, @sources.size)
+
+spec fn settled_rate(sources: [SourceHazard], height: Height) -> Int {
+  sources.sum(source => if source.rivals.size == 1 {
+    source.rivals[0].curve.above(height)
+  } else {
+    0
+  })
+}
+
+// The positions of those that have rivals, among the first `count` sources.
+spec fn disputed_among(sources: [SourceHazard], count: Int) -> [Size] {
+  if count <= 0 or count > sources.size { return [] }
+  earlier = disputed_among(sources, count - 1)
+  if sources[count - 1].rivals.size == 1 { earlier } else { earlier + [Size(count - 1)] }
+}
 
 pub spec fn Hazard.is_for(self, sources: [Source], levels: [Level]) -> Bool {
   @sources.size == sources.size
@@ -77,7 +96,18 @@ pub spec fn Hazard.is_for(self, sources: [Source], levels: [Level]) -> Bool {
 pub fn Hazard.new(sources: [Source], levels: [Level]) -> Hazard {
   claim result.is_for(sources, levels)
 
-  Hazard { sources: sources.map(source => SourceHazard(source, levels)) }
+  hazards = sources.map(source => SourceHazard(source, levels))
+  var terms = List<Term>(), disputed = List<Size>()
+  for at, source in sources {
+    invariant disputed == disputed_among(hazards, at)
+    invariant every height in 0..=max_height {
+      rate_above(terms, levels, height) == settled_rate(hazards[..at], height)
+    }
+
+    if source.alternatives is [only] { terms.extend(only.terms) } else { disputed.push(at) }
+  }
+
+  Hazard { sources: hazards, settled: Curve(terms, levels), disputed }
 }
 
 pub spec fn Hazard.mean(self, height: Height) -> Int { @sources.sum(source => source.mean(height)) }
@@ -105,9 +135,10 @@ pub fn Hazard.mean_level(self, years: ReturnPeriod) -> Level {
   level_at(once_in(years), height => @mean_above(height))
 }
 
-// The rate of a source's alternative, if it has one at `pick`.
+// The rate of a source's only alternative, or else of the one that it has at `pick`, if any.
 pub spec fn SourceHazard.picked(self, pick: Int, height: Height) -> Int {
-  if @rivals.get(pick) is some(rival) { rival.curve.above(height) } else { 0 }
+  at = if @rivals.size == 1 { 0 } else { pick }
+  if @rivals.get(at) is some(rival) { rival.curve.above(height) } else { 0 }
 }
 
 // The sum, over the sources, of the rate of one alternative from each.
@@ -120,8 +151,14 @@ pub fn Hazard.picked_above(self, picks: [Size], height: Height) -> Rate {
   require picks.size == @sources.size
   claim result == @picked(picks, height)
 
-  var rate: Rate = 0
-  for at, source in @sources { rate += source.rivals[picks[at]].curve.above(height) }
+  proof picked_is_split(@sources, picks, height, @sources.size)
+  var rate: Rate = @settled.above(height)
+  for done, at in @disputed {
+    invariant rate
+      == @settled.above(height) + picked_among(@sources, picks, height, @disputed[..done])
+
+    rate += @sources[at].rivals[picks[at]].curve.above(height)
+  }
 
   rate
 }

@@ -66,3 +66,27 @@ proof fn source_is_ordered(
 
   weighted_is_ordered(a.rivals, high, b.rivals, low)
 }
+
+// The sum of the picked rates of the sources at `positions`.
+spec fn picked_among(
+  sources: [SourceHazard],
+  picks: [Size],
+  height: Height,
+  positions: [Size],
+) -> Int {
+  positions.sum(at => if at < sources.size and at < picks.size {
+    sources[at].picked(picks[at], height)
+  } else {
+    0
+  })
+}
+
+// Each of the first `count` sources is either settled or disputed, and so is added just once.
+proof fn picked_is_split(sources: [SourceHazard], picks: [Size], height: Height, count: Size) {
+  require count <= sources.size == picks.size
+  claim range_list(0, count).sum(at => sources[at].picked(picks[at], height))
+    == settled_rate(sources[..count], height)
+      + picked_among(sources, picks, height, disputed_among(sources, count))
+
+  if count > 0 { picked_is_split(sources, picks, height, count - 1) }
+}
