@@ -28,7 +28,9 @@ spec fn Contribution.is_for(
     and high == most.mean(height)
     and high > 0
     and (@share.at_least == 0 or (@share.at_least - 1) * (low + others_at_most) < low * one)
+    and @share.at_least * (low + others_at_most) >= low * one
     and @share.at_most * (high + others_at_least) >= high * one
+    and (@share.at_most - 1) * (high + others_at_least) < high * one
 }
 
 // Whether `ranking` has just the sources that may exceed `height`, by the most that each could add.
