@@ -10,6 +10,19 @@
   mean rate. That's never below the mean of the chances, and for rare events it's nearly the same.
 - **What should a missing run count as?** As anything from calm water to a wave above every height.
   So each figure is given as two bounds, which are equal when nothing is missing.
+- **Should a leaf with no rows of its own be refused?** It isn't if a branch above it has a row, so
+  forgetting one leaf's great earthquake lowers the hazard without warning. Refusing it would make
+  every such leaf need a row with no scenario.
+- **Should a row with no scenario cancel the rows above it?** It doesn't, so that leaf still has their
+  earthquakes. The other choices are to cancel them, or to refuse the study.
+- **Should tree.csv, scenarios.csv and towns.csv have to end with a line break?** They don't, since
+  files written by hand often lack one. So if one is cut short, a rate of 0.002 may be read as 0.0.
+  If whole rows of scenarios.csv are lost, their runs are listed as unexpected, but the exit code is 0.
+- **Do the institute's simulators mark no data as 0, 99 or 99.99?** Those are taken as real heights,
+  so a failed run that writes zeros counts as calm water. An option could name such marks.
+- **Should the bounds include a sample's own error?** They don't, and only the report says that there
+  was a sample. Heights come in steps, so a small miss can be a large one in meters: with 14 unlikely
+  faults and 1,000 combinations, a p95 of 10 m came out as 0 m, in both bounds.
 
 ## Rules that must always hold
 1. The chance of exceeding a height never rises with the height.
@@ -30,7 +43,8 @@
   no data in those ways. A 0 is taken as real calm water.
 - A run is missing as a whole if it can't be read, isn't a valid table, or gives a town's point twice.
   A last line with no line break gives no height, but if it reads as a row, it can be a repeat.
-- runs/ may be a link, but a link inside it can't lead out of it. Such a run is missing.
+- runs/ may be a link, but a link inside it can't lead out of it. Such a run is missing. If the study
+  is inside the results folder, it's refused if runs/ or one of its three files is a link out of there.
 - Unexpected runs are those in runs/ that end in .csv and that no row names. They don't change the
   exit code.
 - Rivals' weights may miss 1 by a millionth, and are then scaled to it. A branch with a weight of 0 is

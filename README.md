@@ -22,7 +22,8 @@ of the example's heights is missing on purpose, so the last town's figures are r
 | `--combinations` | the most combinations of alternatives to use for the spread | 10000 |
 
 The exit code is 0 if every run was used, and 1 if the results were saved but some runs are missing.
-It's 2 if the study or the command line was refused, and 3 if the results couldn't be written.
+It's 2 if the study or the command line was refused, or if saving would replace something that isn't
+an earlier result. It's 3 if the results couldn't be written.
 
 ## A study
 A study is a folder of CSV files in UTF-8. Columns are found by name, and other columns are ignored.
@@ -40,7 +41,8 @@ parent are rivals, and their weights add up to 1. Each leaf is one *alternative*
 
 **scenarios.csv** says what can happen if a branch is true, and at what yearly rate. A row holds for
 every leaf below its branch, and one with no branch holds for the whole source. To say that an
-alternative has no earthquakes, give it a row with no scenario and a rate of 0.
+alternative has no earthquakes, give it a row with no scenario and a rate of 0. That doesn't cancel
+any rows on the branches above it.
 
     source,branch,scenario,rate
     Japan Trench,,trench/m8.0,1/80
@@ -73,11 +75,14 @@ alternative has no earthquakes, give it a row with no scenario and a rate of 0.
   missing runs alone are frequent enough to leave the height with no upper bound.
 
 On four cores, 5,000 scenarios, 900 alternatives and 600 towns take about 30 s and 110 MB, or 6 s with
-`--combinations 1000`. Memory grows with the alternatives: 10,000 that each reach 30 m take 2 GB.
+`--combinations 1000`. That's for 25 sources. Time grows with those that have rivals, so 300 of them
+take 15 s for every 40 towns, while 3,000 with no rivals take 2 s. Memory grows with the
+alternatives and their heights: 10,000 that each reach 30 m take 2 GB, or 6 GB if they reach 100 m.
 
 ## What's proved, and what's tested
-The proofs start from the rows once they've been read, and end at each town's figures and the list of
-runs, before those are written out. They hold for every study that's accepted, in exact whole numbers.
+The proofs start from the trees and the scenarios' rows once they've been read, and end at each town's
+figures and the list of runs, before those are written out. They hold for every study that's accepted,
+in exact whole numbers.
 
 - **Rivals are never added.** Each leaf with any weight is one alternative. It has the rows on its own
   path and no others, and no scenario twice, and no scenario belongs to two sources. Its weight is the
@@ -102,14 +107,16 @@ runs, before those are written out. They hold for every study that's accepted, i
   they're earlier results, and saves none until it has made as many removals as there are results.
   That those are the right files, that it keeps the lock, and the check itself, are only tested.
 
-Also only tested are reading the CSV files and their numbers, that a valid study is accepted, passing
-each step's results on to the next, and writing the CSV results and the report.
+Also only tested are reading the CSV files and their numbers, building the trees from their rows,
+refusing rivals whose weights don't add up to 1, that a valid study is accepted, passing each step's
+results on to the next, and writing the CSV results and the report.
 - Generated studies, with trees of many shapes, several towns and damaged runs, go through the whole
   command. Its saved figures and its report are compared with a plain model, to the digits printed.
 - Sampled percentiles are compared with exact ones on a few made-up studies, some of national size.
   There each is the exact one for a percent within 1.5 points of its own with 10,000 combinations, or
   4.8 points with 1,000. A sample can miss by more, and the bounds don't include that error.
 - Crashes, failing disks and two commands at once never mix two sets of results.
+- A study that's linked through a result's name is refused, and no file is changed.
 
 Indexes, overflow and ranges that aren't proved safe are checked at run time, as is that a combination
 has one alternative for each source. The proofs don't say that the command finishes, or never panics.
