@@ -134,7 +134,6 @@ fn assess_town(
   prove hazard.at_least.is_for(sources, lowest(peaks))
   prove hazard.at_most.is_for(sources, highest(peaks))
   prove if missing == 0 { lowest(peaks) == highest(peaks) }
-  prove if missing == 0 { hazard.at_least.is_for(sources, highest(peaks)) }
   curve = questions.heights.map(height => {
     rate = both(hazard, missing == 0, each => spread.of_rate(each, combinations, height))
     prove is_rate(rate.at_least, sources, lowest(peaks), combinations, height)

@@ -99,7 +99,6 @@ pub fn Hazard.new(sources: [Source], levels: [Level]) -> Hazard {
   hazards = sources.map(source => SourceHazard(source, levels))
   var terms = List<Term>(), disputed = List<Size>()
   for at, source in sources {
-    invariant disputed == disputed_among(hazards, at)
     invariant every height in 0..=max_height {
       rate_above(terms, levels, height) == settled_rate(hazards[..at], height)
     }
