@@ -74,7 +74,7 @@ any rows on the branches above it.
   unless heights are missing, and then they cover all that those could have been. `inf` means that the
   missing runs alone are frequent enough to leave the height with no upper bound.
 
-On four cores, 5,000 scenarios, 900 alternatives and 600 towns take about 30 s and 110 MB, or 6 s with
+On four cores, 5,000 scenarios, 900 alternatives and 600 towns take about 35 s and 110 MB, or 6 s with
 `--combinations 1000`. That's for 25 sources. Time grows with those that have rivals, so 300 of them
 take 15 s for every 40 towns, while 3,000 with no rivals take 2 s. Memory grows with the
 alternatives and their heights: 10,000 that each reach 30 m take 2 GB, or 6 GB if they reach 100 m.
