@@ -274,3 +274,74 @@ test "what the damaged runs would have shown is between the saved bounds" (seed:
     }
   })
 }
+
+// Writes a study to the folder `study`. Each file is given as its rows, without its header.
+fn write_study(branches: Str, rows: Str, places: Str, runs: [(Str, Str)]) {
+  write_file("study/tree.csv", "source,branch,weight\n{branches}")
+  write_file("study/scenarios.csv", "source,branch,scenario,rate\n{rows}")
+  write_file("study/towns.csv", "town,point\n{places}")
+  for (name, heights) in runs {
+    write_file("study/runs/{name}.csv", "point,height\n{heights}")
+  }
+}
+
+const short_command = "study out --heights 1,5 --periods 100,1000"
+
+// Runs a study of the town Kuji, where m8 rises to 2 m and m9 to 9 m.
+fn run_trench(branches: Str, rows: Str) -> CommandResult {
+  write_study(branches, rows, "Kuji,P1\n", [("m8", "P1,2\n"), ("m9", "P1,9\n")])
+  run_command(short_command)
+}
+
+fn forgotten(branch: Str) -> CommandResult {
+  advice = "If it adds no earthquakes, give it a row with no scenario and a rate of 0"
+  refusal("scenarios.csv: {branch} in Trench has no rows, though a rival has. {advice}")
+}
+
+const quiet_branch_report: [u8] = embed "../test/quiet_branch_report.txt"
+
+test "a leaf whose rows were forgotten is refused, until it says that it adds none" with scenarios {
+  scenarios.run(main, autostart: false, () => {
+    branches = "Trench,whole,1\nTrench,whole/frequent,0.4\nTrench,whole/rare,0.6\n"
+    rows = "Trench,,m8,1/80\nTrench,whole/frequent,m9,1/200\n"
+    expect run_trench(branches, rows) == forgotten("whole/rare")
+    expect read_file("out/runs.csv") is none
+
+    result = run_trench(branches, "{rows}Trench,whole/rare,,0\n")
+    expect result.exit_code == 0 and result.stdout.bytes == quiet_branch_report
+  })
+}
+
+test "a forgotten branch is named, and not the leaves below it" with scenarios {
+  scenarios.run(main, autostart: false, () => {
+    branches = """
+      Trench,whole,0.6
+      Trench,whole/frequent,0.5
+      Trench,whole/rare,0.5
+      Trench,segments,0.4
+      Trench,segments/north,0.5
+      Trench,segments/south,0.5
+      """
+    above = each("Trench,,m8,1/80\n", "")
+    rows = "{above}Trench,whole/frequent,m9,1/200\nTrench,whole/rare,m9,1/800\n"
+    expect run_trench(branches, rows) == forgotten("segments")
+  })
+}
+
+const needless_rows_report: [u8] = embed "../test/needless_rows_report.txt"
+
+test "a branch needs no row if it has no weight, or if no rival has one" with scenarios {
+  scenarios.run(main, autostart: false, () => {
+    branches = """
+      Trench,whole,1
+      Trench,whole/deep,0.5
+      Trench,whole/shallow,0.5
+      Trench,segments,0
+      Trench,old,0
+      Trench,old/a,0.5
+      Trench,old/b,0.5
+      """
+    result = run_trench(branches, "Trench,,m8,1/80\nTrench,old/a,m9,1/200\nTrench,whole,m9,1/500")
+    expect result.exit_code == 0 and result.stdout.bytes == needless_rows_report
+  })
+}
