@@ -2,7 +2,7 @@
 import ./curve { Term }
 import ./hazard { Alternative, Source }
 import ./sheet { Problem, Row }
-import ./tree { Leaf, Tree, is_on_path }
+import ./tree { Leaf, Tree, are_rivals, is_on_path }
 import ./units { Fraction, one, read_fraction }
 
 pub data Scenario { name: Text, source: Text }
@@ -89,8 +89,24 @@ spec fn are_terms_of(
     and every term in terms { terms.count(other => other.scenario == term.scenario) == 1 }
 }
 
+// Whether the source has a row on `branch` or below it.
+spec fn has_rows(source: Text, branch: Text, entries: [Entry]) -> Bool {
+  any entry in entries { entry.source == source and is_on_path(branch, entry.path) }
+}
+
+// Whether each branch on the way to the leaf has rows, if one of its rivals has.
+spec fn is_remembered(source: Text, leaf: Leaf, entries: [Entry]) -> Bool {
+  every branch in leaf.lineage {
+    every rival: Text {
+      if are_rivals(branch, rival) and has_rows(source, rival, entries) {
+        has_rows(source, branch, entries)
+      }
+    }
+  }
+}
+
 // Whether the source has an alternative for each leaf that has any weight, with that leaf's weight
-// and rows.
+// and rows, and no forgotten branch on the way to it.
 spec fn is_source_of(
   source: Source,
   leaves: [Leaf],
@@ -101,6 +117,7 @@ spec fn is_source_of(
   source.alternatives.size == weighted.size and every at, each in source.alternatives {
     each.weight == weighted[at].weight
       and are_terms_of(each.terms, source.name, weighted[at].path, entries, scenarios)
+      and is_remembered(source.name, weighted[at], entries)
   }
 }
 
@@ -108,6 +125,7 @@ pub fn Catalog.new(entries: [Entry], trees: Map<Text, Tree>) -> Catalog {
   claim if succeeds { are_listed(result.scenarios, entries) }
 
   // Rivals are never added: an alternative has just its own path's rows, and its own path's weight.
+  // And a branch that was forgotten never passes for one that adds no earthquakes.
   claim if succeeds {
     result.sources.size == trees.size and every at, each in trees.entry_list() {
       result.sources[at].name == each.key and any leaves: List<Leaf> {

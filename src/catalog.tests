@@ -1,3 +1,4 @@
+import ./expected { forgotten_branches }
 import ./sketch { Sketch }
 import ./units { to_float }
 
@@ -118,4 +119,22 @@ test "in a tree of any shape, a leaf has its path's rows and the product of its 
       .map(each => describe(each.weight, each.quakes.map(quake => (quake.scenario, quake.rate()))))
     expect found.sorted() == expected.sorted()
   }
+}
+
+test "whichever rows are lost, a study is refused just if a branch or a source is left bare" (
+  seed: u32,
+  losses: u32,
+) {
+  study = Sketch(seed).with_rows_lost(losses)
+  branches = forgotten_branches(study)
+  sources = study.faults.filter(fault => not study.scenario_rows.any(row => row[0] == fault.name))
+  files = study.files()
+  _ = read_catalog(files[1].1, tree.read_trees(files[0].1)) catch problem {
+    said = "{problem}"
+    expect branches.any(((source, path)) => said.starts_with("{path} in {source} has no rows,"))
+      or sources.any(source => said.contains(" in {source.name} has no scenarios."))
+    return
+  }
+
+  expect branches.is_empty() and sources.is_empty()
 }

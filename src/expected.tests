@@ -25,6 +25,28 @@ pub fn status(wave: Wave, places: [Place]) -> Text {
   if says_something { "partly missing" } else { "missing" }
 }
 
+fn names_in(path: Str) -> List<Text> { path.split('/').map(name => "{name}") }
+
+// Whether the row, of tree.csv or scenarios.csv, is on that branch of tree.csv or below it.
+fn is_under(row: [Text], branch: [Text]) -> Bool {
+  row[0] == branch[0] and "{row[1]}/".starts_with("{branch[1]}/")
+}
+
+fn are_rivals(a: [Text], b: [Text]) -> Bool {
+  (x, y) = (names_in(a[1]), names_in(b[1]))
+  a[0] == b[0] and x != y and x[..x.size - 1] == y[..y.size - 1]
+}
+
+// Returns the source and the path of each branch for which the study should be refused.
+pub fn forgotten_branches(study: Sketch) -> List<(Text, Text)> {
+  bare = study.tree_rows.filter(branch => not study.scenario_rows.any(row => is_under(row, branch)))
+  weightless = study.tree_rows.filter(branch => branch[2].starts_with("0/"))
+  bare
+    .filter(branch => not weightless.any(above => is_under(branch, above)))
+    .filter(branch => study.tree_rows.any(rival => are_rivals(branch, rival) and not bare.has(rival)))
+    .map(branch => (branch[0], branch[1]))
+}
+
 // Each scenario's height at a town, in meters.
 type Water = Map<Text, F64>
 

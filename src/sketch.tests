@@ -162,6 +162,13 @@ pub fn Sketch.undamaged(self) -> Sketch {
   Sketch { ..self, waves: @waves.map(each => Wave { ..each, readings, fate: :saved }) }
 }
 
+// Returns the same study, as it would be if some of scenarios.csv's rows had been left out.
+pub fn Sketch.with_rows_lost(self, seed: u32) -> Sketch {
+  var rng = random.new(seed)
+  percent = pick(edit rng, [5, 20, 60])
+  Sketch { ..self, scenario_rows: @scenario_rows.filter(_ => rng.below(100) >= percent) }
+}
+
 fn table_text(header: Str, rows: [List<Text>]) -> Text {
   "{header}\n" + rows.map(row => "{row.join(",")}\n").join("")
 }

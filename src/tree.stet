@@ -60,6 +60,11 @@ pub spec fn is_on_path(branch: [u8], leaf: [u8]) -> Bool {
   branch.size == 0 or branch == leaf or (branch + ['/']).is_prefix_of(leaf)
 }
 
+// Whether both are branches under one parent.
+pub spec fn are_rivals(a: Text, b: Text) -> Bool {
+  not a.is_empty() and not b.is_empty() and a != b and parent_of(a) == parent_of(b)
+}
+
 fn parent_of(path: Str) -> Str {
   claim path.is_empty() or result.size < path.size
   claim every branch: Text {
