@@ -10,9 +10,6 @@
   mean rate. That's never below the mean of the chances, and for rare events it's nearly the same.
 - **What should a missing run count as?** As anything from calm water to a wave above every height.
   So each figure is given as two bounds, which are equal when nothing is missing.
-- **Should a leaf with no rows of its own be refused?** It isn't if a branch above it has a row, so
-  forgetting one leaf's great earthquake lowers the hazard without warning. Refusing it would make
-  every such leaf need a row with no scenario.
 - **Should a row with no scenario cancel the rows above it?** It doesn't, so that leaf still has their
   earthquakes. The other choices are to cancel them, or to refuse the study.
 - **Should tree.csv, scenarios.csv and towns.csv have to end with a line break?** They don't, since
@@ -32,6 +29,8 @@
    between the bounds that are reported.
 5. A rarer tsunami is never reported as lower than a commoner one.
 6. The results folder never mixes the files of two runs of the command, and no input is overwritten.
+7. A weighted branch that has no rows, beside a rival that has some, never passes for one that adds
+   no earthquakes.
 
 ## Other rules that a user would notice
 - Heights are rounded up to a centimeter, and rates and weights up to 1e-15. A height that equals a
@@ -48,7 +47,8 @@
 - Unexpected runs are those in runs/ that end in .csv and that no row names. They don't change the
   exit code.
 - Rivals' weights may miss 1 by a millionth, and are then scaled to it. A branch with a weight of 0 is
-  left out of the figures, but its scenarios are still expected.
+  left out of the figures, but its scenarios are still expected, and if it has rows, its rivals need
+  some too.
 - A scenario can't belong to two sources, or appear twice on the way to a leaf that has any weight.
 - A rate above 1 is refused, since it's probably a return period. So is a study whose rates can add up
   to more than 9,000 a year, and a sample of more than a million combinations.

@@ -40,9 +40,13 @@ parent are rivals, and their weights add up to 1. Each leaf is one *alternative*
     Chile,only,1
 
 **scenarios.csv** says what can happen if a branch is true, and at what yearly rate. A row holds for
-every leaf below its branch, and one with no branch holds for the whole source. To say that an
-alternative has no earthquakes, give it a row with no scenario and a rate of 0. That doesn't cancel
-any rows on the branches above it.
+every leaf below its branch, and one with no branch holds for the whole source. To say that a branch
+adds no earthquakes, give it a row with no scenario and a rate of 0. That doesn't cancel any rows on
+the branches above it.
+
+A study is refused if a branch has no row on it or below it, while one of its rivals has. A branch
+needs no row if it, or a branch above it, has a weight of 0. Rivals of which none has a row are
+accepted if a row above them holds, so forgetting all of their rows isn't noticed.
 
     source,branch,scenario,rate
     Japan Trench,,trench/m8.0,1/80

@@ -2,7 +2,7 @@
 import ./curve { Term }
 import ./hazard { Alternative, Source }
 import ./sheet { Problem, Row }
-import ./tree { Leaf, Tree, are_rivals, is_on_path }
+import ./tree { Leaf, Tree, are_rivals, is_on_path, parent_of }
 import ./units { Fraction, one, read_fraction }
 
 pub data Scenario { name: Text, source: Text }
@@ -13,7 +13,7 @@ pub data Catalog { sources: List<Source>, scenarios: List<Scenario> }
 // Rates are summed in Ints, and this keeps every sum well inside one.
 const max_events_per_year = 9000
 
-// A row of the file. One whose scenario is empty says that its branch has no earthquakes.
+// A row of the file. One whose scenario is empty says that its branch adds no earthquakes.
 pub data Entry { line: Size, source: Text, path: Text, scenario: Text, rate: Fraction }
 
 pub fn read_catalog(bytes: [u8], trees: Map<Text, Tree>) -> Catalog {
@@ -150,6 +150,7 @@ type Index {
   scenarios: List<Scenario> = [],
   positions: Map<Text, Size> = Map(),
   by_branch: Map<(Text, Text), List<Entry>> = Map(),  // by source and path
+  above_rows: Set<(Text, Text)> = Set(),              // the branches that have a row below them
   entries: ProofOnly<List<Entry>> = proof_only([]),
 }
   claim every name, at in @positions { at < @scenarios.size and @scenarios[at].name == name }
@@ -160,6 +161,13 @@ type Index {
     every path: Text {
       (@by_branch.get((source, path)) else [])
         == @entries.filter(entry => entry.source == source and entry.path == path)
+    }
+  }
+  claim every source: Text {
+    every path: Text {
+      @above_rows.has((source, path)) == any entry in @entries {
+        entry.source == source and entry.path != path and is_on_path(path, entry.path)
+      }
     }
   }
 
@@ -181,6 +189,7 @@ fn Index.new(entries: [Entry]) -> Index {
 
 fn Index.add_row(edit self, entry: Entry) {
   @by_branch.get_or_insert((entry.source, entry.path), []).push(entry)
+  @above_rows.extend(tree.branches_above(entry.path).map(path => (entry.source, path)))
   @entries = proof_only(@entries + [entry])
 }
 
@@ -226,13 +235,44 @@ fn Index.rows_along(self, source: Str, leaf: Leaf) -> List<Entry> {
   rows.sorted_by(entry => entry.line)
 }
 
+fn Index.has_rows(self, source: Str, branch: Str) -> Bool {
+  claim if result { has_rows(source, branch, @entries) }
+
+  not (@by_branch.get((source, branch)) else []).is_empty() or @above_rows.has((source, branch))
+}
+
+// A branch with no rows, beside a rival that has some, would pass for one that adds no earthquakes.
+fn Index.refuse_forgotten(self, source: Str, leaf: Leaf) {
+  claim if succeeds { is_remembered(source, leaf, @entries) }
+
+  prove every rival: Text {
+    every entry in @entries {
+      if not rival.is_empty() and entry.source == source and is_on_path(rival, entry.path) {
+        @above_rows.has((source, parent_of(rival)))
+      }
+    }
+  } by {
+    tree.is_below_parent(rival, entry.path)
+  }
+
+  for branch in leaf.lineage {
+    if @above_rows.has((source, parent_of(branch))) and not @has_rows(source, branch) {
+      advice = "If it adds no earthquakes, give it a row with no scenario and a rate of 0"
+      message = "{branch} in {source} has no rows, though a rival has. {advice}"
+      fail Problem { line: none, message }
+    }
+  }
+}
+
 // Returns the scenarios on a leaf and on the branches that lead to it, and none from its rivals.
 fn Index.terms(self, source: Str, leaf: Leaf) -> List<Term> {
   proved require leaf.has_own_lineage()
   claim if succeeds {
     are_terms_of(result, source, leaf.path, @entries, @scenarios)
+      and is_remembered(source, leaf, @entries)
   }
 
+  @refuse_forgotten(source, leaf)
   entries = @rows_along(source, leaf)
   if entries.is_empty() {
     // A forgotten row mustn't pass for calm water.

@@ -43,7 +43,9 @@ pub fn forgotten_branches(study: Sketch) -> List<(Text, Text)> {
   weightless = study.tree_rows.filter(branch => branch[2].starts_with("0/"))
   bare
     .filter(branch => not weightless.any(above => is_under(branch, above)))
-    .filter(branch => study.tree_rows.any(rival => are_rivals(branch, rival) and not bare.has(rival)))
+    .filter(
+      branch => study.tree_rows.any(rival => are_rivals(branch, rival) and not bare.has(rival))
+    )
     .map(branch => (branch[0], branch[1]))
 }
 

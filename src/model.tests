@@ -36,7 +36,7 @@ fn run_program(faults: Faults, loses_runs: Bool) -> TownResult {
   for f, fault in faults {
     tree_file += "{f},a,0.{fault.weight_of_a}\n{f},b,0.{10 - fault.weight_of_a}\n"
     tree_file += "{f},a/x,{fault.weight_of_x}/10\n{f},a/y,{10 - fault.weight_of_x}/10\n"
-    scenarios_file += "{f},,,0\n"
+    for leaf in ["a/x", "a/y", "b"] { scenarios_file += "{f},{leaf},,0\n" }
     for q, quake in fault.quakes {
       scenarios_file += "{f},{quake.branch.path},{f}-{q},{quake.rate}e-3\n"
       height = if loses_runs and quake.is_lost { "NaN" } else { "{quake.height}" }

@@ -33,7 +33,7 @@ pub data Sketch {
   places: List<Place>,
   tree_rows: List<List<Text>>,
   scenario_rows: List<List<Text>>,
-  town_rows: List<List<Text>>,
+  trows_before_rivals: List<List<Text>>,
 }
 
 const point_count = 4
@@ -78,11 +78,20 @@ fn Growth.grow(edit self, edit rng: Rng, fault: Str, path: [Text], above: Belief
   // The first rival has some weight, and the others may have none.
   parts = List.filled_by(1 + rng.below(3), at => rng.below(4) + Int(at == 0))
   names = shuffled(edit rng, branch_names)
+  rows_before_rivals = @scenario_rows.size
+  var bare = List<Text>()
   for at, part in parts {
     below = path + [names[at]]
     @tree_rows.push([fault, below.join("/"), "{part}/{parts.sum()}"])
     weight = belief.weight * F64(part) / F64(parts.sum())
+    rows_before = @scenario_rows.size
     @grow(edit rng, fault, below, Belief { ..belief, weight })
+    if @scenario_rows.size == rows_before and weight > 0.0 { bare.push(below.join("/")) }
+  }
+
+  // If one rival has rows, then all that have any weight need some.
+  if @scenario_rows.size > rows_before_rivals {
+    for branch in bare { @scenario_rows.push([fault, branch, "", "0"]) }
   }
 }
 
@@ -135,24 +144,26 @@ pub fn Sketch.new(seed: u32) -> Sketch {
     all.scenario_rows.append(growth.scenario_rows)
   }
 
-  var places = List<Place>(), town_rows = List<List<Text>>()
+  var places = List<Place>(), trows_before_rivals = List<List<Text>>()
   for name in ["Kuji", "宮古", "Taro"].first_items(1 + rng.below(3)) {
     points = List.filled_by(1 + rng.below(3), _ => Size(rng.below(point_count)))
     places.push(Place { name, points })
-    for point in points { town_rows.push([name, "P{point}"]) }
+    for point in points { trows_before_rivals.push([name, "P{point}"]) }
   }
 
   tree_rows = shuffled(edit rng, all.tree_rows)
   scenario_rows = shuffled(edit rng, all.scenario_rows)
-  rng.shuffle(edit town_rows)
+  rng.shuffle(edit trows_before_rivals)
   percent = pick(edit rng, [0, 3, 15])
   Sketch {
     faults: faults.sorted_by(fault => tree_rows.find_where(row => row[0] == fault.name) else 0),
     waves: first_rows(scenario_rows, 2).map(row => wave(edit rng, row[2], row[0], percent)),
-    places: places.sorted_by(place => town_rows.find_where(row => row[0] == place.name) else 0),
+    places: places.sorted_by(
+      place => trows_before_rivals.find_where(row => row[0] == place.name) else 0
+    ),
     tree_rows,
     scenario_rows,
-    town_rows,
+    trows_before_rivals,
   }
 }
 
@@ -193,7 +204,7 @@ pub fn Sketch.files(self) -> List<(Text, Text)> {
   var files: List<(Text, Text)> = [
     ("tree.csv", table_text("source,branch,weight", @tree_rows)),
     ("scenarios.csv", table_text("source,branch,scenario,rate", @scenario_rows)),
-    ("towns.csv", table_text("town,point", @town_rows)),
+    ("towns.csv", table_text("town,point", @trows_before_rivals)),
   ]
 
   for each in @waves {

@@ -65,7 +65,7 @@ pub spec fn are_rivals(a: Text, b: Text) -> Bool {
   not a.is_empty() and not b.is_empty() and a != b and parent_of(a) == parent_of(b)
 }
 
-fn parent_of(path: Str) -> Str {
+pub fn parent_of(path: Str) -> Str {
   claim path.is_empty() or result.size < path.size
   claim every branch: Text {
     is_on_path(branch, path) == (branch == path or is_on_path(branch, result))
@@ -73,6 +73,27 @@ fn parent_of(path: Str) -> Str {
 
   (parent, last) = path.cut_last('/')
   if last is none { "" } else { parent }
+}
+
+// Returns the branches above `path`, from its parent up to the root.
+pub fn branches_above(path: Str) -> List<Text> {
+  claim every branch: Text {
+    result.has(branch) == (branch != path and is_on_path(branch, path))
+  }
+
+  var above = List<Text>(), at = path
+  while not at.is_empty() {
+    invariant at.size <= path.size and (at.size < path.size or at == path)
+    invariant every branch: Text {
+      (above.has(branch) or (branch != at and is_on_path(branch, at)))
+        == (branch != path and is_on_path(branch, path))
+    }
+
+    at = parent_of(at)
+    above.push(at)
+  }
+
+  above
 }
 
 fn Draft.add(edit self, row: Row, path: Str, weight_cell: Str) {
