@@ -345,3 +345,47 @@ test "a branch needs no row if it has no weight, or if no rival has one" with sc
     expect result.exit_code == 0 and result.stdout.bytes == needless_rows_report
   })
 }
+
+const marked_report: [u8] = embed "../test/marked_report.txt"
+
+test "a height that's named as no data is missing" with scenarios {
+  scenarios.run(main, autostart: false, () => {
+    write_study(
+      "Trench,only,1\n",
+      "Trench,,m8,1/80\nTrench,,m9,1/500\nTrench,,failed,1/2000\n",
+      "Kuji,P1\nMiyako,P2\n",
+      [("m8", "P1,2\nP2,3\n"), ("m9", "P1,9.999E+01\nP2,8\n"), ("failed", "P1,0.000\nP2,0\n")],
+    )
+    result =
+      run_command("{short_command} {each("--no-data 99.99,0", "--no-data 99.99 --no-data 0")}")
+    expect result.exit_code == 1 and result.stdout.bytes == marked_report
+
+    // Without the option, they're real heights.
+    expect run_command(short_command).exit_code == 0
+    expect kuji_rows("heights.csv").has("Kuji,1000,mean,99.99,99.99")
+  })
+}
+
+const near_marks_report: [u8] = embed "../test/near_marks_report.txt"
+
+test "a height that's only near a mark is real" with scenarios {
+  scenarios.run(main, autostart: false, () => {
+    write_study("Trench,only,1\n", "Trench,,m8,1/80\nTrench,,m9,1/500\n", "Kuji,P1\nMiyako,P2\n", [
+      ("m8", "P1,0.001\nP2,3\n"),
+      ("m9", "P1,99.985\nP2,8\n"),
+    ])
+    marks = each("99.99,0,-9999,9999", "-2,602,1e999,-1e999")
+    result = run_command("{short_command} --no-data {marks}")
+    expect result.exit_code == 0 and result.stdout.bytes == near_marks_report
+  })
+}
+
+test "a mark that isn't a number is refused" with scenarios {
+  with_study(() => {
+    marks = each("99.99,none", "", "0,", ",0", "0,,99", "NaN", "inf", "1/2", "99m")
+    result = run_command("study out --no-data={marks}")
+    expect result.exit_code == 2 and result.stdout == ""
+    expect result.stderr.contains("--no-data must be numbers")
+    expect read_file("out/runs.csv") is none
+  })
+}

@@ -1,0 +1,36 @@
+Runs: 2 used, 0 partly missing, 0 missing, 0 unexpected
+Combinations of alternatives: all 1
+
+== Kuji ==
+
+Height in meters, by rarity
+    once in   mean     p5    p50    p95
+  100 years   0.01   0.01   0.01   0.01
+1,000 years  99.99  99.99  99.99  99.99
+
+Sources responsible
+    once in  reaching  largest shares
+  100 years    0.01 m  Trench 100%
+1,000 years   99.99 m  Trench 100%
+
+Yearly chance of exceeding a height
+height      mean        p5       p50       p95
+1.00 m  2.00e-03  2.00e-03  2.00e-03  2.00e-03
+5.00 m  2.00e-03  2.00e-03  2.00e-03  2.00e-03
+
+== Miyako ==
+
+Height in meters, by rarity
+    once in  mean    p5   p50   p95
+  100 years  3.00  3.00  3.00  3.00
+1,000 years  8.00  8.00  8.00  8.00
+
+Sources responsible
+    once in  reaching  largest shares
+  100 years    3.00 m  Trench 100%
+1,000 years    8.00 m  Trench 100%
+
+Yearly chance of exceeding a height
+height      mean        p5       p50       p95
+1.00 m  1.44e-02  1.44e-02  1.44e-02  1.44e-02
+5.00 m  2.00e-03  2.00e-03  2.00e-03  2.00e-03
