@@ -389,3 +389,23 @@ test "a mark that isn't a number is refused" with scenarios {
     expect read_file("out/runs.csv") is none
   })
 }
+
+test "whichever heights are named as no data, every result is as if they were blank" (
+  seed: u32,
+  choices: [u8; 3],
+) with scenarios {
+  scenarios.run(main, autostart: false, () => {
+    // Most marks are the study's own heights, and many others round to the same centimeter.
+    study = Sketch(seed)
+    heights = [0, 1000] + study.waves.flat_map(wave => wave.millimeters)
+    marks = choices.map(choice => heights[choice % heights.size])
+    blanked = run_sketch(study.with_blanks(marks), "blanked")
+    saved = saved_results()
+
+    // The runs write 1.000 where this writes 1000E-3.
+    list = marks.map(millimeters => "{millimeters}E-3").join(",")
+    for (name, contents) in study.files() { write_file("marked/{name}", contents) }
+    expect run_command("marked out {results.options} --no-data {list}") == blanked
+    expect saved_results() == saved
+  })
+}

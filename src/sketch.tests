@@ -180,6 +180,18 @@ pub fn Sketch.with_rows_lost(self, seed: u32) -> Sketch {
   Sketch { ..self, scenario_rows: @scenario_rows.filter(_ => rng.below(100) >= percent) }
 }
 
+// Returns the same study, with a blank wherever a run gave one of these heights, in millimeters.
+pub fn Sketch.with_blanks(self, heights: [Int]) -> Sketch {
+  var study = copy self
+  for edit each in study.waves {
+    for point, height in each.millimeters {
+      if heights.has(height) and each.readings[point] is :given { each.readings[point] = :marked("") }
+    }
+  }
+
+  study
+}
+
 fn table_text(header: Str, rows: [List<Text>]) -> Text {
   "{header}\n" + rows.map(row => "{row.join(",")}\n").join("")
 }
