@@ -15,8 +15,6 @@
 - **Should tree.csv, scenarios.csv and towns.csv have to end with a line break?** They don't, since
   files written by hand often lack one. So if one is cut short, a rate of 0.002 may be read as 0.0.
   If whole rows of scenarios.csv are lost, their runs are listed as unexpected, but the exit code is 0.
-- **Do the institute's simulators mark no data as 0, 99 or 99.99?** Those are taken as real heights,
-  so a failed run that writes zeros counts as calm water. An option could name such marks.
 - **Should the bounds include a sample's own error?** They don't, and only the report says that there
   was a sample. Heights come in steps, so a small miss can be a large one in meters: with 14 unlikely
   faults and 1,000 combinations, a p95 of 10 m came out as 0 m, in both bounds.
@@ -31,6 +29,7 @@
 6. The results folder never mixes the files of two runs of the command, and no input is overwritten.
 7. A weighted branch that has no rows, beside a rival that has some, never passes for one that adds
    no earthquakes.
+8. A height that's named as no data never counts as calm water, or as any other height.
 
 ## Other rules that a user would notice
 - Heights are rounded up to a centimeter, and rates and weights up to 1e-15. A height that equals a
@@ -39,7 +38,9 @@
   that period's height, and a percentile that falls exactly between two values is the higher one.
 - A sample gives each alternative its weight's share of the combinations, to within two.
 - A run's height is missing if it's blank, not a number, negative or above 600 m, since simulators mark
-  no data in those ways. A 0 is taken as real calm water.
+  no data in those ways. So naming such a number in `--no-data` changes nothing.
+- A mark that isn't a number, such as NaN or an empty one, is refused. If `--no-data` is given more
+  than once, all its marks count. Marks and heights are compared as doubles, so to about 16 digits.
 - A run is missing as a whole if it can't be read, isn't a valid table, or gives a town's point twice.
   A last line with no line break gives no height, but if it reads as a row, it can be a repeat.
 - runs/ may be a link, but a link inside it can't lead out of it. Such a run is missing. If the study

@@ -20,6 +20,7 @@ of the example's heights is missing on purpose, so the last town's figures are r
 | `--heights` | the heights on each curve, in meters | 0.2,0.5,1,2,3,5,7.5,10,15,20,30 |
 | `--periods` | the return periods, in years | 50,100,250,500,1000,2500,5000,10000 |
 | `--combinations` | the most combinations of alternatives to use for the spread | 10000 |
+| `--no-data` | the numbers that the simulator writes for no data, such as 99.99,0 | none |
 
 The exit code is 0 if every run was used, and 1 if the results were saved but some runs are missing.
 It's 2 if the study or the command line was refused, or if saving would replace something that isn't
@@ -59,6 +60,10 @@ accepted if a row above them holds, so forgetting all of their rows isn't notice
 
 **runs/** has a file for each scenario, such as runs/trench/m9.0.csv, with the columns `point` and
 `height`, the peak in meters. End each line with a line break, or the last is taken to be cut short.
+
+A height that equals one of the marks in `--no-data` is missing, just as a blank one is. They're
+compared as numbers, before any rounding, so 9.999E+01 equals 99.99, but 99.985 doesn't. **Without the
+option, 0 and 99.99 are real heights,** so a failed run that writes zeros counts as calm water.
 
 ## The results
 | File | What it has |

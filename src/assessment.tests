@@ -11,7 +11,7 @@ fn results(questions: Questions) -> List<TownResult> {
   study = Study {
     catalog: catalog.read_catalog(scenarios, trees),
     towns: places,
-    runs: files.map(file => runs.read_run(file, places)),
+    runs: files.map(file => runs.read_run(file, places, [])),
   }
 
   assess(study, combinations.choose(study.catalog.sources, 10).list, questions)

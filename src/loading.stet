@@ -11,7 +11,8 @@ import ./tree
 // One of the three files that define the study can't be used.
 pub data BadFile { name: Text, problem: Problem }
 
-pub fn load(folder: Path) -> Study {
+// `no_data` has the numbers that stand for a missing height in the runs.
+pub fn load(folder: Path, no_data: [F64]) -> Study {
   trees = tree.read_trees(io.read("{folder}/tree.csv")) catch Problem(problem) {
     fail BadFile { name: "tree.csv", problem }
   }
@@ -24,16 +25,17 @@ pub fn load(folder: Path) -> Study {
     fail BadFile { name: "towns.csv", problem }
   }
 
-  found = cores.map(expected.scenarios, scenario => load_run("{folder}/runs", scenario, places))
+  found =
+    cores.map(expected.scenarios, scenario => load_run("{folder}/runs", scenario, places, no_data))
   Study { catalog: expected, towns: places, runs: found }
 }
 
 // A run that can't be read, for any reason, is missing, and the reason is reported with it.
-fn load_run(runs_folder: Path, scenario: Scenario, places: Towns) -> Run {
+fn load_run(runs_folder: Path, scenario: Scenario, places: Towns, no_data: [F64]) -> Run {
   name = "{scenario.name}.csv"
   path = runs_folder.inside(name) else panic("the catalog checks scenarios' names")
   bytes = io.read(path) catch error { return runs.missing(places, "{error.reason}") }
-  runs.read_run(bytes, places)
+  runs.read_run(bytes, places, no_data)
 }
 
 // Returns the name of every run in the folder, whether or not a scenario asks for it.

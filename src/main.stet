@@ -85,7 +85,10 @@ fn bad_input(message: Str) -> Stop { Stop { ending: :bad_input, message } }
 fn run(given: Options) -> Ending {
   folder = given.study.path()
   out = given.out.path()
-  study = loading.load(folder) catch BadFile(bad) { fail bad_input("{bad.name}: {bad.problem}") }
+  study = loading.load(folder, given.marks()) catch BadFile(bad) {
+    fail bad_input("{bad.name}: {bad.problem}")
+  }
+
   if io.is_within(out, "{folder}/runs") { fail bad_input("OUT can't be inside the study's runs/") }
   entries = ledger.entries(study, loading.run_names(folder))
   chosen = combinations.choose(study.catalog.sources, given.combinations)

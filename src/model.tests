@@ -40,7 +40,7 @@ fn run_program(faults: Faults, loses_runs: Bool) -> TownResult {
     for q, quake in fault.quakes {
       scenarios_file += "{f},{quake.branch.path},{f}-{q},{quake.rate}e-3\n"
       height = if loses_runs and quake.is_lost { "NaN" } else { "{quake.height}" }
-      found.push(runs.read_run("point,height\nP,{height}\n", places))
+      found.push(runs.read_run("point,height\nP,{height}\n", places, []))
     }
   }
 

@@ -1,5 +1,6 @@
 // The command line.
 import cli
+import unicode
 import ./assessment { Questions }
 import ./combinations { SampleSize }
 import ./units { Height, ReturnPeriod }
@@ -13,10 +14,15 @@ pub data Options {
   heights: Heights?,                  // heights to report, in meters, such as 1,3,10
   periods: Periods?,                  // return periods to report, in years, such as 100,1000
   combinations: SampleSize = 10_000,  // if the trees have more combinations, sample this many
+  no_data: List<Marks>,               // heights that mean no data in the runs, such as 99.99,0
 }
 
 pub Options is cli.Cli {
-  study as "STUDY", out as "OUT", heights as "--heights LIST", periods as "--periods LIST"
+  study as "STUDY",
+  out as "OUT",
+  heights as "--heights LIST",
+  periods as "--periods LIST",
+  no_data as "--no-data LIST"
 }
 
 const usual_heights: List<Height> = [20, 50, 100, 200, 300, 500, 750, 1000, 1500, 2000, 3000]
@@ -28,6 +34,9 @@ pub fn Options.questions(self) -> Questions {
     periods: if @periods is some(given) { given.list } else { usual_periods },
   }
 }
+
+// Every use of --no-data counts, since a mark that was dropped would be taken as a height.
+pub fn Options.marks(self) -> List<F64> { @no_data.flat_map(given => given.list) }
 
 pub type Heights { list: List<Height> }
 
@@ -61,5 +70,28 @@ pub Periods is Shown, FromText {
     list.sort()
     list.dedup()
     Periods { list }
+  }
+}
+
+pub type Marks { list: List<F64> }
+
+pub Marks is Shown, FromText {
+  misfit = "must be numbers, such as 99.99,0"
+
+  fn text(self) -> Text { @list.map(mark => "{mark}").join(",") }
+
+  fn read(text: Str) -> Marks? {
+    var list = List<F64>()
+    for item in text.split(',') {
+      mark = unicode.trim(item).parse_float() catch error {
+        // One that's too large for a float is still a number, though no height can equal it.
+        if error is :too_large { continue }
+        return none
+      }
+
+      list.push(mark)
+    }
+
+    Marks { list }
   }
 }

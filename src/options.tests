@@ -7,3 +7,7 @@ test "a height has to be whole centimeters, and a period whole years" {
   expect Heights.read(each("", "1,", "-1", "0.005", "601", "3m")) is none
   expect Periods.read(each("", "0", "1.5", "1,000")) is none
 }
+
+test "marks are written as a run's heights are" {
+  expect Marks.read("9.999E+01, 0 ,\u{3000}-9999,.5") == Marks { list: [99.99, 0.0, -9999.0, 0.5] }
+}

@@ -57,10 +57,10 @@ pub fn missing(towns: Towns, reason: Str) -> Run {
 }
 
 // Reads a run's file. One that's damaged counts as missing, since none of it can be trusted.
-pub fn read_run(bytes: [u8], towns: Towns) -> Run {
+pub fn read_run(bytes: [u8], towns: Towns, no_data: [F64]) -> Run {
   // A simulation that died while writing 12.5 may have left just the 1.
   whole_lines = if bytes.find_last('\n') is some(at) { at + 1 } else { bytes.size }
-  heights = read_heights(bytes, whole_lines, towns.points) catch problem {
+  heights = read_heights(bytes, whole_lines, towns.points, no_data) catch problem {
     return missing(towns, "{problem}")
   }
 
@@ -76,25 +76,30 @@ pub fn read_run(bytes: [u8], towns: Towns) -> Run {
 // A row that's about a town's point. `at` is the point's position.
 data Reading { line: Size, at: Size, height: Height? }
 
-fn readings(bytes: [u8], points: Map<Text, Size>) -> List<Reading> {
+fn readings(bytes: [u8], points: Map<Text, Size>, no_data: [F64]) -> List<Reading> {
   var found = List<Reading>()
   sheet.each_row(bytes, ["point", "height"], row => {
     [point, height] = row.cells else panic("a row has a cell for each column")
     at = points.get(point) else return
-    found.push(Reading { line: row.line, at, height: read_height(height) })
+    found.push(Reading { line: row.line, at, height: read_height(height, no_data) })
   })
 
   found
 }
 
 // Returns the height at each of `points`, or none where the first `whole_lines` bytes give none.
-fn read_heights(bytes: [u8], whole_lines: Size, points: Map<Text, Size>) -> List<Height?> {
-  finished = readings(bytes[..whole_lines], points)
+fn read_heights(
+  bytes: [u8],
+  whole_lines: Size,
+  points: Map<Text, Size>,
+  no_data: [F64],
+) -> List<Height?> {
+  finished = readings(bytes[..whole_lines], points, no_data)
   refuse_repeats(finished, points)
 
   // An unfinished line's height isn't trusted, but if it reads as a row, it can repeat a point.
   if whole_lines < bytes.size {
-    all = readings(bytes.trim_end(), points) catch Problem(_) { [] }
+    all = readings(bytes.trim_end(), points, no_data) catch Problem(_) { [] }
     refuse_repeats(all, points)
   }
 

@@ -1,5 +1,5 @@
 fn run_of(file: [u8]) -> Run {
-  read_run(file, towns.read_towns("town,point\nA,1\nA,2\nB,3\nB,4\n"))
+  read_run(file, towns.read_towns("town,point\nA,1\nA,2\nB,3\nB,4\n"), [])
 }
 
 fn Run.levels(self) -> List<(Level, Level)> {

@@ -185,7 +185,9 @@ pub fn Sketch.with_blanks(self, heights: [Int]) -> Sketch {
   var study = copy self
   for edit each in study.waves {
     for point, height in each.millimeters {
-      if heights.has(height) and each.readings[point] is :given { each.readings[point] = :marked("") }
+      if heights.has(height) and each.readings[point] is :given {
+        each.readings[point] = :marked("")
+      }
     }
   }
 

@@ -25,9 +25,11 @@ pub type Meters = Decimal(2)
 type Fine = Decimal(15)
 type Term = Decimal(6)
 
-// Reads a height in meters, such as 3.25 or 0.325E+01.
-pub fn read_height(text: Str) -> Height? {
-  meters = try Meters.from_float(try text.to_float(), :up)
+// Reads a height in meters, such as 3.25 or 0.325E+01. The numbers in `no_data` aren't heights.
+pub fn read_height(text: Str, no_data: [F64]) -> Height? {
+  number = try text.to_float()
+  if no_data.any(mark => mark == number) { return none }
+  meters = try Meters.from_float(number, :up)
   Height.of(meters.units)
 }
 

@@ -1,21 +1,29 @@
 test "a height is read in centimeters, and rounded up" {
-  expect read_height("3.25") == 325
-  expect read_height("0.325E+01") == 325
-  expect read_height("1.1") == 110
-  expect read_height("1.001") == 101
-  expect read_height("1e-30") == 1
-  expect read_height("0") == 0
-  expect read_height("-0.0") == 0
-  expect read_height("600") == max_height
+  expect read_height("3.25", []) == 325
+  expect read_height("0.325E+01", []) == 325
+  expect read_height("1.1", []) == 110
+  expect read_height("1.001", []) == 101
+  expect read_height("1e-30", []) == 1
+  expect read_height("0", []) == 0
+  expect read_height("-0.0", []) == 0
+  expect read_height("600", []) == max_height
 }
 
 test "a mark for no data isn't a height" {
   mark = each("", "NaN", "inf", "****", "-9999", "-0.001", "600.01", "999.9", "9.96921e36")
-  expect read_height(mark) is none
+  expect read_height(mark, []) is none
+}
+
+test "a named mark is compared as a number, before any rounding" {
+  marks = [99.99, 0.0]
+  expect read_height(each("99.99", "9.999E+01", "+99.990", "0", "-0.0", "0e5"), marks) is none
+  expect read_height("99.985", marks) == 9999
+  expect read_height(each("0.001", "1e-30"), marks) == 1
+  expect read_height("0", [-0.0]) is none
 }
 
 test "a height that's written reads back" (height: Height) {
-  expect read_height(meters_text(height)) == height
+  expect read_height(meters_text(height), []) == height
 }
 
 test "a fraction can be written in several ways" {
