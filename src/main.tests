@@ -409,3 +409,22 @@ test "whichever heights are named as no data, every result is as if they were bl
     expect saved_results() == saved
   })
 }
+
+const tied_report: [u8] = embed "../test/tied_report.txt"
+
+test "a rate of 0.01 ties with three of 1/300, so the first source is ranked first" with scenarios {
+  scenarios.run(main, autostart: false, () => {
+    write_study(
+      "A,only,1\nB,only,1\n",
+      "A,,a,0.01\nB,,b1,1/300\nB,,b2,1/300\nB,,b3,1/300\n",
+      "Kuji,P1\n",
+      [("a", "P1,2\n"), ("b1", "P1,2\n"), ("b2", "P1,2\n"), ("b3", "P1,2\n")],
+    )
+    result = run_command(short_command)
+    expect kuji_rows("ranking.csv")[..2] == [
+      "Kuji,100,2.00,1,A,1.00000e-02,1.00000e-02,0.500000,0.500000",
+      "Kuji,100,2.00,2,B,1.00000e-02,1.00000e-02,0.500000,0.500000",
+    ]
+    expect result.exit_code == 0 and result.stdout.bytes == tied_report
+  })
+}
