@@ -428,3 +428,40 @@ test "a rate of 0.01 ties with three of 1/300, so the first source is ranked fir
     expect result.exit_code == 0 and result.stdout.bytes == tied_report
   })
 }
+
+// A source's rates, in parts of 1e15, as steps from one that all the sources are near. The steps
+// are half of the last digit that's printed, or one part. `unsure` is for a run that's missing.
+type Step = Int where -2 <= it <= 2
+data Nearby { half_digits: Step, parts: Step, unsure: (Step, Step)?, is_in_thirds: Bool }
+type Exponent = Int where 0 <= it <= 8
+
+test "however near the sources' rates are, they're ranked as they're printed" (
+  nearby: [Nearby; 6],
+  exponent: Exponent,
+) with scenarios {
+  scenarios.run(main, autostart: false, () => {
+    half_digit = 5 * 10.pow(exponent)
+    shared = each(100_000, 123_456, 999_998) * 2 * half_digit
+    names: List<Text> = ["F", "B", "E", "A", "D", "C"]
+    var rows = ""
+    for at, source in reverse nearby {
+      name = names[at]
+      sure = shared + source.half_digits * half_digit + source.parts
+      pieces = if source.is_in_thirds { 3 } else { 1 }
+      for piece in 0..pieces {
+        rows += "{name},,{name}{piece},{F64(sure) / F64(pieces)}e-15\n"
+        write_file("study/runs/{name}{piece}.csv", "point,height\nP1,2\n")
+      }
+
+      if source.unsure is some((half_digits, parts)) {
+        rows += "{name},,{name}-lost,{(half_digits + 3) * half_digit + parts}e-15\n"
+      }
+    }
+
+    write_study(names.map(name => "{name},only,1\n").join(""), rows, "Kuji,P1\n", [])
+    expect run_command("study out --heights 1 --periods 1").exit_code
+      == Int(nearby.any(source => source.unsure is not none))
+    expect rows_of("ranking.csv").size == names.size
+    results.check_ranking_order(names)
+  })
+}

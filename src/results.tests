@@ -95,6 +95,17 @@ fn ranking_rows() -> List<List<Text>> {
   )
 }
 
+// Checks that each ranking goes by the most that's printed, then by the least, and then by the order
+// of `sources`.
+pub fn check_ranking_order(sources: [Text]) {
+  for rows in ranking_rows().chunks_by(row => (row[0], row[1])) {
+    expect rows == rows.sorted_by(row => {
+      position = sources.find(row[4]) else panic("{row[4]} isn't a source")
+      (-number(row[6]), -number(row[5]), position)
+    })
+  }
+}
+
 fn check_ranking(towns: [(Text, Model)]) {
   var rows = Deque.of(ranking_rows())
   for (town, model) in towns {
@@ -108,9 +119,6 @@ fn check_ranking(towns: [(Text, Model)]) {
         culprit = unlisted.remove(at)
         expect has_digits(range_of(row[5], row[6]), culprit.rate, 6)
         expect is_within(range_of(row[7], row[8]), culprit.share, 5.001e-7)
-
-        // The rounding of weights may break a tie either way, so ranking.tests tries exact ones.
-        expect unlisted.all(each => each.rate.most <= culprit.rate.most + 1e-13)
       }
     }
   }
@@ -124,6 +132,7 @@ pub fn check_files(study: Sketch) {
   check_curves(towns)
   check_heights(towns)
   check_ranking(towns)
+  check_ranking_order(study.faults.map(fault => fault.name))
 }
 
 // Returns the cells of a table in the report, without its title and header.
