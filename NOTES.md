@@ -30,6 +30,7 @@
 7. A weighted branch that has no rows, beside a rival that has some, never passes for one that adds
    no earthquakes.
 8. A height that's named as no data never counts as calm water, or as any other height.
+9. Sources whose rates are printed alike are ranked in tree.csv's order.
 
 ## Other rules that a user would notice
 - Heights are rounded up to a centimeter, and rates and weights up to 1e-15. A height that equals a
@@ -55,8 +56,8 @@
   to more than 9,000 a year, and a sample of more than a million combinations.
 - Names are compared exactly, apart from the spaces around them. Columns' names ignore case.
 - Sources are ranked by the most that they could contribute, at the lower bound of the mean height, or
-  at 1 cm if that's 0. Ties go by the least that they could contribute, and then by tree.csv's order. Rates
-  are compared once rounded, so weights such as thirds may break a tie. A source that can't reach the
+  at 1 cm if that's 0. Ties go by the least that they could contribute, and then by tree.csv's order.
+  Both rates are compared as ranking.csv prints them, to six digits. A source that can't reach the
   height isn't listed.
 - The report shows the first 20 runs to look into, and three sources for each period.
 - The CSV results begin with a byte-order mark, and a name that could run as a formula gets a ' before it.

@@ -79,6 +79,7 @@ option, 0 and 99.99 are real heights,** so a failed run that writes zeros counts
 - **The percentiles** are over *combinations*, each of which takes one alternative from every source.
   If there are more than `--combinations`, they come from a sample of that many, which is the same
   each time. The mean is never sampled.
+- **Sources whose rates are printed alike** in ranking.csv are ranked in tree.csv's order.
 - **Every figure has two bounds,** in columns that end in `at_least` and `at_most`. They're equal
   unless heights are missing, and then they cover all that those could have been. `inf` means that the
   missing runs alone are frequent enough to leave the height with no upper bound.
@@ -106,7 +107,9 @@ in exact whole numbers.
   Noticing that a run is absent or damaged, and matching its points to the towns, are only tested.
 - **Nor can it hide a source.** One that really reaches the ranked height is in the ranking, and its
   true rate and share lie between their bounds, to within 1e-15. The ranking is in order of the most
-  that each could contribute. Ties, and that no source is ranked twice, are only tested.
+  that each could contribute, then of the least, and then of the trees. Those rates are rounded first.
+  That they're rounded just as ranking.csv prints them, and that no source is ranked twice, are only
+  tested.
 - **A town's rates never rise with the height,** and a longer period never gives it a lower height.
   That holds for both bounds of the mean and of each percentile. Turning a rate into a chance is only
   tested.

@@ -3,7 +3,7 @@ part proofs/ranking
 
 import ./hazard { Hazard, Source, SourceHazard }
 import ./runs { Bounds }
-import ./units { Fraction, Height, Rate, one, share }
+import ./units { Fraction, Height, Rate, as_printed, one, share }
 
 // `rate` is the source's mean yearly rate of reaching the height, and `share` is its part of all
 // the sources' rates.
@@ -33,6 +33,22 @@ spec fn Contribution.is_for(
     and (@share.at_most - 1) * (high + others_at_least) < high * one
 }
 
+spec fn Contribution.printed(self) -> (Rate, Rate) {
+  (as_printed(@rate.at_most), as_printed(@rate.at_least))
+}
+
+spec fn Contribution.is_listed_before(self, other: Contribution, sources: [Source]) -> Bool {
+  any later in 0..sources.size {
+    sources[later].name == other.source and any at in 0..later { sources[at].name == @source }
+  }
+}
+
+// Whether this is printed with a higher most, or else a higher least, or else is listed first.
+spec fn Contribution.outranks(self, other: Contribution, sources: [Source]) -> Bool {
+  @printed() > other.printed()
+    or (@printed() == other.printed() and @is_listed_before(other, sources))
+}
+
 // Whether `ranking` has just the sources that may exceed `height`, by the most that each could add.
 pub spec fn is_ranking(
   ranking: [Contribution],
@@ -48,7 +64,7 @@ pub spec fn is_ranking(
         any each in ranking { each.is_for(sources, at, hazard, height) }
       }
     })
-    and every at in 1..ranking.size { ranking[at - 1].rate.at_most >= ranking[at].rate.at_most }
+    and every at in 1..ranking.size { ranking[at - 1].outranks(ranking[at], sources) }
 }
 
 // Ranks the sources that may exceed `height`. The order is by the most that each could contribute,
@@ -70,6 +86,10 @@ pub fn rank(sources: [Source], hazard: Bounds<Hazard>, height: Height) -> List<C
       }
     }
 
+    invariant every later in 0..ranking.size {
+      every k in 0..later { ranking[k].is_listed_before(ranking[later], sources) }
+    }
+
     low = hazard.at_least.sources[at].mean_above(height)
     high = hazard.at_most.sources[at].mean_above(height)
     if high == 0 { continue }
@@ -84,7 +104,8 @@ pub fn rank(sources: [Source], hazard: Bounds<Hazard>, height: Height) -> List<C
     })
   }
 
-  ranking.sort_by(each => (-each.rate.at_most, -each.rate.at_least))
+  // Rates are rounded up, so comparing digits that aren't printed would break ties.
+  ranking.sort_by(each => (-as_printed(each.rate.at_most), -as_printed(each.rate.at_least)))
   ranking
 }
 

@@ -95,8 +95,8 @@ fn ranking_rows() -> List<List<Text>> {
   )
 }
 
-// Checks that each ranking goes by the most that's printed, then by the least, and then by the order
-// of `sources`.
+// Checks that each ranking goes by the most that's printed, then by the least, and then by the
+// order of `sources`.
 pub fn check_ranking_order(sources: [Text]) {
   for rows in ranking_rows().chunks_by(row => (row[0], row[1])) {
     expect rows == rows.sorted_by(row => {

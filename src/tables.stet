@@ -1,12 +1,11 @@
 // Writes the results as CSV.
 import csv
-import printf
 import ./assessment { TownResult }
 import ./curve { Level, unbounded }
 import ./ledger { Entry }
 import ./runs { Bounds }
 import ./spread { Spread }
-import ./units { meters_text, to_float, yearly_chance }
+import ./units { meters_text, rate_text, scientific, to_float, yearly_chance }
 
 fn writer_with(header: [Text]) -> csv.Writer {
   var writer = csv.Writer.for_people(',', line_ending: :lf)
@@ -65,8 +64,8 @@ pub fn ranking_csv(towns: [TownResult]) -> Text {
           meters_text(rarity.ranked_at),
           "{at + 1}",
           each.source,
-          scientific(to_float(each.rate.at_least)),
-          scientific(to_float(each.rate.at_most)),
+          rate_text(each.rate.at_least),
+          rate_text(each.rate.at_most),
           to_float(each.share.at_least).to_fixed(6),
           to_float(each.share.at_most).to_fixed(6),
         ])
@@ -90,8 +89,6 @@ fn write_spread(
     writer.write_row(start + [label, text(least[at]), text(most[at])])
   }
 }
-
-fn scientific(number: F64) -> Text { printf.format_double(number, 'e', 5) }
 
 // An empty cell would be taken for 0 by a spreadsheet, while R and pandas read inf as it's meant.
 fn level_text(level: Level) -> Text {

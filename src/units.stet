@@ -2,6 +2,7 @@
 //
 // All three are whole numbers of a small unit, so that sums are exact and don't depend on their
 // order. Reading rounds up, so nothing above zero becomes zero.
+import printf
 
 // The highest run-up on record is 524 m, so anything above 600 m is a simulator's mark for no data.
 pub const max_height = 60_000
@@ -83,3 +84,14 @@ pub fn to_float(parts: Int) -> F64 { F64(parts) / F64(one) }
 pub fn yearly_chance(rate: Rate) -> F64 { -(-to_float(rate)).expm1() }
 
 pub fn meters_text(height: Height) -> Text { Meters.units(height).text() }
+
+// Writes a rate or a chance as the CSV results do, to six digits.
+pub fn scientific(number: F64) -> Text { printf.format_double(number, 'e', 5) }
+
+pub fn rate_text(rate: Rate) -> Text { scientific(to_float(rate)) }
+
+// Returns the rate that `rate_text` shows. It's read back, so that both round a half the same way.
+pub fn as_printed(rate: Rate) -> Rate {
+  printed = rate_text(rate).to_float() else panic("a rate is printed as a number")
+  (Fine.from_float(printed, :up) else panic("a study's rates fit, even if rounded up")).units
+}

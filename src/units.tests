@@ -60,3 +60,13 @@ test "a higher rate never gives a lower chance" (parts: Fraction, shift: u8, ste
   rate = (parts * 9000) >> (shift % 64)
   expect 0.0 <= yearly_chance(rate) <= yearly_chance(rate + 1 + step) <= 1.0
 }
+
+test "a rate as it's printed is right to six digits, and prints the same" (
+  parts: Fraction,
+  shift: u8,
+) {
+  rate = (parts * 9000) >> (shift % 64)
+  expect (as_printed(rate) - rate).abs() <= rate / 199_999
+  expect rate_text(as_printed(rate)) == rate_text(rate)
+  expect as_printed(rate) <= as_printed(rate + 1)
+}
