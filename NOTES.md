@@ -1,23 +1,8 @@
 # Notes
 
 ## Open questions about the spec
-- **Are the experts' choices about different faults unrelated?** They're taken to be. An assumption
-  that several faults share can't be tied across them, unless the faults are written as one source.
-  Tying them wouldn't change the mean, but would usually widen the spread.
 - **Should a simulated height be blurred by the simulation's own error,** as with Aida's kappa? The
   spec doesn't say so, and it isn't. Each height is taken as exact, and so is the tide that it has.
-- **Is it rates or chances that are averaged?** Rates are, and the mean chance is the chance at the
-  mean rate. That's never below the mean of the chances, and for rare events it's nearly the same.
-- **What should a missing run count as?** As anything from calm water to a wave above every height.
-  So each figure is given as two bounds, which are equal when nothing is missing.
-- **Should a row with no scenario cancel the rows above it?** It doesn't, so that leaf still has their
-  earthquakes. The other choices are to cancel them, or to refuse the study.
-- **Should tree.csv, scenarios.csv and towns.csv have to end with a line break?** They don't, since
-  files written by hand often lack one. So if one is cut short, a rate of 0.002 may be read as 0.0.
-  If whole rows of scenarios.csv are lost, their runs are listed as unexpected, but the exit code is 0.
-- **Should the bounds include a sample's own error?** They don't, and only the report says that there
-  was a sample. Heights come in steps, so a small miss can be a large one in meters: with 14 unlikely
-  faults and 1,000 combinations, a p95 of 10 m came out as 0 m, in both bounds.
 
 ## Rules that must always hold
 1. The chance of exceeding a height never rises with the height.

@@ -84,6 +84,23 @@ option, 0 and 99.99 are real heights,** so a failed run that writes zeros counts
   unless heights are missing, and then they cover all that those could have been. `inf` means that the
   missing runs alone are frequent enough to leave the height with no upper bound.
 
+## Limits
+- **Choices about different faults are taken to be unrelated.** An assumption that several faults
+  share can't be tied across them, unless they're written as one source. Tying them wouldn't change
+  the mean, but would usually widen the spread.
+- **Rates are averaged, and not chances.** The chance at the mean rate is never below the mean of the
+  chances, and for rare events it's nearly the same.
+- **A missing run gives two bounds, and no best guess.** It counts as anything from calm water to a
+  wave above every height.
+- **A row with no scenario means "no earthquakes besides those above it".** If one rival shouldn't
+  have an earthquake, put that row on the others, and not on their parent.
+- **The study's three files needn't end with a line break,** since some spreadsheets don't write one.
+  So if one is cut short, a rate of 0.002 may be read as 0.0. Whole rows that are lost from
+  scenarios.csv don't change the exit code either, if each branch that needs a row still has one.
+- **The bounds leave out a sample's own error,** and only the report says that there was a sample.
+  Heights come in steps, so a small miss can be a large one in meters: with 14 unlikely faults and
+  1,000 combinations, a p95 of 10 m came out as 0 m, in both bounds.
+
 On four cores, 5,000 scenarios, 900 alternatives and 600 towns take about 35 s and 110 MB, or 6 s with
 `--combinations 1000`. That's for 25 sources. Time grows with those that have rivals, so 300 of them
 take 15 s for every 40 towns, while 3,000 with no rivals take 2 s. Memory grows with the
