@@ -117,11 +117,15 @@ in exact whole numbers.
   source counts as the weighted mean of its alternatives, which is never more than the highest of
   them, and a combination adds just one alternative from each source. Choosing the combinations and
   their weights is only tested.
+- **A forgotten branch never passes for one that adds no earthquakes.** On the way to each leaf with
+  any weight, every branch has a row on it or below it, if one of its rivals has. The message, and
+  that no other study is refused for this, are only tested.
 - **A missing height never counts as calm water.** A town's lower bounds are its figures if the water
   rose no further than is known, and its upper bounds are those if each missing height was above every
   height. Whatever the missing heights were, the true mean and percentiles of each rate and height lie
   between the bounds. If the combinations are a sample, that's about the same sample's percentiles.
-  Noticing that a run is absent or damaged, and matching its points to the towns, are only tested.
+  Noticing that a run is absent or damaged, or that a height is a mark for no data, and matching its
+  points to the towns, are only tested.
 - **Nor can it hide a source.** One that really reaches the ranked height is in the ranking, and its
   true rate and share lie between their bounds, to within 1e-15. The ranking is in order of the most
   that each could contribute, then of the least, and then of the trees. Those rates are rounded first.
@@ -141,6 +145,7 @@ refusing rivals whose weights don't add up to 1, that a valid study is accepted,
 results on to the next, and writing the CSV results and the report.
 - Generated studies, with trees of many shapes, several towns and damaged runs, go through the whole
   command. Its saved figures and its report are compared with a plain model, to the digits printed.
+- With any heights named in `--no-data`, those studies give just the results that blanks would.
 - Sampled percentiles are compared with exact ones on a few made-up studies, some of national size.
   There each is the exact one for a percent within 1.5 points of its own with 10,000 combinations, or
   4.8 points with 1,000. A sample can miss by more, and the bounds don't include that error.
