@@ -245,14 +245,13 @@ fn Index.has_rows(self, source: Str, branch: Str) -> Bool {
 fn Index.refuse_forgotten(self, source: Str, leaf: Leaf) {
   claim if succeeds { is_remembered(source, leaf, @entries) }
 
+  // A rival's rows are below the parent that the two share.
   prove every rival: Text {
     every entry in @entries {
       if not rival.is_empty() and entry.source == source and is_on_path(rival, entry.path) {
         @above_rows.has((source, parent_of(rival)))
       }
     }
-  } by {
-    tree.is_below_parent(rival, entry.path)
   }
 
   for branch in leaf.lineage {

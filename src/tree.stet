@@ -83,7 +83,6 @@ pub fn branches_above(path: Str) -> List<Text> {
 
   var above = List<Text>(), at = path
   while not at.is_empty() {
-    invariant at.size <= path.size and (at.size < path.size or at == path)
     invariant every branch: Text {
       (above.has(branch) or (branch != at and is_on_path(branch, at)))
         == (branch != path and is_on_path(branch, path))

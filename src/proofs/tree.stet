@@ -49,9 +49,3 @@ proof fn step_is_rounded_up(weight: Int, part: Int, whole: Int, share: Int, next
 
   prove weight * (part * one) <= weight * (share * whole)
 }
-
-// What's on or below a branch is below its parent.
-pub proof fn is_below_parent(branch: Text, path: Text) {
-  require not branch.is_empty(), is_on_path(branch, path)
-  claim parent_of(branch) != path and is_on_path(parent_of(branch), path)
-}
