@@ -45,16 +45,16 @@ every leaf below its branch, and one with no branch holds for the whole source. 
 adds no earthquakes, give it a row with no scenario and a rate of 0. That doesn't cancel any rows on
 the branches above it.
 
-A study is refused if a branch has no row on it or below it, while one of its rivals has. A branch
-needs no row if it, or a branch above it, has a weight of 0. Rivals of which none has a row are
-accepted if a row above them holds, so forgetting all of their rows isn't noticed.
-
     source,branch,scenario,rate
     Japan Trench,,trench/m8.0,1/80
     Japan Trench,whole/frequent,trench/m9.0,1/500
     Japan Trench,whole/rare,trench/m9.0,1/1000
     Japan Trench,segments,trench/north-m8.5,1/400
     Chile,,chile/m9.5,1/300
+
+A study is refused if a branch has no row on it or below it, while one of its rivals has. A branch
+needs no row if it, or a branch above it, has a weight of 0. Rivals of which none has a row are
+accepted if a row above them holds, so forgetting all of their rows isn't noticed.
 
 **towns.csv** has the columns `town` and `point`. A town with several points takes the highest.
 
