@@ -1,8 +1,7 @@
 # Notes
 
 ## Open questions about the spec
-- **Should a simulated height be blurred by the simulation's own error,** as with Aida's kappa? The
-  spec doesn't say so, and it isn't. Each height is taken as exact, and so is the tide that it has.
+None.
 
 ## Rules that must always hold
 1. The chance of exceeding a height never rises with the height.
@@ -16,12 +15,21 @@
    no earthquakes.
 8. A height that's named as no data never counts as calm water, or as any other height.
 9. Sources whose rates are printed alike are ranked in tree.csv's order.
+10. The simulation's error only moves a scenario's rate among heights. It never counts for more than
+    its rate, and the chance of exceeding 0 m is the same with any settings.
+11. Rules 1, 4 and 5 hold with any kappa and truncation.
+12. With kappa 1 throughout, every height is exact, and the truncation changes no result.
 
 ## Other rules that a user would notice
 - Heights are rounded up to a centimeter, and rates and weights up to 1e-15. A height that equals a
   curve's height doesn't exceed it.
 - Ties go to the greater hazard. A wave that comes exactly once in a period, to within a billionth, is
   that period's height, and a percentile that falls exactly between two values is the higher one.
+- With a kappa above 1, an alternative's rate is rounded up to 1e-15 too, so a wave that can exceed a
+  height at all gives it at least that rate. One that's exactly at its truncation can't exceed it.
+- The billionth in a tie applies to scattered rates too. So if a scenario comes exactly once in a
+  period, a truncation beyond about 6 doesn't lower that period's height any further.
+- Sources that are ranked at 600.00 m go by their rates of exceeding 599.99 m.
 - A sample gives each alternative its weight's share of the combinations, to within two.
 - A run's height is missing if it's blank, not a number, negative or above 600 m, since simulators mark
   no data in those ways. So naming such a number in `--no-data` changes nothing.
