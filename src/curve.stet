@@ -1,4 +1,5 @@
 // The hazard curve of one set of scenarios that can all happen, at one town.
+import ./scatter { Scatter }
 import ./units { Fraction, Height, Rate, max_height }
 
 // The level of a wave that exceeds every height.
@@ -11,24 +12,67 @@ pub type Level = Int where 0 <= it <= unbounded
 pub data Term { scenario: Size, rate: Fraction }
 
 // The yearly rate of the scenarios whose water rises above `height`. `levels` has each scenario's.
-pub spec fn rate_above(terms: [Term], levels: [Level], height: Int) -> Int {
+pub spec fn exact_rate(terms: [Term], levels: [Level], height: Int) -> Int {
   terms.sum(term => if (levels.get(term.scenario) else 0) > height { term.rate } else { 0 })
 }
 
-// `rates` has the rate of exceeding each centimeter. The last one holds for all greater heights.
-pub type Curve { rates: List<Rate> } where rates.size > 0
+// A height that's unknown isn't scattered, so all of its rate exceeds every height.
+fn part_above(scatter: Scatter, level: Level, height: Height) -> Int {
+  if level == unbounded { scatter.whole() } else { scatter.part(level, height) }
+}
 
-pub fn Curve.new(terms: [Term], levels: [Level]) -> Curve {
-  claim every height in 0..=max_height { result.above(height) == rate_above(terms, levels, height) }
+spec fn rates_in_parts(terms: [Term], levels: [Level], scatter: Scatter, height: Height) -> Int {
+  terms.sum(term => term.rate * part_above(scatter, levels.get(term.scenario) else 0, height))
+}
+
+// The same rate, rounded up, if real waves scatter about those levels.
+pub spec fn rate_above(terms: [Term], levels: [Level], scatter: Scatter, height: Height) -> Int {
+  rates_in_parts(terms, levels, scatter, height).ceil_div(scatter.whole())
+}
+
+data Wave { level: Level, rate: Fraction }
+
+// A scattered curve may change at every centimeter up to 600 m, and few of those are ever asked
+// about. So it keeps its waves, and works out each rate when it's needed.
+pub type Curve = exact(Steps) | scattered(Scatter, List<Wave>)
+
+pub fn Curve.new(terms: [Term], levels: [Level], scatter: Scatter) -> Curve {
+  claim every height in 0..=max_height {
+    result.above(height) == rate_above(terms, levels, scatter, height)
+  }
+
+  if scatter.is_exact() { return :exact(Steps(terms, levels)) }
+  :scattered(scatter, terms.map(term => Wave { level: levels[term.scenario], rate: term.rate }))
+}
+
+// Returns the yearly rate of exceeding `height`.
+pub fn Curve.above(self, height: Height) -> Rate {
+  match self {
+    :exact(steps) => steps.above(height)
+    :scattered(scatter, waves) => scattered_above(scatter, waves, height)
+  }
+}
+
+fn scattered_above(scatter: Scatter, waves: [Wave], height: Height) -> Rate {
+  parts = waves.sum(wave => i128(wave.rate) * part_above(scatter, wave.level, height))
+  Int((parts + (scatter.whole() - 1)) / scatter.whole())
+}
+
+// The curve of heights that are exact.
+// `rates` has the rate of exceeding each centimeter. The last one holds for all greater heights.
+pub type Steps { rates: List<Rate> } where rates.size > 0
+
+pub fn Steps.new(terms: [Term], levels: [Level]) -> Steps {
+  claim every height in 0..=max_height { result.above(height) == exact_rate(terms, levels, height) }
 
   top = highest_bounded(terms, levels)
 
   // Put each rate at the greatest height that its scenario exceeds, and add them up from the top.
   var rates: List<Rate> = List.filled(top + 1, 0)
   for at, term in terms {
-    invariant rates[top] == rate_above(terms[..at], levels, top)
+    invariant rates[top] == exact_rate(terms[..at], levels, top)
     invariant every h in 0..top {
-      rates[h] == rate_above(terms[..at], levels, h) - rate_above(terms[..at], levels, h + 1)
+      rates[h] == exact_rate(terms[..at], levels, h) - exact_rate(terms[..at], levels, h + 1)
     }
 
     level = levels[term.scenario]
@@ -36,15 +80,15 @@ pub fn Curve.new(terms: [Term], levels: [Level]) -> Curve {
   }
 
   for height in reverse 0..top {
-    invariant every h in height..=top { rates[h] == rate_above(terms, levels, h) }
+    invariant every h in height..=top { rates[h] == exact_rate(terms, levels, h) }
     invariant every h in 0..height {
-      rates[h] == rate_above(terms, levels, h) - rate_above(terms, levels, h + 1)
+      rates[h] == exact_rate(terms, levels, h) - exact_rate(terms, levels, h + 1)
     }
 
     rates[height] += rates[height + 1]
   }
 
-  Curve { rates }
+  Steps { rates }
 }
 
 fn highest_bounded(terms: [Term], levels: [Level]) -> Height {
@@ -62,7 +106,7 @@ fn highest_bounded(terms: [Term], levels: [Level]) -> Height {
 }
 
 // Returns the yearly rate of exceeding `height`.
-pub fn Curve.above(self, height: Height) -> Rate { @rates[min(height, @rates.size - 1)] }
+pub fn Steps.above(self, height: Height) -> Rate { @rates[min(height, @rates.size - 1)] }
 
 // Returns the greatest level that's reached at `rate` or more often, on a curve that never rises.
 pub fn level_at(rate: Rate, above: pure fn(Height) -> Rate) -> Level {
@@ -79,9 +123,29 @@ pub fn level_at(rate: Rate, above: pure fn(Height) -> Rate) -> Level {
 }
 
 // More water, or a lower height, never gives a lower rate.
-pub proof fn rate_is_ordered(terms: [Term], less: [Level], high: Int, more: [Level], low: Int) {
+pub proof fn rate_is_ordered(
+  terms: [Term],
+  scatter: Scatter,
+  less: [Level],
+  high: Height,
+  more: [Level],
+  low: Height,
+) {
   require is_no_higher(less, more), low <= high
-  claim 0 <= rate_above(terms, less, high) <= rate_above(terms, more, low)
+  claim 0 <= rate_above(terms, less, scatter, high) <= rate_above(terms, more, scatter, low)
+}
+
+// The error only moves a scenario's rate among heights, and with a kappa of 1 it moves none.
+pub proof fn error_only_moves_rates(
+  terms: [Term],
+  levels: [Level],
+  scatter: Scatter,
+  height: Height,
+) {
+  claim rate_above(terms, levels, scatter, height) <= terms.sum(term => term.rate)
+  claim if height == 0 or scatter.kappa == 1 {
+    rate_above(terms, levels, scatter, height) == exact_rate(terms, levels, height)
+  }
 }
 
 // Whether each scenario's level in `less` is at most its level in `more`.

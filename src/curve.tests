@@ -1,6 +1,8 @@
-fn curve_of(runs: [(Level, Fraction)]) -> Curve {
+import ./units { one }
+
+fn curve_of(runs: [(Level, Fraction)], settings: Scatter = scatter.exact) -> Curve {
   terms = List.filled_by(runs.size, scenario => Term { scenario, rate: runs[scenario].1 })
-  Curve(terms, runs.map(run => run.0))
+  Curve(terms, runs.map(run => run.0), settings)
 }
 
 test "a scenario counts at the heights below its own" {
@@ -28,4 +30,20 @@ test "the level at a rate is the greatest that's reached that often" {
   curve = curve_of([(100, 10), (300, 5), (unbounded, 1)])
   expect [17, 16, 7, 6, 2, 1].map(rate => level_at(rate, height => curve.above(height)))
     == [0, 100, 100, 300, 300, unbounded]
+}
+
+test "a scattered scenario counts in part, but an unbounded one counts whole at every height" {
+  curve = curve_of([(400, 1000), (unbounded, 7), (0, one)], Scatter { kappa: 1.5, truncation: 3 })
+  expect [0, 100, 400, 800, 1400, max_height].map(height => curve.above(height))
+    == [1007, 1007, 507, 50, 7, 7]
+}
+
+test "the error only moves a scenario's rate among heights" (
+  runs: [(Level, Fraction)],
+  settings: Scatter,
+  height: Height,
+) {
+  curve = curve_of(runs, settings)
+  expect curve.above(0) == curve_of(runs).above(0)
+  expect curve.above(height) <= curve.above(max(height - 1, 0)) <= runs.sum(run => run.1)
 }

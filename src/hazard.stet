@@ -2,13 +2,16 @@
 // rivals, so they're averaged or chosen among. Sources are independent, so they're added.
 part proofs/hazard
 
-import ./curve { Curve, Level, Term, is_no_higher, level_at, rate_above, unbounded }
+import ./curve {
+  Curve, Level, Steps, Term, exact_rate, is_no_higher, level_at, rate_above, unbounded,
+}
+import ./scatter { Scatter }
 import ./units { Fraction, Height, Rate, ReturnPeriod, max_height, once_in }
 
 pub type Weight = Fraction where it > 0
 
 // One complete set of assumptions about a source, and the scenarios that can happen if it's true.
-pub data Alternative { weight: Weight, terms: List<Term> }
+pub data Alternative { weight: Weight, terms: List<Term>, scatter: Scatter = scatter.exact }
 
 // A fault, or any other cause of tsunamis. Just one of its alternatives is true.
 pub data Source { name: Text, alternatives: List<Alternative> } where alternatives.size > 0
@@ -21,11 +24,13 @@ data Rival { weight: Weight, curve: Curve }
 // The curves of one source's alternatives.
 pub type SourceHazard { rivals: List<Rival> } where rivals.size > 0
 
-// Whether each rival has its own alternative's weight, and the rates of just its scenarios.
+// Whether each rival has its own alternative's weight, and the rates of just its scenarios, with
+// its scatter.
 pub spec fn SourceHazard.is_for(self, source: Source, levels: [Level]) -> Bool {
   @rivals.size == source.alternatives.size and every at in 0..@rivals.size {
-    @rivals[at].weight == source.alternatives[at].weight and every height in 0..=max_height {
-      @rivals[at].curve.above(height) == rate_above(source.alternatives[at].terms, levels, height)
+    each = source.alternatives[at]
+    @rivals[at].weight == each.weight and every height in 0..=max_height {
+      @rivals[at].curve.above(height) == rate_above(each.terms, levels, each.scatter, height)
     }
   }
 }
@@ -33,8 +38,11 @@ pub spec fn SourceHazard.is_for(self, source: Source, levels: [Level]) -> Bool {
 pub fn SourceHazard.new(source: Source, levels: [Level]) -> SourceHazard {
   claim result.is_for(source, levels)
 
-  rivals =
-    source.alternatives.map(each => Rival { weight: each.weight, curve: Curve(each.terms, levels) })
+  rivals = source.alternatives.map(each => Rival {
+    weight: each.weight,
+    curve: Curve(each.terms, levels, each.scatter),
+  })
+
   SourceHazard { rivals }
 }
 
@@ -66,10 +74,12 @@ pub fn SourceHazard.mean_above(self, height: Height) -> Rate {
   Int((weighted + total - 1) / total)
 }
 
-// A source with just one alternative is the same in every combination, so those are added up once,
-// in `settled`. `disputed` has the positions of the others.
-pub type Hazard { pub readonly sources: List<SourceHazard>, settled: Curve, disputed: List<Size> }
-  claim every height in 0..=max_height { @settled.above(height) == settled_rate(@sources, height) }
+// A source with just one alternative is the same in every combination, so if all heights are exact,
+// those are added up once, in `settled`. `disputed` has the positions of the others.
+pub type Hazard { pub readonly sources: List<SourceHazard>, settled: Steps?, disputed: List<Size> }
+  claim if @settled is some(steps) {
+    every height in 0..=max_height { steps.above(height) == settled_rate(@sources, height) }
+  }
   claim @disputed == disputed_among(@sources, @sources.size)
 
 spec fn settled_rate(sources: [SourceHazard], height: Height) -> Int {
@@ -97,16 +107,27 @@ pub fn Hazard.new(sources: [Source], levels: [Level]) -> Hazard {
   claim result.is_for(sources, levels)
 
   hazards = sources.map(source => SourceHazard(source, levels))
+  is_exact = sources.all(source => source.alternatives.all(each => each.scatter.is_exact()))
   var terms = List<Term>(), disputed = List<Size>()
   for at, source in sources {
     invariant every height in 0..=max_height {
-      rate_above(terms, levels, height) == settled_rate(hazards[..at], height)
+      if is_exact {
+        exact_rate(terms, levels, height) == settled_rate(hazards[..at], height)
+      }
     }
 
     if source.alternatives is [only] { terms.extend(only.terms) } else { disputed.push(at) }
   }
 
-  Hazard { sources: hazards, settled: Curve(terms, levels), disputed }
+  settled = if is_exact { some(Steps(terms, levels)) } else { none }
+  Hazard { sources: hazards, settled, disputed }
+}
+
+fn Hazard.settled_above(self, height: Height) -> Rate {
+  claim result == settled_rate(@sources, height)
+
+  if @settled is some(steps) { return steps.above(height) }
+  @sources.sum(source => if source.rivals is [only] { only.curve.above(height) } else { 0 })
 }
 
 pub spec fn Hazard.mean(self, height: Height) -> Int { @sources.sum(source => source.mean(height)) }
@@ -151,10 +172,10 @@ pub fn Hazard.picked_above(self, picks: [Size], height: Height) -> Rate {
   claim result == @picked(picks, height)
 
   proof picked_is_split(@sources, picks, height, @sources.size)
-  var rate: Rate = @settled.above(height)
+  var rate: Rate = @settled_above(height)
   for done, at in @disputed {
     invariant rate
-      == @settled.above(height) + picked_among(@sources, picks, height, @disputed[..done])
+      == settled_rate(@sources, height) + picked_among(@sources, picks, height, @disputed[..done])
 
     rate += @sources[at].rivals[picks[at]].curve.above(height)
   }

@@ -50,3 +50,17 @@ test "a period's level is unbounded if unbounded waves come that often" {
   expect hazard.mean_level(999) == 100
   expect hazard.mean_level(1000) == unbounded
 }
+
+test "each alternative scatters its own heights, whether or not its source has rivals" {
+  terms: List<Term> = [Term { scenario: 0, rate: 1000 }]
+  sharp = Alternative { weight: one / 2, terms }
+  blurred = Alternative { ..sharp, scatter: Scatter { kappa: 1.5, truncation: 3 } }
+  sources = [
+    Source { name: "disputed", alternatives: [sharp, blurred] },
+    Source { name: "settled", alternatives: [blurred] },
+  ]
+
+  hazard = Hazard(sources, [400])
+  expect hazard.mean_above(400) == 750
+  expect [hazard.picked_above([0, 0], 400), hazard.picked_above([1, 0], 400)] == [500, 1000]
+}

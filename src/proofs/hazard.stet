@@ -61,7 +61,8 @@ proof fn source_is_ordered(
   prove every at in 0..a.rivals.size {
     a.rivals[at].curve.above(high) <= b.rivals[at].curve.above(low)
   } by {
-    curve.rate_is_ordered(source.alternatives[at].terms, less, high, more, low)
+    each = source.alternatives[at]
+    curve.rate_is_ordered(each.terms, each.scatter, less, high, more, low)
   }
 
   weighted_is_ordered(a.rivals, high, b.rivals, low)
