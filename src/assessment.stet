@@ -4,13 +4,13 @@ part proofs/assessment
 import parallel
 import ./catalog { Catalog }
 import ./combinations { Combination }
-import ./curve { Level, is_no_higher, unbounded }
+import ./curve { Level, is_no_higher, lower_bound, unbounded }
 import ./hazard { Hazard, Source }
 import ./ranking { Contribution }
 import ./runs { Bounds, Peak, Run }
 import ./spread { Spread }
 import ./towns { Towns }
-import ./units { Height, ReturnPeriod }
+import ./units { Height, ReturnPeriod, max_height }
 
 // `runs` has one for each of the catalog's scenarios.
 pub data Study { catalog: Catalog, towns: Towns, runs: List<Run> }
@@ -70,9 +70,9 @@ spec fn is_level(
   }
 }
 
-// Whether the sources are ranked at the lower bound of the mean's height, or at 1 cm.
+// Whether the sources are ranked at the lower bound of the mean's height, kept from 1 cm to 600 m.
 spec fn Rarity.is_ranked(self, peaks: [Peak], sources: [Source]) -> Bool {
-  @ranked_at == max(@level.at_least.mean, 1) and any hazard: Bounds<Hazard> {
+  @ranked_at == min(max(@level.at_least.mean, 1), max_height) and any hazard: Bounds<Hazard> {
     hazard.at_least.is_for(sources, lowest(peaks))
       and hazard.at_most.is_for(sources, highest(peaks))
       and ranking.is_ranking(@ranking, sources, hazard, @ranked_at - 1)
@@ -147,7 +147,7 @@ fn assess_town(
     prove is_level(level.at_most, sources, highest(peaks), combinations, years)
 
     // Every source reaches 0 m, so there the ranking is of those that raise the water at all.
-    ranked_at: Height = max(level.at_least.mean, 1)
+    ranked_at: Height = max(lower_bound(level.at_least.mean), 1)
     Rarity { years, level, ranked_at, ranking: ranking.rank(sources, hazard, ranked_at - 1) }
   })
 

@@ -1,5 +1,8 @@
+import ./tables
 import ./tree
-import ./curve { unbounded }
+import ./curve { Term, unbounded }
+import ./hazard { Alternative }
+import ./scatter { Scatter }
 import ./units { one }
 
 // Assesses the towns A and B, where the rare scenario has no height at B.
@@ -33,4 +36,19 @@ test "a period's ranking includes the source that sets its height" {
   town = results(Questions { heights: [], periods: [10, 100, 1000] })[0]
   expect town.rarities.map(each => (each.ranked_at, each.ranking.map(it => it.source).join(" ")))
     == [(1, "far near"), (200, "far near"), (900, "near")]
+}
+
+test "if even 600 m is exceeded once in a period, the lower bound and the ranking stop there" {
+  slide = Alternative {
+    weight: one,
+    terms: [Term { scenario: 0, rate: one / 100 }],
+    scatter: Scatter { kappa: 2, truncation: 3 },
+  }
+
+  sources = [Source { name: "slide", alternatives: [slide] }]
+  peaks = [Peak { known: 40_000, is_complete: true }]
+  questions = Questions { heights: [], periods: [1000] }
+  town = assess_town("A", peaks, sources, combinations.choose(sources, 1).list, questions)
+  expect tables.heights_csv([town]).lines()[1..].all(row => row.ends_with(",600.00,inf"))
+  expect tables.ranking_csv([town]).lines()[1].starts_with("A,1000,600.00,1,slide,2.78")
 }

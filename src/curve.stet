@@ -8,6 +8,9 @@ pub const unbounded = max_height + 1
 // A height, or `unbounded`.
 pub type Level = Int where 0 <= it <= unbounded
 
+// Scatter can lift even a lower bound above every height, and then it stops at the highest.
+pub fn lower_bound(level: Level) -> Height { min(level, max_height) }
+
 // A scenario, by its position in the study's list, and the yearly rate that it's assumed to have.
 pub data Term { scenario: Size, rate: Fraction }
 

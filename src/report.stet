@@ -3,7 +3,7 @@ import printf
 import unicode
 import ./assessment { TownResult }
 import ./combinations { Combinations }
-import ./curve { Level, unbounded }
+import ./curve { Level, lower_bound, unbounded }
 import ./ledger { Entry }
 import ./ranking { Contribution }
 import ./runs { Bounds, Status }
@@ -116,7 +116,7 @@ fn range(low: Str, high: Str) -> Text {
 }
 
 fn level_range(low: Level, high: Level) -> Text {
-  if high == unbounded { return "{meters_text(low)} or more" }
+  if high == unbounded { return "{meters_text(lower_bound(low))} or more" }
   range(meters_text(low), meters_text(high))
 }
 

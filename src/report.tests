@@ -4,6 +4,7 @@ test "bounds that differ are shown as a range" {
   expect level_range(250, 250) == "2.50"
   expect level_range(250, 300) == "2.50 to 3.00"
   expect level_range(0, unbounded) == "0.00 or more"
+  expect level_range(unbounded, unbounded) == "600.00 or more"
   expect chance_range(0, one / 100) == "0 to 9.95e-03"
 }
 

@@ -1,11 +1,11 @@
 // Writes the results as CSV.
 import csv
 import ./assessment { TownResult }
-import ./curve { Level, unbounded }
+import ./curve { Level, lower_bound, unbounded }
 import ./ledger { Entry }
 import ./runs { Bounds }
 import ./spread { Spread }
-import ./units { meters_text, rate_text, scientific, to_float, yearly_chance }
+import ./units { Rate, meters_text, rate_text, scientific, to_float, yearly_chance }
 
 fn writer_with(header: [Text]) -> csv.Writer {
   var writer = csv.Writer.for_people(',', line_ending: :lf)
@@ -30,7 +30,7 @@ pub fn curves_csv(towns: [TownResult]) -> Text {
   for town in towns {
     for point in town.curve {
       start: List<Text> = [town.name, meters_text(point.height)]
-      write_spread(edit writer, start, point.rate, rate => scientific(yearly_chance(rate)))
+      write_spread(edit writer, start, point.rate, chance_cells)
     }
   }
 
@@ -42,7 +42,7 @@ pub fn heights_csv(towns: [TownResult]) -> Text {
   for town in towns {
     for rarity in town.rarities {
       start: List<Text> = [town.name, "{rarity.years}"]
-      write_spread(edit writer, start, rarity.level, level => level_text(level))
+      write_spread(edit writer, start, rarity.level, level_cells)
     }
   }
 
@@ -81,16 +81,20 @@ fn write_spread(
   edit writer: csv.Writer,
   start: [Text],
   figure: Bounds<Spread>,
-  text: fn(Int) -> Text,
+  cells: fn(Int, Int) -> List<Text>,
 ) {
   least = figure.at_least.values()
   most = figure.at_most.values()
   for at, label in spread.labels() {
-    writer.write_row(start + [label, text(least[at]), text(most[at])])
+    writer.write_row(start + [label] + cells(least[at], most[at]))
   }
 }
 
+fn chance_cells(low: Rate, high: Rate) -> List<Text> {
+  [low, high].map(rate => scientific(yearly_chance(rate)))
+}
+
 // An empty cell would be taken for 0 by a spreadsheet, while R and pandas read inf as it's meant.
-fn level_text(level: Level) -> Text {
-  if level == unbounded { "inf" } else { meters_text(level) }
+fn level_cells(low: Level, high: Level) -> List<Text> {
+  [meters_text(lower_bound(low)), if high == unbounded { "inf" } else { meters_text(high) }]
 }
