@@ -105,8 +105,8 @@ spec fn is_remembered(source: Text, leaf: Leaf, entries: [Entry]) -> Bool {
   }
 }
 
-// Whether the source has an alternative for each leaf that has any weight, with that leaf's weight
-// and rows, and no forgotten branch on the way to it.
+// Whether the source has an alternative for each leaf that has any weight, with that leaf's weight,
+// settings and rows, and no forgotten branch on the way to it.
 spec fn is_source_of(
   source: Source,
   leaves: [Leaf],
@@ -116,6 +116,7 @@ spec fn is_source_of(
   weighted = leaves.filter(leaf => leaf.weight > 0)
   source.alternatives.size == weighted.size and every at, each in source.alternatives {
     each.weight == weighted[at].weight
+      and each.scatter == weighted[at].scatter
       and are_terms_of(each.terms, source.name, weighted[at].path, entries, scenarios)
       and is_remembered(source.name, weighted[at], entries)
   }
@@ -218,8 +219,12 @@ fn Index.source(self, name: Str, source_tree: Tree) -> Source {
   }
 
   weighted = source_tree.leaves().filter(leaf => leaf.weight > 0)
-  alternatives =
-    weighted.map(leaf => Alternative { weight: leaf.weight, terms: @terms(name, leaf) })
+  alternatives = weighted.map(leaf => Alternative {
+    weight: leaf.weight,
+    terms: @terms(name, leaf),
+    scatter: leaf.scatter,
+  })
+
   Source { name, alternatives }
 }
 

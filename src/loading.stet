@@ -4,6 +4,7 @@ import io
 import ./assessment { Study }
 import ./catalog { Scenario }
 import ./runs { Run }
+import ./scatter { Scatter }
 import ./sheet { Problem }
 import ./towns { Towns }
 import ./tree
@@ -11,9 +12,10 @@ import ./tree
 // One of the three files that define the study can't be used.
 pub data BadFile { name: Text, problem: Problem }
 
-// `no_data` has the numbers that stand for a missing height in the runs.
-pub fn load(folder: Path, no_data: [F64]) -> Study {
-  trees = tree.read_trees(io.read("{folder}/tree.csv")) catch Problem(problem) {
+// `no_data` has the numbers that stand for a missing height in the runs, and `usual` has the
+// settings that hold where tree.csv gives none.
+pub fn load(folder: Path, no_data: [F64], usual: Scatter) -> Study {
+  trees = tree.read_trees(io.read("{folder}/tree.csv"), usual) catch Problem(problem) {
     fail BadFile { name: "tree.csv", problem }
   }
 

@@ -85,7 +85,7 @@ fn bad_input(message: Str) -> Stop { Stop { ending: :bad_input, message } }
 fn run(given: Options) -> Ending {
   folder = given.study.path()
   out = given.out.path()
-  study = loading.load(folder, given.marks()) catch BadFile(bad) {
+  study = loading.load(folder, given.marks(), given.scatter()) catch BadFile(bad) {
     fail bad_input("{bad.name}: {bad.problem}")
   }
 
@@ -93,7 +93,7 @@ fn run(given: Options) -> Ending {
   entries = ledger.entries(study, loading.run_names(folder))
   chosen = combinations.choose(study.catalog.sources, given.combinations)
   towns = assessment.assess(study, chosen.list, given.questions())
-  summary = report.text(entries, chosen, towns)
+  summary = report.text(entries, study.catalog.sources, chosen, towns)
   files = [
     ResultFile { name: "runs.csv", contents: tables.runs_csv(entries) },
     ResultFile { name: "curves.csv", contents: tables.curves_csv(towns) },

@@ -465,3 +465,63 @@ test "however near the sources' rates are, they're ranked as they're printed" (
     results.check_ranking_order(names)
   })
 }
+
+const scattered_report: [u8] = embed "../test/scattered_report.txt"
+
+test "--kappa scatters a simulated height" with scenarios {
+  scenarios.run(main, autostart: false, () => {
+    write_study("Trench,only,1\n", "Trench,,m9,1/200\n", "Kuji,P1\n", [("m9", "P1,4\n")])
+    result =
+      run_command("study out --heights 0,1,4,8,12,14 --periods 100,250,1000,10000 --kappa 1.5")
+    expect result.exit_code == 0 and result.stdout.bytes == scattered_report
+  })
+}
+
+const scattered_gaps_report: [u8] = embed "../test/scattered_gaps_report.txt"
+
+test "only the lower bound scatters what's known of a height that's missing" with scenarios {
+  scenarios.run(main, autostart: false, () => {
+    write_study(
+      "Trench,only,1\nChile,only,1\n",
+      "Trench,,m8,1/80\nTrench,,m9,1/2000\nChile,,dry,1/100\nChile,,lost,1/4000\n",
+      "Miyako,P1\nMiyako,P2\n",
+      [("m8", "P1,1.5\nP2,1.995\n"), ("m9", "P1,6\nP2,99.99\n"), ("dry", "P1,0\nP2,0\n")],
+    )
+    questions = "--heights 0,2,5,30 --periods 100,1000,5000"
+    result = run_command("study out {questions} --kappa 1.45 --no-data 99.99")
+    expect result.exit_code == 1 and result.stdout.bytes == scattered_gaps_report
+  })
+}
+
+const landslide_report: [u8] = embed "../test/landslide_report.txt"
+
+test "a height that's scattered above 600 m has no upper bound, and exits with 0" with scenarios {
+  scenarios.run(main, autostart: false, () => {
+    write_study("Trench,only,1\n", "Trench,,slide,1/100\n", "Kuji,P1\n", [("slide", "P1,400\n")])
+    result = run_command("study out --heights 100,600 --periods 110,1000 --kappa 2")
+    expect result.exit_code == 0 and result.stdout.bytes == landslide_report
+    expect kuji_rows("heights.csv").has("Kuji,1000,mean,600.00,inf")
+  })
+}
+
+test "an option's setting is refused if it's out of range, or has too many decimals"
+    with scenarios {
+  with_study(() => {
+    (option, too_high) = each(("--kappa", "3.01"), ("--truncation", "10.01"))
+    value = each(too_high, "0", "0.99", "-2", "1.455", "", "NaN", "inf", "3/2", "1,5", "2x")
+    result = run_command("study out {option}={value} {each("", "--kappa 1.45 --truncation 2")}")
+    expect result.exit_code == 2 and result.stdout == ""
+    expect result.stderr.lines()[0].contains(option)
+    expect read_file("out/runs.csv") is none
+  })
+}
+
+test "with a kappa of 1, the truncation changes no result" with scenarios {
+  with_study(() => {
+    plain = run_command("study out")
+    saved = saved_results()
+    expect run_command("study out --kappa 2 --kappa 1 --truncation {each("1", "2.3", "10.00")}")
+      == plain
+    expect saved_results() == saved
+  })
+}

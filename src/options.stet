@@ -3,6 +3,7 @@ import cli
 import unicode
 import ./assessment { Questions }
 import ./combinations { SampleSize }
+import ./scatter { Kappa, Scatter, Truncation, exact }
 import ./units { Height, ReturnPeriod }
 
 // Works out the yearly chance of exceeding each tsunami height at each town, and ranks the sources.
@@ -11,10 +12,12 @@ import ./units { Height, ReturnPeriod }
 pub data Options {
   study: cli.File,
   out: cli.File,
-  heights: Heights?,                  // heights to report, in meters, such as 1,3,10
-  periods: Periods?,                  // return periods to report, in years, such as 100,1000
+  heights: Heights?,  // heights to report, in meters, such as 1,3,10
+  periods: Periods?,  // return periods to report, in years, such as 100,1000
   combinations: SampleSize = 10_000,  // if the trees have more combinations, sample this many
-  no_data: List<Marks>,               // heights that mean no data in the runs, such as 99.99,0
+  no_data: List<Marks>,  // heights that mean no data in the runs, such as 99.99,0
+  kappa: List<Kappa>,  // the simulation's error as a factor, 1 to 3 (1 by default); the last counts
+  truncation: List<Truncation>,  // its reach in deviations, 1 to 10 (3 by default); the last counts
 }
 
 pub Options is cli.Cli {
@@ -22,7 +25,9 @@ pub Options is cli.Cli {
   out as "OUT",
   heights as "--heights LIST",
   periods as "--periods LIST",
-  no_data as "--no-data LIST"
+  no_data as "--no-data LIST",
+  kappa as "--kappa K",
+  truncation as "--truncation N"
 }
 
 const usual_heights: List<Height> = [20, 50, 100, 200, 300, 500, 750, 1000, 1500, 2000, 3000]
@@ -32,6 +37,14 @@ pub fn Options.questions(self) -> Questions {
   Questions {
     heights: if @heights is some(given) { given.list } else { usual_heights },
     periods: if @periods is some(given) { given.list } else { usual_periods },
+  }
+}
+
+// The last use of each counts. They're lists so that a bad value is refused wherever it comes.
+pub fn Options.scatter(self) -> Scatter {
+  Scatter {
+    kappa: @kappa.last() else exact.kappa,
+    truncation: @truncation.last() else exact.truncation,
   }
 }
 

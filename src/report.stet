@@ -4,9 +4,11 @@ import unicode
 import ./assessment { TownResult }
 import ./combinations { Combinations }
 import ./curve { Level, lower_bound, unbounded }
+import ./hazard { Source }
 import ./ledger { Entry }
 import ./ranking { Contribution }
 import ./runs { Bounds, Status }
+import ./scatter { Hundredths }
 import ./spread { Spread }
 import ./units { Fraction, Rate, meters_text, to_float, yearly_chance }
 
@@ -14,8 +16,13 @@ const shown_statistics: List<Text> = ["mean", "p5", "p50", "p95"]
 const shown_sources = 3
 const shown_runs = 20
 
-pub fn text(entries: [Entry], chosen: Combinations, towns: [TownResult]) -> Text {
-  var sections: List<Text> = [overview(entries, chosen)]
+pub fn text(
+  entries: [Entry],
+  sources: [Source],
+  chosen: Combinations,
+  towns: [TownResult],
+) -> Text {
+  var sections: List<Text> = [overview(entries, chosen) + error_line(sources)]
   gaps = entries.filter(entry => entry.status != :used)
   if not gaps.is_empty() { sections.push(gap_table(gaps)) }
   for town in towns {
@@ -41,6 +48,20 @@ fn overview(entries: [Entry], chosen: Combinations) -> Text {
     Combinations of alternatives: {extent}
 
     """
+}
+
+// Returns the line about the simulation's error, or nothing if all heights are exact.
+fn error_line(sources: [Source]) -> Text {
+  settings = sources.flat_map(source => source.alternatives.map(each => each.scatter))
+  if settings.all(each => each.is_exact()) { return "" }
+  kappas = span(settings.map(each => Hundredths(each.kappa)))
+  truncations = span(settings.map(each => Hundredths(each.truncation)))
+  "Simulation error: kappa {kappas}, truncation {truncations}\n"
+}
+
+fn span(numbers: [Hundredths]) -> Text {
+  sorted = numbers.sorted()
+  range(sorted[0].text(), sorted[sorted.size - 1].text())
 }
 
 fn gap_table(gaps: [Entry]) -> Text {

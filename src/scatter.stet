@@ -9,10 +9,10 @@ import ./units { Fraction, Height, max_height, one }
 pub type Hundredths = Decimal(2)
 
 // Aida's kappa, which is one standard deviation of the scatter, as a factor.
-pub type Kappa = Hundredths where 1 <= it <= 3
+pub type Kappa = Hundredths where 1 <= it <= 3, "must be from 1 to 3"
 
 // How many standard deviations the scatter reaches on each side.
-pub type Truncation = Hundredths where 1 <= it <= 10
+pub type Truncation = Hundredths where 1 <= it <= 10, "must be from 1 to 10"
 
 pub data Scatter { kappa: Kappa, truncation: Truncation }
 

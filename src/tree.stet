@@ -5,6 +5,7 @@
 part proofs/tree
 
 import unicode
+import ./scatter { Scatter }
 import ./sheet { Problem, Row }
 import ./units { Fraction, multiply, one, read_fraction, to_float }
 
@@ -30,15 +31,15 @@ spec fn has_children(branches: Map<Text, Branch>, parent: Text) -> Bool {
   any path, _ in branches { parent_of(path) == parent }
 }
 
-// A draft in which every branch leads back to the root.
-pub type Tree { draft: Draft }
+// A draft in which every branch leads back to the root. `usual` has the command line's settings.
+pub type Tree { draft: Draft, usual: Scatter }
   claim every path, _ in @draft.branches { @draft.has(parent_of(path)) }
 
 // `lineage` has the paths from the leaf up to the root, and `weight` is the product along them.
-pub data Leaf { path: Text, lineage: List<Text>, weight: Fraction }
+pub data Leaf { path: Text, lineage: List<Text>, weight: Fraction, scatter: Scatter }
 
 // Returns each source's tree, in the order of the file.
-pub fn read_trees(bytes: [u8]) -> Map<Text, Tree> {
+pub fn read_trees(bytes: [u8], usual: Scatter = scatter.exact) -> Map<Text, Tree> {
   var drafts = Map<Text, Draft>()
   sheet.each_row(bytes, ["source", "branch", "weight"], row => {
     [source, branch, weight] = row.cells else panic("a row has a cell for each column")
@@ -48,7 +49,7 @@ pub fn read_trees(bytes: [u8]) -> Map<Text, Tree> {
 
   if drafts.is_empty() { fail Problem { line: none, message: "it has no sources" } }
   var trees = Map<Text, Tree>()
-  for source, draft in drafts { trees[source] = draft.checked(source) }
+  for source, draft in drafts { trees[source] = draft.checked(source, usual) }
   trees
 }
 
@@ -110,7 +111,7 @@ fn Draft.add(edit self, row: Row, path: Str, weight_cell: Str) {
 // This lets 0.3333333 stand for a third.
 const weight_tolerance = one / 1_000_000
 
-fn Draft.checked(self, source: Str) -> Tree {
+fn Draft.checked(self, source: Str, usual: Scatter) -> Tree {
   for path, branch in @branches {
     parent = parent_of(path)
     if not @has(parent) {
@@ -125,7 +126,7 @@ fn Draft.checked(self, source: Str) -> Tree {
     }
   }
 
-  Tree { draft: self }
+  Tree { draft: self, usual }
 }
 
 fn Draft.total_under(self, parent: Str) -> Int {
@@ -194,7 +195,7 @@ fn Tree.leaf(self, path: Str) -> Leaf {
   claim result.path == path and result.has_own_lineage()
   claim @draft.is_product(result.weight, result.lineage)
 
-  var leaf = Leaf { path, lineage: [path], weight: one }, at = path
+  var leaf = Leaf { path, lineage: [path], weight: one, scatter: @usual }, at = path
   while @draft.branches.get(at) is some(branch) {
     spec done = leaf.lineage[..leaf.lineage.size - 1]
 
