@@ -525,3 +525,79 @@ test "with a kappa of 1, the truncation changes no result" with scenarios {
     expect saved_results() == saved
   })
 }
+
+// Writes a study of the town Kuji, whose tree.csv has a column for each setting.
+fn write_settings_study(branches: Str, rows: Str, runs: [(Str, Str)]) {
+  write_study("", rows, "Kuji,P1\n", runs)
+  write_file("study/tree.csv", "source,branch,weight,kappa,truncation\n{branches}")
+}
+
+const rival_kappas_report: [u8] = embed "../test/rival_kappas_report.txt"
+
+test "rivals may differ in their kappas alone, which scatter the rows above them" with scenarios {
+  scenarios.run(main, autostart: false, () => {
+    branches = """
+      Trench,whole,1,,2.3
+      Trench,whole/narrow,0.4,1.25,
+      Trench,whole/wide,0.6,1.55,
+      Chile,only,1,,
+      """
+    write_settings_study(branches, "Trench,,m8,1/80\nTrench,whole,m9,1/600\nChile,,far,1/300\n", [
+      ("m8", "P1,2\n"),
+      ("m9", "P1,9\n"),
+      ("far", "P1,4.4\n"),
+    ])
+    result = run_command("study out --heights 1,3,10,16 --periods 100,1000,10000 --kappa 1.35")
+    expect result.exit_code == 0 and result.stdout.bytes == rival_kappas_report
+  })
+}
+
+const nearest_kappa_report: [u8] = embed "../test/nearest_kappa_report.txt"
+
+test "the nearest setting counts, and the report leaves out those with no weight" with scenarios {
+  scenarios.run(main, autostart: false, () => {
+    branches = """
+      Trench,whole,1,1.45,
+      Trench,whole/exact,0.3,1,
+      Trench,whole/usual,0.7,,
+      Trench,old,0,3,10
+      """
+    write_settings_study(branches, "Trench,whole,m9,1/300\n", [("m9", "P1,5\n")])
+    result = run_command("study out --heights 3,5,8,20 --periods 500,5000 --kappa 2 --truncation 2")
+    expect result.exit_code == 0 and result.stdout.bytes == nearest_kappa_report
+  })
+}
+
+const exact_branch_report: [u8] = embed "../test/exact_branch_report.txt"
+
+test "a tree whose kappas are all 1 is exact, whatever the options say" with scenarios {
+  scenarios.run(main, autostart: false, () => {
+    write_settings_study("Trench,only,1,1.00,\n", "Trench,,m8,1/80\nTrench,,m9,1/500\n", [
+      ("m8", "P1,2\n"),
+      ("m9", "P1,9\n"),
+    ])
+    result =
+      run_command("study out --heights 1,2,5 --periods 100,1000 --kappa 1.45 --truncation 2.3")
+    expect result.exit_code == 0 and result.stdout.bytes == exact_branch_report
+  })
+}
+
+test "a bad setting in the tree is refused, by its column and line" with scenarios {
+  scenarios.run(main, autostart: false, () => {
+    branches = "Trench,new,1,1.45,\nTrench,old,0,0.37,\n"
+    write_settings_study(branches, "Trench,,m9,1/500\n", [("m9", "P1,9\n")])
+    why = "the kappa \"0.37\" isn't a number from 1 to 3, with up to two decimals"
+    expect run_command(short_command) == refusal("tree.csv: line 3: {why}")
+  })
+}
+
+test "a setting doesn't count as a branch's row" with scenarios {
+  scenarios.run(main, autostart: false, () => {
+    write_settings_study(
+      "Trench,narrow,0.4,,\nTrench,wide,0.6,1.55,2\n",
+      "Trench,,m8,1/80\nTrench,narrow,m9,1/500\n",
+      [("m8", "P1,2\n"), ("m9", "P1,9\n")],
+    )
+    expect run_command(short_command) == forgotten("wide")
+  })
+}

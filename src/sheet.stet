@@ -17,14 +17,15 @@ pub data Row { line: Size, cells: List<Str> }
 pub fn Row.problem(self, message: Str) -> Problem { Problem { line: @line, message } }
 
 // Passes each row to `handle`. Other columns, empty rows and the spaces around cells are left out.
-pub fn each_row(bytes: [u8], columns: [Str], handle: fn(Row) fails Problem) {
+// Those of `columns` that are also in `optional` may be absent, and then their cells are blank.
+pub fn each_row(bytes: [u8], columns: [Str], handle: fn(Row) fails Problem, optional: [Str] = []) {
   text = bytes.utf8()
     else fail Problem { line: none, message: "it isn't UTF-8, so save it as CSV UTF-8" }
   {
     var reader = csv.reader(text, ',')
     if not reader.next() { fail Problem { line: none, message: "it's empty" } }
     width = reader.row.size
-    positions = columns.map(column => find_column(reader.row, column))
+    positions = columns.map(column => find_column(reader.row, column, optional.has(column)))
     while reader.next() {
       if reader.row.all(cell => cell.is_blank()) { continue }
       if reader.row.size != width {
@@ -32,17 +33,22 @@ pub fn each_row(bytes: [u8], columns: [Str], handle: fn(Row) fails Problem) {
         fail Problem { line: reader.line, message }
       }
 
-      handle(Row { line: reader.line, cells: positions.map(at => unicode.trim(reader.row[at])) })
+      cells =
+        positions.map(found => if found is some(at) { unicode.trim(reader.row[at]) } else { "" })
+      handle(Row { line: reader.line, cells })
     }
   } catch csv.ParseError(error) {
     fail Problem { line: error.line, message: "{error.kind.message()}" }
   }
 }
 
-fn find_column(header: [Text], column: Str) -> Size {
+fn find_column(header: [Text], column: Str, is_optional: Bool) -> Size? {
   names = header.map(name => unicode.name_key(name))
   at = names.find_where(name => name == column)
-    else fail Problem { line: none, message: "the header has no column called {column}" }
+  if at is none and not is_optional {
+    fail Problem { line: none, message: "the header has no column called {column}" }
+  }
+
   if names.count(name => name == column) > 1 {
     fail Problem { line: none, message: "the header has two columns called {column}" }
   }

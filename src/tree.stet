@@ -5,11 +5,12 @@
 part proofs/tree
 
 import unicode
-import ./scatter { Scatter }
+import ./scatter { Hundredths, Kappa, Scatter, Truncation }
 import ./sheet { Problem, Row }
 import ./units { Fraction, multiply, one, read_fraction, to_float }
 
-data Branch { line: Size, weight: Fraction }
+// A setting is none if its cell is blank.
+data Branch { line: Size, weight: Fraction, kappa: Kappa?, truncation: Truncation? }
 
 // A tree as far as it has been read.
 type Draft {
@@ -41,10 +42,12 @@ pub data Leaf { path: Text, lineage: List<Text>, weight: Fraction, scatter: Scat
 // Returns each source's tree, in the order of the file.
 pub fn read_trees(bytes: [u8], usual: Scatter = scatter.exact) -> Map<Text, Tree> {
   var drafts = Map<Text, Draft>()
-  sheet.each_row(bytes, ["source", "branch", "weight"], row => {
-    [source, branch, weight] = row.cells else panic("a row has a cell for each column")
+  columns = ["source", "branch", "weight", "kappa", "truncation"]
+  sheet.each_row(bytes, columns, optional: ["kappa", "truncation"], handle: row => {
+    [source, branch, weight, kappa, truncation] =
+      row.cells else panic("a row has a cell for each column")
     if source.is_empty() { fail row.problem("the source has no name") }
-    drafts.get_or_insert(source, Draft {}).add(row, path_of(branch), weight)
+    drafts.get_or_insert(source, Draft {}).add(row, path_of(branch), weight, kappa, truncation)
   })
 
   if drafts.is_empty() { fail Problem { line: none, message: "it has no sources" } }
@@ -96,7 +99,14 @@ pub fn branches_above(path: Str) -> List<Text> {
   above
 }
 
-fn Draft.add(edit self, row: Row, path: Str, weight_cell: Str) {
+fn Draft.add(
+  edit self,
+  row: Row,
+  path: Str,
+  weight_cell: Str,
+  kappa_cell: Str,
+  truncation_cell: Str,
+) {
   if path.split('/').any(name => name.is_empty()) { fail row.problem("the branch has no name") }
   if @branches.get(path) is some(earlier) {
     fail row.problem("the branch {path} is already on line {earlier.line}")
@@ -104,8 +114,17 @@ fn Draft.add(edit self, row: Row, path: Str, weight_cell: Str) {
 
   weight = read_fraction(weight_cell)
     else fail row.problem("the weight \"{weight_cell}\" isn't a number from 0 to 1")
-  @branches[path] = Branch { line: row.line, weight }
+  kappa = read_setting(row, "kappa", kappa_cell, "1 to 3", number => Kappa.of(number))
+  truncation =
+    read_setting(row, "truncation", truncation_cell, "1 to 10", number => Truncation.of(number))
+  @branches[path] = Branch { line: row.line, weight, kappa, truncation }
   @totals.get_or_insert(parent_of(path), 0) += weight
+}
+
+fn read_setting<T>(row: Row, column: Str, cell: Str, range: Str, of: fn(Hundredths) -> T?) -> T? {
+  if cell.is_empty() { return none }
+  if Hundredths.read(cell) is some(number) and of(number) is some(setting) { return setting }
+  fail row.problem("the {column} \"{cell}\" isn't a number from {range}, with up to two decimals")
 }
 
 // This lets 0.3333333 stand for a third.
@@ -177,10 +196,24 @@ spec fn Tree.leaf_paths(self) -> [Text] {
     .filter(path => not has_children(@draft.branches, path))
 }
 
-// Whether these are the tree's leaves, each weighted by the product along its own path.
+// A branch's settings are its own, and where it has none, its parent's.
+spec fn Tree.settings_at(self, path: Str) -> Scatter {
+  decreases path.size
+
+  branch = @draft.branches.get(path) else return @usual
+  above = @settings_at(parent_of(path))
+  Scatter {
+    kappa: branch.kappa else above.kappa,
+    truncation: branch.truncation else above.truncation,
+  }
+}
+
+// Whether these are the tree's leaves, each with the weight and the settings of its own path.
 pub spec fn Tree.has_leaves(self, leaves: [Leaf]) -> Bool {
   leaves.map(leaf => leaf.path) == @leaf_paths() and every leaf in leaves {
-    leaf.has_own_lineage() and @draft.is_product(leaf.weight, leaf.lineage)
+    leaf.has_own_lineage()
+      and @draft.is_product(leaf.weight, leaf.lineage)
+      and leaf.scatter == @settings_at(leaf.path)
   }
 }
 
@@ -194,8 +227,10 @@ fn Tree.leaf(self, path: Str) -> Leaf {
   require @has(path)
   claim result.path == path and result.has_own_lineage()
   claim @draft.is_product(result.weight, result.lineage)
+  claim result.scatter == @settings_at(path)
 
-  var leaf = Leaf { path, lineage: [path], weight: one, scatter: @usual }, at = path
+  var leaf = Leaf { path, lineage: [path], weight: one, scatter: @nearest_settings(path) }
+  var at = path
   while @draft.branches.get(at) is some(branch) {
     spec done = leaf.lineage[..leaf.lineage.size - 1]
 
@@ -212,4 +247,21 @@ fn Tree.leaf(self, path: Str) -> Leaf {
   }
 
   leaf
+}
+
+// Takes each setting from the first branch that gives one, on the way from `path` up to the root.
+fn Tree.nearest_settings(self, path: Str) -> Scatter {
+  claim result == @settings_at(path)
+
+  var kappa: Kappa? = none, truncation: Truncation? = none, at = path
+  while @draft.branches.get(at) is some(branch) {
+    invariant (kappa else @settings_at(at).kappa) == @settings_at(path).kappa
+    invariant (truncation else @settings_at(at).truncation) == @settings_at(path).truncation
+
+    kappa = kappa else branch.kappa
+    truncation = truncation else branch.truncation
+    at = parent_of(at)
+  }
+
+  Scatter { kappa: kappa else @usual.kappa, truncation: truncation else @usual.truncation }
 }

@@ -35,3 +35,40 @@ test "a tree that makes no sense is refused" {
   expect leaves_of("A,a,60%") == "line 2: the weight \"60%\" isn't a number from 0 to 1"
   expect leaves_of("A,a,1\nA,b/x,1") == "line 3: A has no branch called b"
 }
+
+// Returns each leaf's settings, if the command line gave 1.35 and 4, or else the problem.
+fn settings_of(columns: Str, rows: Str) -> Text {
+  usual = Scatter { kappa: 1.35, truncation: 4 }
+  trees = read_trees("source,branch,weight,{columns}\n{rows}", usual) catch problem {
+    return "{problem}"
+  }
+
+  leaves = trees.values().flat_map(each => each.leaves())
+  leaves.map(leaf => "{leaf.path} {leaf.scatter.kappa} {leaf.scatter.truncation}").join("; ")
+}
+
+test "a leaf takes each setting from the nearest branch that gives one" {
+  rows = """
+    A,a/x/near,0.5,1,
+    A,a,0.5,3,10
+    A,a/x,1, ,2.3
+    A,a/x/far,0.5,,
+    A,ab,0.5,,
+    B,a,1,,1
+    """
+  expect settings_of("kappa,truncation", rows)
+    == "a/x/near 1.00 2.30; a/x/far 3.00 2.30; ab 1.35 4.00; a 1.35 1.00"
+}
+
+test "either setting's column may be left out, but not given twice" {
+  expect settings_of("Kappa", "A,a,1,2") == "a 2.00 4.00"
+  expect settings_of("truncation", "A,a,1,2") == "a 1.35 2.00"
+  expect settings_of("kappa,KAPPA", "A,a,1,2,2") == "the header has two columns called kappa"
+}
+
+test "a bad setting is refused, even on a branch that has no weight" {
+  (column, range, too_high) = each(("kappa", "1 to 3", "3.01"), ("truncation", "1 to 10", "10.01"))
+  cell = each(too_high, "0", "0.99", "-2", "1.455", "NaN", "3/2", "1e999")
+  expect settings_of(column, "A,new,1,\nA,old,0,{cell}")
+    == "line 3: the {column} \"{cell}\" isn't a number from {range}, with up to two decimals"
+}
