@@ -1,6 +1,6 @@
 // Works out what a made-up study's results should say, slowly and from the words of README.md and
 // NOTES.md. It calls none of the program's code.
-import ./sketch { Belief, Fault, Place, Sketch, Wave }
+import ./sketch { Belief, Fault, Place, Quake, Sketch, Wave }
 
 // A figure's least and most. Heights are in meters.
 pub data Range { least: F64, most: F64 }
@@ -49,31 +49,52 @@ pub fn forgotten_branches(study: Sketch) -> List<(Text, Text)> {
     .map(branch => (branch[0], branch[1]))
 }
 
-// Each scenario's height at a town, in meters.
-type Water = Map<Text, F64>
+// Each scenario's height at a town, in meters. Scattered figures are only right to within a
+// tolerance, so a `lean` of -1 or 1 takes them to one end of it.
+type Water { meters: Map<Text, F64> = Map(), lean: F64 }
 
-fn Belief.rate(self, water: Water, counts: fn(F64) -> Bool) -> F64 {
-  @quakes.filter(quake => counts(water[quake.scenario])).map(quake => quake.rate()).sum()
-}
+fn phi(z: F64) -> F64 { 0.5 * (-z / F64(2).sqrt()).erfc() }
 
-fn mean_rate(beliefs: [Belief], water: Water, counts: fn(F64) -> Bool) -> F64 {
-  beliefs.map(belief => belief.weight * belief.rate(water, counts)).sum()
-}
-
-// The greatest height that's reached once in `years`, on average over `beliefs`.
-fn height_once_in(beliefs: [Belief], water: Water, years: Int) -> F64 {
-  for meters in reverse water.values().sorted_by(meters => meters) {
-    rate = mean_rate(beliefs, water, height => height >= meters)
-    if rate * F64(years) >= 1.0 - billionth { return meters }
+// The part of the quake's rate that exceeds `x` meters.
+fn Quake.part(self, water: Water, x: F64) -> F64 {
+  (h, n) = (water.meters[@scenario], @truncation)
+  if h == 0.0 { return 0.0 }
+  if x == 0.0 or h == F64.infinity() { return 1.0 }
+  if @kappa == 1.0 {
+    return if h > x { 1.0 } else { 0.0 }
   }
 
-  0.0
+  z = (x / h).ln() / @kappa.ln()
+  if z < -n { return 1.0 }
+  if z > n { return 0.0 }
+  (phi(n) - phi(z)) / (phi(n) - phi(-n)) + water.lean * billionth
+}
+
+// The last term covers the rounding of rates up to 1e-15.
+fn Belief.rate(self, water: Water, meters: F64) -> F64 {
+  @quakes.map(quake => quake.rate() * quake.part(water, meters)).sum() + water.lean * 2e-14
+}
+
+fn mean_rate(beliefs: [Belief], water: Water, meters: F64) -> F64 {
+  beliefs.map(belief => belief.weight * belief.rate(water, meters)).sum()
+}
+
+// The least whole centimeter that's exceeded less than once in `years`, on average over `beliefs`.
+fn height_once_in(beliefs: [Belief], water: Water, years: Int) -> F64 {
+  var centimeters = 0
+  for bit in reverse 0..16 {
+    higher = centimeters + (1 << bit)
+    rate = mean_rate(beliefs, water, F64(higher - 1) / 100.0)
+    if rate * F64(years) >= 1.0 - billionth { centimeters = higher }
+  }
+
+  if centimeters > 60_000 { F64.infinity() } else { F64(centimeters) / 100.0 }
 }
 
 // A town as the model sees it. `worlds` has every combination of alternatives.
 pub type Model { faults: List<Fault>, worlds: List<Belief>, least: Water, most: Water }
 
-pub fn Model.new(study: Sketch, place: Place) -> Model {
+pub fn Model.new(study: Sketch, place: Place, lean: F64 = 0.0) -> Model {
   var worlds: List<Belief> = [Belief { weight: 1.0, quakes: [] }]
   for fault in study.faults {
     worlds = worlds.flat_map(
@@ -84,10 +105,14 @@ pub fn Model.new(study: Sketch, place: Place) -> Model {
     )
   }
 
-  var least = Water(), most = Water()
+  var least = Water { lean }, most = Water { lean }
   for wave in study.waves {
-    least[wave.scenario] = wave.known_meters(place)
-    most[wave.scenario] = if wave.covers(place) { wave.known_meters(place) } else { F64.infinity() }
+    least.meters[wave.scenario] = wave.known_meters(place)
+    most.meters[wave.scenario] = if wave.covers(place) {
+      wave.known_meters(place)
+    } else {
+      F64.infinity()
+    }
   }
 
   Model { faults: study.faults, worlds, least, most }
@@ -117,30 +142,33 @@ fn Model.at_both_bounds(self, figures: fn(Water) -> List<F64>) -> List<Range> {
 // Returns the yearly chance of exceeding `meters`, for each of `statistics`.
 pub fn Model.chances(self, meters: F64) -> List<Range> {
   @at_both_bounds(water => {
-    mean = mean_rate(@worlds, water, height => height > meters)
-    rates = [mean] + @percentiles(world => world.rate(water, height => height > meters))
+    mean = mean_rate(@worlds, water, meters)
+    rates = [mean] + @percentiles(world => world.rate(water, meters))
     rates.map(rate => 1.0 - (-rate).exp())
   })
 }
 
 // Returns the height that comes once in `years`, for each of `statistics`.
 pub fn Model.heights(self, years: Int) -> List<Range> {
-  @at_both_bounds(water => {
+  bounds = @at_both_bounds(water => {
     spread = @percentiles(world => height_once_in([Belief { ..world, weight: 1.0 }], water, years))
     [height_once_in(@worlds, water, years)] + spread
   })
+
+  bounds.map(range => Range { ..range, least: range.least.min_ignoring_nan(600.0) })
 }
 
 pub data Culprit { name: Text, rate: Range, share: Range }
 
 // Returns the faults that may bring the water to `meters`, in the order of tree.csv.
 pub fn Model.culprits(self, meters: F64) -> List<Culprit> {
+  below = ((meters * 100.0).round() - 1.0) / 100.0
   rates = @faults.map(
     fault => (
       fault.name,
       Range {
-        least: mean_rate(fault.beliefs, @least, height => height >= meters),
-        most: mean_rate(fault.beliefs, @most, height => height >= meters),
+        least: mean_rate(fault.beliefs, @least, below),
+        most: mean_rate(fault.beliefs, @most, below),
       },
     )
   )
@@ -158,4 +186,21 @@ pub fn Model.culprits(self, meters: F64) -> List<Culprit> {
 
     Culprit { name, rate, share }
   })
+}
+
+// Returns the report's line about the simulation's error, if it should have one.
+pub fn error_line(study: Sketch) -> Text? {
+  settings = study.faults.flat_map(
+    fault => fault.beliefs
+      .filter(each => each.weight > 0.0)
+      .map(each => study.settings_of(fault.name, each.path))
+  )
+  if settings.all(pair => pair[0] == 1.0) { return none }
+  spans = [0, 1].map(at => {
+    numbers = settings.map(pair => pair[at]).sorted_by(number => number)
+    (least, greatest) = (numbers[0].to_fixed(2), numbers[numbers.size - 1].to_fixed(2))
+    if least == greatest { least } else { "{least} to {greatest}" }
+  })
+
+  "Simulation error: kappa {spans[0]}, truncation {spans[1]}"
 }

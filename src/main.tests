@@ -237,9 +237,9 @@ test "a run that the disk can't read is missing" with scenarios {
 }
 
 // Puts a made-up study in `folder`, runs the command on it, and checks its exit code.
-fn run_sketch(study: Sketch, folder: Str) -> CommandResult {
+fn run_sketch(study: Sketch, folder: Str, settings: Str = "") -> CommandResult {
   for (name, contents) in study.files() { write_file("{folder}/{name}", contents) }
-  result = run_command("{folder} out {results.options}")
+  result = run_command("{folder} out {results.options} {settings}")
   is_complete = study.waves.all(wave => expected.status(wave, study.places) == "used")
   expect result.exit_code == if is_complete { 0 } else { 1 }
   result
@@ -599,5 +599,53 @@ test "a setting doesn't count as a branch's row" with scenarios {
       [("m8", "P1,2\n"), ("m9", "P1,9\n")],
     )
     expect run_command(short_command) == forgotten("wide")
+  })
+}
+
+fn run_scattered(study: Sketch, folder: Str) -> CommandResult {
+  run_sketch(study, folder, "--kappa {study.usual[0]} --truncation {study.usual[1]}")
+}
+
+test "with any settings, a generated study's results say what the model does" (
+  seed: u32,
+  settings: u32,
+) with scenarios {
+  scenarios.run(main, autostart: false, () => {
+    study = Sketch(seed).with_scatter(settings)
+    expect run_scattered(study, "study").stdout.lines()[2] == (expected.error_line(study) else "")
+    results.check_scattered_files(study)
+  })
+}
+
+test "with any settings, the chance of exceeding 0 m is the same, and falls from there" (
+  seed: u32,
+  settings: u32,
+) with scenarios {
+  scenarios.run(main, autostart: false, () => {
+    _ = run_sketch(Sketch(seed), "exact")
+    exact = results.curve_rows()
+    _ = run_scattered(Sketch(seed).with_scatter(settings), "scattered")
+    rows = results.curve_rows()
+    for at, (key, chance) in rows {
+      lower = if key[1] == "0.00" { exact[at].1 } else { rows[at - expected.statistics.size].1 }
+      expect chance.least <= lower.least and chance.most <= lower.most
+      if key[1] == "0.00" { expect chance == lower }
+    }
+  })
+}
+
+test "with any settings, what the damaged runs would have shown is between the bounds" (
+  seed: u32,
+  settings: u32,
+) with scenarios {
+  scenarios.run(main, autostart: false, () => {
+    study = Sketch(seed).with_scatter(settings)
+    _ = run_scattered(study.undamaged(), "whole")
+    truths = results.curve_rows() + results.height_rows()
+    _ = run_scattered(study, "damaged")
+    for at, (key, bounds) in results.curve_rows() + results.height_rows() {
+      (true_key, truth) = truths[at]
+      expect key == true_key and bounds.least <= truth.least <= truth.most <= bounds.most
+    }
   })
 }

@@ -1,6 +1,6 @@
 // Checks the files that the command saved in `out`, and its report, against what the model expects.
 import server/scenarios { read_file }
-import ./expected { Model, Range, statistics, status }
+import ./expected { Culprit, Model, Range, statistics, status }
 import ./sketch { Place, Sketch }
 
 // What the command is asked, in order.
@@ -132,6 +132,65 @@ pub fn check_files(study: Sketch) {
   check_curves(towns)
   check_heights(towns)
   check_ranking(towns)
+  check_ranking_order(study.faults.map(fault => fault.name))
+}
+
+// Whether each bound is between the model's lowest and highest, but for `error` times itself.
+fn is_between(printed: Range, low: Range, high: Range, error: F64) -> Bool {
+  low.least <= printed.least * (1.0 + error)
+    and printed.least * (1.0 - error) <= high.least
+    and low.most <= printed.most * (1.0 + error)
+    and printed.most * (1.0 - error) <= high.most
+}
+
+const six_digits = 5.001e-6
+const no_rate = Range { least: 0.0, most: 0.0 }
+
+fn rate_of(culprits: [Culprit], name: Str) -> Range {
+  culprits.first_where(each => each.name == name)?.rate else no_rate
+}
+
+// Checks a study with scatter, whose parts may each be off by 1e-9.
+pub fn check_scattered_files(study: Sketch) {
+  var curves = Deque.of(curve_rows()), levels = Deque.of(height_rows())
+  ranked = ranking_rows()
+  for place in study.places {
+    (low, high) = (Model(study, place, -1.0), Model(study, place, 1.0))
+    for (height, meters) in heights {
+      (least, most) = (low.chances(meters), high.chances(meters))
+      for at, statistic in statistics {
+        (key, printed) = curves.pop_front() else panic("curves.csv ends early")
+        expect key == [place.name, height, statistic]
+        expect is_between(printed, least[at], most[at], six_digits)
+      }
+    }
+
+    for years in periods {
+      (least, most) = (low.heights(years), high.heights(years))
+      reached = levels[0].1.least.max_ignoring_nan(0.01)
+      for at, statistic in statistics {
+        (key, printed) = levels.pop_front() else panic("heights.csv ends early")
+        expect key == [place.name, "{years}", statistic]
+        expect is_between(printed, least[at], most[at], 0.0)
+      }
+
+      rows = ranked.filter(row => row[0] == place.name and row[1] == "{years}")
+      expect rows.all(row => row[2] == reached.to_fixed(2))
+      (fewest, all) = (low.culprits(reached), high.culprits(reached))
+      for fault in study.faults {
+        printed = rows.first_where(row => row[4] == fault.name).map(row => range_of(row[5], row[6]))
+        expect is_between(
+          printed else no_rate,
+          rate_of(fewest, fault.name),
+          rate_of(all, fault.name),
+          six_digits,
+        )
+      }
+    }
+  }
+
+  expect curves.is_empty() and levels.is_empty()
+  check_runs(study)
   check_ranking_order(study.faults.map(fault => fault.name))
 }
 

@@ -1,15 +1,16 @@
 // Makes up studies of many shapes, and writes their files. It calls none of the program's code.
 import random { Rng }
 
-// A row of scenarios.csv. It comes once in `years`, or has a rate of 0 if that's none.
-pub data Quake { scenario: Text, years: Int? }
+// A row of scenarios.csv. It comes once in `years`, or has a rate of 0 if that's none. It has
+// the settings of the leaf that it's taken for.
+pub data Quake { scenario: Text, years: Int?, kappa: F64 = 1.0, truncation: F64 = 3.0 }
 
 pub fn Quake.rate(self) -> F64 {
   if @years is some(years) { 1.0 / F64(years) } else { 0.0 }
 }
 
 // A leaf, with the rows on the way to it.
-pub data Belief { weight: F64, quakes: List<Quake> }
+pub data Belief { weight: F64, quakes: List<Quake>, path: Text = "" }
 pub data Fault { name: Text, beliefs: List<Belief> }
 pub data Place { name: Text, points: List<Size> }
 
@@ -34,6 +35,8 @@ pub data Sketch {
   tree_rows: List<List<Text>>,
   scenario_rows: List<List<Text>>,
   trows_before_rivals: List<List<Text>>,
+  tree_header: Text = "source,branch,weight",
+  usual: List<Text> = ["1", "3"],  // the values for --kappa and --truncation
 }
 
 const point_count = 4
@@ -71,7 +74,7 @@ fn Growth.grow(edit self, edit rng: Rng, fault: Str, path: [Text], above: Belief
 
   if path.size == 4 or (path.size > 0 and rng.below(5) < 3) {
     if belief.quakes.is_empty() { @scenario_rows.push([fault, path.join("/"), "", "0"]) }
-    @beliefs.push(belief)
+    @beliefs.push(Belief { ..belief, path: path.join("/") })
     return
   }
 
@@ -194,6 +197,49 @@ pub fn Sketch.with_blanks(self, heights: [Int]) -> Sketch {
   study
 }
 
+// Returns a kappa and a truncation. Many are round, so that heights fall on the scatter's edges.
+fn some_settings(edit rng: Rng) -> List<Text> {
+  any_kappa = (1.0 + F64(rng.below(201)) / 100.0).to_fixed(2)
+  any_truncation = (1.0 + F64(rng.below(901)) / 100.0).to_fixed(2)
+  kappas: List<Text> = ["1", "1.01", "1.45", "2", "3", any_kappa]
+  truncations: List<Text> = ["1", "2", "3", "10", any_truncation]
+  [pick(edit rng, kappas), pick(edit rng, truncations)]
+}
+
+// Returns the leaf's kappa and truncation, each from the longest path to it that gives one.
+pub fn Sketch.settings_of(self, fault: Str, leaf: Str) -> List<F64> {
+  rows = @tree_rows.filter(row => row[0] == fault and "{leaf}/".starts_with("{row[1]}/"))
+  [0, 1].map(at => {
+    giving = rows.filter(row => row[3 + at] != "")
+    cell = if giving.max_by(row => row[1].size) is some(row) { row[3 + at] } else { @usual[at] }
+    cell.to_float() else panic("a setting is a number")
+  })
+}
+
+// Returns the same study, with settings on the command line and on some of its branches.
+pub fn Sketch.with_scatter(self, seed: u32) -> Sketch {
+  var rng = random.new(seed), study = copy self
+  study.tree_header += ",kappa,truncation"
+  study.usual = some_settings(edit rng)
+  percent = pick(edit rng, [0, 20, 60])
+  for edit row in study.tree_rows {
+    for cell in some_settings(edit rng) {
+      row.push(if rng.below(100) < percent { cell } else { "" })
+    }
+  }
+
+  faults = study.faults.map(fault => {
+    beliefs = fault.beliefs.map(belief => {
+      [kappa, truncation] = study.settings_of(fault.name, belief.path) else panic("there are two")
+      Belief { ..belief, quakes: belief.quakes.map(quake => Quake { ..quake, kappa, truncation }) }
+    })
+
+    Fault { ..fault, beliefs }
+  })
+
+  Sketch { ..study, faults }
+}
+
 fn table_text(header: Str, rows: [List<Text>]) -> Text {
   "{header}\n" + rows.map(row => "{row.join(",")}\n").join("")
 }
@@ -216,7 +262,7 @@ fn Wave.file(self) -> Text {
 // Returns each file's name in the study's folder, and its contents.
 pub fn Sketch.files(self) -> List<(Text, Text)> {
   var files: List<(Text, Text)> = [
-    ("tree.csv", table_text("source,branch,weight", @tree_rows)),
+    ("tree.csv", table_text(@tree_header, @tree_rows)),
     ("scenarios.csv", table_text("source,branch,scenario,rate", @scenario_rows)),
     ("towns.csv", table_text("town,point", @trows_before_rivals)),
   ]
