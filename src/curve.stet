@@ -63,9 +63,9 @@ fn scattered_above(scatter: Scatter, waves: [Wave], height: Height) -> Rate {
 
 // The curve of heights that are exact.
 // `rates` has the rate of exceeding each centimeter. The last one holds for all greater heights.
-pub type Steps { rates: List<Rate> } where rates.size > 0
+type Steps { rates: List<Rate> } where rates.size > 0
 
-pub fn Steps.new(terms: [Term], levels: [Level]) -> Steps {
+fn Steps.new(terms: [Term], levels: [Level]) -> Steps {
   claim every height in 0..=max_height { result.above(height) == exact_rate(terms, levels, height) }
 
   top = highest_bounded(terms, levels)
@@ -109,7 +109,7 @@ fn highest_bounded(terms: [Term], levels: [Level]) -> Height {
 }
 
 // Returns the yearly rate of exceeding `height`.
-pub fn Steps.above(self, height: Height) -> Rate { @rates[min(height, @rates.size - 1)] }
+fn Steps.above(self, height: Height) -> Rate { @rates[min(height, @rates.size - 1)] }
 
 // Returns the greatest level that's reached at `rate` or more often, on a curve that never rises.
 pub fn level_at(rate: Rate, above: pure fn(Height) -> Rate) -> Level {

@@ -2,9 +2,7 @@
 // rivals, so they're averaged or chosen among. Sources are independent, so they're added.
 part proofs/hazard
 
-import ./curve {
-  Curve, Level, Steps, Term, exact_rate, is_no_higher, level_at, rate_above, unbounded,
-}
+import ./curve { Curve, Level, Term, is_no_higher, level_at, rate_above, unbounded }
 import ./scatter { Scatter }
 import ./units { Fraction, Height, Rate, ReturnPeriod, max_height, once_in }
 
@@ -74,12 +72,9 @@ pub fn SourceHazard.mean_above(self, height: Height) -> Rate {
   Int((weighted + total - 1) / total)
 }
 
-// A source with just one alternative is the same in every combination, so if all heights are exact,
-// those are added up once, in `settled`. `disputed` has the positions of the others.
-pub type Hazard { pub readonly sources: List<SourceHazard>, settled: Steps?, disputed: List<Size> }
-  claim if @settled is some(steps) {
-    every height in 0..=max_height { steps.above(height) == settled_rate(@sources, height) }
-  }
+// A source with just one alternative is the same in every combination, so those are added up once
+// for each height. `disputed` has the positions of the others.
+pub type Hazard { pub readonly sources: List<SourceHazard>, disputed: List<Size> }
   claim @disputed == disputed_among(@sources, @sources.size)
 
 spec fn settled_rate(sources: [SourceHazard], height: Height) -> Int {
@@ -107,27 +102,12 @@ pub fn Hazard.new(sources: [Source], levels: [Level]) -> Hazard {
   claim result.is_for(sources, levels)
 
   hazards = sources.map(source => SourceHazard(source, levels))
-  is_exact = sources.all(source => source.alternatives.all(each => each.scatter.is_exact()))
-  var terms = List<Term>(), disputed = List<Size>()
-  for at, source in sources {
-    invariant every height in 0..=max_height {
-      if is_exact {
-        exact_rate(terms, levels, height) == settled_rate(hazards[..at], height)
-      }
-    }
-
-    if source.alternatives is [only] { terms.extend(only.terms) } else { disputed.push(at) }
+  var disputed = List<Size>()
+  for at, source in hazards {
+    if source.rivals.size > 1 { disputed.push(at) }
   }
 
-  settled = if is_exact { some(Steps(terms, levels)) } else { none }
-  Hazard { sources: hazards, settled, disputed }
-}
-
-fn Hazard.settled_above(self, height: Height) -> Rate {
-  claim result == settled_rate(@sources, height)
-
-  if @settled is some(steps) { return steps.above(height) }
-  @sources.sum(source => if source.rivals is [only] { only.curve.above(height) } else { 0 })
+  Hazard { sources: hazards, disputed }
 }
 
 pub spec fn Hazard.mean(self, height: Height) -> Int { @sources.sum(source => source.mean(height)) }
@@ -166,33 +146,41 @@ pub spec fn Hazard.picked(self, picks: [Size], height: Height) -> Int {
   range_list(0, min(@sources.size, picks.size)).sum(at => @sources[at].picked(picks[at], height))
 }
 
-// Returns the yearly rate of exceeding `height` if each source's alternative is the one in `picks`.
-pub fn Hazard.picked_above(self, picks: [Size], height: Height) -> Rate {
-  require picks.size == @sources.size
-  claim result == @picked(picks, height)
+// Returns the yearly rate of exceeding `height` for each of `choices`, which has the position of an
+// alternative for each source. Every alternative's rate is worked out just once.
+pub fn Hazard.picked_above(self, choices: [[Size]], height: Height) -> List<Rate> {
+  require choices.all(picks => picks.size == @sources.size)
+  claim result.size == choices.size
+  claim every at, picks in choices { result[at] == @picked(picks, height) }
 
-  proof picked_is_split(@sources, picks, height, @sources.size)
-  var rate: Rate = @settled_above(height)
-  for done, at in @disputed {
-    invariant rate
-      == settled_rate(@sources, height) + picked_among(@sources, picks, height, @disputed[..done])
+  settled = @settled_above(height)
+  rates = @disputed.map(at => @sources[at].rivals.map(rival => rival.curve.above(height)))
+  choices.map(picks => {
+    proof picked_is_split(@sources, picks, height, @sources.size)
+    var rate = settled
+    for done, at in @disputed {
+      invariant rate == settled + picked_among(@sources, picks, height, @disputed[..done])
 
-    rate += @sources[at].rivals[picks[at]].curve.above(height)
-  }
+      rate += rates[done][picks[at]]
+    }
 
-  rate
+    rate
+  })
+}
+
+fn Hazard.settled_above(self, height: Height) -> Rate {
+  claim result == settled_rate(@sources, height)
+
+  @sources.sum(source => if source.rivals.size == 1 {
+    source.rivals[0].curve.above(height)
+  } else {
+    0
+  })
 }
 
 pub spec fn Hazard.is_picked_level(self, picks: [Size], years: ReturnPeriod, level: Level) -> Bool {
   (level == 0 or @picked(picks, level - 1) >= once_in(years))
     and (level == unbounded or @picked(picks, level) < once_in(years))
-}
-
-// Returns the greatest level that those alternatives reach at least once in `years`.
-pub fn Hazard.picked_level(self, picks: [Size], years: ReturnPeriod) -> Level {
-  claim @is_picked_level(picks, years, result)
-
-  level_at(once_in(years), height => @picked_above(picks, height))
 }
 
 // Whether no rate at `height` is above the same rate of `other` at `other_height`.

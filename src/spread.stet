@@ -4,7 +4,7 @@ part proofs/spread
 import ./combinations { Combination }
 import ./curve { Level, is_no_higher, unbounded }
 import ./hazard { Hazard, Source, Weight }
-import ./units { Height, ReturnPeriod }
+import ./units { Height, ReturnPeriod, once_in }
 
 pub type Percent = Int where 0 < it < 100
 
@@ -23,9 +23,10 @@ pub fn labels() -> List<Text> { ["mean"] + percents.map(percent => "p{percent}")
 pub fn of_rate(hazard: Hazard, combinations: [Combination], height: Height) -> Spread {
   claim result.is_rate(hazard, combinations, height)
 
-  outcomes = combinations.map(each => Outcome {
-    weight: each.weight,
-    value: hazard.picked_above(each.picks, height),
+  rates = hazard.picked_above(combinations.map(each => each.picks[..]), height)
+  outcomes = List.filled_by(combinations.size, at => Outcome {
+    weight: combinations[at].weight,
+    value: rates[at],
   })
 
   Spread { mean: hazard.mean_above(height), percentiles: percentiles(outcomes) }
@@ -35,12 +36,55 @@ pub fn of_rate(hazard: Hazard, combinations: [Combination], height: Height) -> S
 pub fn of_level(hazard: Hazard, combinations: [Combination], years: ReturnPeriod) -> Spread {
   claim result.is_level(hazard, combinations, years)
 
-  outcomes = combinations.map(each => Outcome {
-    weight: each.weight,
-    value: hazard.picked_level(each.picks, years),
-  })
+  total = combinations.sum(each => each.weight)
+  limits = percents.map(percent => weight_below(total, percent))
+  all = combinations.map(each => Candidate { weight: each.weight, picks: each.picks })
+  levels = levels_past(hazard, years, all, 0, unbounded, limits)
+  Spread { mean: hazard.mean_level(years), percentiles: levels }
+}
 
-  Spread { mean: hazard.mean_level(years), percentiles: percentiles(outcomes) }
+data Candidate { weight: Weight, picks: [Size] }
+
+// Returns, for each of `limits`, the first level at which the candidates' weights add up to more
+// than that. Their levels are all from `low` to `high`.
+//
+// Scattered rates are costly, so the candidates are bisected together, and a half is dropped if it
+// holds no limit. That asks about a few dozen heights, however many candidates there are.
+fn levels_past(
+  hazard: Hazard,
+  years: ReturnPeriod,
+  candidates: [Candidate],
+  low: Level,
+  high: Level,
+  limits: [Int],
+) -> List<Int> {
+  if limits.is_empty() or low >= high { return List.filled(limits.size, low) }
+  middle = (low + high) / 2
+  (lower, higher) = split_at(hazard, years, candidates, middle)
+  weight = lower.sum(each => each.weight)
+  count = limits.find_where(limit => limit >= weight) else limits.size
+  rest = limits[count..].map(limit => limit - weight)
+  levels_past(hazard, years, lower, low, middle, limits[..count])
+    + levels_past(hazard, years, higher, middle + 1, high, rest)
+}
+
+// Returns the candidates that exceed `height` less than once in `years`, and then the others.
+fn split_at(
+  hazard: Hazard,
+  years: ReturnPeriod,
+  candidates: [Candidate],
+  height: Height,
+) -> (List<Candidate>, List<Candidate>) {
+  from candidates
+
+  rates = hazard.picked_above(candidates.map(each => each.picks), height)
+  threshold = once_in(years)
+  var lower = List<Candidate>(), higher = List<Candidate>()
+  for at, each in candidates {
+    if rates[at] < threshold { lower.push(each) } else { higher.push(each) }
+  }
+
+  (lower, higher)
 }
 
 data Outcome { weight: Weight, value: Int }

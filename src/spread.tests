@@ -1,6 +1,9 @@
 import ./combinations { choose }
-import ./curve { Term }
+import ./catalog
+import ./curve { Term, level_at }
 import ./hazard { Alternative, Source }
+import ./sketch { Sketch }
+import ./tree
 import ./units { one }
 
 fn percentiles_of(pairs: [(Weight, Int)]) -> List<Int> {
@@ -39,4 +42,25 @@ test "each combination adds one alternative of each source" {
 
   expect of_level(hazard, combinations, 1000)
     == Spread { mean: 400, percentiles: [400, 400, 400, 900, 900] }
+}
+
+test "a height's percentiles are those of each combination's own height, ties and all" (
+  seed: u32,
+  settings: u32?,
+  levels: [Level; 4],
+  sample: u8,
+) {
+  study = if settings is some(given) { Sketch(seed).with_scatter(given) } else { Sketch(seed) }
+  files = study.files()
+  read = catalog.read_catalog(files[1].1, tree.read_trees(files[0].1))
+  hazard = Hazard(read.sources, List.filled_by(read.scenarios.size, at => levels[at % 4]))
+  combinations = choose(read.sources, Int(sample) + 1).list
+  for years in [1, 50, 100, 475, 10_000] {
+    outcomes = combinations.map(each => Outcome {
+      weight: each.weight,
+      value: level_at(once_in(years), height => hazard.picked_above([each.picks], height)[0]),
+    })
+
+    expect of_level(hazard, combinations, years).percentiles == percentiles(outcomes)
+  }
 }
