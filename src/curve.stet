@@ -33,32 +33,93 @@ pub spec fn rate_above(terms: [Term], levels: [Level], scatter: Scatter, height:
   rates_in_parts(terms, levels, scatter, height).ceil_div(scatter.whole())
 }
 
-data Wave { level: Level, rate: Fraction }
+// A level and its scatter, which together settle the part of a rate that exceeds each height.
+pub data Shape { level: Level, scatter: Scatter }
+
+// The shapes of some curves' waves, once each. Rivals have many in common.
+pub type Shapes { list: List<Shape>, positions: Map<Shape, Size> }
+  claim every shape, at in @positions { at < @list.size and @list[at] == shape }
+
+pub fn Shapes.new() -> Shapes { Shapes { list: [], positions: Map() } }
+
+// Adds the shapes that the curve of these arguments needs.
+pub fn Shapes.add(edit self, terms: [Term], levels: [Level], scatter: Scatter) {
+  if scatter.is_exact() { return }
+  for term in terms {
+    shape = Shape { level: levels[term.scenario], scatter }
+    if @positions.has(shape) { continue }
+    @positions[shape] = @list.size
+    @list.push(shape)
+  }
+}
+
+// Returns the part of each shape that exceeds `height`.
+pub fn Shapes.parts_above(self, height: Height) -> List<Int> {
+  claim @are_parts(result, height)
+
+  @list.map(shape => part_above(shape.scatter, shape.level, height))
+}
+
+pub spec fn Shapes.are_parts(self, parts: [Int], height: Height) -> Bool {
+  parts.size == @list.size
+    and every at, shape in @list { parts[at] == part_above(shape.scatter, shape.level, height) }
+}
+
+// `shape` is a position among the Shapes that the curve was made with.
+data Wave { level: Level, rate: Fraction, shape: Size }
 
 // A scattered curve may change at every centimeter up to 600 m, and few of those are ever asked
 // about. So it keeps its waves, and works out each rate when it's needed.
 pub type Curve = exact(Steps) | scattered(Scatter, List<Wave>)
 
-pub fn Curve.new(terms: [Term], levels: [Level], scatter: Scatter) -> Curve {
+pub fn Curve.new(terms: [Term], levels: [Level], scatter: Scatter, shapes: Shapes) -> Curve {
+  claim result.has_shapes(shapes)
   claim every height in 0..=max_height {
     result.above(height) == rate_above(terms, levels, scatter, height)
   }
 
   if scatter.is_exact() { return :exact(Steps(terms, levels)) }
-  :scattered(scatter, terms.map(term => Wave { level: levels[term.scenario], rate: term.rate }))
+  waves = terms.map(term => {
+    level = levels[term.scenario]
+    Wave { level, rate: term.rate, shape: shapes.positions[Shape { level, scatter }] }
+  })
+
+  :scattered(scatter, waves)
+}
+
+pub spec fn Curve.has_shapes(self, shapes: Shapes) -> Bool {
+  :scattered(scatter, waves) = self else return true
+  every wave in waves {
+    wave.shape < shapes.list.size
+      and shapes.list[wave.shape] == Shape { level: wave.level, scatter }
+  }
 }
 
 // Returns the yearly rate of exceeding `height`.
 pub fn Curve.above(self, height: Height) -> Rate {
   match self {
     :exact(steps) => steps.above(height)
-    :scattered(scatter, waves) => scattered_above(scatter, waves, height)
+    :scattered(scatter, waves) => {
+      to_rate(scatter, waves.sum(wave => i128(wave.rate) * part_above(scatter, wave.level, height)))
+    }
   }
 }
 
-fn scattered_above(scatter: Scatter, waves: [Wave], height: Height) -> Rate {
-  parts = waves.sum(wave => i128(wave.rate) * part_above(scatter, wave.level, height))
-  Int((parts + (scatter.whole() - 1)) / scatter.whole())
+// Returns the same rate, much more quickly, from its shapes' `parts` at that height.
+pub fn Curve.above_from(self, parts: [Int], height: Height) -> Rate {
+  claim every shapes: Shapes {
+    if @has_shapes(shapes) and shapes.are_parts(parts, height) { result == @above(height) }
+  }
+
+  match self {
+    :exact(steps) => steps.above(height)
+    :scattered(scatter, waves) =>
+      to_rate(scatter, waves.sum(wave => i128(wave.rate) * parts[wave.shape]))
+  }
+}
+
+fn to_rate(scatter: Scatter, in_parts: i128) -> Rate {
+  Int((in_parts + (scatter.whole() - 1)) / scatter.whole())
 }
 
 // The curve of heights that are exact.

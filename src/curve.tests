@@ -2,7 +2,10 @@ import ./units { one }
 
 fn curve_of(runs: [(Level, Fraction)], settings: Scatter = scatter.exact) -> Curve {
   terms = List.filled_by(runs.size, scenario => Term { scenario, rate: runs[scenario].1 })
-  Curve(terms, runs.map(run => run.0), settings)
+  levels = runs.map(run => run.0)
+  var shapes = Shapes()
+  shapes.add(terms, levels, settings)
+  Curve(terms, levels, settings, shapes)
 }
 
 test "a scenario counts at the heights below its own" {

@@ -2,7 +2,7 @@
 // rivals, so they're averaged or chosen among. Sources are independent, so they're added.
 part proofs/hazard
 
-import ./curve { Curve, Level, Term, is_no_higher, level_at, rate_above, unbounded }
+import ./curve { Curve, Level, Shapes, Term, is_no_higher, level_at, rate_above, unbounded }
 import ./scatter { Scatter }
 import ./units { Fraction, Height, Rate, ReturnPeriod, max_height, once_in }
 
@@ -20,7 +20,8 @@ pub fn Source.total_weight(self) -> Int { @alternatives.sum(alternative => alter
 data Rival { weight: Weight, curve: Curve }
 
 // The curves of one source's alternatives.
-pub type SourceHazard { rivals: List<Rival> } where rivals.size > 0
+pub type SourceHazard { rivals: List<Rival>, shapes: Shapes } where rivals.size > 0
+  claim every rival in @rivals { rival.curve.has_shapes(@shapes) }
 
 // Whether each rival has its own alternative's weight, and the rates of just its scenarios, with
 // its scatter.
@@ -36,12 +37,23 @@ pub spec fn SourceHazard.is_for(self, source: Source, levels: [Level]) -> Bool {
 pub fn SourceHazard.new(source: Source, levels: [Level]) -> SourceHazard {
   claim result.is_for(source, levels)
 
+  var shapes = Shapes()
+  for each in source.alternatives { shapes.add(each.terms, levels, each.scatter) }
   rivals = source.alternatives.map(each => Rival {
     weight: each.weight,
-    curve: Curve(each.terms, levels, each.scatter),
+    curve: Curve(each.terms, levels, each.scatter, shapes),
   })
 
-  SourceHazard { rivals }
+  SourceHazard { rivals, shapes }
+}
+
+// Returns each alternative's rate of exceeding `height`.
+fn SourceHazard.rates_above(self, height: Height) -> List<Rate> {
+  claim result.size == @rivals.size
+  claim every at, rival in @rivals { result[at] == rival.curve.above(height) }
+
+  parts = @shapes.parts_above(height)
+  @rivals.map(rival => rival.curve.above_from(parts, height))
 }
 
 spec fn total_weight(rivals: [Rival]) -> Int { rivals.sum(rival => rival.weight) }
@@ -63,9 +75,10 @@ pub fn SourceHazard.mean_above(self, height: Height) -> Rate {
   claim any rival in @rivals { result >= rival.curve.above(height) }
 
   proof mean_is_between(@rivals, height)
+  parts = @shapes.parts_above(height)
   var weighted: i128 = 0, total: i128 = 0
   for rival in @rivals {
-    weighted += i128(rival.weight) * rival.curve.above(height)
+    weighted += i128(rival.weight) * rival.curve.above_from(parts, height)
     total += rival.weight
   }
 
@@ -154,7 +167,7 @@ pub fn Hazard.picked_above(self, choices: [[Size]], height: Height) -> List<Rate
   claim every at, picks in choices { result[at] == @picked(picks, height) }
 
   settled = @settled_above(height)
-  rates = @disputed.map(at => @sources[at].rivals.map(rival => rival.curve.above(height)))
+  rates = @disputed.map(at => @sources[at].rates_above(height))
   choices.map(picks => {
     proof picked_is_split(@sources, picks, height, @sources.size)
     var rate = settled

@@ -64,3 +64,21 @@ test "each alternative scatters its own heights, whether or not its source has r
   expect hazard.mean_above(400) == 750
   expect hazard.picked_above([[0, 0], [1, 0]], 400) == [500, 1000]
 }
+
+test "rivals that share their waves' shapes each get their own rate" (
+  settings: [Scatter; 2],
+  levels: [Level; 3],
+  choices: [(Bool, [Fraction; 3]); 4],
+  height: Height,
+) {
+  alternatives = choices.map(((is_first, rates)) => Alternative {
+    weight: 1,
+    terms: List
+      .filled_by(3, scenario => Term { scenario, rate: rates[scenario] })
+      .filter(term => term.rate % 3 > 0),
+    scatter: settings[Int(is_first)],
+  })
+
+  source = SourceHazard(Source { name: "fault", alternatives }, levels)
+  expect source.rates_above(height) == source.rivals.map(rival => rival.curve.above(height))
+}

@@ -1,8 +1,8 @@
 #!/bin/sh
 # Runs 720 scenarios up to 20 m, 100 towns and 432 alternatives, among them four kappas, through the
-# built program, $PROGRAM. That has to take under a minute, at truncation 10 too. Set SOURCES to
-# another divisor of 36 to share those out differently, and SHAPES=1 to give each alternative all of
-# its source's scenarios.
+# built program, $PROGRAM. That has to take under a minute, at truncation 10 too. Set SOURCES and
+# SHAPES, whose product divides 36, to share those out differently. The slowest is 1 and 1, where
+# every alternative has every scenario.
 set -e
 
 awk -v sources="${SOURCES:-12}" -v shapes="${SHAPES:-3}" 'BEGIN {
