@@ -141,17 +141,31 @@ fn assess_town(
     CurvePoint { height, rate }
   })
 
-  rarities = questions.periods.map(years => {
-    level = both(hazard, missing == 0, each => spread.of_level(each, combinations, years))
-    prove is_level(level.at_least, sources, lowest(peaks), combinations, years)
-    prove is_level(level.at_most, sources, highest(peaks), combinations, years)
-
-    // Every source reaches 0 m, so there the ranking is of those that raise the water at all.
-    ranked_at: Height = max(lower_bound(level.at_least.mean), 1)
-    Rarity { years, level, ranked_at, ranking: ranking.rank(sources, hazard, ranked_at - 1) }
-  })
-
+  prove curve.map(point => point.height) == questions.heights
+  rarities = questions.periods.map(years => rarity_of(years, hazard, peaks, sources, combinations))
   TownResult { name, missing, curve, rarities }
+}
+
+fn rarity_of(
+  years: ReturnPeriod,
+  hazard: Bounds<Hazard>,
+  peaks: [Peak],
+  sources: [Source],
+  combinations: [Combination],
+) -> Rarity {
+  proved require hazard.at_least.is_for(sources, lowest(peaks))
+  proved require hazard.at_most.is_for(sources, highest(peaks))
+  claim result.years == years and result.is_ranked(peaks, sources)
+  claim is_level(result.level.at_least, sources, lowest(peaks), combinations, years)
+  claim is_level(result.level.at_most, sources, highest(peaks), combinations, years)
+
+  is_complete = peaks.all(peak => peak.is_complete)
+  prove if is_complete { lowest(peaks) == highest(peaks) }
+  level = both(hazard, is_complete, each => spread.of_level(each, combinations, years))
+
+  // Every source reaches 0 m, so there the ranking is of those that raise the water at all.
+  ranked_at: Height = max(lower_bound(level.at_least.mean), 1)
+  Rarity { years, level, ranked_at, ranking: ranking.rank(sources, hazard, ranked_at - 1) }
 }
 
 // Works out a figure at each bound, or just once if nothing is missing.

@@ -1,4 +1,6 @@
 // The hazard curve of one set of scenarios that can all happen, at one town.
+part proofs/curve
+
 import ./scatter { Scatter }
 import ./units { Fraction, Height, Rate, max_height }
 
@@ -21,6 +23,10 @@ pub spec fn exact_rate(terms: [Term], levels: [Level], height: Int) -> Int {
 
 // A height that's unknown isn't scattered, so all of its rate exceeds every height.
 fn part_above(scatter: Scatter, level: Level, height: Height) -> Int {
+  claim never panics
+
+  claim 0 <= result <= scatter.whole()
+
   if level == unbounded { scatter.whole() } else { scatter.part(level, height) }
 }
 
@@ -28,9 +34,13 @@ spec fn rates_in_parts(terms: [Term], levels: [Level], scatter: Scatter, height:
   terms.sum(term => term.rate * part_above(scatter, levels.get(term.scenario) else 0, height))
 }
 
+spec fn rounded_up(scatter: Scatter, in_parts: Int) -> Int { in_parts.ceil_div(scatter.whole()) }
+
 // The same rate, rounded up, if real waves scatter about those levels.
 pub spec fn rate_above(terms: [Term], levels: [Level], scatter: Scatter, height: Height) -> Int {
-  rates_in_parts(terms, levels, scatter, height).ceil_div(scatter.whole())
+  opaque
+
+  rounded_up(scatter, rates_in_parts(terms, levels, scatter, height))
 }
 
 // A level and its scatter, which together settle the part of a rate that exceeds each height.
@@ -57,7 +67,7 @@ pub fn Shapes.add(edit self, terms: [Term], levels: [Level], scatter: Scatter) {
 pub fn Shapes.parts_above(self, height: Height) -> List<Int> {
   claim @are_parts(result, height)
 
-  @list.map(shape => part_above(shape.scatter, shape.level, height))
+  List.filled_by(@list.size, at => part_above(@list[at].scatter, @list[at].level, height))
 }
 
 pub spec fn Shapes.are_parts(self, parts: [Int], height: Height) -> Bool {
@@ -75,16 +85,48 @@ pub type Curve = exact(Steps) | scattered(Scatter, List<Wave>)
 pub fn Curve.new(terms: [Term], levels: [Level], scatter: Scatter, shapes: Shapes) -> Curve {
   claim result.has_shapes(shapes)
   claim every height in 0..=max_height {
-    result.above(height) == rate_above(terms, levels, scatter, height)
+    result.rate(height) == rate_above(terms, levels, scatter, height)
   }
 
-  if scatter.is_exact() { return :exact(Steps(terms, levels)) }
+  if scatter.is_exact() {
+    prove every height in 0..=max_height {
+      rate_above(terms, levels, scatter, height) == exact_rate(terms, levels, height)
+    } by {
+      error_only_moves_rates(terms, levels, scatter, height)
+    }
+
+    return :exact(Steps(terms, levels))
+  }
+
   waves = terms.map(term => {
     level = levels[term.scenario]
     Wave { level, rate: term.rate, shape: shapes.positions[Shape { level, scatter }] }
   })
 
+  prove every height in 0..=max_height {
+    waves_in_parts(waves, scatter, height) == rates_in_parts(terms, levels, scatter, height)
+  } by {
+    waves_match_terms(waves, terms, levels, scatter, height)
+  }
+
   :scattered(scatter, waves)
+}
+
+spec fn waves_in_parts(waves: [Wave], scatter: Scatter, height: Height) -> Int {
+  claim result >= 0
+
+  waves.sum(wave => wave.rate * part_above(scatter, wave.level, height))
+}
+
+pub spec fn Curve.rate(self, height: Height) -> Int {
+  opaque
+
+  claim result >= 0
+
+  match self {
+    :exact(steps) => steps.above(height)
+    :scattered(scatter, waves) => rounded_up(scatter, waves_in_parts(waves, scatter, height))
+  }
 }
 
 pub spec fn Curve.has_shapes(self, shapes: Shapes) -> Bool {
@@ -95,21 +137,36 @@ pub spec fn Curve.has_shapes(self, shapes: Shapes) -> Bool {
   }
 }
 
+pub spec fn Curve.has_parts(self, parts: [Int], height: Height) -> Bool {
+  :scattered(scatter, waves) = self else return true
+  every wave in waves {
+    wave.shape < parts.size and parts[wave.shape] == part_above(scatter, wave.level, height)
+  }
+}
+
 // Returns the yearly rate of exceeding `height`.
 pub fn Curve.above(self, height: Height) -> Rate {
+  claim result == @rate(height)
+
   match self {
     :exact(steps) => steps.above(height)
     :scattered(scatter, waves) => {
-      to_rate(scatter, waves.sum(wave => i128(wave.rate) * part_above(scatter, wave.level, height)))
+      var in_parts: i128 = 0
+      for at, wave in waves {
+        invariant in_parts == waves_in_parts(waves[..at], scatter, height)
+
+        in_parts += i128(wave.rate) * part_above(scatter, wave.level, height)
+      }
+
+      to_rate(scatter, in_parts)
     }
   }
 }
 
 // Returns the same rate, much more quickly, from its shapes' `parts` at that height.
 pub fn Curve.above_from(self, parts: [Int], height: Height) -> Rate {
-  claim every shapes: Shapes {
-    if @has_shapes(shapes) and shapes.are_parts(parts, height) { result == @above(height) }
-  }
+  proved require @has_parts(parts, height)
+  claim result == @rate(height)
 
   match self {
     :exact(steps) => steps.above(height)
@@ -119,6 +176,8 @@ pub fn Curve.above_from(self, parts: [Int], height: Height) -> Rate {
 }
 
 fn to_rate(scatter: Scatter, in_parts: i128) -> Rate {
+  claim if in_parts >= 0 { result == rounded_up(scatter, in_parts) }
+
   Int((in_parts + (scatter.whole() - 1)) / scatter.whole())
 }
 
@@ -197,6 +256,8 @@ pub proof fn rate_is_ordered(
 ) {
   require is_no_higher(less, more), low <= high
   claim 0 <= rate_above(terms, less, scatter, high) <= rate_above(terms, more, scatter, low)
+
+  parts_are_ordered(terms, scatter, less, high, more, low)
 }
 
 // The error only moves a scenario's rate among heights, and with a kappa of 1 it moves none.
@@ -210,6 +271,8 @@ pub proof fn error_only_moves_rates(
   claim if height == 0 or scatter.kappa == 1 {
     rate_above(terms, levels, scatter, height) == exact_rate(terms, levels, height)
   }
+
+  parts_are_within_rates(terms, levels, scatter, height)
 }
 
 // Whether each scenario's level in `less` is at most its level in `more`.

@@ -29,7 +29,7 @@ pub spec fn SourceHazard.is_for(self, source: Source, levels: [Level]) -> Bool {
   @rivals.size == source.alternatives.size and every at in 0..@rivals.size {
     each = source.alternatives[at]
     @rivals[at].weight == each.weight and every height in 0..=max_height {
-      @rivals[at].curve.above(height) == rate_above(each.terms, levels, each.scatter, height)
+      @rivals[at].curve.rate(height) == rate_above(each.terms, levels, each.scatter, height)
     }
   }
 }
@@ -50,7 +50,7 @@ pub fn SourceHazard.new(source: Source, levels: [Level]) -> SourceHazard {
 // Returns each alternative's rate of exceeding `height`.
 fn SourceHazard.rates_above(self, height: Height) -> List<Rate> {
   claim result.size == @rivals.size
-  claim every at, rival in @rivals { result[at] == rival.curve.above(height) }
+  claim every at, rival in @rivals { result[at] == rival.curve.rate(height) }
 
   parts = @shapes.parts_above(height)
   @rivals.map(rival => rival.curve.above_from(parts, height))
@@ -59,7 +59,7 @@ fn SourceHazard.rates_above(self, height: Height) -> List<Rate> {
 spec fn total_weight(rivals: [Rival]) -> Int { rivals.sum(rival => rival.weight) }
 
 spec fn weighted_rates(rivals: [Rival], height: Height) -> Int {
-  rivals.sum(rival => rival.weight * rival.curve.above(height))
+  rivals.sum(rival => rival.weight * rival.curve.rate(height))
 }
 
 pub spec fn SourceHazard.mean(self, height: Height) -> Int {
@@ -71,13 +71,16 @@ pub fn SourceHazard.mean_above(self, height: Height) -> Rate {
   claim result == @mean(height)
 
   // Rivals are never added: together they count for no more than one of them does alone.
-  claim any rival in @rivals { result <= rival.curve.above(height) }
-  claim any rival in @rivals { result >= rival.curve.above(height) }
+  claim any rival in @rivals { result <= rival.curve.rate(height) }
+  claim any rival in @rivals { result >= rival.curve.rate(height) }
 
   proof mean_is_between(@rivals, height)
   parts = @shapes.parts_above(height)
   var weighted: i128 = 0, total: i128 = 0
-  for rival in @rivals {
+  for at, rival in @rivals {
+    invariant weighted == weighted_rates(@rivals[..at], height)
+      and total == total_weight(@rivals[..at])
+
     weighted += i128(rival.weight) * rival.curve.above_from(parts, height)
     total += rival.weight
   }
@@ -92,7 +95,7 @@ pub type Hazard { pub readonly sources: List<SourceHazard>, disputed: List<Size>
 
 spec fn settled_rate(sources: [SourceHazard], height: Height) -> Int {
   sources.sum(source => if source.rivals.size == 1 {
-    source.rivals[0].curve.above(height)
+    source.rivals[0].curve.rate(height)
   } else {
     0
   })
@@ -151,7 +154,7 @@ pub fn Hazard.mean_level(self, years: ReturnPeriod) -> Level {
 // The rate of a source's only alternative, or else of the one that it has at `pick`, if any.
 pub spec fn SourceHazard.picked(self, pick: Int, height: Height) -> Int {
   at = if @rivals.size == 1 { 0 } else { pick }
-  if @rivals.get(at) is some(rival) { rival.curve.above(height) } else { 0 }
+  if @rivals.get(at) is some(rival) { rival.curve.rate(height) } else { 0 }
 }
 
 // The sum, over the sources, of the rate of one alternative from each.

@@ -100,6 +100,7 @@ fn Bell.beyond(self, truncation: Truncation, distance: Int) -> Int {
 
 // What `part` returns for all of a scenario's rate.
 pub fn Scatter.whole(self) -> Int {
+  claim never panics
   claim result > 0
 
   2 * bell.half(@truncation)

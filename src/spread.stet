@@ -34,16 +34,56 @@ pub fn of_rate(hazard: Hazard, combinations: [Combination], height: Height) -> S
 
 // The greatest level that's reached at least once in `years`.
 pub fn of_level(hazard: Hazard, combinations: [Combination], years: ReturnPeriod) -> Spread {
+  require not combinations.is_empty()
   claim result.is_level(hazard, combinations, years)
 
   total = combinations.sum(each => each.weight)
   limits = percents.map(percent => weight_below(total, percent))
   all = combinations.map(each => Candidate { weight: each.weight, picks: each.picks })
   levels = levels_past(hazard, years, all, 0, unbounded, limits)
+  proof levels_are_percentiles(hazard, combinations, years, all, levels)
   Spread { mean: hazard.mean_level(years), percentiles: levels }
 }
 
 data Candidate { weight: Weight, picks: [Size] }
+
+// Where a bisection from `low` to `high` ends, for one combination.
+spec fn bisected(
+  hazard: Hazard,
+  years: ReturnPeriod,
+  picks: [Size],
+  low: Level,
+  high: Level,
+) -> Int {
+  decreases high - low
+  claim if low <= high { low <= result <= high }
+  claim result <= low or hazard.picked(picks, result - 1) >= once_in(years)
+  claim result >= high or hazard.picked(picks, result) < once_in(years)
+
+  if low >= high { return low }
+  middle = (low + high) / 2
+  if hazard.picked(picks, middle) < once_in(years) {
+    bisected(hazard, years, picks, low, middle)
+  } else {
+    bisected(hazard, years, picks, middle + 1, high)
+  }
+}
+
+// The weight of the candidates whose bisections end at `level` or below.
+spec fn weight_ending_by(
+  hazard: Hazard,
+  years: ReturnPeriod,
+  candidates: [Candidate],
+  low: Level,
+  high: Level,
+  level: Int,
+) -> Int {
+  candidates.sum(each => if bisected(hazard, years, each.picks, low, high) <= level {
+    each.weight
+  } else {
+    0
+  })
+}
 
 // Returns, for each of `limits`, the first level at which the candidates' weights add up to more
 // than that. Their levels are all from `low` to `high`.
@@ -58,9 +98,20 @@ fn levels_past(
   high: Level,
   limits: [Int],
 ) -> List<Int> {
+  proved require low <= high and limits.is_sorted()
+  proved require every limit in limits { 0 <= limit < candidates.sum(each => each.weight) }
+  claim result.size == limits.size
+  claim every at, level in result {
+    low <= level <= high
+      and weight_ending_by(hazard, years, candidates, low, high, level - 1)
+        <= limits[at]
+        < weight_ending_by(hazard, years, candidates, low, high, level)
+  }
+
   if limits.is_empty() or low >= high { return List.filled(limits.size, low) }
   middle = (low + high) / 2
   (lower, higher) = split_at(hazard, years, candidates, middle)
+  proof weight_is_split(hazard, years, candidates, low, high, lower, higher)
   weight = lower.sum(each => each.weight)
   count = limits.find_where(limit => limit >= weight) else limits.size
   rest = limits[count..].map(limit => limit - weight)
@@ -76,11 +127,18 @@ fn split_at(
   height: Height,
 ) -> (List<Candidate>, List<Candidate>) {
   from candidates
+  claim result.0 == candidates.filter(each => hazard.picked(each.picks, height) < once_in(years))
+  claim result.1 == candidates.filter(each => hazard.picked(each.picks, height) >= once_in(years))
 
   rates = hazard.picked_above(candidates.map(each => each.picks), height)
   threshold = once_in(years)
   var lower = List<Candidate>(), higher = List<Candidate>()
   for at, each in candidates {
+    invariant lower
+      == candidates[..at].filter(done => hazard.picked(done.picks, height) < once_in(years))
+    invariant higher
+      == candidates[..at].filter(done => hazard.picked(done.picks, height) >= once_in(years))
+
     if rates[at] < threshold { lower.push(each) } else { higher.push(each) }
   }
 

@@ -5,11 +5,11 @@ proof fn weighted_is_between(rivals: [Rival], height: Height) {
   require rivals.size > 0
   claim total_weight(rivals) > 0
   claim any rival in rivals {
-    weighted_rates(rivals, height) <= rival.curve.above(height) * total_weight(rivals)
+    weighted_rates(rivals, height) <= rival.curve.rate(height) * total_weight(rivals)
   }
 
   claim any rival in rivals {
-    weighted_rates(rivals, height) >= rival.curve.above(height) * total_weight(rivals)
+    weighted_rates(rivals, height) >= rival.curve.rate(height) * total_weight(rivals)
   }
 
   if rivals.size > 1 { weighted_is_between(rivals[..rivals.size - 1], height) }
@@ -19,11 +19,11 @@ proof fn mean_is_between(rivals: [Rival], height: Height) {
   require rivals.size > 0
   claim total_weight(rivals) > 0
   claim any rival in rivals {
-    weighted_rates(rivals, height).ceil_div(total_weight(rivals)) <= rival.curve.above(height)
+    weighted_rates(rivals, height).ceil_div(total_weight(rivals)) <= rival.curve.rate(height)
   }
 
   claim any rival in rivals {
-    weighted_rates(rivals, height).ceil_div(total_weight(rivals)) >= rival.curve.above(height)
+    weighted_rates(rivals, height).ceil_div(total_weight(rivals)) >= rival.curve.rate(height)
   }
 
   weighted_is_between(rivals, height)
@@ -31,7 +31,7 @@ proof fn mean_is_between(rivals: [Rival], height: Height) {
 
 spec fn are_below(a: [Rival], high: Height, b: [Rival], low: Height) -> Bool {
   a.size == b.size and every at in 0..a.size {
-    a[at].weight == b[at].weight and a[at].curve.above(high) <= b[at].curve.above(low)
+    a[at].weight == b[at].weight and a[at].curve.rate(high) <= b[at].curve.rate(low)
   }
 }
 
@@ -59,7 +59,7 @@ proof fn source_is_ordered(
   claim every pick: Int { a.picked(pick, high) <= b.picked(pick, low) }
 
   prove every at in 0..a.rivals.size {
-    a.rivals[at].curve.above(high) <= b.rivals[at].curve.above(low)
+    a.rivals[at].curve.rate(high) <= b.rivals[at].curve.rate(low)
   } by {
     each = source.alternatives[at]
     curve.rate_is_ordered(each.terms, each.scatter, less, high, more, low)

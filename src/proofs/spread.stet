@@ -23,3 +23,153 @@ proof fn percentiles_are_ordered(a: [Outcome], b: [Outcome], percent: Percent, x
 
   weights_are_ordered(a, x - 1, b, y)
 }
+
+proof fn weight_ends_between(
+  hazard: Hazard,
+  years: ReturnPeriod,
+  candidates: [Candidate],
+  low: Level,
+  high: Level,
+  level: Int,
+) {
+  about weight_ending_by(hazard, years, candidates, low, high, level)
+
+  claim if level < low <= high {
+    weight_ending_by(hazard, years, candidates, low, high, level) == 0
+  }
+
+  claim if low <= high <= level {
+    weight_ending_by(hazard, years, candidates, low, high, level)
+      == candidates.sum(each => each.weight)
+  }
+
+  if candidates.size > 0 {
+    weight_ends_between(hazard, years, candidates[..candidates.size - 1], low, high, level)
+  }
+}
+
+proof fn weight_is_split_at(
+  hazard: Hazard,
+  years: ReturnPeriod,
+  candidates: [Candidate],
+  low: Level,
+  high: Level,
+  level: Int,
+) {
+  require low < high
+
+  spec middle = (low + high) / 2
+  spec lower = candidates.filter(each => hazard.picked(each.picks, middle) < once_in(years))
+  spec higher = candidates.filter(each => hazard.picked(each.picks, middle) >= once_in(years))
+  claim weight_ending_by(hazard, years, candidates, low, high, level)
+    == weight_ending_by(hazard, years, lower, low, middle, level)
+      + weight_ending_by(hazard, years, higher, middle + 1, high, level)
+
+  if candidates.size > 0 {
+    weight_is_split_at(hazard, years, candidates[..candidates.size - 1], low, high, level)
+  }
+}
+
+// Each candidate's bisection goes on in just one of the two halves.
+proof fn weight_is_split(
+  hazard: Hazard,
+  years: ReturnPeriod,
+  candidates: [Candidate],
+  low: Level,
+  high: Level,
+  lower: [Candidate],
+  higher: [Candidate],
+) {
+  spec middle = (low + high) / 2
+
+  require low < high
+  require lower == candidates.filter(each => hazard.picked(each.picks, middle) < once_in(years))
+  require higher == candidates.filter(each => hazard.picked(each.picks, middle) >= once_in(years))
+
+  claim every level: Int {
+    weight_ending_by(hazard, years, candidates, low, high, level)
+      == weight_ending_by(hazard, years, lower, low, middle, level)
+        + weight_ending_by(hazard, years, higher, middle + 1, high, level)
+  } by {
+    weight_is_split_at(hazard, years, candidates, low, high, level)
+  }
+
+  claim candidates.sum(each => each.weight)
+    == lower.sum(each => each.weight) + higher.sum(each => each.weight)
+
+  weight_is_split_at(hazard, years, candidates, low, high, high)
+}
+
+spec fn are_bisected(
+  outcomes: [Outcome],
+  hazard: Hazard,
+  years: ReturnPeriod,
+  candidates: [Candidate],
+) -> Bool {
+  outcomes.size == candidates.size and every at, each in candidates {
+    outcomes[at].weight == each.weight
+      and outcomes[at].value == bisected(hazard, years, each.picks, 0, unbounded)
+  }
+}
+
+proof fn outcomes_weigh_the_same(
+  outcomes: [Outcome],
+  hazard: Hazard,
+  years: ReturnPeriod,
+  candidates: [Candidate],
+  level: Int,
+) {
+  require are_bisected(outcomes, hazard, years, candidates)
+  claim weight_up_to(outcomes, level)
+    == weight_ending_by(hazard, years, candidates, 0, unbounded, level)
+
+  if outcomes.size > 0 {
+    outcomes_weigh_the_same(
+      outcomes[..outcomes.size - 1],
+      hazard,
+      years,
+      candidates[..candidates.size - 1],
+      level,
+    )
+  }
+}
+
+proof fn levels_are_percentiles(
+  hazard: Hazard,
+  combinations: [Combination],
+  years: ReturnPeriod,
+  candidates: [Candidate],
+  levels: [Int],
+) {
+  spec total = combinations.sum(each => each.weight)
+
+  require candidates.size == combinations.size, levels.size == percents.size
+  require every at, each in combinations {
+    candidates[at].weight == each.weight and candidates[at].picks == each.picks
+  }
+
+  require every at, level in levels {
+    0 <= level <= unbounded
+      and weight_ending_by(hazard, years, candidates, 0, unbounded, level - 1)
+        <= total * percents[at] / 100 + total / 1_000_000_000
+        < weight_ending_by(hazard, years, candidates, 0, unbounded, level)
+  }
+
+  claim any outcomes: List<Outcome> {
+    are_levels(outcomes, hazard, combinations, years) and are_percentiles(outcomes, levels)
+  }
+
+  spec found = combinations.map(each => Outcome {
+    weight: each.weight,
+    value: bisected(hazard, years, each.picks, 0, unbounded),
+  })
+
+  prove are_bisected(found, hazard, years, candidates)
+  prove found.sum(outcome => outcome.weight) == total
+  prove every at, level in levels { is_percentile(found, percents[at], level) } by {
+    outcomes_weigh_the_same(found, hazard, years, candidates, level - 1)
+    outcomes_weigh_the_same(found, hazard, years, candidates, level)
+  }
+
+  prove are_levels(found, hazard, combinations, years) and are_percentiles(found, levels)
+}
