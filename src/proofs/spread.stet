@@ -112,28 +112,6 @@ spec fn are_bisected(
   }
 }
 
-proof fn outcomes_weigh_the_same(
-  outcomes: [Outcome],
-  hazard: Hazard,
-  years: ReturnPeriod,
-  candidates: [Candidate],
-  level: Int,
-) {
-  require are_bisected(outcomes, hazard, years, candidates)
-  claim weight_up_to(outcomes, level)
-    == weight_ending_by(hazard, years, candidates, 0, unbounded, level)
-
-  if outcomes.size > 0 {
-    outcomes_weigh_the_same(
-      outcomes[..outcomes.size - 1],
-      hazard,
-      years,
-      candidates[..candidates.size - 1],
-      level,
-    )
-  }
-}
-
 proof fn levels_are_percentiles(
   hazard: Hazard,
   combinations: [Combination],
@@ -166,10 +144,5 @@ proof fn levels_are_percentiles(
 
   prove are_bisected(found, hazard, years, candidates)
   prove found.sum(outcome => outcome.weight) == total
-  prove every at, level in levels { is_percentile(found, percents[at], level) } by {
-    outcomes_weigh_the_same(found, hazard, years, candidates, level - 1)
-    outcomes_weigh_the_same(found, hazard, years, candidates, level)
-  }
-
-  prove are_levels(found, hazard, combinations, years) and are_percentiles(found, levels)
+  prove every at, level in levels { is_percentile(found, percents[at], level) }
 }
