@@ -21,10 +21,10 @@ pub spec fn exact_rate(terms: [Term], levels: [Level], height: Int) -> Int {
   terms.sum(term => if (levels.get(term.scenario) else 0) > height { term.rate } else { 0 })
 }
 
-// A height that's unknown isn't scattered, so all of its rate exceeds every height.
+// Returns the part of a scenario's rate that exceeds `height`, out of `scatter.whole()`. A level
+// that's unbounded isn't scattered, so all of its rate does.
 fn part_above(scatter: Scatter, level: Level, height: Height) -> Int {
   claim never panics
-
   claim 0 <= result <= scatter.whole()
 
   if level == unbounded { scatter.whole() } else { scatter.part(level, height) }
@@ -36,7 +36,7 @@ spec fn rates_in_parts(terms: [Term], levels: [Level], scatter: Scatter, height:
 
 spec fn rounded_up(scatter: Scatter, in_parts: Int) -> Int { in_parts.ceil_div(scatter.whole()) }
 
-// The same rate, rounded up, if real waves scatter about those levels.
+// The yearly rate of exceeding `height`, rounded up, if real waves scatter about `levels`.
 pub spec fn rate_above(terms: [Term], levels: [Level], scatter: Scatter, height: Height) -> Int {
   opaque
 

@@ -40,8 +40,9 @@ pub fn of_level(hazard: Hazard, combinations: [Combination], years: ReturnPeriod
   total = combinations.sum(each => each.weight)
   limits = percents.map(percent => weight_below(total, percent))
   all = combinations.map(each => Candidate { weight: each.weight, picks: each.picks })
+  spec before = all
   levels = levels_past(hazard, years, all, 0, unbounded, limits)
-  proof levels_are_percentiles(hazard, combinations, years, all, levels)
+  proof levels_are_percentiles(hazard, combinations, years, before, levels)
   Spread { mean: hazard.mean_level(years), percentiles: levels }
 }
 
@@ -93,7 +94,7 @@ spec fn weight_ending_by(
 fn levels_past(
   hazard: Hazard,
   years: ReturnPeriod,
-  candidates: [Candidate],
+  take candidates: List<Candidate>,
   low: Level,
   high: Level,
   limits: [Int],
@@ -103,15 +104,15 @@ fn levels_past(
   claim result.size == limits.size
   claim every at, level in result {
     low <= level <= high
-      and weight_ending_by(hazard, years, candidates, low, high, level - 1)
+      and weight_ending_by(hazard, years, old candidates, low, high, level - 1)
         <= limits[at]
-        < weight_ending_by(hazard, years, candidates, low, high, level)
+        < weight_ending_by(hazard, years, old candidates, low, high, level)
   }
 
   if limits.is_empty() or low >= high { return List.filled(limits.size, low) }
   middle = (low + high) / 2
   (lower, higher) = split_at(hazard, years, candidates, middle)
-  proof weight_is_split(hazard, years, candidates, low, high, lower, higher)
+  proof weight_is_split(hazard, years, old candidates, low, high, lower, higher)
   weight = lower.sum(each => each.weight)
   count = limits.find_where(limit => limit >= weight) else limits.size
   rest = limits[count..].map(limit => limit - weight)
@@ -119,20 +120,29 @@ fn levels_past(
     + levels_past(hazard, years, higher, middle + 1, high, rest)
 }
 
-// Returns the candidates that exceed `height` less than once in `years`, and then the others.
+// Returns the candidates that exceed `height` less than once in `years`, and then the others. It
+// takes the list, so that a million of them aren't kept at every depth of the search.
 fn split_at(
   hazard: Hazard,
   years: ReturnPeriod,
-  candidates: [Candidate],
+  take candidates: List<Candidate>,
   height: Height,
 ) -> (List<Candidate>, List<Candidate>) {
   from candidates
-  claim result.0 == candidates.filter(each => hazard.picked(each.picks, height) < once_in(years))
-  claim result.1 == candidates.filter(each => hazard.picked(each.picks, height) >= once_in(years))
+  claim result.0
+    == (old candidates).filter(each => hazard.picked(each.picks, height) < once_in(years))
+  claim result.1
+    == (old candidates).filter(each => hazard.picked(each.picks, height) >= once_in(years))
 
   rates = hazard.picked_above(candidates.map(each => each.picks), height)
   threshold = once_in(years)
+  count = rates.count(rate => rate < threshold)
+  if count == rates.size { return (candidates, []) }
+  if count == 0 { return ([], candidates) }
+
   var lower = List<Candidate>(), higher = List<Candidate>()
+  lower.reserve(count)
+  higher.reserve(rates.size - count)
   for at, each in candidates {
     invariant lower
       == candidates[..at].filter(done => hazard.picked(done.picks, height) < once_in(years))

@@ -91,3 +91,20 @@ proof fn picked_is_split(sources: [SourceHazard], picks: [Size], height: Height,
 
   if count > 0 { picked_is_split(sources, picks, height, count - 1) }
 }
+
+proof fn calm_adds_nothing(
+  sources: [SourceHazard],
+  picks: [Size],
+  height: Height,
+  positions: [Size],
+) {
+  require every at in positions {
+    at < sources.size and every rival in sources[at].rivals { rival.curve.rate(height) == 0 }
+  }
+
+  claim picked_among(sources, picks, height, positions) == 0
+
+  if positions.size > 0 {
+    calm_adds_nothing(sources, picks, height, positions[..positions.size - 1])
+  }
+}
