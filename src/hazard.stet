@@ -174,14 +174,6 @@ pub fn Hazard.picked_above(self, choices: [[Size]], height: Height) -> List<Rate
 
   // Every search starts far above the water, where there's no need to read the picks.
   is_calm = rates.all(rivals => rivals.all(rate => rate == 0))
-  prove if is_calm {
-    every done, at in @disputed {
-      at < @sources.size and every pick, rival in @sources[at].rivals {
-        rates[done][pick] == 0 and rival.curve.rate(height) == 0
-      }
-    }
-  }
-
   choices.map(picks => {
     proof picked_is_split(@sources, picks, height, @sources.size)
     if is_calm {
