@@ -29,6 +29,8 @@ None.
   height at all gives it at least that rate. One that's exactly at its truncation can't exceed it.
 - The billionth in a tie applies to scattered rates too. So if a scenario comes exactly once in a
   period, a truncation beyond about 6 doesn't lower that period's height any further.
+- A setting is read as a number, so 1.450 is 1.45. If `--kappa` or `--truncation` is given more than
+  once, the last counts, but a bad value is refused wherever it comes.
 - Sources that are ranked at 600.00 m go by their rates of exceeding 599.99 m.
 - A sample gives each alternative its weight's share of the combinations, to within two.
 - A run's height is missing if it's blank, not a number, negative or above 600 m, since simulators mark

@@ -21,6 +21,8 @@ of the example's heights is missing on purpose, so the last town's figures are r
 | `--periods` | the return periods, in years | 50,100,250,500,1000,2500,5000,10000 |
 | `--combinations` | the most combinations of alternatives to use for the spread | 10000 |
 | `--no-data` | the numbers that the simulator writes for no data, such as 99.99,0 | none |
+| `--kappa` | the simulation's own error, as a factor from 1 to 3, where tree.csv gives none | 1, which is exact |
+| `--truncation` | how many standard deviations that error reaches, from 1 to 10, where tree.csv gives none | 3 |
 
 The exit code is 0 if every run was used, and 1 if the results were saved but some runs are missing.
 It's 2 if the study or the command line was refused, or if saving would replace something that isn't
@@ -65,6 +67,35 @@ A height that equals one of the marks in `--no-data` is missing, just as a blank
 compared as numbers, before any rounding, so 9.999E+01 equals 99.99, but 99.985 doesn't. **Without the
 option, 0 and 99.99 are real heights,** so a failed run that writes zeros counts as calm water.
 
+## The simulation's own error
+Real waves scatter about simulated ones. Aida's `kappa` is that scatter as a factor, and `truncation`
+is how many standard deviations it reaches on each side. Each takes up to two decimals.
+
+    tmp/coastal-hazard example tmp/results --periods 100,500,2500 --heights 1,3,10 --kappa 1.45
+
+That raises Kuji's mean 2,500-year height from 9.85 m to 13.44 m, and the report gets a third line,
+`Simulation error: kappa 1.45, truncation 3.00`.
+
+Where experts disagree, give tree.csv a column for either setting. An alternative takes each from the
+nearest branch on its path that gives one, starting at its leaf, or else from the option. They apply
+to all its scenarios, including those from rows above it. Rivals may differ in these alone, but a
+setting doesn't count as a branch's row. A bad value is refused, even on a branch with no weight.
+
+    source,branch,weight,kappa,truncation
+    Japan Trench,whole,1,,2.3
+    Japan Trench,whole/narrow,0.4,1.25,
+    Japan Trench,whole/wide,0.6,1.55,
+    Chile,only,1,,
+
+If kappa is above 1, only a part of a scenario's rate exceeds a height x. Let h be its height at the
+town, n the truncation, Φ the standard normal distribution function, and z = ln(x/h) / ln(kappa). The
+part is 1 if z is below −n or x is 0, 0 if z is above n, and otherwise
+(Φ(n) − Φ(z)) / (Φ(n) − Φ(−n)), to within 1e-9. A height of 0 exceeds nothing. So with kappa 1.5 and
+truncation 3, a 4 m wave exceeds 4 m half the time, 8 m 4.24% of the time, and 14 m never.
+
+Where a height is missing, the lower bound scatters the height that's known, if any, and the upper
+bound counts the scenario's whole rate at every height.
+
 ## The results
 | File | What it has |
 |-|-|
@@ -81,8 +112,9 @@ option, 0 and 99.99 are real heights,** so a failed run that writes zeros counts
   each time. The mean is never sampled.
 - **Sources whose rates are printed alike** in ranking.csv are ranked in tree.csv's order.
 - **Every figure has two bounds,** in columns that end in `at_least` and `at_most`. They're equal
-  unless heights are missing, and then they cover all that those could have been. `inf` means that the
-  missing runs alone are frequent enough to leave the height with no upper bound.
+  unless heights are missing, and then they cover all that those could have been.
+- **`inf` means that even 600 m may be exceeded once in the period,** by missing runs or by scatter. A
+  lower bound stops at 600.00, and sources are then ranked there. That doesn't change the exit code.
 
 ## Limits
 - **Choices about different faults are taken to be unrelated.** An assumption that several faults
@@ -92,6 +124,7 @@ option, 0 and 99.99 are real heights,** so a failed run that writes zeros counts
   chances, and for rare events it's nearly the same.
 - **A missing run gives two bounds, and no best guess.** It counts as anything from calm water to a
   wave above every height.
+- **The tide stays as the runs have it.** Kappa scatters a run's whole height, tide and all.
 - **A row with no scenario means "no earthquakes besides those above it".** If one rival shouldn't
   have an earthquake, put that row on the others, and not on their parent.
 - **The study's three files needn't end with a line break,** since some spreadsheets don't write one.
@@ -101,10 +134,19 @@ option, 0 and 99.99 are real heights,** so a failed run that writes zeros counts
   Heights come in steps, so a small miss can be a large one in meters: with 14 unlikely faults and
   1,000 combinations, a p95 of 10 m came out as 0 m, in both bounds.
 
-On four cores, 5,000 scenarios, 900 alternatives and 600 towns take about 35 s and 110 MB, or 6 s with
-`--combinations 1000`. That's for 25 sources. Time grows with those that have rivals, so 300 of them
-take 15 s for every 40 towns, while 3,000 with no rivals take 2 s. Memory grows with the
-alternatives and their heights: 10,000 that each reach 30 m take 2 GB, or 6 GB if they reach 100 m.
+On four cores, 5,000 scenarios, 900 alternatives and 600 towns take about 21 s and 110 MB, or 5 s with
+`--combinations 1000`, or 44 s with `--kappa 1.45`. That's for 25 sources. Time grows with those that
+have rivals, so 300 of them take 8 s for every 40 towns, while 3,000 with no rivals take 2 s. Memory
+grows with the exact alternatives and their heights: 10,000 that each reach 30 m take 2 GB, or 6 GB if
+they reach 100 m.
+
+With 720 scenarios up to 20 m, 100 towns, and 432 alternatives with kappas of 1.25, 1.35, 1.45 and
+1.55, it takes as follows. One run is missing, so both bounds are worked out (test/scatter.sh).
+
+| How they're shared out | Truncation 3 | Truncation 10 |
+|-|-|-|
+| 12 sources, and 20 scenarios in each alternative | 4 s, 20 MB | 5 s, 20 MB |
+| one source, and all 720 in each alternative | 22 to 36 s, 95 MB | 27 to 33 s, 95 MB |
 
 ## What's proved, and what's tested
 The proofs start from the trees and the scenarios' rows once they've been read, and end at each town's
@@ -113,10 +155,16 @@ in exact whole numbers.
 
 - **Rivals are never added.** Each leaf with any weight is one alternative. It has the rows on its own
   path and no others, and no scenario twice, and no scenario belongs to two sources. Its weight is the
-  product along that path, rounded up by a few parts in 1e15. Its rate is the sum of its scenarios'. A
-  source counts as the weighted mean of its alternatives, which is never more than the highest of
-  them, and a combination adds just one alternative from each source. Choosing the combinations and
-  their weights is only tested.
+  product along that path, rounded up by a few parts in 1e15. Its rate is the sum of the parts of its
+  scenarios' rates that exceed the height, rounded up. A source counts as the weighted mean of its
+  alternatives, which is never more than the highest of them, and a combination adds just one
+  alternative from each source. Choosing the combinations and their weights is only tested.
+- **The simulation's error only moves a scenario's rate among heights.** A part is never more than the
+  whole rate. An alternative's rate of exceeding 0 m is the same with any settings, and with a kappa
+  of 1 each of its rates is the exact one. It takes each setting from the nearest branch that gives
+  one. The rules below hold with any settings. They rest on tables that never fall, which is checked
+  when the program is built. That a part is within 1e-9 of the formula, and is 0 or 1 beyond the
+  truncation, is only tested.
 - **A forgotten branch never passes for one that adds no earthquakes.** On the way to each leaf with
   any weight, every branch has a row on it or below it, if one of its rivals has. The message, and
   that no other study is refused for this, are only tested.
@@ -124,8 +172,8 @@ in exact whole numbers.
   rose no further than is known, and its upper bounds are those if each missing height was above every
   height. Whatever the missing heights were, the true mean and percentiles of each rate and height lie
   between the bounds. If the combinations are a sample, that's about the same sample's percentiles.
-  Noticing that a run is absent or damaged, or that a height is a mark for no data, and matching its
-  points to the towns, are only tested.
+  Noticing that a run is absent or damaged, or that a height is a mark for no data, matching its
+  points to the towns, and writing a lower bound above 600 m as 600.00, are only tested.
 - **Nor can it hide a source.** One that really reaches the ranked height is in the ranking, and its
   true rate and share lie between their bounds, to within 1e-15. The ranking is in order of the most
   that each could contribute, then of the least, and then of the trees. Those rates are rounded first.
@@ -145,6 +193,8 @@ refusing rivals whose weights don't add up to 1, that a valid study is accepted,
 results on to the next, and writing the CSV results and the report.
 - Generated studies, with trees of many shapes, several towns and damaged runs, go through the whole
   command. Its saved figures and its report are compared with a plain model, to the digits printed.
+- With settings on their branches and the command line, their saved chances, heights and sources'
+  rates are compared with that model too, allowing 1e-9 in each part.
 - With any heights named in `--no-data`, those studies give just the results that blanks would.
 - Sampled percentiles are compared with exact ones on a few made-up studies, some of national size.
   There each is the exact one for a percent within 1.5 points of its own with 10,000 combinations, or
