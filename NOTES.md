@@ -1,7 +1,8 @@
 # Notes
 
 ## Open questions about the spec
-None.
+- What should `--assume` do with two rivals, or with branches below two rivals? Each use counts, so
+  each rival would have a weight of both 1 and 0. For now that's refused with exit code 2, by rule 2.
 
 ## Rules that must always hold
 1. The chance of exceeding a height never rises with the height.
@@ -19,6 +20,9 @@ None.
     its rate, and the chance of exceeding 0 m is the same with any settings.
 11. Rules 1, 4 and 5 hold with any kappa and truncation.
 12. With kappa 1 throughout, every height is exact, and the truncation changes no result.
+13. Assuming a branch of one source changes no other source's rate of exceeding any height.
+14. Without `--assume`, every figure comes from tree.csv's own weights. With it, the list of runs is
+    the same, a study that was refused is still refused, and the rules above hold for the new weights.
 
 ## Other rules that a user would notice
 - Heights are rounded up to a centimeter, and rates and weights up to 1e-15. A height that equals a
@@ -46,6 +50,10 @@ None.
 - Rivals' weights may miss 1 by a millionth, and are then scaled to it. A branch with a weight of 0 is
   left out of the figures, but its scenarios are still expected, and if it has rows, its rivals need
   some too.
+- Assuming a branch that has a weight of 0 checks its rows as any weighted branch's are. So it's
+  refused if they were forgotten, or name a scenario twice, though the study passes without the option.
+- A branch and one below it may both be assumed, and each gets its line in the report. A source and
+  a colon with nothing after it name no branch.
 - A scenario can't belong to two sources, or appear twice on the way to a leaf that has any weight.
 - A rate above 1 is refused, since it's probably a return period. So is a study whose rates can add up
   to more than 9,000 a year, and a sample of more than a million combinations.
