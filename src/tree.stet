@@ -117,8 +117,14 @@ fn Draft.add(
   kappa = read_setting(row, "kappa", kappa_cell, "1 to 3", number => Kappa.of(number))
   truncation =
     read_setting(row, "truncation", truncation_cell, "1 to 10", number => Truncation.of(number))
-  @branches[path] = Branch { line: row.line, weight, kappa, truncation }
-  @totals.get_or_insert(parent_of(path), 0) += weight
+  @insert(path, Branch { line: row.line, weight, kappa, truncation })
+}
+
+fn Draft.insert(edit self, path: Str, branch: Branch) {
+  proved require not path.is_empty() and not @branches.has(path)
+
+  @branches[path] = branch
+  @totals.get_or_insert(parent_of(path), 0) += branch.weight
 }
 
 fn read_setting<T>(row: Row, column: Str, cell: Str, range: Str, of: fn(Hundredths) -> T?) -> T? {
@@ -155,6 +161,27 @@ fn Draft.total_under(self, parent: Str) -> Int {
 fn Draft.has(self, path: Str) -> Bool { path.is_empty() or @branches.has(path) }
 
 pub fn Tree.has(self, path: Str) -> Bool { @draft.has(path) }
+
+// Returns the tree as it would be if the branch `assumed` were true.
+pub fn Tree.assuming(self, assumed: Str) -> Tree {
+  require @has(assumed)
+
+  above = Set.of(branches_above(assumed))
+  var draft = Draft {}
+  for path, branch in @draft.branches {
+    weight: Fraction = if path == assumed or above.has(path) {
+      one
+    } else if above.has(parent_of(path)) {
+      0
+    } else {
+      branch.weight
+    }
+
+    draft.insert(path, Branch { ..branch, weight })
+  }
+
+  Tree { draft, usual: @usual }
+}
 
 // The product of the branches' weights.
 spec fn Draft.weight_product(self, paths: [Text]) -> Int {

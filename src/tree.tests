@@ -72,3 +72,33 @@ test "a bad setting is refused, even on a branch that has no weight" {
   expect settings_of(column, "A,new,1,\nA,old,0,{cell}")
     == "line 3: the {column} \"{cell}\" isn't a number from {range}, with up to two decimals"
 }
+
+// Returns the leaves that have any weight, if that branch is assumed.
+fn leaves_assuming(path: Str) -> Text {
+  rows = """
+    source,branch,weight
+    A,a/x/near,0.25
+    A,a,0.6
+    A,a/x,1/3
+    A,a/y,2/3
+    A,a/x/far,0.75
+    A,ab,0.4
+    A,worst,0
+    A,worst/x,1
+    A,worst/y,0
+    """
+  leaves = read_trees(rows)["A"].assuming(path).leaves().filter(leaf => leaf.weight > 0)
+  leaves.map(leaf => "{leaf.path} {to_float(leaf.weight).round_to(12)}").join("; ")
+}
+
+test "an assumed branch has all the weight, and those below it keep their shares" {
+  expect leaves_assuming("a") == "a/x/near 0.083333333333; a/y 0.666666666667; a/x/far 0.25"
+  expect leaves_assuming("a/x") == "a/x/near 0.25; a/x/far 0.75"
+  expect leaves_assuming("a/x/near") == "a/x/near 1"
+  expect leaves_assuming("ab") == "ab 1"
+}
+
+test "a branch may be assumed though it, or one above it, has no weight" {
+  expect leaves_assuming("worst") == "worst/x 1"
+  expect leaves_assuming("worst/y") == "worst/y 1"
+}
