@@ -2,6 +2,7 @@
 import cores
 import io
 import ./assessment { Study }
+import ./assumptions { Assumption }
 import ./catalog { Scenario }
 import ./runs { Run }
 import ./scatter { Scatter }
@@ -14,17 +15,27 @@ pub data BadFile { name: Text, problem: Problem }
 
 // `no_data` has the numbers that stand for a missing height in the runs, and `usual` has the
 // settings that hold where tree.csv gives none.
-pub fn load(folder: Path, no_data: [F64], usual: Scatter) -> Study {
+pub fn load(folder: Path, no_data: [F64], usual: Scatter, assumed: [Assumption]) -> Study {
   trees = tree.read_trees(io.read("{folder}/tree.csv"), usual) catch Problem(problem) {
     fail BadFile { name: "tree.csv", problem }
   }
 
-  expected = catalog.read_catalog(io.read("{folder}/scenarios.csv"), trees) catch Problem(problem) {
+  // The study has to pass as it's written, since an assumption could hide a mistake in a rival.
+  scenarios_file = io.read("{folder}/scenarios.csv")
+  var expected = catalog.read_catalog(scenarios_file, trees) catch Problem(problem) {
     fail BadFile { name: "scenarios.csv", problem }
   }
 
   places = towns.read_towns(io.read("{folder}/towns.csv")) catch Problem(problem) {
     fail BadFile { name: "towns.csv", problem }
+  }
+
+  // An assumed branch may have had no weight, and then its rows haven't been checked yet.
+  if not assumed.is_empty() {
+    changed = assumptions.apply(assumed, trees)
+    expected = catalog.read_catalog(scenarios_file, changed) catch Problem(problem) {
+      fail BadFile { name: "scenarios.csv, with --assume", problem }
+    }
   }
 
   found =

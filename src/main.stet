@@ -5,6 +5,7 @@ import cli
 import io
 import system
 import ./assessment
+import ./assumptions { BadAssumption }
 import ./combinations
 import ./ledger
 import ./loading { BadFile }
@@ -81,11 +82,12 @@ fn print_report(text: Str) {
 
 fn bad_input(message: Str) -> Stop { Stop { ending: :bad_input, message } }
 
-// Fails with a Stop, or with an io.Error if the study can't be read.
+// Fails with a Stop, a BadAssumption, or an io.Error if the study can't be read.
 fn run(given: Options) -> Ending {
   folder = given.study.path()
   out = given.out.path()
-  study = loading.load(folder, given.marks(), given.scatter()) catch BadFile(bad) {
+  assumed = assumptions.read(given.assume)
+  study = loading.load(folder, given.marks(), given.scatter(), assumed) catch BadFile(bad) {
     fail bad_input("{bad.name}: {bad.problem}")
   }
 
@@ -93,7 +95,7 @@ fn run(given: Options) -> Ending {
   entries = ledger.entries(study, loading.run_names(folder))
   chosen = combinations.choose(study.catalog.sources, given.combinations)
   towns = assessment.assess(study, chosen.list, given.questions())
-  summary = report.text(entries, study.catalog.sources, chosen, towns)
+  summary = report.text(entries, study.catalog.sources, chosen, assumed, towns)
   files = [
     ResultFile { name: "runs.csv", contents: tables.runs_csv(entries) },
     ResultFile { name: "curves.csv", contents: tables.curves_csv(towns) },
@@ -118,6 +120,7 @@ fn main() -> u8 {
   ending = run(given) catch failure {
     why = match failure {
       Stop(stop) => stop
+      BadAssumption(bad) => bad_input("--assume \"{bad.given}\": {bad.reason}")
       io.Error(error) => bad_input(error.unquoted())
     }
 

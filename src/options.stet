@@ -18,6 +18,7 @@ pub data Options {
   no_data: List<Marks>,  // heights that mean no data in the runs, such as 99.99,0
   kappa: List<Kappa>,  // the simulation's error as a factor, 1 to 3 (1 by default); the last counts
   truncation: List<Truncation>,  // its reach in deviations, 1 to 10 (3 by default); the last counts
+  assume: List<Text>,  // take this branch to be true, such as "Japan Trench:whole/rare"
 }
 
 pub Options is cli.Cli {
@@ -27,7 +28,8 @@ pub Options is cli.Cli {
   periods as "--periods LIST",
   no_data as "--no-data LIST",
   kappa as "--kappa K",
-  truncation as "--truncation N"
+  truncation as "--truncation N",
+  assume as "--assume SOURCE:BRANCH"
 }
 
 const usual_heights: List<Height> = [20, 50, 100, 200, 300, 500, 750, 1000, 1500, 2000, 3000]

@@ -2,6 +2,7 @@
 import printf
 import unicode
 import ./assessment { TownResult }
+import ./assumptions { Assumption }
 import ./combinations { Combinations }
 import ./curve { Level, lower_bound, unbounded }
 import ./hazard { Source }
@@ -20,9 +21,12 @@ pub fn text(
   entries: [Entry],
   sources: [Source],
   chosen: Combinations,
+  assumed: [Assumption],
   towns: [TownResult],
 ) -> Text {
-  var sections: List<Text> = [overview(entries, chosen) + error_line(sources)]
+  var sections: List<Text> = [
+    overview(entries, chosen) + error_line(sources) + assumed_lines(assumed),
+  ]
   gaps = entries.filter(entry => entry.status != :used)
   if not gaps.is_empty() { sections.push(gap_table(gaps)) }
   for town in towns {
@@ -62,6 +66,11 @@ fn error_line(sources: [Source]) -> Text {
 fn span(numbers: [Hundredths]) -> Text {
   sorted = numbers.sorted()
   range(sorted[0].text(), sorted[sorted.size - 1].text())
+}
+
+fn assumed_lines(assumed: [Assumption]) -> Text {
+  names = assumed.map(each => printf.replace_control_chars("{each.source}:{each.path}"))
+  names.map(name => "Assumed: {name}\n").join("")
 }
 
 fn gap_table(gaps: [Entry]) -> Text {
