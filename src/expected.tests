@@ -49,6 +49,21 @@ pub fn forgotten_branches(study: Sketch) -> List<(Text, Text)> {
     .map(branch => (branch[0], branch[1]))
 }
 
+// Returns the study as it would be edited by hand, if the `named` rows of tree.csv were true. It's
+// none if a branch would need a weight of both 1 and 0.
+pub fn assuming(study: Sketch, named: [List<Text>]) -> Sketch? {
+  certain = study.tree_rows.filter(branch => named.any(row => is_under(row, branch)))
+  var rows = copy study.tree_rows
+  for edit row in rows {
+    has_certain_rival = certain.any(rival => are_rivals(row, rival))
+    if certain.has(row) and has_certain_rival { return none }
+    if certain.has(row) { row[2] = "1/1" }
+    if has_certain_rival { row[2] = "0/1" }
+  }
+
+  study.with_weights(rows)
+}
+
 // Each scenario's height at a town, in meters. Scattered figures are only right to within a
 // tolerance, so a `lean` of -1 or 1 takes them to one end of it.
 type Water { meters: Map<Text, F64> = Map(), lean: F64 }

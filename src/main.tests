@@ -851,3 +851,41 @@ test "a branch that had no weight has its rows checked once it's assumed" with s
     expect saved_results() == saved
   })
 }
+
+test "whatever is assumed, the results are those of a study that was edited by hand" (
+  seed: u32,
+  choices: u32,
+  is_sampled: Bool,
+) with scenarios {
+  scenarios.run(main, autostart: false, () => {
+    study = Sketch(seed).with_scatter(choices)
+    limit = if is_sampled { 3 } else { 100 }
+    settings = "--kappa {study.usual[0]} --truncation {study.usual[1]} --combinations {limit}"
+    _ = run_sketch(study, "study", settings)
+    runs = read_file("out/runs.csv")
+
+    named = study.some_branches(choices)
+    values = named.map(row => "{row[0]}:{row[1]}")
+    options = assume_options(values.map(value => value[..]))
+    result = run_command("study out {results.options} {settings} {options}")
+    edited = expected.assuming(study, named) else {
+      expect result.exit_code == 2 and result.stderr.contains("can't be true together")
+      return
+    }
+
+    if not expected.forgotten_branches(edited).is_empty() {
+      expect result.exit_code == 2 and result.stderr.contains("has no rows, though a rival has")
+      return
+    }
+
+    expect read_file("out/runs.csv") == runs
+    if not is_sampled { results.check_scattered_files(edited) }
+
+    tables = copy saved_results()[..4]
+    by_hand = run_sketch(edited, "edited", settings)
+    expect saved_results()[..4] == tables
+    (opening, some(rest)) = by_hand.stdout.cut_text("\n\n") else panic("a report has sections")
+    lines = Set.of(values).map(value => "Assumed: {value}\n").join("")
+    expect result == CommandResult { ..by_hand, stdout: "{opening}\n{lines}\n{rest}" }
+  })
+}

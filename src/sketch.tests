@@ -240,6 +240,29 @@ pub fn Sketch.with_scatter(self, seed: u32) -> Sketch {
   Sketch { ..study, faults }
 }
 
+// Returns from one to three rows of tree.csv, which may be rivals, or the same.
+pub fn Sketch.some_branches(self, seed: u32) -> List<List<Text>> {
+  var rng = random.new(seed)
+  List.filled_by(1 + rng.below(3), _ => pick(edit rng, @tree_rows))
+}
+
+// Returns the same study, with these rows of tree.csv as its own.
+pub fn Sketch.with_weights(self, tree_rows: [List<Text>]) -> Sketch {
+  var study = Sketch { ..self, tree_rows }
+  for edit fault in study.faults {
+    for edit belief in fault.beliefs {
+      belief.weight = 1.0
+      for row in tree_rows {
+        if row[0] != fault.name or not "{belief.path}/".starts_with("{row[1]}/") { continue }
+        numbers = row[2].split('/').map(cell => cell.to_float() else panic("a weight is a ratio"))
+        belief.weight *= numbers[0] / numbers[1]
+      }
+    }
+  }
+
+  study
+}
+
 fn table_text(header: Str, rows: [List<Text>]) -> Text {
   "{header}\n" + rows.map(row => "{row.join(",")}\n").join("")
 }
