@@ -136,6 +136,15 @@ pub fn Catalog.new(entries: [Entry], trees: Map<Text, Tree>) -> Catalog {
     }
   }
 
+  // Each source is worked out from its own tree, and no other.
+  claim if succeeds {
+    Index(entries) returns index
+      and result.scenarios == index.scenarios
+      and every at, each in trees.entry_list() {
+        index.source(each.key, each.value) returns source and result.sources[at] == source
+      }
+  }
+
   index = Index(entries)
   var sources = List<Source>()
   for name, source_tree in trees { sources.push(index.source(name, source_tree)) }

@@ -236,6 +236,21 @@ pub proof fn rates_are_ordered(
   }
 }
 
+// A source's rates don't depend on the other sources.
+pub proof fn source_stands_alone(
+  source: Source,
+  levels: [Level],
+  a: SourceHazard,
+  b: SourceHazard,
+  height: Height,
+) {
+  require a.is_for(source, levels), b.is_for(source, levels)
+  claim a.mean(height) == b.mean(height)
+
+  source_is_ordered(source, a, levels, height, b, levels, height)
+  source_is_ordered(source, b, levels, height, a, levels, height)
+}
+
 // A height never falls when the period is longer, or when a scenario's water is higher.
 pub proof fn mean_levels_are_ordered(
   sources: [Source],

@@ -162,13 +162,41 @@ fn Draft.has(self, path: Str) -> Bool { path.is_empty() or @branches.has(path) }
 
 pub fn Tree.has(self, path: Str) -> Bool { @draft.has(path) }
 
+// The weight that a branch counts as having, if `assumed` is true.
+spec fn weight_assuming(assumed: Text, path: Text, written: Fraction) -> Fraction {
+  if is_on_path(path, assumed) { return one }
+  if any rival: Text { are_rivals(path, rival) and is_on_path(rival, assumed) } { return 0 }
+  written
+}
+
+// Whether this has the branches and settings of `written`, with the weights that `assumed` gives.
+pub spec fn Tree.is_assuming(self, written: Tree, assumed: Text) -> Bool {
+  @usual == written.usual
+    and (every path, _ in @draft.branches { written.draft.branches.has(path) })
+    and every path, branch in written.draft.branches {
+      @draft.branches.get(path)
+        == Branch { ..branch, weight: weight_assuming(assumed, path, branch.weight) }
+    }
+}
+
 // Returns the tree as it would be if the branch `assumed` were true.
 pub fn Tree.assuming(self, assumed: Str) -> Tree {
   require @has(assumed)
+  claim result.is_assuming(self, assumed)
 
   above = Set.of(branches_above(assumed))
   var draft = Draft {}
   for path, branch in @draft.branches {
+    invariant every other: Text {
+      draft.branches.has(other) == (@draft.branches.has(other) and not _rest.has(other))
+    }
+
+    invariant every other, written in @draft.branches {
+      _rest.has(other)
+        or draft.branches.get(other)
+          == Branch { ..written, weight: weight_assuming(assumed, other, written.weight) }
+    }
+
     weight: Fraction = if path == assumed or above.has(path) {
       one
     } else if above.has(parent_of(path)) {
@@ -177,6 +205,8 @@ pub fn Tree.assuming(self, assumed: Str) -> Tree {
       branch.weight
     }
 
+    proof rival_is_on_path(assumed, path)
+    prove weight == weight_assuming(assumed, path, branch.weight)
     draft.insert(path, Branch { ..branch, weight })
   }
 
@@ -241,6 +271,21 @@ pub spec fn Tree.has_leaves(self, leaves: [Leaf]) -> Bool {
     leaf.has_own_lineage()
       and @draft.is_product(leaf.weight, leaf.lineage)
       and leaf.scatter == @settings_at(leaf.path)
+  }
+}
+
+// No rival outlives an assumption: each leaf that still has any weight is on or below that branch.
+pub proof fn only_assumed_leaves_count(tree: Tree, written: Tree, assumed: Text, leaves: [Leaf]) {
+  require written.has(assumed), tree.is_assuming(written, assumed), tree.has_leaves(leaves)
+  claim every leaf in leaves { leaf.weight == 0 or is_on_path(assumed, leaf.path) }
+
+  prove every leaf in leaves { leaf.weight == 0 or is_on_path(assumed, leaf.path) } by {
+    prove tree.leaf_paths().has(leaf.path)
+    if not is_on_path(assumed, leaf.path) {
+      leaf_is_above_nothing(tree, leaf.path, assumed)
+      path_leaves_at_a_rival(tree, written, assumed, leaf.path)
+      zero_weight_spreads(tree.draft, leaf.lineage)
+    }
   }
 }
 

@@ -49,3 +49,51 @@ proof fn step_is_rounded_up(weight: Int, part: Int, whole: Int, share: Int, next
 
   prove weight * (part * one) <= weight * (share * whole)
 }
+
+// A branch that's off the way to `end` has a rival on it, just if their parent is above `end`.
+proof fn rival_is_on_path(end: Text, path: Text) {
+  require not path.is_empty()
+  claim if not is_on_path(path, end) {
+    (any rival: Text { are_rivals(path, rival) and is_on_path(rival, end) })
+      == (parent_of(path) != end and is_on_path(parent_of(path), end))
+  }
+
+  decreases end.size
+
+  if not end.is_empty() {
+    rival_is_on_path(parent_of(end), path)
+    prove if parent_of(path) == parent_of(end) and path != end { are_rivals(path, end) }
+  }
+}
+
+proof fn leaf_is_above_nothing(tree: Tree, leaf: Text, path: Text) {
+  require not leaf.is_empty(), not has_children(tree.draft.branches, leaf), tree.has(path)
+  claim leaf == path or not is_on_path(leaf, path)
+
+  decreases path.size
+
+  if not path.is_empty() { leaf_is_above_nothing(tree, leaf, parent_of(path)) }
+}
+
+// A branch that's neither above nor below the assumed one is on or below one with no weight.
+proof fn path_leaves_at_a_rival(tree: Tree, written: Tree, assumed: Text, path: Text) {
+  require tree.is_assuming(written, assumed), tree.has(path)
+  require not is_on_path(path, assumed), not is_on_path(assumed, path)
+  claim any above, branch in tree.draft.branches { is_on_path(above, path) and branch.weight == 0 }
+
+  decreases path.size
+
+  if is_on_path(parent_of(path), assumed) {
+    rival_is_on_path(assumed, path)
+  } else {
+    path_leaves_at_a_rival(tree, written, assumed, parent_of(path))
+  }
+}
+
+proof fn zero_weight_spreads(draft: Draft, paths: [Text]) {
+  claim every path, branch in draft.branches {
+    if paths.has(path) and branch.weight == 0 { draft.weight_product(paths) == 0 }
+  }
+
+  if paths.size > 0 { zero_weight_spreads(draft, paths[..paths.size - 1]) }
+}
