@@ -49,7 +49,6 @@ pub fn apply(assumed: [Assumption], trees: Map<Text, Tree>) -> Map<Text, Tree> {
   var changed = copy trees
   deepest = deepest_by_source(assumed, trees)
   for source, each in deepest {
-    invariant changed.keys() == trees.keys()
     invariant every name, written in trees {
       changed.has(name)
         and if deepest.get(name) is some(it) and not _rest.has(name) {

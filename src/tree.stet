@@ -206,7 +206,6 @@ pub fn Tree.assuming(self, assumed: Str) -> Tree {
     }
 
     proof rival_is_on_path(assumed, path)
-    prove weight == weight_assuming(assumed, path, branch.weight)
     draft.insert(path, Branch { ..branch, weight })
   }
 

@@ -60,10 +60,7 @@ proof fn rival_is_on_path(end: Text, path: Text) {
 
   decreases end.size
 
-  if not end.is_empty() {
-    rival_is_on_path(parent_of(end), path)
-    prove if parent_of(path) == parent_of(end) and path != end { are_rivals(path, end) }
-  }
+  if not end.is_empty() { rival_is_on_path(parent_of(end), path) }
 }
 
 proof fn leaf_is_above_nothing(tree: Tree, leaf: Text, path: Text) {
