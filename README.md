@@ -23,6 +23,7 @@ of the example's heights is missing on purpose, so the last town's figures are r
 | `--no-data` | the numbers that the simulator writes for no data, such as 99.99,0 | none |
 | `--kappa` | the simulation's own error, as a factor from 1 to 3, where tree.csv gives none | 1, which is exact |
 | `--truncation` | how many standard deviations that error reaches, from 1 to 10, where tree.csv gives none | 3 |
+| `--assume` | a branch to take as true, such as "Japan Trench:whole/rare" | none |
 
 The exit code is 0 if every run was used, and 1 if the results were saved but some runs are missing.
 It's 2 if the study or the command line was refused, or if saving would replace something that isn't
@@ -96,6 +97,27 @@ truncation 3, a 4 m wave exceeds 4 m half the time, 8 m 4.24% of the time, and 1
 Where a height is missing, the lower bound scatters the height that's known, if any, and the upper
 bound counts the scenario's whole rate at every height.
 
+## If one assumption is true
+To see what follows if one expert is right, name a source, a colon, and one of its branches:
+
+    tmp/coastal-hazard example tmp/results --periods 100,500,2500 --heights 1,3,10 \
+      --assume "Japan Trench:whole/rare"
+
+That lowers Kuji's mean 500-year height from 8.70 m to 5.55 m, and the report's opening lines end with
+`Assumed: Japan Trench:whole/rare`. The CSV results don't say what was assumed, so keep the report.
+
+- The branch, and each one above it, counts as having a weight of 1, even if tree.csv gives it 0. Their
+  rivals count as 0. The branches below it keep their weights, and rows and settings from above hold.
+- The value is split at its first colon, so **a source with a colon in its name can't be named.** Spaces
+  around the names and slashes are ignored. A value that names no branch is refused.
+- Give the option again to assume more. Rivals can't both be true, so one source's branches are refused
+  unless they're all on one path.
+- The study has to be accepted both as it's written and with the new weights. So a worst case with a
+  weight of 0 needs its rows before it can be assumed.
+- The list of runs stays the same, so a run that only a rival needs can still make the exit code 1.
+- Other sources keep their rates of exceeding each height. Their rows in ranking.csv can still change,
+  since the ranked height and the total can.
+
 ## The results
 | File | What it has |
 |-|-|
@@ -165,6 +187,12 @@ in exact whole numbers.
   one. The rules below hold with any settings. They rest on tables that never fall, which is checked
   when the program is built. That a part is within 1e-9 of the formula, and is 0 or 1 beyond the
   truncation, is only tested.
+- **An assumption changes just its own source's weights.** If the assumptions are accepted, each names
+  a branch, and that branch and those above it have a weight of 1, and their rivals 0. No other weight
+  or setting changes, and only the leaves on or below it keep any weight. The same scenarios are
+  expected, and a source that isn't named has the same alternatives, and so the same mean rate of
+  exceeding each height. The other rules here hold for the new trees. Reading the option's values, that
+  good ones are accepted, and that a refused study is still refused, are only tested.
 - **A forgotten branch never passes for one that adds no earthquakes.** On the way to each leaf with
   any weight, every branch has a row on it or below it, if one of its rivals has. The message, and
   that no other study is refused for this, are only tested.
@@ -196,6 +224,8 @@ results on to the next, and writing the CSV results and the report.
 - With settings on their branches and the command line, their saved chances, heights and sources'
   rates are compared with that model too, allowing 1e-9 in each part.
 - With any heights named in `--no-data`, those studies give just the results that blanks would.
+- With any branches assumed, they give just the results of a copy whose weights were edited by hand,
+  and the same list of runs as without the option.
 - Sampled percentiles are compared with exact ones on a few made-up studies, some of national size.
   There each is the exact one for a percent within 1.5 points of its own with 10,000 combinations, or
   4.8 points with 1,000. A sample can miss by more, and the bounds don't include that error.

@@ -64,3 +64,8 @@ expect_as_merged last 10000
 run merged 9999
 grep -q 'a sample of 9,999' printed
 expect_as_merged last 9999
+
+# Assuming the only branch of each of those faults changes no figure.
+timeout 60 "$PROGRAM" last assumed $(seq -f '--assume fault%g:only' 0 2999) > printed
+[ "$(grep -c '^Assumed: ' printed)" = 3000 ]
+for table in runs curves heights ranking; do cmp assumed/$table.csv last-10000/$table.csv; done

@@ -91,6 +91,10 @@ expect_text out '500 years  2.90 to 5.40  2.90  2.90 to 5.40  8.35 to 11.90'
 expect_text out '2,500 years  9.85'
 expect_exit 1 "$PROGRAM" "$(dirname "$0")/../example" results --periods 100,500,2500 --heights 1,3,10 --kappa 1.45
 expect_text out '2,500 years  13.44'
+expect_exit 1 "$PROGRAM" "$(dirname "$0")/../example" results --periods 100,500,2500 --heights 1,3,10 \
+  --assume "Japan Trench:whole/rare"
+expect_text out 'Assumed: Japan Trench:whole/rare'
+expect_text out '500 years  5.55'
 
 expect_exit 2 "$PROGRAM" nowhere results
 expect_text err 'no such file or folder'
