@@ -171,54 +171,51 @@ With 720 scenarios up to 20 m, 100 towns, and 432 alternatives with kappas of 1.
 | one source, and all 720 in each alternative | 22 to 36 s, 95 MB | 27 to 33 s, 95 MB |
 
 ## What's proved, and what's tested
-The proofs start from the trees and the scenarios' rows once they've been read, and end at each town's
-figures and the list of runs, before those are written out. They hold for every study that's accepted,
-in exact whole numbers.
+These rules are proved for every study that's accepted, with any kappa, truncation and assumptions.
+The proofs cover the steps from the trees, rows and heights, once they've been read, to each town's
+figures and the list of runs. These jobs are only tested, and the rules rely on them:
 
-- **Rivals are never added.** Each leaf with any weight is one alternative. It has the rows on its own
-  path and no others, and no scenario twice, and no scenario belongs to two sources. Its weight is the
-  product along that path, rounded up by a few parts in 1e15. Its rate is the sum of the parts of its
-  scenarios' rates that exceed the height, rounded up. A source counts as the weighted mean of its
-  alternatives, which is never more than the highest of them, and a combination adds just one
-  alternative from each source. Choosing the combinations and their weights is only tested.
-- **The simulation's error only moves a scenario's rate among heights.** A part is never more than the
-  whole rate. An alternative's rate of exceeding 0 m is the same with any settings, and with a kappa
-  of 1 each of its rates is the exact one. It takes each setting from the nearest branch that gives
-  one. The rules below hold with any settings. They rest on tables that never fall, which is checked
-  when the program is built. That a part is within 1e-9 of the formula, and is 0 or 1 beyond the
-  truncation, is only tested.
-- **An assumption changes just its own source's weights.** If the assumptions are accepted, each names
-  a branch, and that branch and those above it have a weight of 1, and their rivals 0. No other weight
-  or setting changes, and only the leaves on or below it keep any weight. The same scenarios are
-  expected, and a source that isn't named has the same alternatives, and so the same mean rate of
-  exceeding each height. The other rules here hold for the new trees. Reading the option's values, that
-  good ones are accepted, and that a refused study is still refused, are only tested.
-- **A forgotten branch never passes for one that adds no earthquakes.** On the way to each leaf with
-  any weight, every branch has a row on it or below it, if one of its rivals has. The message, and
-  that no other study is refused for this, are only tested.
-- **A missing height never counts as calm water.** A town's lower bounds are its figures if the water
-  rose no further than is known, and its upper bounds are those if each missing height was above every
-  height. Whatever the missing heights were, the true mean and percentiles of each rate and height lie
-  between the bounds. If the combinations are a sample, that's about the same sample's percentiles.
-  Noticing that a run is absent or damaged, or that a height is a mark for no data, matching its
-  points to the towns, and writing a lower bound above 600 m as 600.00, are only tested.
-- **Nor can it hide a source.** One that really reaches the ranked height is in the ranking, and its
-  true rate and share lie between their bounds, to within 1e-15. The ranking is in order of the most
-  that each could contribute, then of the least, and then of the trees. Those rates are rounded first.
-  That they're rounded just as ranking.csv prints them, and that no source is ranked twice, are only
-  tested.
+- Reading the options and the files, building the trees, and checking that rivals' weights add up to 1.
+- Noticing an absent or damaged run, or a mark for no data, and matching a run's points to the towns.
+- Choosing the combinations and their weights, which every percentile comes from.
+- Passing each step's results on to the next, and accepting every valid study and assumption.
+- Writing the results: turning rates into chances, rounding, and stopping a lower bound at 600.00.
+
+The rules:
+
+- **Rivals are never added.** Each leaf with any weight is one alternative, with just the rows on its
+  own path, and the product of the weights along it, rounded up by a few parts in 1e15. It counts no
+  scenario twice, and no scenario belongs to two sources. A source counts as the weighted mean of its
+  alternatives, and a combination adds just one alternative from each source.
+- **The simulation's error only moves a scenario's rate among heights.** A scenario never counts for
+  more than its rate. The rate of exceeding 0 m is the same with any settings, and a kappa of 1 changes
+  no rate. Each setting comes from the nearest branch that gives one. That the parts follow the formula
+  above, to within 1e-9, and stop at the truncation, is only tested.
+- **An assumption changes just its own source's weights.** The branch and those above it get a weight
+  of 1, their rivals get 0, and no other weight or setting changes. The same scenarios are expected,
+  and every other source keeps its mean rate of exceeding each height. That a study which is refused
+  without `--assume` is still refused with it is only tested.
+- **A branch with no rows is refused if one of its rivals has some,** unless it or a branch above it has
+  a weight of 0. Rows below a branch count as its own. This doesn't catch every forgotten row: a branch
+  that has lost only some can still pass, and so can rivals that have all lost theirs.
+- **A missing height never counts as calm water.** The lower bounds take the water to have risen no
+  further than is known, and the upper bounds take each missing height to be above every height. So
+  whatever those heights were, the figures that they'd have given lie between the bounds. If the
+  combinations are a sample, the bounds cover that sample's percentiles, and can miss the exact ones.
+- **Nor can a missing height hide a source.** One that really reaches the ranked height is in the
+  ranking, and its true rate and share at that height lie between their bounds. Sources go in order of
+  the most that each could contribute, then the least, and then tree.csv. That those rates are compared
+  just as ranking.csv prints them, and that no source is ranked twice, are only tested.
 - **A town's rates never rise with the height,** and a longer period never gives it a lower height.
-  That holds for both bounds of the mean and of each percentile. Turning a rate into a chance is only
-  tested.
+  That holds for both bounds of the mean and of each percentile.
 - **Each scenario that a row names is in the list of runs just once,** and is "used" just when its
-  height is known at every town. Otherwise it's missing or partly missing, and which is only tested.
-- **Only one function changes files.** It removes none until it has taken a lock and checked that
-  they're earlier results, and saves none until it has made as many removals as there are results.
-  That those are the right files, that it keeps the lock, and the check itself, are only tested.
+  height is known at every town. Telling "missing" from "partly missing" is only tested.
+- **Results are saved in a safe order.** Nothing is removed until a lock has been taken and the results
+  folder has been checked, and nothing is saved until the removals have succeeded. No other step
+  changes a file. That these steps keep every input from being overwritten, and two sets of results
+  from being mixed, is only tested.
 
-Also only tested are reading the CSV files and their numbers, building the trees from their rows,
-refusing rivals whose weights don't add up to 1, that a valid study is accepted, passing each step's
-results on to the next, and writing the CSV results and the report.
+The tests include these:
 - Generated studies, with trees of many shapes, several towns and damaged runs, go through the whole
   command. Its saved figures and its report are compared with a plain model, to the digits printed.
 - With settings on their branches and the command line, their saved chances, heights and sources'
