@@ -179,6 +179,29 @@ test "earlier results are replaced, even if a spreadsheet has saved them again" 
   })
 }
 
+// Runs a study of one scenario, which rises to 12.5 m at Kuji.
+fn run_single() -> CommandResult {
+  write_study("A,only,1\n", "A,,a,0.01\n", "Kuji,P1\n", [("a", "P1,12.5\n")])
+  run_command("study out --heights 1 --periods 500")
+}
+
+fn kept(name: Str) -> CommandResult {
+  refusal("OUT's {name} isn't an earlier result, so move it or choose another OUT")
+}
+
+test "a column of notes is kept, whatever its heading" with scenarios {
+  scenarios.run(main, autostart: false, () => {
+    expect run_single().exit_code == 0
+    name = each("heights.csv", "ranking.csv")
+    lines = (read_file("out/{name}") else panic("it was saved")).lines().map(line => "{line}")
+    heading = each("note", "備考", "2027", "")
+    write_file("out/{name}", "{lines[0]},{heading}\r\n{lines[1]},防潮堤を確認\r\n")
+    before = saved_results()
+    expect run_single() == kept(name)
+    expect saved_results() == before
+  })
+}
+
 test "results that can't be saved end with 3" with scenarios {
   with_study(() => {
     write_file("taken", "a file")
