@@ -1,6 +1,7 @@
 // These tests run the real main on a simulated machine.
 import server/scenarios {
-  CommandResult, check_concurrent, read_file, remove_file, run_command, start_command, write_file,
+  CommandResult, check_concurrent, read_file, read_file_bytes, remove_file, run_command,
+  start_command, write_file,
 }
 import shlex
 import ./expected
@@ -202,6 +203,86 @@ test "a column of notes is kept, whatever its heading" with scenarios {
   })
 }
 
+const result_names = ["runs.csv", "curves.csv", "heights.csv", "ranking.csv", "report.txt"]
+
+type Choice = Int where 0 <= it < 3
+type Encoding = utf8 | utf16_le | utf16_be
+
+// How a spreadsheet saves a file again. It may have read each line as just one cell.
+data Saving {
+  is_one_cell: Bool,
+  is_quoted: Bool,
+  separator: Choice,
+  line_ending: Choice,
+  encoding: Encoding,
+  has_mark: Bool,
+}
+
+fn Saving.line(self, line: Str) -> Text {
+  cells = if @is_one_cell { [line] } else { line.split(',').list() }
+  cells
+    .map(cell => if @is_quoted { "\"{cell}\"" } else { "{cell}" })
+    .join([",", ";", "\t"][@separator])
+}
+
+fn Saving.lines(self, name: Str) -> List<Text> {
+  text = read_file("out/{name}") else panic("{name} wasn't saved")
+  text.trim_prefix("\u{feff}").lines().map(line => @line(line))
+}
+
+fn Saving.file(self, lines: [Text]) -> List<u8> {
+  mark = if @has_mark { "\u{feff}" } else { "" }
+  text = mark + lines.map(line => line + ["\n", "\r\n", "\r"][@line_ending]).join("")
+  var units = List<u16>()
+  units.extend_utf16(text)
+  match @encoding {
+    :utf8 => text.into_bytes()
+    :utf16_le => units.flat_map(unit => copy unit.le_bytes()[..])
+    :utf16_be => units.flat_map(unit => copy unit.be_bytes()[..])
+  }
+}
+
+test "however a spreadsheet saves a result again, it's replaced" (saving: Saving) with scenarios {
+  scenarios.run(main, autostart: false, () => {
+    first = run_single()
+    saved = saved_results()
+    for name in result_names { write_file("out/{name}", saving.file(saving.lines(name))) }
+    expect run_single() == first and saved_results() == saved
+  })
+}
+
+const count_chars = ascii_set("0123456789,;\t")
+
+fn has_digit(text: Str) -> Bool { text.bytes.any(byte => byte.is_digit()) }
+
+test "whatever is added to a result's first line, no file is changed" (
+  saving: Saving,
+  note: Text,
+  place: u8,
+) with scenarios {
+  scenarios.run(main, autostart: false, () => {
+    expect run_single().exit_code == 0
+    name = result_names[each(0..5)]
+    var lines = saving.lines(name)
+    at = [0, lines[0].size, lines[0].size, place % lines[0].size][place % 4]
+    (start, end) = (copy lines[0][..at], copy lines[0][at..])
+
+    // A line break would begin a second line, and a byte-order mark isn't text.
+    own = note.replace("\n", "").replace("\r", "").replace("\u{feff}", "")
+    for added in [own, ",", ";", "\t", " ", "\"", ",\"\"", "2027", ",備考", ";ü", "上", "?"] {
+      // Digits beside one of the report's counts may just make it another count.
+      is_at_count = has_digit(start.last_bytes(1)) or has_digit(end.first_bytes(1))
+      is_number = has_digit(added) and added.trim_chars(count_chars).is_empty()
+      if added.is_empty() or (is_at_count and is_number) { continue }
+      lines[0] = "{start}{added}{end}"
+      write_file("out/{name}", saving.file(lines))
+      before = result_names.map(file => read_file_bytes("out/{file}"))
+      expect run_command("study out") == kept(name)
+      expect result_names.map(file => read_file_bytes("out/{file}")) == before
+    }
+  })
+}
+
 test "results that can't be saved end with 3" with scenarios {
   with_study(() => {
     write_file("taken", "a file")
@@ -222,10 +303,7 @@ test "a reader that stops early doesn't hide that runs are missing" with scenari
 }
 
 // Returns the result files, or none for each one that isn't there.
-fn saved_results() -> List<Text?> {
-  names = ["runs.csv", "curves.csv", "heights.csv", "ranking.csv", "report.txt"]
-  names.map(name => read_file("out/{name}"))
-}
+fn saved_results() -> List<Text?> { result_names.map(name => read_file("out/{name}")) }
 
 test "whatever fails, the results of two commands are never mixed" with scenarios {
   with_study(() => {
