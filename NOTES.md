@@ -23,6 +23,7 @@
 13. Assuming a branch of one source changes no other source's rate of exceeding any height.
 14. Without `--assume`, every figure comes from tree.csv's own weights. With it, the list of runs is
     the same, a study that was refused is still refused, and the rules above hold for the new weights.
+15. A result with anything added to its first line is never replaced.
 
 ## Other rules that a user would notice
 - Heights are rounded up to a centimeter, and rates and weights up to 1e-15. A height that equals a
@@ -68,3 +69,5 @@
   files. The results folder can't be inside runs/.
 - Only an earlier result, known by its first line, or an empty file is replaced. If any other file, a
   link or a folder has a result's name, the command is refused, since the study may lead to it.
+- A result that was saved again may be in UTF-16. If a spreadsheet has padded its first line with empty
+  cells, it's refused, since those can't be told from a column with no heading.

@@ -138,6 +138,11 @@ That lowers Kuji's mean 500-year height from 8.70 m to 5.55 m, and the report's 
 - **`inf` means that even 600 m may be exceeded once in the period,** by missing runs or by scatter. A
   lower bound stops at 600.00, and sources are then ranked there. That doesn't change the exit code.
 
+Each run replaces the earlier results, even if a spreadsheet has saved them again with quotes,
+semicolons or tabs, other line endings or no byte-order mark. If anything has been added to a result's
+first line, even a column with an empty heading, the command is refused and no file is changed. **Only
+the first line is looked at, so notes elsewhere are lost.**
+
 ## Limits
 - **Choices about different faults are taken to be unrelated.** An assumption that several faults
   share can't be tied across them, unless they're written as one source. Tying them wouldn't change
@@ -228,6 +233,7 @@ The tests include these:
   4.8 points with 1,000. A sample can miss by more, and the bounds don't include that error.
 - Crashes, failing disks and two commands at once never mix two sets of results.
 - A study that's linked through a result's name is refused, and no file is changed.
+- Results that are saved again in many ways are replaced, but not with any text added to a first line.
 
 Indexes, overflow and ranges that aren't proved safe are checked at run time, as is that a combination
 has one alternative for each source. The proofs don't say that the command finishes, or never panics.

@@ -7,6 +7,7 @@ import system
 import ./assessment
 import ./assumptions { BadAssumption }
 import ./combinations
+import ./earlier
 import ./ledger
 import ./loading { BadFile }
 import ./options { Options }
@@ -28,18 +29,12 @@ data Stop { ending: Ending, message: Text }
 
 data ResultFile { name: Str, contents: Text }
 
-// More than the first line of any result.
-const opening_bytes = 256
-
-// The letters of the first line. They're the same in every run, and a spreadsheet keeps them.
-fn wording(contents: [u8]) -> List<u8> { contents.cut('\n').0.filter(byte => byte.is_letter()) }
-
 // Whether what's at this one's name is an earlier result, or an empty file.
 fn ResultFile.may_replace(self, out: Path, there: io.Stat) -> Bool {
   if there.kind is not :file { return false }
-  var opening = List.filled(opening_bytes, u8(0))
+  var opening = List.filled(earlier.opening_bytes, u8(0))
   size = io.open("{out}/{@name}").read_at(0, edit opening)
-  size == 0 or wording(opening[..size]) == wording(@contents)
+  size == 0 or earlier.is_result(opening[..size], @contents)
 }
 
 // Anything else at a result's name could be an input, or a link on the way to one. The study's own
