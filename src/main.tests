@@ -990,3 +990,36 @@ test "whatever is assumed, the results are those of a study that was edited by h
     expect result == CommandResult { ..by_hand, stdout: "{opening}\n{lines}\n{rest}" }
   })
 }
+
+// Z brings 10 m once in 100 years unless it's quiet. With 15 other faults that have no earthquakes,
+// there are 983,040 combinations.
+fn run_quiet(active: Str, quiet: Str, is_z_first: Bool = true) -> CommandResult {
+  leaves = List.filled_by(29, at => "Z,quiet/q{at},1/29\n").join("")
+  z = "Z,active,{active}\nZ,quiet,{quiet}\n{leaves}"
+  others = List.filled_by(15, at => "f{at},a,1/3\nf{at},b,2/3\n").join("")
+  rows = "Z,active,z,0.01\nZ,quiet,,0\n" + List.filled_by(15, at => "f{at},,,0\n").join("")
+  write_study(if is_z_first { z + others } else { others + z }, rows, "Kuji,P1\n", [
+    ("z", "P1,10\n"),
+  ])
+  run_command("study out --heights 1 --periods 500 --combinations 1000000")
+}
+
+const tied_percentile_report: [u8] = embed "../test/tied_percentile_report.txt"
+
+test "among nearly a million combinations, a tied percentile is the higher value" with scenarios {
+  set_time_limit(120s)
+  scenarios.run(main, autostart: false, () => {
+    result = run_quiet("0.95", "0.05", is_z_first: each(true, false))
+    expect result.exit_code == 0 and result.stdout.bytes == tied_percentile_report
+  })
+}
+
+const untied_percentile_report: [u8] = embed "../test/untied_percentile_report.txt"
+
+test "a weight that misses a percentile by a millionth is no tie" with scenarios {
+  set_time_limit(120s)
+  scenarios.run(main, autostart: false, () => {
+    result = run_quiet("0.949999", "0.050001")
+    expect result.exit_code == 0 and result.stdout.bytes == untied_percentile_report
+  })
+}
