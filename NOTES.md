@@ -24,12 +24,16 @@
 14. Without `--assume`, every figure comes from tree.csv's own weights. With it, the list of runs is
     the same, a study that was refused is still refused, and the rules above hold for the new weights.
 15. A result with anything added to its first line is never replaced.
+16. When all combinations are used, a percentile that falls exactly between two values is the higher
+    one, in any order of tree.csv's rows.
 
 ## Other rules that a user would notice
 - Heights are rounded up to a centimeter, and rates and weights up to 1e-15. A height that equals a
   curve's height doesn't exceed it.
 - Ties go to the greater hazard. A wave that comes exactly once in a period, to within a billionth, is
   that period's height, and a percentile that falls exactly between two values is the higher one.
+  What rounding has added to the weights counts toward a tie too, which is a few billionths more with
+  a million combinations.
 - With a kappa above 1, an alternative's rate is rounded up to 1e-15 too, so a wave that can exceed a
   height at all gives it at least that rate. One that's exactly at its truncation can't exceed it.
 - The billionth in a tie applies to scattered rates too. So if a scenario comes exactly once in a

@@ -3,7 +3,8 @@ import random
 import ./hazard { Source, Weight }
 import ./units { multiply, one, share }
 
-// `picks` has the position of the chosen alternative for each source.
+// `picks` has the position of the chosen alternative for each source. Percentiles rely on `weight`
+// being rounded up, so the weights aren't scaled to add up to exactly 1.
 pub data Combination { weight: Weight, picks: List<Size> }
 
 pub data Combinations { list: List<Combination>, is_sample: Bool }
@@ -35,11 +36,10 @@ fn every_combination(sources: [Source]) -> List<Combination> {
       continue
     }
 
-    total = source.total_weight()
     var longer = List<Combination>()
     for start in partial {
       for pick, alternative in source.alternatives {
-        weight = multiply(start.weight, share(alternative.weight, total))
+        weight = multiply(start.weight, alternative.weight)
         longer.push(Combination { weight, picks: start.picks + [pick] })
       }
     }
@@ -53,7 +53,7 @@ fn every_combination(sources: [Source]) -> List<Combination> {
 // Draws a Latin hypercube, in which each alternative appears about as often as its weight says.
 fn sample(sources: [Source], size: SampleSize) -> List<Combination> {
   var rng = random.new(seed)
-  var drawn = List.filled(size, Combination { weight: 1, picks: [] })
+  var drawn = List.filled(size, Combination { weight: share(1, size), picks: [] })
   for source in sources {
     var picks = picks_by_weight(source, size, edit rng)
     rng.shuffle(edit picks)

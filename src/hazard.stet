@@ -4,7 +4,7 @@ part proofs/hazard
 
 import ./curve { Curve, Level, Shapes, Term, is_no_higher, level_at, rate_above, unbounded }
 import ./scatter { Scatter }
-import ./units { Fraction, Height, Rate, ReturnPeriod, max_height, once_in }
+import ./units { Fraction, Height, Rate, ReturnPeriod, max_height, once_in, one }
 
 pub type Weight = Fraction where it > 0
 
@@ -16,6 +16,11 @@ pub data Source { name: Text, alternatives: List<Alternative> } where alternativ
 
 // Weights are divided by this, and not by 1, so that three thirds make a whole once rounded.
 pub fn Source.total_weight(self) -> Int { @alternatives.sum(alternative => alternative.weight) }
+
+// How far rounding has lifted the sources' weights above 1, in all.
+spec fn excess_weight(sources: [Source]) -> Int {
+  sources.sum(source => max(source.alternatives.sum(each => each.weight) - one, 0))
+}
 
 data Rival { weight: Weight, curve: Curve }
 
@@ -88,9 +93,15 @@ pub fn SourceHazard.mean_above(self, height: Height) -> Rate {
   Int((weighted + total - 1) / total)
 }
 
+type Excess = Int where it >= 0
+
 // A source with just one alternative is the same in every combination, so those are added up once
 // for each height. `disputed` has the positions of the others.
-pub type Hazard { pub readonly sources: List<SourceHazard>, disputed: List<Size> }
+pub type Hazard {
+  pub readonly sources: List<SourceHazard>,
+  disputed: List<Size>,
+  excess_weight: Excess,
+}
   claim @disputed == disputed_among(@sources, @sources.size)
 
 spec fn settled_rate(sources: [SourceHazard], height: Height) -> Int {
@@ -110,6 +121,7 @@ spec fn disputed_among(sources: [SourceHazard], count: Int) -> [Size] {
 
 pub spec fn Hazard.is_for(self, sources: [Source], levels: [Level]) -> Bool {
   @sources.size == sources.size
+    and @excess_weight == excess_weight(sources)
     and every at in 0..sources.size { @sources[at].is_for(sources[at], levels) }
 }
 
@@ -123,7 +135,8 @@ pub fn Hazard.new(sources: [Source], levels: [Level]) -> Hazard {
     if source.rivals.size > 1 { disputed.push(at) }
   }
 
-  Hazard { sources: hazards, disputed }
+  excess = sources.sum(source => max(source.total_weight() - one, 0))
+  Hazard { sources: hazards, disputed, excess_weight: excess }
 }
 
 pub spec fn Hazard.mean(self, height: Height) -> Int { @sources.sum(source => source.mean(height)) }
@@ -138,17 +151,18 @@ pub fn Hazard.mean_above(self, height: Height) -> Rate {
   rate
 }
 
-// Whether the mean curve reaches `level` once in `years`, and exceeds it less often.
+// Whether the mean curve reaches `level` once in `years`, and exceeds it less often. A mean is
+// divided by weights that were rounded up, so it's scaled back, or a huge tree could lose a tie.
 pub spec fn Hazard.is_mean_level(self, years: ReturnPeriod, level: Level) -> Bool {
-  (level == 0 or @mean(level - 1) >= once_in(years))
-    and (level == unbounded or @mean(level) < once_in(years))
+  (level == 0 or @mean(level - 1) * (one + @excess_weight) >= once_in(years) * one)
+    and (level == unbounded or @mean(level) * (one + @excess_weight) < once_in(years) * one)
 }
 
 // Returns the greatest level that the mean curve reaches at least once in `years`.
 pub fn Hazard.mean_level(self, years: ReturnPeriod) -> Level {
   claim @is_mean_level(years, result)
 
-  level_at(once_in(years), height => @mean_above(height))
+  level_at(units.share(once_in(years), one + @excess_weight), height => @mean_above(height))
 }
 
 // The rate of a source's only alternative, or else of the one that it has at `pick`, if any.

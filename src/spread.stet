@@ -4,7 +4,7 @@ part proofs/spread
 import ./combinations { Combination }
 import ./curve { Level, is_no_higher, unbounded }
 import ./hazard { Hazard, Source, Weight }
-import ./units { Height, ReturnPeriod, once_in }
+import ./units { Height, ReturnPeriod, once_in, one }
 
 pub type Percent = Int where 0 < it < 100
 
@@ -34,7 +34,7 @@ pub fn of_rate(hazard: Hazard, combinations: [Combination], height: Height) -> S
 
 // The greatest level that's reached at least once in `years`.
 pub fn of_level(hazard: Hazard, combinations: [Combination], years: ReturnPeriod) -> Spread {
-  require not combinations.is_empty()
+  require combinations.sum(each => each.weight) >= one
   claim result.is_level(hazard, combinations, years)
 
   total = combinations.sum(each => each.weight)
@@ -209,11 +209,13 @@ spec fn weight_up_to(outcomes: [Outcome], value: Int) -> Int {
   outcomes.sum(outcome => if outcome.value <= value { outcome.weight } else { 0 })
 }
 
-// Whether `percent` of the weight is used up at `value`, and not before.
+// Whether `value` is the greatest that has all but `percent` of a weight of 1 at it or above it, to
+// within a billionth.
 spec fn is_percentile(outcomes: [Outcome], percent: Percent, value: Int) -> Bool {
   total = outcomes.sum(outcome => outcome.weight)
-  limit = total * percent / 100 + total / 1_000_000_000
-  weight_up_to(outcomes, value - 1) <= limit < weight_up_to(outcomes, value)
+  total - weight_up_to(outcomes, value)
+    < one / 100 * (100 - percent) - one / 1_000_000_000
+    <= total - weight_up_to(outcomes, value - 1)
 }
 
 spec fn are_percentiles(outcomes: [Outcome], values: [Int]) -> Bool {
@@ -229,10 +231,13 @@ fn percentiles(take outcomes: List<Outcome>) -> List<Int> {
   percents.map(percent => first_past(outcomes, weight_below(total, percent)))
 }
 
-// Returns the most weight that may lie below a percentile. The extra billionth outweighs the
-// rounding of weights, so that a percentile exactly between two values is always the higher one.
+// Returns the most weight that may lie below a percentile, so that one that's exactly between two
+// values is the higher one. Weights are rounded up, and all that this has added to their total may
+// lie below it. The billionth covers the rounding of tree.csv's weights, as they're read.
 fn weight_below(total: Int, percent: Percent) -> Int {
-  Int(i128(total) * percent / 100) + total / 1_000_000_000
+  require total >= one
+
+  one / 100 * percent + (total - one) + one / 1_000_000_000
 }
 
 // Returns the first value at which the weights so far add up to more than `limit`.

@@ -4,10 +4,11 @@ import ./curve { Term, level_at }
 import ./hazard { Alternative, Source }
 import ./sketch { Sketch }
 import ./tree
-import ./units { one }
 
+// Each value's weight is its share of the pairs' weights.
 fn percentiles_of(pairs: [(Weight, Int)]) -> List<Int> {
-  percentiles(pairs.map(((weight, value)) => Outcome { weight, value }))
+  total = pairs.sum(pair => pair.0)
+  percentiles(pairs.map(((weight, value)) => Outcome { weight: units.share(weight, total), value }))
 }
 
 test "percentiles follow the weights, in any order" {
@@ -20,6 +21,15 @@ test "a percentile between two values is the higher one" {
   expect percentiles_of([(1, 1), (1, 2)]) == [1, 1, 2, 2, 2]
   expect percentiles_of([(95, 1), (5, 9)]) == [1, 1, 1, 1, 9]
   expect percentiles_of([(one / 2 + 3, 1), (one / 2, 2)]) == [1, 1, 2, 2, 2]
+}
+
+test "a tie is the higher value, however far the weights were rounded up" (errors: [u32; 6]) {
+  outcomes = List.filled_by(6, value => Outcome {
+    weight: one / 100 * [5, 11, 34, 34, 11, 5][value] + errors[value],
+    value,
+  })
+
+  expect percentiles(outcomes) == [1, 2, 3, 4, 5]
 }
 
 fn alternative(percent: Int, scenario: Size, years: Int) -> Alternative {

@@ -129,7 +129,7 @@ proof fn levels_are_percentiles(
   require every at, level in levels {
     0 <= level <= unbounded
       and weight_ending_by(hazard, years, candidates, 0, unbounded, level - 1)
-        <= total * percents[at] / 100 + total / 1_000_000_000
+        <= one / 100 * percents[at] + (total - one) + one / 1_000_000_000
         < weight_ending_by(hazard, years, candidates, 0, unbounded, level)
   }
 
