@@ -41,3 +41,37 @@ make_study Trench
 run shared
 cmp shared/curves.csv apart/curves.csv
 cmp shared/heights.csv apart/heights.csv
+
+# Draws a tree of about 900 leaves that's $2 branches deep, with the 4,970 rows on any of the branches
+# that have 100 leaves or more. Its leaves have the kappas in $3, or else the option's.
+draw_study() {
+  awk -v seed="$1" -v depth="$2" -v list="$3" 'BEGIN {
+    srand(seed)
+    count = split(list, kappas)
+    print "source,branch,weight,kappa" > "tree.csv"
+    print "source,branch,scenario,rate"
+    grow("", 900, depth)
+    for (r = 30; r < 5000; r++) print "Trench," large[int(branches * rand())] ",r" r ",2e-6"
+  }
+
+  function grow(path, leaves, levels,   rivals, a, below, kappa) {
+    if (leaves >= 100) large[branches++] = path
+    rivals = levels == 1 ? leaves : 1 + int(2 * rand())
+    for (a = 0; a < rivals; a++) {
+      below = (path == "" ? "" : path "/") "a" a
+      kappa = levels == 1 ? kappas[1 + int(count * rand())] : ""
+      print "Trench," below ",1/" rivals "," kappa > "tree.csv"
+      if (levels > 1) grow(below, int(leaves / rivals), levels - 1)
+      else print "Trench," below ",r" int(30 * rand()) ",1/" 500 + a
+    }
+  }' > scenarios.csv
+}
+
+seed=0
+for kappas in '' '1.25 1.35 1.45 1.55' '1 1.2 1.6 2'; do
+  for depth in 1 2 4; do
+    seed=$((seed + 1))
+    draw_study $seed $depth "$kappas"
+    run "drawn-$seed"
+  done
+done
