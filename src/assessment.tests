@@ -1,7 +1,7 @@
 import ./tables
 import ./tree
 import ./curve { Term, unbounded }
-import ./hazard { Alternative }
+import ./flat { Leaf }
 import ./scatter { Scatter }
 import ./units { one }
 
@@ -39,13 +39,13 @@ test "a period's ranking includes the source that sets its height" {
 }
 
 test "if even 600 m is exceeded once in a period, the lower bound and the ranking stop there" {
-  slide = Alternative {
+  slide = Leaf {
     weight: one,
     terms: [Term { scenario: 0, rate: one / 100 }],
     scatter: Scatter { kappa: 2, truncation: 3 },
   }
 
-  sources = [Source { name: "slide", alternatives: [slide] }]
+  sources = [flat.source("slide", [slide])]
   peaks = [Peak { known: 40_000, is_complete: true }]
   questions = Questions { heights: [], periods: [1000] }
   town = assess_town("A", peaks, sources, combinations.choose(sources, 1).list, questions)

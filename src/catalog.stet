@@ -1,5 +1,5 @@
 // Reads scenarios.csv, which says what can happen on each branch of the trees, and how often.
-import ./curve { Term }
+import ./curve { Term, gather, terms_in }
 import ./hazard { Alternative, Source }
 import ./sheet { Problem, Row }
 import ./tree { Leaf, Tree, are_rivals, is_on_path, parent_of }
@@ -117,7 +117,13 @@ spec fn is_source_of(
   source.alternatives.size == weighted.size and every at, each in source.alternatives {
     each.weight == weighted[at].weight
       and each.scatter == weighted[at].scatter
-      and are_terms_of(each.terms, source.name, weighted[at].path, entries, scenarios)
+      and are_terms_of(
+        terms_in(source.groups, each.groups),
+        source.name,
+        weighted[at].path,
+        entries,
+        scenarios,
+      )
       and is_remembered(source.name, weighted[at], entries)
   }
 }
@@ -228,25 +234,40 @@ fn Index.source(self, name: Str, source_tree: Tree) -> Source {
   }
 
   weighted = source_tree.leaves().filter(leaf => leaf.weight > 0)
+  paths =
+    Set.of(weighted.flat_map(leaf => leaf.lineage.filter(path => @by_branch.has((name, path)))))
+  groups = paths.keys().map(path => @terms_on(name, path))
   alternatives = weighted.map(leaf => Alternative {
     weight: leaf.weight,
-    terms: @terms(name, leaf),
+    groups: @groups_along(name, leaf, paths, groups),
     scatter: leaf.scatter,
   })
 
-  Source { name, alternatives }
+  Source { name, groups, alternatives }
 }
 
-// Returns the rows on the way to a leaf, in the order of the file.
-fn Index.rows_along(self, source: Str, leaf: Leaf) -> List<Entry> {
-  proved require leaf.has_own_lineage()
-  claim every entry: Entry {
-    result.has(entry)
-      == (@entries.has(entry) and entry.source == source and is_on_path(entry.path, leaf.path))
-  }
+// Whether `terms` has just the rows that are on that branch itself.
+spec fn Index.are_terms_on(self, terms: [Term], source: Text, path: Text) -> Bool {
+  (every term in terms {
+    any entry in @entries { entry.is_on(source, path) and entry.gives(term, @scenarios) }
+  })
+    and every entry in @entries {
+      if entry.is_on(source, path) {
+        any term in terms { entry.gives(term, @scenarios) }
+      }
+    }
+}
 
-  rows = leaf.lineage.flat_map(path => @by_branch.get((source, path)) else [])
-  rows.sorted_by(entry => entry.line)
+spec fn Entry.is_on(self, source: Text, path: Text) -> Bool {
+  not @scenario.is_empty() and @source == source and @path == path
+}
+
+fn Index.terms_on(self, source: Str, path: Str) -> List<Term> {
+  claim @are_terms_on(result, source, path)
+
+  @by_branch[(source, path)]
+    .filter(entry => not entry.scenario.is_empty())
+    .map(entry => Term { scenario: @positions[entry.scenario], rate: entry.rate })
 }
 
 fn Index.has_rows(self, source: Str, branch: Str) -> Bool {
@@ -277,57 +298,78 @@ fn Index.refuse_forgotten(self, source: Str, leaf: Leaf) {
   }
 }
 
-// Returns the scenarios on a leaf and on the branches that lead to it, and none from its rivals.
-fn Index.terms(self, source: Str, leaf: Leaf) -> List<Term> {
+// Returns the positions of the groups on a leaf and on the branches that lead to it, and of none of
+// its rivals'. `groups` has the terms on each of `paths`.
+fn Index.groups_along(
+  self,
+  source: Str,
+  leaf: Leaf,
+  paths: Set<Text>,
+  groups: [List<Term>],
+) -> List<Size> {
   proved require leaf.has_own_lineage()
+  proved require every path in leaf.lineage {
+    paths.has(path) or not @by_branch.has((source, path))
+  }
+
+  proved require groups.size == paths.size
+    and every at, path in paths.keys() { @are_terms_on(groups[at], source, path) }
   claim if succeeds {
-    are_terms_of(result, source, leaf.path, @entries, @scenarios)
+    are_terms_of(terms_in(groups, result), source, leaf.path, @entries, @scenarios)
       and is_remembered(source, leaf, @entries)
   }
 
   @refuse_forgotten(source, leaf)
-  entries = @rows_along(source, leaf)
-  if entries.is_empty() {
+  own = leaf.lineage.filter_map(path => paths.position(path).map(at => Size(at)))
+  if own.is_empty() {
     // A forgotten row mustn't pass for calm water.
     advice = "If it has no earthquakes, give it a row with no scenario and a rate of 0"
     fail Problem { line: none, message: "{leaf.path} in {source} has no scenarios. {advice}" }
   }
 
-  var terms = List<Term>(), lines = Map<Size, Size>()
-  for at, entry in entries {
-    invariant every term in terms {
-      any done in entries[..at] {
-        not done.scenario.is_empty() and done.gives(term, @scenarios)
-      }
-    }
+  if has_repeat(gather(groups, own)) { fail @first_repeat(source, leaf) }
+  own
+}
 
-    invariant every done in entries[..at] {
-      done.scenario.is_empty() or any term in terms { done.gives(term, @scenarios) }
-    }
+fn has_repeat(terms: [Term]) -> Bool {
+  claim result or every term in terms { terms.count(other => other.scenario == term.scenario) == 1 }
 
+  var seen = Set<Size>()
+  for at, term in terms {
     invariant every scenario: Size {
-      terms.count(term => term.scenario == scenario) == Int(lines.has(scenario))
+      terms[..at].count(other => other.scenario == scenario) == Int(seen.has(scenario))
     }
 
-    if entry.scenario.is_empty() { continue }
-    scenario = @positions[entry.scenario]
-    if lines.get(scenario) is some(earlier) {
-      message =
-        "{entry.scenario} would count twice in {leaf.path}, since it's also on line {earlier}"
-      fail Problem { line: entry.line, message }
-    }
-
-    lines[scenario] = entry.line
-    terms.push(Term { scenario, rate: entry.rate })
+    if not seen.add(term.scenario) { return true }
   }
 
-  terms
+  false
+}
+
+// Describes the first row of the file that repeats a scenario on the way to the leaf.
+fn Index.first_repeat(self, source: Str, leaf: Leaf) -> Problem {
+  rows = leaf.lineage.flat_map(path => @by_branch.get((source, path)) else [])
+  var lines = Map<Text, Size>()
+  for entry in rows.sorted_by(row => row.line) {
+    if entry.scenario.is_empty() { continue }
+    if lines.get(entry.scenario) is some(earlier) {
+      message =
+        "{entry.scenario} would count twice in {leaf.path}, since it's also on line {earlier}"
+      return Problem { line: entry.line, message }
+    }
+
+    lines[entry.scenario] = entry.line
+  }
+
+  panic("a repeated term comes from a repeated row")
 }
 
 // Returns the total rate of the busiest combination of alternatives.
 fn highest_rate(sources: [Source]) -> i128 {
   sources.sum(source => {
-    totals = source.alternatives.map(each => each.terms.sum(term => i128(term.rate)))
+    totals = source.alternatives.map(
+      each => gather(source.groups, each.groups).sum(term => i128(term.rate))
+    )
     totals.max() else panic("a source has an alternative")
   })
 }

@@ -24,9 +24,9 @@ fn alternatives_of(rows: Str) -> Text {
   var lines = List<Text>()
   for source in catalog.sources {
     for alternative in source.alternatives {
-      terms = alternative.terms.map(
-        term => "{catalog.scenarios[term.scenario].name}={to_float(term.rate)}"
-      )
+      terms = gather(source.groups, alternative.groups)
+        .sorted_by(term => term.scenario)
+        .map(term => "{catalog.scenarios[term.scenario].name}={to_float(term.rate)}")
       lines.push("{source.name} {to_float(alternative.weight)}: {terms.join(" ")}")
     }
   }
@@ -110,7 +110,8 @@ test "in a tree of any shape, a leaf has its path's rows and the product of its 
     found = source.alternatives.map(
       each => describe(
         to_float(each.weight),
-        each.terms.map(term => (catalog.scenarios[term.scenario].name, to_float(term.rate))),
+        gather(source.groups, each.groups)
+          .map(term => (catalog.scenarios[term.scenario].name, to_float(term.rate))),
       )
     )
 

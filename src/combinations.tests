@@ -1,8 +1,8 @@
 import ./hazard { Alternative }
 
 fn source_of(percents: [Int]) -> Source {
-  alternatives = percents.map(percent => Alternative { weight: one / 100 * percent, terms: [] })
-  Source { name: "fault", alternatives }
+  alternatives = percents.map(percent => Alternative { weight: one / 100 * percent, groups: [] })
+  Source { name: "fault", groups: [], alternatives }
 }
 
 test "a few combinations are all listed, with the products of their weights" {

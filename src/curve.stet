@@ -16,6 +16,19 @@ pub fn lower_bound(level: Level) -> Height { min(level, max_height) }
 // A scenario, by its position in the study's list, and the yearly rate that it's assumed to have.
 pub data Term { scenario: Size, rate: Fraction }
 
+// The terms of the groups at `positions`.
+pub spec fn terms_in(groups: [List<Term>], positions: [Size]) -> [Term] {
+  positions.flat_map(at => groups.get(at) else [])
+}
+
+pub fn gather(groups: [List<Term>], positions: [Size]) -> List<Term> {
+  claim result == terms_in(groups, positions)
+
+  var terms = List<Term>()
+  for at in positions { terms.extend(groups[at]) }
+  terms
+}
+
 // The yearly rate of the scenarios whose water rises above `height`. `levels` has each scenario's.
 pub spec fn exact_rate(terms: [Term], levels: [Level], height: Int) -> Int {
   terms.sum(term => if (levels.get(term.scenario) else 0) > height { term.rate } else { 0 })
@@ -44,17 +57,13 @@ pub spec fn rate_above(terms: [Term], levels: [Level], scatter: Scatter, height:
 }
 
 // A level and its scatter, which together settle the part of a rate that exceeds each height.
-pub data Shape { level: Level, scatter: Scatter }
+data Shape { level: Level, scatter: Scatter }
 
 // The shapes of some curves' waves, once each. Rivals have many in common.
-pub type Shapes { list: List<Shape>, positions: Map<Shape, Size> }
+type Shapes { list: List<Shape> = [], positions: Map<Shape, Size> = Map() }
   claim every shape, at in @positions { at < @list.size and @list[at] == shape }
 
-pub fn Shapes.new() -> Shapes { Shapes { list: [], positions: Map() } }
-
-// Adds the shapes that the curve of these arguments needs.
-pub fn Shapes.add(edit self, terms: [Term], levels: [Level], scatter: Scatter) {
-  if scatter.is_exact() { return }
+fn Shapes.add(edit self, terms: [Term], levels: [Level], scatter: Scatter) {
   for term in terms {
     shape = Shape { level: levels[term.scenario], scatter }
     if @positions.has(shape) { continue }
@@ -63,32 +72,119 @@ pub fn Shapes.add(edit self, terms: [Term], levels: [Level], scatter: Scatter) {
   }
 }
 
-// Returns the part of each shape that exceeds `height`.
-pub fn Shapes.parts_above(self, height: Height) -> List<Int> {
-  claim @are_parts(result, height)
-
-  List.filled_by(@list.size, at => part_above(@list[at].scatter, @list[at].level, height))
-}
-
-pub spec fn Shapes.are_parts(self, parts: [Int], height: Height) -> Bool {
-  parts.size == @list.size
-    and every at, shape in @list { parts[at] == part_above(shape.scatter, shape.level, height) }
-}
-
-// `shape` is a position among the Shapes that the curve was made with.
+// `shape` is a position among the Shapes that it was made with.
 data Wave { level: Level, rate: Fraction, shape: Size }
+
+fn Shapes.waves(self, terms: [Term], levels: [Level], scatter: Scatter) -> List<Wave> {
+  claim @are_of(result, scatter)
+  claim every height in 0..=max_height {
+    waves_in_parts(result, scatter, height) == rates_in_parts(terms, levels, scatter, height)
+  }
+
+  waves = terms.map(term => {
+    level = levels[term.scenario]
+    Wave { level, rate: term.rate, shape: @positions[Shape { level, scatter }] }
+  })
+
+  prove every height in 0..=max_height {
+    waves_in_parts(waves, scatter, height) == rates_in_parts(terms, levels, scatter, height)
+  } by {
+    waves_match_terms(waves, terms, levels, scatter, height)
+  }
+
+  waves
+}
+
+spec fn Shapes.are_of(self, waves: [Wave], scatter: Scatter) -> Bool {
+  every wave in waves {
+    wave.shape < @list.size and @list[wave.shape] == Shape { level: wave.level, scatter }
+  }
+}
+
+spec fn waves_in_parts(waves: [Wave], scatter: Scatter, height: Height) -> Int {
+  claim result >= 0
+
+  waves.sum(wave => wave.rate * part_above(scatter, wave.level, height))
+}
+
+// A group of terms, by its position, and a scatter that some alternative gives it.
+pub data Usage { group: Size, scatter: Scatter }
+
+// The waves of one usage. `at` is its position among the Batches.
+data Batch { at: Size, scatter: Scatter, waves: Frozen<List<Wave>> }
+
+spec fn Batch.in_parts(self, height: Height) -> Int {
+  claim result >= 0
+
+  waves_in_parts(@waves.value, @scatter, height)
+}
+
+// The scattered waves of one source. Rivals share the rows above them, so those are kept, and added
+// up, just once for each scatter.
+pub type Batches { usages: Set<Usage>, list: List<Batch>, shapes: Shapes }
+  claim every at, batch in @list {
+    batch.at == at and @shapes.are_of(batch.waves.value, batch.scatter)
+  }
+
+pub spec fn Batches.are_for(self, groups: [List<Term>], levels: [Level]) -> Bool {
+  @list.size == @usages.size and every at, usage in @usages.keys() {
+    @list[at].is_for(groups.get(usage.group) else [], levels, usage.scatter)
+  }
+}
+
+spec fn Batch.is_for(self, terms: [Term], levels: [Level], scatter: Scatter) -> Bool {
+  @scatter == scatter and every height in 0..=max_height {
+    @in_parts(height) == rates_in_parts(terms, levels, scatter, height)
+  }
+}
+
+pub fn Batches.new(groups: [List<Term>], levels: [Level], take usages: Set<Usage>) -> Batches {
+  claim result.are_for(groups, levels)
+
+  var shapes = Shapes {}
+  in_order = usages.keys()
+  for usage in in_order { shapes.add(groups[usage.group], levels, usage.scatter) }
+  list = List.filled_by(in_order.size, at => {
+    usage = in_order[at]
+    waves = shapes.waves(groups[usage.group], levels, usage.scatter)
+    Batch { at, scatter: usage.scatter, waves: Frozen.of(waves) }
+  })
+
+  Batches { usages, list, shapes }
+}
+
+pub spec fn Batches.are_sums(self, sums: [i128], height: Height) -> Bool {
+  sums.size == @list.size and every at, batch in @list { sums[at] == batch.in_parts(height) }
+}
+
+// Returns each batch's rate of exceeding `height`, times its scatter's whole, so that it's exact.
+pub fn Batches.sums_above(self, height: Height) -> List<i128> {
+  claim @are_sums(result, height)
+
+  parts = @shapes.list.map(shape => part_above(shape.scatter, shape.level, height))
+  @list.map(batch => batch.waves.value.sum(wave => i128(wave.rate) * parts[wave.shape]))
+}
 
 // A scattered curve may change at every centimeter up to 600 m, and few of those are ever asked
 // about. So it keeps its waves, and works out each rate when it's needed.
-pub type Curve = exact(Steps) | scattered(Scatter, List<Wave>)
+pub type Curve = exact(Steps) | scattered(Scatter, List<Batch>)
 
-pub fn Curve.new(terms: [Term], levels: [Level], scatter: Scatter, shapes: Shapes) -> Curve {
-  claim result.has_shapes(shapes)
+// Returns the curve of the groups at the positions `own`.
+pub fn Curve.new(
+  groups: [List<Term>],
+  own: [Size],
+  levels: [Level],
+  scatter: Scatter,
+  batches: Batches,
+) -> Curve {
+  proved require batches.are_for(groups, levels)
+  claim result.is_among(batches)
   claim every height in 0..=max_height {
-    result.rate(height) == rate_above(terms, levels, scatter, height)
+    result.rate(height) == rate_above(terms_in(groups, own), levels, scatter, height)
   }
 
   if scatter.is_exact() {
+    terms = gather(groups, own)
     prove every height in 0..=max_height {
       rate_above(terms, levels, scatter, height) == exact_rate(terms, levels, height)
     } by {
@@ -98,24 +194,12 @@ pub fn Curve.new(terms: [Term], levels: [Level], scatter: Scatter, shapes: Shape
     return :exact(Steps(terms, levels))
   }
 
-  waves = terms.map(term => {
-    level = levels[term.scenario]
-    Wave { level, rate: term.rate, shape: shapes.positions[Shape { level, scatter }] }
+  found = own.map(group => {
+    at = batches.usages.position(Usage { group, scatter }) else panic("each usage has a batch")
+    batches.list[at]
   })
 
-  prove every height in 0..=max_height {
-    waves_in_parts(waves, scatter, height) == rates_in_parts(terms, levels, scatter, height)
-  } by {
-    waves_match_terms(waves, terms, levels, scatter, height)
-  }
-
-  :scattered(scatter, waves)
-}
-
-spec fn waves_in_parts(waves: [Wave], scatter: Scatter, height: Height) -> Int {
-  claim result >= 0
-
-  waves.sum(wave => wave.rate * part_above(scatter, wave.level, height))
+  :scattered(scatter, found)
 }
 
 pub spec fn Curve.rate(self, height: Height) -> Int {
@@ -125,22 +209,21 @@ pub spec fn Curve.rate(self, height: Height) -> Int {
 
   match self {
     :exact(steps) => steps.above(height)
-    :scattered(scatter, waves) => rounded_up(scatter, waves_in_parts(waves, scatter, height))
+    :scattered(scatter, own) => rounded_up(scatter, own.sum(batch => batch.in_parts(height)))
   }
 }
 
-pub spec fn Curve.has_shapes(self, shapes: Shapes) -> Bool {
-  :scattered(scatter, waves) = self else return true
-  every wave in waves {
-    wave.shape < shapes.list.size
-      and shapes.list[wave.shape] == Shape { level: wave.level, scatter }
+pub spec fn Curve.is_among(self, batches: Batches) -> Bool {
+  :scattered(_, own) = self else return true
+  every batch in own {
+    batch.at < batches.list.size and batches.list[batch.at] == batch
   }
 }
 
-pub spec fn Curve.has_parts(self, parts: [Int], height: Height) -> Bool {
-  :scattered(scatter, waves) = self else return true
-  every wave in waves {
-    wave.shape < parts.size and parts[wave.shape] == part_above(scatter, wave.level, height)
+pub spec fn Curve.has_sums(self, sums: [i128], height: Height) -> Bool {
+  :scattered(_, own) = self else return true
+  every batch in own {
+    batch.at < sums.size and sums[batch.at] == batch.in_parts(height)
   }
 }
 
@@ -150,28 +233,31 @@ pub fn Curve.above(self, height: Height) -> Rate {
 
   match self {
     :exact(steps) => steps.above(height)
-    :scattered(scatter, waves) => {
-      var in_parts: i128 = 0
-      for at, wave in waves {
-        invariant in_parts == waves_in_parts(waves[..at], scatter, height)
-
-        in_parts += i128(wave.rate) * part_above(scatter, wave.level, height)
-      }
-
-      to_rate(scatter, in_parts)
-    }
+    :scattered(scatter, own) => to_rate(scatter, own.sum(batch => batch.sum_above(height)))
   }
 }
 
-// Returns the same rate, much more quickly, from its shapes' `parts` at that height.
-pub fn Curve.above_from(self, parts: [Int], height: Height) -> Rate {
-  proved require @has_parts(parts, height)
+fn Batch.sum_above(self, height: Height) -> i128 {
+  claim result == @in_parts(height)
+
+  var in_parts: i128 = 0
+  for at, wave in @waves.value {
+    invariant in_parts == waves_in_parts(@waves.value[..at], @scatter, height)
+
+    in_parts += i128(wave.rate) * part_above(@scatter, wave.level, height)
+  }
+
+  in_parts
+}
+
+// Returns the same rate as `above`, much more quickly, from its batches' `sums` at that height.
+pub fn Curve.above_from(self, sums: [i128], height: Height) -> Rate {
+  proved require @has_sums(sums, height)
   claim result == @rate(height)
 
   match self {
     :exact(steps) => steps.above(height)
-    :scattered(scatter, waves) =>
-      to_rate(scatter, waves.sum(wave => i128(wave.rate) * parts[wave.shape]))
+    :scattered(scatter, own) => to_rate(scatter, own.sum(batch => sums[batch.at]))
   }
 }
 

@@ -3,9 +3,8 @@ import ./units { one }
 fn curve_of(runs: [(Level, Fraction)], settings: Scatter = scatter.exact) -> Curve {
   terms = List.filled_by(runs.size, scenario => Term { scenario, rate: runs[scenario].1 })
   levels = runs.map(run => run.0)
-  var shapes = Shapes()
-  shapes.add(terms, levels, settings)
-  Curve(terms, levels, settings, shapes)
+  batches = Batches([terms], levels, Set.of([Usage { group: 0, scatter: settings }]))
+  Curve([terms], [0], levels, settings, batches)
 }
 
 test "a scenario counts at the heights below its own" {

@@ -2,17 +2,22 @@
 // rivals, so they're averaged or chosen among. Sources are independent, so they're added.
 part proofs/hazard
 
-import ./curve { Curve, Level, Shapes, Term, is_no_higher, level_at, rate_above, unbounded }
+import ./curve {
+  Batches, Curve, Level, Term, Usage, is_no_higher, level_at, rate_above, terms_in, unbounded,
+}
 import ./scatter { Scatter }
 import ./units { Fraction, Height, Rate, ReturnPeriod, max_height, once_in, one }
 
 pub type Weight = Fraction where it > 0
 
 // One complete set of assumptions about a source, and the scenarios that can happen if it's true.
-pub data Alternative { weight: Weight, terms: List<Term>, scatter: Scatter = scatter.exact }
+// `groups` has their positions among the source's.
+pub data Alternative { weight: Weight, groups: List<Size>, scatter: Scatter = scatter.exact }
 
-// A fault, or any other cause of tsunamis. Just one of its alternatives is true.
-pub data Source { name: Text, alternatives: List<Alternative> } where alternatives.size > 0
+// A fault, or any other cause of tsunamis. Just one of its alternatives is true. `groups` has the
+// terms of each branch just once, however many alternatives are below it.
+pub data Source { name: Text, groups: List<List<Term>>, alternatives: List<Alternative> }
+  where alternatives.size > 0
 
 // Weights are divided by this, and not by 1, so that three thirds make a whole once rounded.
 pub fn Source.total_weight(self) -> Int { @alternatives.sum(alternative => alternative.weight) }
@@ -25,8 +30,8 @@ spec fn excess_weight(sources: [Source]) -> Int {
 data Rival { weight: Weight, curve: Curve }
 
 // The curves of one source's alternatives.
-pub type SourceHazard { rivals: List<Rival>, shapes: Shapes } where rivals.size > 0
-  claim every rival in @rivals { rival.curve.has_shapes(@shapes) }
+pub type SourceHazard { rivals: List<Rival>, batches: Batches } where rivals.size > 0
+  claim every rival in @rivals { rival.curve.is_among(@batches) }
 
 // Whether each rival has its own alternative's weight, and the rates of just its scenarios, with
 // its scatter.
@@ -34,7 +39,8 @@ pub spec fn SourceHazard.is_for(self, source: Source, levels: [Level]) -> Bool {
   @rivals.size == source.alternatives.size and every at in 0..@rivals.size {
     each = source.alternatives[at]
     @rivals[at].weight == each.weight and every height in 0..=max_height {
-      @rivals[at].curve.rate(height) == rate_above(each.terms, levels, each.scatter, height)
+      @rivals[at].curve.rate(height)
+        == rate_above(terms_in(source.groups, each.groups), levels, each.scatter, height)
     }
   }
 }
@@ -42,14 +48,19 @@ pub spec fn SourceHazard.is_for(self, source: Source, levels: [Level]) -> Bool {
 pub fn SourceHazard.new(source: Source, levels: [Level]) -> SourceHazard {
   claim result.is_for(source, levels)
 
-  var shapes = Shapes()
-  for each in source.alternatives { shapes.add(each.terms, levels, each.scatter) }
+  var usages = Set<Usage>()
+  for each in source.alternatives {
+    if each.scatter.is_exact() { continue }
+    for group in each.groups { _ = usages.add(Usage { group, scatter: each.scatter }) }
+  }
+
+  batches = Batches(source.groups, levels, usages)
   rivals = source.alternatives.map(each => Rival {
     weight: each.weight,
-    curve: Curve(each.terms, levels, each.scatter, shapes),
+    curve: Curve(source.groups, each.groups, levels, each.scatter, batches),
   })
 
-  SourceHazard { rivals, shapes }
+  SourceHazard { rivals, batches }
 }
 
 // Returns each alternative's rate of exceeding `height`.
@@ -57,8 +68,8 @@ fn SourceHazard.rates_above(self, height: Height) -> List<Rate> {
   claim result.size == @rivals.size
   claim every at, rival in @rivals { result[at] == rival.curve.rate(height) }
 
-  parts = @shapes.parts_above(height)
-  @rivals.map(rival => rival.curve.above_from(parts, height))
+  sums = @batches.sums_above(height)
+  @rivals.map(rival => rival.curve.above_from(sums, height))
 }
 
 spec fn total_weight(rivals: [Rival]) -> Int { rivals.sum(rival => rival.weight) }
@@ -80,13 +91,13 @@ pub fn SourceHazard.mean_above(self, height: Height) -> Rate {
   claim any rival in @rivals { result >= rival.curve.rate(height) }
 
   proof mean_is_between(@rivals, height)
-  parts = @shapes.parts_above(height)
+  sums = @batches.sums_above(height)
   var weighted: i128 = 0, total: i128 = 0
   for at, rival in @rivals {
     invariant weighted == weighted_rates(@rivals[..at], height)
       and total == total_weight(@rivals[..at])
 
-    weighted += i128(rival.weight) * rival.curve.above_from(parts, height)
+    weighted += i128(rival.weight) * rival.curve.above_from(sums, height)
     total += rival.weight
   }
 

@@ -1,16 +1,16 @@
+import ./flat { Leaf }
 import ./units { one, read_fraction }
 
 fn fraction(text: Str) -> Fraction { read_fraction(text) else panic("that's a fraction") }
 
 // Each alternative has a weight, and one scenario with a rate.
 fn source_of(alternatives: [(Str, Size, Str)]) -> Source {
-  Source {
-    name: "fault",
-    alternatives: alternatives.map(((weight, scenario, rate)) => Alternative {
-      weight: fraction(weight),
-      terms: [Term { scenario, rate: fraction(rate) }],
-    }),
-  }
+  leaves = alternatives.map(((weight, scenario, rate)) => Leaf {
+    weight: fraction(weight),
+    terms: [Term { scenario, rate: fraction(rate) }],
+  })
+
+  flat.source("fault", leaves)
 }
 
 test "rivals are averaged by their weights" {
@@ -28,8 +28,8 @@ test "sources are added" {
 
 test "rivals that agree give the rate that they agree on" (weights: [Weight], first: Weight) {
   terms: List<Term> = [Term { scenario: 0, rate: one / 700 }]
-  alternatives = ([first] + weights).map(weight => Alternative { weight, terms })
-  expect Hazard([Source { name: "fault", alternatives }], [100]).mean_above(0) == one / 700
+  alternatives = ([first] + weights).map(weight => Leaf { weight, terms })
+  expect Hazard([flat.source("fault", alternatives)], [100]).mean_above(0) == one / 700
 }
 
 test "a wave that comes exactly once in a period is that period's height" {
@@ -53,12 +53,9 @@ test "a period's level is unbounded if unbounded waves come that often" {
 
 test "each alternative scatters its own heights, whether or not its source has rivals" {
   terms: List<Term> = [Term { scenario: 0, rate: 1000 }]
-  sharp = Alternative { weight: one / 2, terms }
-  blurred = Alternative { ..sharp, scatter: Scatter { kappa: 1.5, truncation: 3 } }
-  sources = [
-    Source { name: "disputed", alternatives: [sharp, blurred] },
-    Source { name: "settled", alternatives: [blurred] },
-  ]
+  sharp = Leaf { weight: one / 2, terms }
+  blurred = Leaf { ..sharp, scatter: Scatter { kappa: 1.5, truncation: 3 } }
+  sources = [flat.source("disputed", [sharp, blurred]), flat.source("settled", [blurred])]
 
   hazard = Hazard(sources, [400])
   expect hazard.mean_above(400) == 750
@@ -71,7 +68,7 @@ test "rivals that share their waves' shapes each get their own rate" (
   choices: [(Bool, [Fraction; 3]); 4],
   height: Height,
 ) {
-  alternatives = choices.map(((is_first, rates)) => Alternative {
+  alternatives = choices.map(((is_first, rates)) => Leaf {
     weight: 1,
     terms: List
       .filled_by(3, scenario => Term { scenario, rate: rates[scenario] })
@@ -79,6 +76,33 @@ test "rivals that share their waves' shapes each get their own rate" (
     scatter: settings[Int(is_first)],
   })
 
-  source = SourceHazard(Source { name: "fault", alternatives }, levels)
+  source = SourceHazard(flat.source("fault", alternatives), levels)
   expect source.rates_above(height) == source.rivals.map(rival => rival.curve.above(height))
+}
+
+test "rivals that share rows get just the rates that they would with copies of their own" (
+  settings: [Scatter; 2],
+  levels: [Level; 6],
+  rates: [Fraction; 6],
+  choices: [(Bool, [Bool; 3]); 4],
+  height: Height,
+) {
+  terms = List.filled_by(6, scenario => Term { scenario, rate: rates[scenario] })
+  groups = [copy terms[..1], copy terms[1..3], copy terms[3..]]
+  alternatives = choices.map(((is_first, has_group)) => Alternative {
+    weight: 1,
+    groups: [Size(0), 1, 2].filter(at => has_group[at]),
+    scatter: settings[Int(is_first)],
+  })
+
+  copies = alternatives.map(each => Leaf {
+    weight: 1,
+    terms: each.groups.flat_map(at => groups[at]),
+    scatter: each.scatter,
+  })
+
+  source = SourceHazard(Source { name: "fault", groups, alternatives }, levels)
+  expected = SourceHazard(flat.source("fault", copies), levels).rates_above(height)
+  expect source.rates_above(height) == expected
+  expect source.rivals.map(rival => rival.curve.above(height)) == expected
 }

@@ -1,14 +1,15 @@
 import ./curve { Level, Term, unbounded }
-import ./hazard { Alternative }
+import ./flat { Leaf }
 import ./units { one }
 
 // Ranks the sources A, B and C at 1 m. Each has one scenario, at rates in the ratio 1 : 3 : 6.
 // Returns each one's name with the bounds of its percentage.
 fn ranking_of(at_least: [Level], at_most: [Level]) -> List<(Text, Int, Int)> {
-  sources = [("A", 0, 1), ("B", 1, 3), ("C", 2, 6)].map(((name, scenario, rate)) => Source {
-    name,
-    alternatives: [Alternative { weight: one, terms: [Term { scenario, rate }] }],
-  })
+  sources = [("A", 0, 1), ("B", 1, 3), ("C", 2, 6)].map(
+    ((name, scenario, rate)) => flat.source(name, [
+      Leaf { weight: one, terms: [Term { scenario, rate }] },
+    ])
+  )
 
   hazard = Bounds { at_least: Hazard(sources, at_least), at_most: Hazard(sources, at_most) }
   rank(sources, hazard, 100)
@@ -32,10 +33,9 @@ test "a source whose run is missing keeps its place, and makes every share uncer
 }
 
 test "a tie goes to the source that surely contributes more, and then to the first" {
-  sources = [("A", 0), ("B", 1), ("C", 2), ("D", 3)].map(((name, scenario)) => Source {
-    name,
-    alternatives: [Alternative { weight: one, terms: [Term { scenario, rate: 5 }] }],
-  })
+  sources = [("A", 0), ("B", 1), ("C", 2), ("D", 3)].map(((name, scenario)) => flat.source(name, [
+    Leaf { weight: one, terms: [Term { scenario, rate: 5 }] },
+  ]))
 
   hazard = Bounds {
     at_least: Hazard(sources, [0, 200, 0, 900]),

@@ -4,7 +4,8 @@
 import random
 import ./combinations { choose }
 import ./curve { Level, Term }
-import ./hazard { Alternative, Hazard, Source }
+import ./flat { Leaf }
+import ./hazard { Hazard, Source }
 import ./spread
 import ./units { one }
 
@@ -43,12 +44,12 @@ fn chance_of_at_least(faults: [List<Belief>], meters: Int, units: Int) -> F64 {
 fn sources_of(faults: [List<Belief>]) -> List<Source> {
   faults.map(beliefs => {
     whole = beliefs.sum(belief => belief.weight)
-    alternatives = beliefs.map(belief => Alternative {
+    alternatives = beliefs.map(belief => Leaf {
       weight: one / whole * belief.weight,
       terms: [Term { scenario: belief.meters, rate: belief.units * unit }],
     })
 
-    Source { name: "fault", alternatives }
+    flat.source("fault", alternatives)
   })
 }
 

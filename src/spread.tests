@@ -1,7 +1,7 @@
 import ./combinations { choose }
 import ./catalog
 import ./curve { Term, level_at }
-import ./hazard { Alternative, Source }
+import ./flat { Leaf }
 import ./sketch { Sketch }
 import ./tree
 
@@ -32,14 +32,14 @@ test "a tie is the higher value, however far the weights were rounded up" (error
   expect percentiles(outcomes) == [1, 2, 3, 4, 5]
 }
 
-fn alternative(percent: Int, scenario: Size, years: Int) -> Alternative {
-  Alternative { weight: one / 100 * percent, terms: [Term { scenario, rate: one / years }] }
+fn alternative(percent: Int, scenario: Size, years: Int) -> Leaf {
+  Leaf { weight: one / 100 * percent, terms: [Term { scenario, rate: one / years }] }
 }
 
 test "each combination adds one alternative of each source" {
   sources = [
-    Source { name: "near", alternatives: [alternative(70, 0, 1000), alternative(30, 1, 500)] },
-    Source { name: "far", alternatives: [alternative(90, 2, 100), alternative(10, 2, 50)] },
+    flat.source("near", [alternative(70, 0, 1000), alternative(30, 1, 500)]),
+    flat.source("far", [alternative(90, 2, 100), alternative(10, 2, 50)]),
   ]
 
   hazard = Hazard(sources, [400, 900, 100])

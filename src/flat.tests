@@ -1,0 +1,16 @@
+// Makes sources whose alternatives share no rows.
+import ./curve { Term }
+import ./hazard { Alternative, Source, Weight }
+import ./scatter { Scatter }
+
+pub data Leaf { weight: Weight, terms: List<Term>, scatter: Scatter = scatter.exact }
+
+pub fn source(name: Str, leaves: [Leaf]) -> Source {
+  alternatives = List.filled_by(leaves.size, at => Alternative {
+    weight: leaves[at].weight,
+    groups: [at],
+    scatter: leaves[at].scatter,
+  })
+
+  Source { name, groups: leaves.map(leaf => leaf.terms), alternatives }
+}
