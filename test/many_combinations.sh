@@ -41,15 +41,32 @@ run() (
 )
 
 # Takes make_study's $1 and $3, and the most combinations.
-expect_as_merged() {
+expect_cost_as_merged() {
   make_study "$1" 1 "$2"
   merged=$(run merged "$3")
   make_study "$1" 3000 "$2"
   written=$(run written "$3")
   [ "$written" -le $((4 * merged + 40)) ] ||
     { echo "$*: $written tenths of a second, and $merged as one source"; exit 1; }
+}
+
+expect_as_merged() {
+  expect_cost_as_merged "$@"
   cmp written/curves.csv merged/curves.csv
   cmp written/heights.csv merged/heights.csv
 }
 
+# In a sample, they use up random numbers, so their place decides what later sources draw. That must
+# not change from one version to the next. $2 is the checksum of the figures from a sample of 50.
+expect_sample() {
+  expect_cost_as_merged 6 "$1" 100000
+  run written 50 > /dev/null
+  sum=$(cat written/curves.csv written/heights.csv | cksum)
+  [ "${sum%% *}" = "$2" ] || { echo "after $1 faults, the sample's checksum is $sum"; exit 1; }
+}
+
 expect_as_merged 6 6 100000
+expect_sample 0 3008680259
+expect_sample 3 491624293
+for place in 0 3 6; do expect_as_merged 6 $place 1000000; done
+expect_as_merged 7 7 1000000
