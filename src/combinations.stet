@@ -3,8 +3,8 @@ import random
 import ./hazard { Source, Weight }
 import ./units { multiply, one, share }
 
-// `picks` has the position of the chosen alternative for each source. Percentiles rely on `weight`
-// being rounded up, so the weights aren't scaled to add up to exactly 1.
+// `picks` has the position of the chosen alternative for each source that has rivals. Percentiles
+// rely on `weight` being rounded up, so the weights aren't scaled to add up to exactly 1.
 pub data Combination { weight: Weight, picks: List<Size> }
 
 pub data Combinations { list: List<Combination>, is_sample: Bool }
@@ -30,12 +30,7 @@ pub fn choose(sources: [Source], limit: SampleSize) -> Combinations {
 fn every_combination(sources: [Source]) -> List<Combination> {
   var partial: List<Combination> = [Combination { weight: one, picks: [] }]
   for source in sources {
-    // There may be thousands of these, so their picks are added without copying the others.
-    if source.alternatives.size == 1 {
-      for edit each in partial { each.picks.push(0) }
-      continue
-    }
-
+    if not source.has_rivals() { continue }
     var longer = List<Combination>()
     for start in partial {
       for pick, alternative in source.alternatives {
@@ -54,13 +49,27 @@ fn every_combination(sources: [Source]) -> List<Combination> {
 fn sample(sources: [Source], size: SampleSize) -> List<Combination> {
   var rng = random.new(seed)
   var drawn = List.filled(size, Combination { weight: share(1, size), picks: [] })
-  for source in sources {
+  last = sources.find_last_where(source => source.has_rivals()) else panic("a sample has rivals")
+  for source in sources[..=last] {
+    if not source.has_rivals() {
+      skip_draws(source, size, edit rng)
+      continue
+    }
+
     var picks = picks_by_weight(source, size, edit rng)
     rng.shuffle(edit picks)
     for at, pick in picks { drawn[at].picks.push(pick) }
   }
 
   drawn
+}
+
+// Uses up the numbers that picking and shuffling would. A source with no rivals has no need of
+// them, but the later sources' picks, and so the results of existing studies, depend on it.
+fn skip_draws(source: Source, size: SampleSize, edit rng: random.Rng) {
+  total = source.total_weight()
+  for _ in 0..size { _ = rng.below(total) }
+  for left in reverse 2..=size { _ = rng.below(left) }
 }
 
 // Cuts the source's weight into `size` equal slices, and picks the alternative at a random place in

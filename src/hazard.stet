@@ -19,6 +19,8 @@ pub data Alternative { weight: Weight, groups: List<Size>, scatter: Scatter = sc
 pub data Source { name: Text, groups: List<List<Term>>, alternatives: List<Alternative> }
   where alternatives.size > 0
 
+pub fn Source.has_rivals(self) -> Bool { @alternatives.size > 1 }
+
 // Weights are divided by this, and not by 1, so that three thirds make a whole once rounded.
 pub fn Source.total_weight(self) -> Int { @alternatives.sum(alternative => alternative.weight) }
 
@@ -182,15 +184,22 @@ pub spec fn SourceHazard.picked(self, pick: Int, height: Height) -> Int {
   if @rivals.get(at) is some(rival) { rival.curve.rate(height) } else { 0 }
 }
 
-// The sum, over the sources, of the rate of one alternative from each.
+// The sum, over the first `count` sources, of the rate of one alternative from each. Those that
+// have rivals take `picks` in turn.
+spec fn picked_rate(sources: [SourceHazard], picks: [Size], height: Height, count: Int) -> Int {
+  if count <= 0 or count > sources.size { return 0 }
+  pick = picks.get(disputed_among(sources, count - 1).size) else 0
+  picked_rate(sources, picks, height, count - 1) + sources[count - 1].picked(pick, height)
+}
+
 pub spec fn Hazard.picked(self, picks: [Size], height: Height) -> Int {
-  range_list(0, min(@sources.size, picks.size)).sum(at => @sources[at].picked(picks[at], height))
+  picked_rate(@sources, picks, height, @sources.size)
 }
 
 // Returns the yearly rate of exceeding `height` for each of `choices`, which has the position of an
-// alternative for each source. Every alternative's rate is worked out just once.
+// alternative for each source with rivals. Every alternative's rate is worked out just once.
 pub fn Hazard.picked_above(self, choices: [[Size]], height: Height) -> List<Rate> {
-  require choices.all(picks => picks.size == @sources.size)
+  require choices.all(picks => picks.size == @disputed.size)
   claim result.size == choices.size
   claim every at, picks in choices { result[at] == @picked(picks, height) }
 
@@ -207,10 +216,10 @@ pub fn Hazard.picked_above(self, choices: [[Size]], height: Height) -> List<Rate
     }
 
     var rate = settled
-    for done, at in @disputed {
+    for done, pick in picks {
       invariant rate == settled + picked_among(@sources, picks, height, @disputed[..done])
 
-      rate += rates[done][picks[at]]
+      rate += rates[done][pick]
     }
 
     rate

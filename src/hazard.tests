@@ -59,7 +59,7 @@ test "each alternative scatters its own heights, whether or not its source has r
 
   hazard = Hazard(sources, [400])
   expect hazard.mean_above(400) == 750
-  expect hazard.picked_above([[0, 0], [1, 0]], 400) == [500, 1000]
+  expect hazard.picked_above([[0], [1]], 400) == [500, 1000]
 }
 
 test "rivals that share their waves' shapes each get their own rate" (
