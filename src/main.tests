@@ -1023,3 +1023,18 @@ test "a weight that misses a percentile by a millionth is no tie" with scenarios
     expect result.exit_code == 0 and result.stdout.bytes == untied_percentile_report
   })
 }
+
+const calm_point_report: [u8] = embed "../test/calm_point_report.txt"
+
+test "a run that gives just a height of 0 is partly missing" with scenarios {
+  scenarios.run(main, autostart: false, () => {
+    write_study("A,only,1\n", "A,,a,1/100\nA,,b,1/2000\nA,,c,1/4000\n", "Kuji,P1\nKuji,P2\n", [
+      ("a", "P1,3\nP2,2\n"),
+      ("b", "P1,0\n"),
+      ("c", "P1,99.99\n"),
+    ])
+    result = run_command("study out --heights 1 --periods 500 --no-data 99.99")
+    expect rows_of("runs.csv")[1] == "b,A,partly missing,no valid height at P2"
+    expect result.exit_code == 1 and result.stdout.bytes == calm_point_report
+  })
+}
