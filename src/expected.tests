@@ -21,7 +21,7 @@ fn Wave.covers(self, place: Place) -> Bool { place.points.all(point => @gives(po
 
 pub fn status(wave: Wave, places: [Place]) -> Text {
   if places.all(place => wave.covers(place)) { return "used" }
-  says_something = places.any(place => wave.covers(place) or wave.known_meters(place) > 0.0)
+  says_something = places.any(place => place.points.any(point => wave.gives(point)))
   if says_something { "partly missing" } else { "missing" }
 }
 

@@ -73,3 +73,27 @@ test "no height that's in a file is above its town's upper bound, however the fi
     if point != 5 { expect height <= levels[(point - 1) / 2].1 }
   }
 }
+
+type Cell = left_out | blank | marked | centimeters(u8)
+
+test "a run's status depends on which points have a valid height, and not on the heights" (
+  cells: [Cell; 5],
+) {
+  var file = "point,height\n"
+  for at, cell in cells {
+    match cell {
+      :left_out => {}
+      :blank => file += "{at + 1},\n"
+      :marked => file += "{at + 1},99.99\n"
+      :centimeters(height) => file += "{at + 1},{units.meters_text(height % 2 * height)}\n"
+    }
+  }
+
+  valid = cells[..4].count(cell => cell is :centimeters(_))
+  run = read_run(file, towns.read_towns("town,point\nA,1\nA,2\nB,3\nB,4\n"), [99.99])
+  expect run.status() == match valid {
+    0 => Status.missing
+    4 => :used
+    else => :partly_missing
+  }
+}
