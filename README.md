@@ -127,6 +127,8 @@ That lowers Kuji's mean 500-year height from 8.70 m to 5.55 m, and the report's 
 | ranking.csv | each source's mean rate of reaching that mean height, and its share of the total |
 | report.txt | the printed report |
 
+- **A run is partly missing** if it has a valid height at some of the towns' points, but not at all of
+  them. A height of 0 is as valid as any other, but one that's named in `--no-data` isn't.
 - **The mean** averages each source's alternatives by weight, and adds the sources' rates. The chance
   is 1 − exp(−rate). A mean height is read off the mean curve, with no interpolation.
 - **The percentiles** are over *combinations*, each of which takes one alternative from every source.

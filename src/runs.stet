@@ -30,7 +30,8 @@ pub proof fn truth_is_between(peak: Peak, truth: Height) {
 }
 
 // `peaks` has one for each town. `reason` says why some are incomplete, and is otherwise empty.
-pub data Run { peaks: List<Peak>, reason: Text }
+// `has_heights` is whether any town's point has a valid height, which a peak of 0 doesn't tell.
+pub data Run { peaks: List<Peak>, has_heights: Bool, reason: Text }
 
 pub table Status | label: Str {
   used           | "used"
@@ -42,7 +43,7 @@ pub table Status | label: Str {
 pub fn Run.status(self) -> Status {
   if @peaks.all(peak => peak.is_complete) {
     :used
-  } else if @peaks.any(peak => peak.is_complete or peak.known > 0) {
+  } else if @has_heights {
     :partly_missing
   } else {
     :missing
@@ -53,7 +54,11 @@ pub fn Run.status(self) -> Status {
 pub fn missing(towns: Towns, reason: Str) -> Run {
   claim result.peaks.size == towns.list.size and result.peaks.all(peak => not peak.is_complete)
 
-  Run { peaks: List.filled(towns.list.size, Peak { known: 0, is_complete: false }), reason }
+  Run {
+    peaks: List.filled(towns.list.size, Peak { known: 0, is_complete: false }),
+    has_heights: false,
+    reason,
+  }
 }
 
 // Reads a run's file. One that's damaged counts as missing, since none of it can be trusted.
@@ -70,7 +75,8 @@ pub fn read_run(bytes: [u8], towns: Towns, no_data: [F64]) -> Run {
     reason += "; the last line has no line break, so it may be cut short and wasn't read"
   }
 
-  Run { peaks: towns.list.map(town => peak_at(town, heights)), reason }
+  has_heights = heights.any(height => height is not none)
+  Run { peaks: towns.list.map(town => peak_at(town, heights)), has_heights, reason }
 }
 
 // A row that's about a town's point. `at` is the point's position.
