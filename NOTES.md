@@ -1,8 +1,7 @@
 # Notes
 
 ## Open questions about the spec
-- What should `--assume` do with two rivals, or with branches below two rivals? Each use counts, so
-  each rival would have a weight of both 1 and 0. For now that's refused with exit code 2, by rule 2.
+None.
 
 ## Rules that must always hold
 1. The chance of exceeding a height never rises with the height.
@@ -26,6 +25,7 @@
 15. A result with anything added to its first line is never replaced.
 16. When all combinations are used, a percentile that falls exactly between two values is the higher
     one, in any order of tree.csv's rows.
+17. Assuming two rivals, or branches below two rivals, is refused with exit code 2.
 
 ## Other rules that a user would notice
 - Heights are rounded up to a centimeter, and rates and weights up to 1e-15. A height that equals a

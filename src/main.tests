@@ -1038,3 +1038,45 @@ test "a run that gives just a height of 0 is partly missing" with scenarios {
     expect result.exit_code == 1 and result.stdout.bytes == calm_point_report
   })
 }
+
+const shared_rows_report: [u8] = embed "../test/shared_rows_report.txt"
+
+test "rows that rivals share are scattered by each rival's own kappa" with scenarios {
+  scenarios.run(main, autostart: false, () => {
+    branches = """
+      Trench,whole,0.6,,
+      Trench,whole/narrow,1/3,1.25,
+      Trench,whole/wide,2/3,,
+      Trench,segments,0.4,1,
+      Chile,only,1,,
+      Kuril,only,1,1,
+      """
+    rows = """
+      Trench,,m8,1/80
+      Trench,,m8.2,1/350
+      Trench,whole,m8.6,1/700
+      Trench,whole/narrow,m9,1/400
+      Trench,whole/wide,m9,1/1200
+      Trench,segments,north,1/300
+      Chile,,chile,1/320
+      Kuril,,kuril,1/3000
+      """
+    write_settings_study(branches, rows, [
+      ("m8", "P1,2\n"),
+      ("m8.2", "P1,3.1\n"),
+      ("m8.6", "P1,6\n"),
+      ("m9", "P1,9\n"),
+      ("north", "P1,5\n"),
+      ("chile", "P1,4.2\n"),
+    ])
+    result = run_command("study out --heights 1,4,8,12 --periods 100,500,2000 --kappa 1.45")
+    expect result.exit_code == 1 and result.stdout.bytes == shared_rows_report
+  })
+}
+
+test "two rivals can't both be assumed, even if they have the same rows" with scenarios {
+  with_experts(branches: "A,steep,0.5\nA,shallow,0.5\n", rows: "A,,m9,0.01\n", scene: () => {
+    expect run_assuming(["A:steep", "A:shallow"])
+      == refusal("--assume \"A:shallow\": it can't be true together with \"A:steep\"")
+  })
+}
