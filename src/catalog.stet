@@ -234,8 +234,7 @@ fn Index.source(self, name: Str, source_tree: Tree) -> Source {
   }
 
   weighted = source_tree.leaves().filter(leaf => leaf.weight > 0)
-  paths =
-    Set.of(weighted.flat_map(leaf => leaf.lineage.filter(path => @by_branch.has((name, path)))))
+  paths = @paths_with_rows(name, weighted)
   groups = paths.keys().map(path => @terms_on(name, path))
   alternatives = weighted.map(leaf => Alternative {
     weight: leaf.weight,
@@ -244,6 +243,24 @@ fn Index.source(self, name: Str, source_tree: Tree) -> Source {
   })
 
   Source { name, groups, alternatives }
+}
+
+// Returns the branches that have rows of their own, on the way to any of the leaves.
+fn Index.paths_with_rows(self, source: Str, leaves: [Leaf]) -> Set<Text> {
+  claim every leaf in leaves { @are_listed_along(result, source, leaf) }
+
+  var paths = Set<Text>()
+  for at, leaf in leaves {
+    invariant every done in leaves[..at] { @are_listed_along(paths, source, done) }
+
+    paths.extend(leaf.lineage.filter(path => @by_branch.has((source, path))))
+  }
+
+  paths
+}
+
+spec fn Index.are_listed_along(self, paths: Set<Text>, source: Text, leaf: Leaf) -> Bool {
+  every path in leaf.lineage { paths.has(path) or not @by_branch.has((source, path)) }
 }
 
 // Whether `terms` has just the rows that are on that branch itself.
@@ -307,11 +324,7 @@ fn Index.groups_along(
   paths: Set<Text>,
   groups: [List<Term>],
 ) -> List<Size> {
-  proved require leaf.has_own_lineage()
-  proved require every path in leaf.lineage {
-    paths.has(path) or not @by_branch.has((source, path))
-  }
-
+  proved require leaf.has_own_lineage() and @are_listed_along(paths, source, leaf)
   proved require groups.size == paths.size
     and every at, path in paths.keys() { @are_terms_on(groups[at], source, path) }
   claim if succeeds {
@@ -320,7 +333,7 @@ fn Index.groups_along(
   }
 
   @refuse_forgotten(source, leaf)
-  own = leaf.lineage.filter_map(path => paths.position(path).map(at => Size(at)))
+  own = positions_among(paths, leaf.lineage)
   if own.is_empty() {
     // A forgotten row mustn't pass for calm water.
     advice = "If it has no earthquakes, give it a row with no scenario and a rate of 0"
@@ -328,7 +341,40 @@ fn Index.groups_along(
   }
 
   if has_repeat(gather(groups, own)) { fail @first_repeat(source, leaf) }
+  proof curve.terms_come_from_groups(groups, own)
+  prove every path: Text { leaf.lineage.has(path) == is_on_path(path, leaf.path) }
+  prove every at in own { at < groups.size and is_on_path(paths.keys()[at], leaf.path) }
+  prove every entry in @entries {
+    if entry.holds_at(source, leaf.path) { @by_branch.has((source, entry.path)) }
+  }
+
+  prove every entry in @entries {
+    if entry.holds_at(source, leaf.path) {
+      any at in own { paths.keys()[at] == entry.path }
+    }
+  }
+
   own
+}
+
+// Returns the position among `all` of each of `wanted` that it has.
+fn positions_among(all: Set<Text>, wanted: [Text]) -> List<Size> {
+  claim every at in result { at < all.size and wanted.has(all.keys()[at]) }
+  claim every path in wanted {
+    not all.has(path) or any at in result { all.keys()[at] == path }
+  }
+
+  var found = List<Size>()
+  for done, path in wanted {
+    invariant every at in found { at < all.size and wanted.has(all.keys()[at]) }
+    invariant every other in wanted[..done] {
+      not all.has(other) or any at in found { all.keys()[at] == other }
+    }
+
+    if all.position(path) is some(at) { found.push(at) }
+  }
+
+  found
 }
 
 fn has_repeat(terms: [Term]) -> Bool {

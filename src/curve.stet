@@ -21,6 +21,13 @@ pub spec fn terms_in(groups: [List<Term>], positions: [Size]) -> [Term] {
   positions.flat_map(at => groups.get(at) else [])
 }
 
+pub proof fn terms_come_from_groups(groups: [List<Term>], positions: [Size]) {
+  claim every term: Term {
+    terms_in(groups, positions).has(term)
+      == any at in positions { at < groups.size and groups[at].has(term) }
+  }
+}
+
 pub fn gather(groups: [List<Term>], positions: [Size]) -> List<Term> {
   claim result == terms_in(groups, positions)
 
@@ -162,7 +169,25 @@ pub fn Batches.sums_above(self, height: Height) -> List<i128> {
   claim @are_sums(result, height)
 
   parts = @shapes.list.map(shape => part_above(shape.scatter, shape.level, height))
-  @list.map(batch => batch.waves.value.sum(wave => i128(wave.rate) * parts[wave.shape]))
+  var sums = List<i128>()
+  sums.reserve(@list.size)
+  for at, batch in @list {
+    invariant sums.size == at and every done in 0..at { sums[done] == @list[done].in_parts(height) }
+
+    sums.push(batch.sum_from(parts, height))
+  }
+
+  sums
+}
+
+fn Batch.sum_from(self, parts: [Int], height: Height) -> i128 {
+  proved require every wave in @waves.value {
+    wave.shape < parts.size and parts[wave.shape] == part_above(@scatter, wave.level, height)
+  }
+
+  claim result == @in_parts(height)
+
+  @waves.value.sum(wave => i128(wave.rate) * parts[wave.shape])
 }
 
 // A scattered curve may change at every centimeter up to 600 m, and few of those are ever asked
@@ -198,6 +223,14 @@ pub fn Curve.new(
     at = batches.usages.position(Usage { group, scatter }) else panic("each usage has a batch")
     batches.list[at]
   })
+
+  prove every at, group in own { found[at].is_for(groups.get(group) else [], levels, scatter) }
+  prove every height in 0..=max_height {
+    found.sum(batch => batch.in_parts(height))
+      == rates_in_parts(terms_in(groups, own), levels, scatter, height)
+  } by {
+    batches_match_terms(found, groups, own, levels, scatter, height)
+  }
 
   :scattered(scatter, found)
 }

@@ -164,18 +164,23 @@ pub fn Hazard.mean_above(self, height: Height) -> Rate {
   rate
 }
 
-// Whether the mean curve reaches `level` once in `years`, and exceeds it less often. A mean is
-// divided by weights that were rounded up, so it's scaled back, or a huge tree could lose a tie.
+// Returns the lowest mean rate that counts as once in `years`. A mean is divided by weights that
+// were rounded up, so in a huge tree it could otherwise miss a tie.
+fn Hazard.mean_once_in(self, years: ReturnPeriod) -> Rate {
+  units.share(once_in(years), one + @excess_weight)
+}
+
+// Whether the mean curve reaches `level` once in `years`, and exceeds it less often.
 pub spec fn Hazard.is_mean_level(self, years: ReturnPeriod, level: Level) -> Bool {
-  (level == 0 or @mean(level - 1) * (one + @excess_weight) >= once_in(years) * one)
-    and (level == unbounded or @mean(level) * (one + @excess_weight) < once_in(years) * one)
+  rate = (once_in(years) * one).ceil_div(one + @excess_weight)
+  (level == 0 or @mean(level - 1) >= rate) and (level == unbounded or @mean(level) < rate)
 }
 
 // Returns the greatest level that the mean curve reaches at least once in `years`.
 pub fn Hazard.mean_level(self, years: ReturnPeriod) -> Level {
   claim @is_mean_level(years, result)
 
-  level_at(units.share(once_in(years), one + @excess_weight), height => @mean_above(height))
+  level_at(@mean_once_in(years), height => @mean_above(height))
 }
 
 // The rate of a source's only alternative, or else of the one that it has at `pick`, if any.
@@ -268,6 +273,10 @@ pub proof fn rates_are_ordered(
   } by {
     source_is_ordered(sources[at], a.sources[at], less, high, b.sources[at], more, low)
   }
+
+  prove every picks: List<Size> { a.picked(picks, high) <= b.picked(picks, low) } by {
+    picked_is_ordered(a.sources, high, b.sources, low, picks, sources.size)
+  }
 }
 
 // A source's rates don't depend on the other sources.
@@ -302,6 +311,7 @@ pub proof fn mean_levels_are_ordered(
   claim x <= y
 
   units.longer_is_rarer(short, long)
+  share_is_ordered(once_in(long), once_in(short), one + a.excess_weight)
   if x > y { rates_are_ordered(sources, a, less, x - 1, b, more, y) }
 }
 

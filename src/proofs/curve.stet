@@ -71,3 +71,26 @@ proof fn waves_match_terms(
     waves_match_terms(waves[..waves.size - 1], terms[..terms.size - 1], levels, scatter, height)
   }
 }
+
+proof fn batches_match_terms(
+  batches: [Batch],
+  groups: [List<Term>],
+  own: [Size],
+  levels: [Level],
+  scatter: Scatter,
+  height: Height,
+) {
+  require batches.size == own.size
+  require every at, group in own {
+    batches[at].is_for(groups.get(group) else [], levels, scatter)
+  }
+
+  claim batches.sum(batch => batch.in_parts(height))
+    == rates_in_parts(terms_in(groups, own), levels, scatter, height)
+
+  if own.last() is some(last) {
+    spec rest = own[..own.size - 1]
+    batches_match_terms(batches[..batches.size - 1], groups, rest, levels, scatter, height)
+    prove terms_in(groups, own) == terms_in(groups, rest) + (groups.get(last) else [])
+  }
+}

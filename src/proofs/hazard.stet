@@ -68,24 +68,43 @@ proof fn source_is_ordered(
   weighted_is_ordered(a.rivals, high, b.rivals, low)
 }
 
-// The sum of the picked rates of the sources at `positions`.
+proof fn picked_is_ordered(
+  a: [SourceHazard],
+  high: Height,
+  b: [SourceHazard],
+  low: Height,
+  picks: [Size],
+  count: Size,
+) {
+  require count <= a.size == b.size
+  require every at in 0..a.size {
+    a[at].rivals.size == b[at].rivals.size
+      and every pick: Int { a[at].picked(pick, high) <= b[at].picked(pick, low) }
+  }
+
+  claim disputed_among(a, count).size == disputed_among(b, count).size
+  claim picked_rate(a, picks, high, count) <= picked_rate(b, picks, low, count)
+
+  if count > 0 { picked_is_ordered(a, high, b, low, picks, count - 1) }
+}
+
+// The sum of the rates of the sources at `positions`, which take `picks` in turn.
 spec fn picked_among(
   sources: [SourceHazard],
   picks: [Size],
   height: Height,
   positions: [Size],
 ) -> Int {
-  positions.sum(at => if at < sources.size and at < picks.size {
-    sources[at].picked(picks[at], height)
-  } else {
-    0
-  })
+  at = positions.last() else return 0
+  done = positions.size - 1
+  picked_among(sources, picks, height, positions[..done])
+    + if at < sources.size { sources[at].picked(picks.get(done) else 0, height) } else { 0 }
 }
 
 // Each of the first `count` sources is either settled or disputed, and so is added just once.
 proof fn picked_is_split(sources: [SourceHazard], picks: [Size], height: Height, count: Size) {
-  require count <= sources.size == picks.size
-  claim range_list(0, count).sum(at => sources[at].picked(picks[at], height))
+  require count <= sources.size
+  claim picked_rate(sources, picks, height, count)
     == settled_rate(sources[..count], height)
       + picked_among(sources, picks, height, disputed_among(sources, count))
 
@@ -107,4 +126,9 @@ proof fn calm_adds_nothing(
   if positions.size > 0 {
     calm_adds_nothing(sources, picks, height, positions[..positions.size - 1])
   }
+}
+
+proof fn share_is_ordered(less: Int, more: Int, whole: Int) {
+  require 0 <= less <= more, whole > 0
+  claim (less * one).ceil_div(whole) <= (more * one).ceil_div(whole)
 }
