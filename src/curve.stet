@@ -79,6 +79,14 @@ fn Shapes.add(edit self, terms: [Term], levels: [Level], scatter: Scatter) {
   }
 }
 
+// Returns the part of each shape that exceeds `height`.
+fn Shapes.parts_above(self, height: Height) -> List<Int> {
+  claim result.size == @list.size
+  claim every at, shape in @list { result[at] == part_above(shape.scatter, shape.level, height) }
+
+  List.filled_by(@list.size, at => part_above(@list[at].scatter, @list[at].level, height))
+}
+
 // `shape` is a position among the Shapes that it was made with.
 data Wave { level: Level, rate: Fraction, shape: Size }
 
@@ -168,16 +176,8 @@ pub spec fn Batches.are_sums(self, sums: [i128], height: Height) -> Bool {
 pub fn Batches.sums_above(self, height: Height) -> List<i128> {
   claim @are_sums(result, height)
 
-  parts = @shapes.list.map(shape => part_above(shape.scatter, shape.level, height))
-  var sums = List<i128>()
-  sums.reserve(@list.size)
-  for at, batch in @list {
-    invariant sums.size == at and every done in 0..at { sums[done] == @list[done].in_parts(height) }
-
-    sums.push(batch.sum_from(parts, height))
-  }
-
-  sums
+  parts = @shapes.parts_above(height)
+  List.filled_by(@list.size, at => @list[at].sum_from(parts, height))
 }
 
 fn Batch.sum_from(self, parts: [Int], height: Height) -> i128 {
