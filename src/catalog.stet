@@ -250,9 +250,7 @@ fn Index.paths_with_rows(self, source: Str, leaves: [Leaf]) -> Set<Text> {
   claim every leaf in leaves { @are_listed_along(result, source, leaf) }
 
   var paths = Set<Text>()
-  for at, leaf in leaves {
-    invariant every done in leaves[..at] { @are_listed_along(paths, source, done) }
-
+  for leaf in leaves {
     paths.extend(leaf.lineage.filter(path => @by_branch.has((source, path))))
   }
 
@@ -341,6 +339,8 @@ fn Index.groups_along(
   }
 
   if has_repeat(gather(groups, own)) { fail @first_repeat(source, leaf) }
+
+  // Each group that was found is on the leaf's path, and each row on that path is in one of them.
   proof curve.terms_come_from_groups(groups, own)
   prove every path: Text { leaf.lineage.has(path) == is_on_path(path, leaf.path) }
   prove every at in own { at < groups.size and is_on_path(paths.keys()[at], leaf.path) }
@@ -365,12 +365,7 @@ fn positions_among(all: Set<Text>, wanted: [Text]) -> List<Size> {
   }
 
   var found = List<Size>()
-  for done, path in wanted {
-    invariant every at in found { at < all.size and wanted.has(all.keys()[at]) }
-    invariant every other in wanted[..done] {
-      not all.has(other) or any at in found { all.keys()[at] == other }
-    }
-
+  for path in wanted {
     if all.position(path) is some(at) { found.push(at) }
   }
 

@@ -310,7 +310,6 @@ pub proof fn mean_levels_are_ordered(
   require a.is_mean_level(short, x), b.is_mean_level(long, y)
   claim x <= y
 
-  units.longer_is_rarer(short, long)
   share_is_ordered(once_in(long), once_in(short), one + a.excess_weight)
   if x > y { rates_are_ordered(sources, a, less, x - 1, b, more, y) }
 }

@@ -6,6 +6,7 @@ spec fn are_below(a: [Outcome], b: [Outcome]) -> Bool {
     and every at in 0..a.size { a[at].weight == b[at].weight and a[at].value <= b[at].value }
 }
 
+// Raising the values leaves no more of the weight at or below any value.
 proof fn weights_are_ordered(a: [Outcome], x: Int, b: [Outcome], y: Int) {
   require are_below(a, b)
   claim a.sum(outcome => outcome.weight) == b.sum(outcome => outcome.weight)
