@@ -163,19 +163,28 @@ the first line is looked at, so notes elsewhere are lost.**
   Heights come in steps, so a small miss can be a large one in meters: with 14 unlikely faults and
   1,000 combinations, a p95 of 10 m came out as 0 m, in both bounds.
 
-On four cores, 5,000 scenarios, 900 alternatives and 600 towns take about 21 s and 110 MB, or 5 s with
-`--combinations 1000`, or 44 s with `--kappa 1.45`. That's for 25 sources. Time grows with those that
-have rivals, so 300 of them take 8 s for every 40 towns, while 3,000 with no rivals take 2 s. Memory
-grows with the exact alternatives and their heights: 10,000 that each reach 30 m take 2 GB, or 6 GB if
-they reach 100 m.
+On four cores, 5,000 scenarios, 900 alternatives and 600 towns take about 17 s and 115 MB, or 4 s with
+`--combinations 1000`, or 32 s with `--kappa 1.45`. That's for 25 sources. Time grows with those that
+have rivals, so 300 with three alternatives each take 2 s for every 40 towns, while 3,000 with no rivals
+take about half a second. Memory grows with the exact alternatives and their heights: 10,000 that each
+reach 30 m take 2 GB, or 7 GB if they reach 100 m.
+
+With a kappa, the rows on a branch are worked out once for each setting below it. So 4,970 rows above
+900 alternatives take 0.5 s and 20 MB at 100 towns, or 1 s and 30 MB with four kappas
+(test/shared_rows.sh).
+
+At one town, six faults of ten alternatives and 3,000 with no rivals take 0.2 s and 45 MB with 100,000
+combinations, or 2 s and 210 MB with a million (test/many_combinations.sh). In a sample, a source with
+no rivals still uses up random numbers if one with rivals comes after it in tree.csv. Those 3,000 then
+add about 1 s for every 100,000 combinations, however many towns there are, so list them last.
 
 With 720 scenarios up to 20 m, 100 towns, and 432 alternatives with kappas of 1.25, 1.35, 1.45 and
 1.55, it takes as follows. One run is missing, so both bounds are worked out (test/scatter.sh).
 
 | How they're shared out | Truncation 3 | Truncation 10 |
 |-|-|-|
-| 12 sources, and 20 scenarios in each alternative | 4 s, 20 MB | 5 s, 20 MB |
-| one source, and all 720 in each alternative | 22 to 36 s, 95 MB | 27 to 33 s, 95 MB |
+| 12 sources, and 20 scenarios in each alternative | 2 to 3 s, 20 MB | 2 to 3 s, 20 MB |
+| one source, and all 720 in each alternative | 12 to 25 s, 90 MB | 12 to 25 s, 90 MB |
 
 ## What's proved, and what's tested
 These rules are proved for every study that's accepted, with any kappa, truncation and assumptions.
@@ -233,9 +242,12 @@ The tests include these:
 - Sampled percentiles are compared with exact ones on a few made-up studies, some of national size.
   There each is the exact one for a percent within 1.5 points of its own with 10,000 combinations, or
   4.8 points with 1,000. A sample can miss by more, and the bounds don't include that error.
+- In generated studies of nearly a million combinations, with tree.csv's rows shuffled, each tied
+  percentile is the higher value.
 - Crashes, failing disks and two commands at once never mix two sets of results.
 - A study that's linked through a result's name is refused, and no file is changed.
 - Results that are saved again in many ways are replaced, but not with any text added to a first line.
 
 Indexes, overflow and ranges that aren't proved safe are checked at run time, as is that a combination
-has one alternative for each source. The proofs don't say that the command finishes, or never panics.
+has one pick for each source with rivals. The proofs don't say that the command finishes, or never
+panics.

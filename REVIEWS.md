@@ -1,4 +1,5 @@
 # Reviews
+The three bugs below, and gaps 7 and 12, have since been dealt with. The other gaps stand.
 
 ## 2027-01-07, at a6c9174
 I found one bug, in time and memory, and no wrong figure beyond the gaps that the documents name.
