@@ -142,8 +142,27 @@ fn assess_town(
   })
 
   prove curve.map(point => point.height) == questions.heights
-  rarities = questions.periods.map(years => rarity_of(years, hazard, peaks, sources, combinations))
+  rarities = rarities_of(questions.periods, hazard, peaks, sources, combinations)
   TownResult { name, missing, curve, rarities }
+}
+
+fn rarities_of(
+  periods: [ReturnPeriod],
+  hazard: Bounds<Hazard>,
+  peaks: [Peak],
+  sources: [Source],
+  combinations: [Combination],
+) -> List<Rarity> {
+  proved require hazard.at_least.is_for(sources, lowest(peaks))
+  proved require hazard.at_most.is_for(sources, highest(peaks))
+  claim result.map(rarity => rarity.years) == periods
+  claim every rarity in result {
+    is_level(rarity.level.at_least, sources, lowest(peaks), combinations, rarity.years)
+      and is_level(rarity.level.at_most, sources, highest(peaks), combinations, rarity.years)
+      and rarity.is_ranked(peaks, sources)
+  }
+
+  periods.map(years => rarity_of(years, hazard, peaks, sources, combinations))
 }
 
 fn rarity_of(
