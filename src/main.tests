@@ -4,6 +4,7 @@ import server/scenarios {
   start_command, write_file,
 }
 import shlex
+import ./command/harness { report_named }
 import ./expected
 import ./results
 import ./sketch { Sketch }
@@ -110,13 +111,11 @@ test "a missing run widens the results, and doesn't pass for calm water" with sc
   })
 }
 
-const small_report: [u8] = embed "../test/small_report.txt"
-
 test "the report is printed, and saved too" with scenarios {
   with_study(() => {
     write_file("study/runs/near/all.csv", "point,height\nP1,9.5\n")
     result = run_command("study out --heights 1,5 --periods 100,1000")
-    expect result.stdout.bytes == small_report
+    expect result.stdout == report_named("small")
     expect read_file("out/report.txt") == result.stdout
   })
 }
@@ -400,8 +399,6 @@ fn forgotten(branch: Str) -> CommandResult {
   refusal("scenarios.csv: {branch} in Trench has no rows, though a rival has. {advice}")
 }
 
-const quiet_branch_report: [u8] = embed "../test/quiet_branch_report.txt"
-
 test "a leaf whose rows were forgotten is refused, until it says that it adds none" with scenarios {
   scenarios.run(main, autostart: false, () => {
     branches = "Trench,whole,1\nTrench,whole/frequent,0.4\nTrench,whole/rare,0.6\n"
@@ -410,7 +407,7 @@ test "a leaf whose rows were forgotten is refused, until it says that it adds no
     expect read_file("out/runs.csv") is none
 
     result = run_trench(branches, "{rows}Trench,whole/rare,,0\n")
-    expect result.exit_code == 0 and result.stdout.bytes == quiet_branch_report
+    expect result.exit_code == 0 and result.stdout == report_named("quiet_branch")
   })
 }
 
@@ -430,8 +427,6 @@ test "a forgotten branch is named, and not the leaves below it" with scenarios {
   })
 }
 
-const needless_rows_report: [u8] = embed "../test/needless_rows_report.txt"
-
 test "a branch needs no row if it has no weight, or if no rival has one" with scenarios {
   scenarios.run(main, autostart: false, () => {
     branches = """
@@ -444,11 +439,9 @@ test "a branch needs no row if it has no weight, or if no rival has one" with sc
       Trench,old/b,0.5
       """
     result = run_trench(branches, "Trench,,m8,1/80\nTrench,old/a,m9,1/200\nTrench,whole,m9,1/500")
-    expect result.exit_code == 0 and result.stdout.bytes == needless_rows_report
+    expect result.exit_code == 0 and result.stdout == report_named("needless_rows")
   })
 }
-
-const marked_report: [u8] = embed "../test/marked_report.txt"
 
 test "a height that's named as no data is missing" with scenarios {
   scenarios.run(main, autostart: false, () => {
@@ -460,15 +453,13 @@ test "a height that's named as no data is missing" with scenarios {
     )
     result =
       run_command("{short_command} {each("--no-data 99.99,0", "--no-data 99.99 --no-data 0")}")
-    expect result.exit_code == 1 and result.stdout.bytes == marked_report
+    expect result.exit_code == 1 and result.stdout == report_named("marked")
 
     // Without the option, they're real heights.
     expect run_command(short_command).exit_code == 0
     expect kuji_rows("heights.csv").has("Kuji,1000,mean,99.99,99.99")
   })
 }
-
-const near_marks_report: [u8] = embed "../test/near_marks_report.txt"
 
 test "a height that's only near a mark is real" with scenarios {
   scenarios.run(main, autostart: false, () => {
@@ -478,7 +469,7 @@ test "a height that's only near a mark is real" with scenarios {
     ])
     marks = each("99.99,0,-9999,9999", "-2,602,1e999,-1e999")
     result = run_command("{short_command} --no-data {marks}")
-    expect result.exit_code == 0 and result.stdout.bytes == near_marks_report
+    expect result.exit_code == 0 and result.stdout == report_named("near_marks")
   })
 }
 
@@ -512,8 +503,6 @@ test "whichever heights are named as no data, every result is as if they were bl
   })
 }
 
-const tied_report: [u8] = embed "../test/tied_report.txt"
-
 test "a rate of 0.01 ties with three of 1/300, so the first source is ranked first" with scenarios {
   scenarios.run(main, autostart: false, () => {
     write_study(
@@ -527,7 +516,7 @@ test "a rate of 0.01 ties with three of 1/300, so the first source is ranked fir
       "Kuji,100,2.00,1,A,1.00000e-02,1.00000e-02,0.500000,0.500000",
       "Kuji,100,2.00,2,B,1.00000e-02,1.00000e-02,0.500000,0.500000",
     ]
-    expect result.exit_code == 0 and result.stdout.bytes == tied_report
+    expect result.exit_code == 0 and result.stdout == report_named("tied")
   })
 }
 
@@ -568,18 +557,14 @@ test "however near the sources' rates are, they're ranked as they're printed" (
   })
 }
 
-const scattered_report: [u8] = embed "../test/scattered_report.txt"
-
 test "--kappa scatters a simulated height" with scenarios {
   scenarios.run(main, autostart: false, () => {
     write_study("Trench,only,1\n", "Trench,,m9,1/200\n", "Kuji,P1\n", [("m9", "P1,4\n")])
     result =
       run_command("study out --heights 0,1,4,8,12,14 --periods 100,250,1000,10000 --kappa 1.5")
-    expect result.exit_code == 0 and result.stdout.bytes == scattered_report
+    expect result.exit_code == 0 and result.stdout == report_named("scattered")
   })
 }
-
-const scattered_gaps_report: [u8] = embed "../test/scattered_gaps_report.txt"
 
 test "only the lower bound scatters what's known of a height that's missing" with scenarios {
   scenarios.run(main, autostart: false, () => {
@@ -591,17 +576,15 @@ test "only the lower bound scatters what's known of a height that's missing" wit
     )
     questions = "--heights 0,2,5,30 --periods 100,1000,5000"
     result = run_command("study out {questions} --kappa 1.45 --no-data 99.99")
-    expect result.exit_code == 1 and result.stdout.bytes == scattered_gaps_report
+    expect result.exit_code == 1 and result.stdout == report_named("scattered_gaps")
   })
 }
-
-const landslide_report: [u8] = embed "../test/landslide_report.txt"
 
 test "a height that's scattered above 600 m has no upper bound, and exits with 0" with scenarios {
   scenarios.run(main, autostart: false, () => {
     write_study("Trench,only,1\n", "Trench,,slide,1/100\n", "Kuji,P1\n", [("slide", "P1,400\n")])
     result = run_command("study out --heights 100,600 --periods 110,1000 --kappa 2")
-    expect result.exit_code == 0 and result.stdout.bytes == landslide_report
+    expect result.exit_code == 0 and result.stdout == report_named("landslide")
     expect kuji_rows("heights.csv").has("Kuji,1000,mean,600.00,inf")
   })
 }
@@ -634,8 +617,6 @@ fn write_settings_study(branches: Str, rows: Str, runs: [(Str, Str)]) {
   write_file("study/tree.csv", "source,branch,weight,kappa,truncation\n{branches}")
 }
 
-const rival_kappas_report: [u8] = embed "../test/rival_kappas_report.txt"
-
 test "rivals may differ in their kappas alone, which scatter the rows above them" with scenarios {
   scenarios.run(main, autostart: false, () => {
     branches = """
@@ -650,11 +631,9 @@ test "rivals may differ in their kappas alone, which scatter the rows above them
       ("far", "P1,4.4\n"),
     ])
     result = run_command("study out --heights 1,3,10,16 --periods 100,1000,10000 --kappa 1.35")
-    expect result.exit_code == 0 and result.stdout.bytes == rival_kappas_report
+    expect result.exit_code == 0 and result.stdout == report_named("rival_kappas")
   })
 }
-
-const nearest_kappa_report: [u8] = embed "../test/nearest_kappa_report.txt"
 
 test "the nearest setting counts, and the report leaves out those with no weight" with scenarios {
   scenarios.run(main, autostart: false, () => {
@@ -666,11 +645,9 @@ test "the nearest setting counts, and the report leaves out those with no weight
       """
     write_settings_study(branches, "Trench,whole,m9,1/300\n", [("m9", "P1,5\n")])
     result = run_command("study out --heights 3,5,8,20 --periods 500,5000 --kappa 2 --truncation 2")
-    expect result.exit_code == 0 and result.stdout.bytes == nearest_kappa_report
+    expect result.exit_code == 0 and result.stdout == report_named("nearest_kappa")
   })
 }
-
-const exact_branch_report: [u8] = embed "../test/exact_branch_report.txt"
 
 test "a tree whose kappas are all 1 is exact, whatever the options say" with scenarios {
   scenarios.run(main, autostart: false, () => {
@@ -680,7 +657,7 @@ test "a tree whose kappas are all 1 is exact, whatever the options say" with sce
     ])
     result =
       run_command("study out --heights 1,2,5 --periods 100,1000 --kappa 1.45 --truncation 2.3")
-    expect result.exit_code == 0 and result.stdout.bytes == exact_branch_report
+    expect result.exit_code == 0 and result.stdout == report_named("exact_branch")
   })
 }
 
@@ -796,44 +773,34 @@ fn run_assuming(values: [Str], settings: Str = "") -> CommandResult {
   run_command("study out {questions} {settings} {assume_options(values)}")
 }
 
-const assumed_leaf_report: [u8] = embed "../test/assumed_leaf_report.txt"
-
 test "an assumed leaf is its source's only alternative" with scenarios {
   with_experts(() => {
     result = run_assuming(["Japan Trench:whole/rare"])
-    expect result.exit_code == 0 and result.stdout.bytes == assumed_leaf_report
+    expect result.exit_code == 0 and result.stdout == report_named("assumed_leaf")
   })
 }
-
-const assumed_branch_report: [u8] = embed "../test/assumed_branch_report.txt"
 
 test "the branches below an assumed one keep their weights" with scenarios {
   with_experts(() => {
     result = run_assuming(["Japan Trench:whole"])
-    expect result.exit_code == 0 and result.stdout.bytes == assumed_branch_report
+    expect result.exit_code == 0 and result.stdout == report_named("assumed_branch")
   })
 }
-
-const assumed_twice_report: [u8] = embed "../test/assumed_twice_report.txt"
 
 test "each assumption counts, and is reported once, without its spaces" with scenarios {
   with_experts(() => {
     again = each("Outer rise:steep", "\u{3000}Outer rise: steep ")
     result = run_assuming(["Outer rise:steep", " Japan Trench : whole / frequent", again])
-    expect result.exit_code == 0 and result.stdout.bytes == assumed_twice_report
+    expect result.exit_code == 0 and result.stdout == report_named("assumed_twice")
   })
 }
-
-const assumed_worst_report: [u8] = embed "../test/assumed_worst_report.txt"
 
 test "a branch that has no weight can be assumed" with scenarios {
   with_experts(() => {
     result = run_assuming(["Japan Trench:worst"])
-    expect result.exit_code == 0 and result.stdout.bytes == assumed_worst_report
+    expect result.exit_code == 0 and result.stdout == report_named("assumed_worst")
   })
 }
-
-const assumed_kappa_report: [u8] = embed "../test/assumed_kappa_report.txt"
 
 test "a setting above an assumed branch holds, and its rivals' aren't reported" with scenarios {
   with_experts(() => {
@@ -851,17 +818,15 @@ test "a setting above an assumed branch holds, and its rivals' aren't reported" 
         """,
     )
     result = run_assuming(["Japan Trench:whole/rare"], "--kappa 1.35")
-    expect result.exit_code == 0 and result.stdout.bytes == assumed_kappa_report
+    expect result.exit_code == 0 and result.stdout == report_named("assumed_kappa")
   })
 }
-
-const assumed_gaps_report: [u8] = embed "../test/assumed_gaps_report.txt"
 
 test "a run that only a rival needs is still listed as missing" with scenarios {
   with_experts(() => {
     remove_file("study/runs/north.csv")
     result = run_assuming(["Japan Trench:whole"])
-    expect result.exit_code == 1 and result.stdout.bytes == assumed_gaps_report
+    expect result.exit_code == 1 and result.stdout == report_named("assumed_gaps")
   })
 }
 
@@ -1004,27 +969,21 @@ fn run_quiet(active: Str, quiet: Str, is_z_first: Bool = true) -> CommandResult 
   run_command("study out --heights 1 --periods 500 --combinations 1000000")
 }
 
-const tied_percentile_report: [u8] = embed "../test/tied_percentile_report.txt"
-
 test "among nearly a million combinations, a tied percentile is the higher value" with scenarios {
   set_time_limit(120s)
   scenarios.run(main, autostart: false, () => {
     result = run_quiet("0.95", "0.05", is_z_first: each(true, false))
-    expect result.exit_code == 0 and result.stdout.bytes == tied_percentile_report
+    expect result.exit_code == 0 and result.stdout == report_named("tied_percentile")
   })
 }
-
-const untied_percentile_report: [u8] = embed "../test/untied_percentile_report.txt"
 
 test "a weight that misses a percentile by a millionth is no tie" with scenarios {
   set_time_limit(120s)
   scenarios.run(main, autostart: false, () => {
     result = run_quiet("0.949999", "0.050001")
-    expect result.exit_code == 0 and result.stdout.bytes == untied_percentile_report
+    expect result.exit_code == 0 and result.stdout == report_named("untied_percentile")
   })
 }
-
-const calm_point_report: [u8] = embed "../test/calm_point_report.txt"
 
 test "a run that gives just a height of 0 is partly missing" with scenarios {
   scenarios.run(main, autostart: false, () => {
@@ -1035,11 +994,9 @@ test "a run that gives just a height of 0 is partly missing" with scenarios {
     ])
     result = run_command("study out --heights 1 --periods 500 --no-data 99.99")
     expect rows_of("runs.csv")[1] == "b,A,partly missing,no valid height at P2"
-    expect result.exit_code == 1 and result.stdout.bytes == calm_point_report
+    expect result.exit_code == 1 and result.stdout == report_named("calm_point")
   })
 }
-
-const shared_rows_report: [u8] = embed "../test/shared_rows_report.txt"
 
 test "rows that rivals share are scattered by each rival's own kappa" with scenarios {
   scenarios.run(main, autostart: false, () => {
@@ -1070,7 +1027,7 @@ test "rows that rivals share are scattered by each rival's own kappa" with scena
       ("chile", "P1,4.2\n"),
     ])
     result = run_command("study out --heights 1,4,8,12 --periods 100,500,2000 --kappa 1.45")
-    expect result.exit_code == 1 and result.stdout.bytes == shared_rows_report
+    expect result.exit_code == 1 and result.stdout == report_named("shared_rows")
   })
 }
 
