@@ -4,47 +4,16 @@ import server/scenarios {
   start_command, write_file,
 }
 import shlex
-import ./command/harness { report_named }
+import ./command/harness {
+  StudyFiles, kuji_rows, no_rows, refusal, report_named, result_names, rows_of, saved_results,
+  short_command, small_study, trench_study, with_machine, with_study,
+}
 import ./expected
 import ./results
 import ./sketch { Sketch }
 
-const tree_file = """
-  source,branch,weight
-  Near,whole,0.75
-  Near,parts,0.25
-  Far,only,1
-  """
-
-const scenarios_file = """
-  source,branch,scenario,rate
-  Near,whole,near/all,1/500
-  Near,parts,near/east,1/250
-  Far,,far,0.01
-  """
-
-// Runs a test's commands on a machine that has a small study in the folder `study`.
-fn with_study(scene: fn()) {
-  files: [(Str, [u8])] = [
-    ("study/tree.csv", tree_file),
-    ("study/scenarios.csv", scenarios_file),
-    ("study/towns.csv", "town,point\n宮古,P1\nKuji,P2\n"),
-    ("study/runs/near/all.csv", "point,height\nP1,9.5\nP2,6\n"),
-    ("study/runs/near/east.csv", "point,height\nP1,4\nP2,0.5\n"),
-    ("study/runs/far.csv", "point,height\nP1,1.25\nP2,2\n"),
-  ]
-
-  scenarios.run(main, autostart: false, files: files, scene)
-}
-
-// Returns a result file's lines after its header.
-fn rows_of(name: Str) -> List<Text> {
-  text = read_file("out/{name}") else panic("{name} wasn't saved")
-  text.lines()[1..].map(line => "{line}")
-}
-
 test "a complete study has every scenario listed as used" with scenarios {
-  with_study(() => {
+  with_study(small_study, () => {
     result = run_command("study out")
     expect result.exit_code == 0 and result.stderr == ""
     expect read_file("out/runs.csv")
@@ -53,7 +22,7 @@ test "a complete study has every scenario listed as used" with scenarios {
 }
 
 test "missing and unexpected runs are listed, and the exit code says so" with scenarios {
-  with_study(() => {
+  with_study(small_study, () => {
     remove_file("study/runs/far.csv")
     write_file("study/runs/Far.csv", "point,height\nP1,1.25\nP2,2\n")
     write_file("study/runs/near/east.csv", "point,height\nP1,4\nP2,NaN\n")
@@ -69,11 +38,8 @@ test "missing and unexpected runs are listed, and the exit code says so" with sc
   })
 }
 
-// Returns the rows of a result file that are about Kuji.
-fn kuji_rows(name: Str) -> List<Text> { rows_of(name).filter(row => row.starts_with("Kuji,")) }
-
 test "the results match those worked out by hand" with scenarios {
-  with_study(() => {
+  with_study(small_study, () => {
     expect run_command("study out --heights 1 --periods 500").exit_code == 0
 
     // Far exceeds 1 m at 0.01 a year. Near adds 0.002 if it breaks whole, and otherwise nothing.
@@ -101,7 +67,7 @@ test "the results match those worked out by hand" with scenarios {
 }
 
 test "a missing run widens the results, and doesn't pass for calm water" with scenarios {
-  with_study(() => {
+  with_study(small_study, () => {
     remove_file("study/runs/near/all.csv")
     expect run_command("study out --heights 30 --periods 1000").exit_code == 1
     expect kuji_rows("curves.csv")[0] == "Kuji,30.00,mean,0.00000e+00,1.49888e-03"
@@ -112,7 +78,7 @@ test "a missing run widens the results, and doesn't pass for calm water" with sc
 }
 
 test "the report is printed, and saved too" with scenarios {
-  with_study(() => {
+  with_study(small_study, () => {
     write_file("study/runs/near/all.csv", "point,height\nP1,9.5\n")
     result = run_command("study out --heights 1,5 --periods 100,1000")
     expect result.stdout == report_named("small")
@@ -121,23 +87,19 @@ test "the report is printed, and saved too" with scenarios {
 }
 
 test "the report says when the spread comes from a sample" with scenarios {
-  with_study(() => {
+  with_study(small_study, () => {
     expect run_command("study out --combinations 1").stdout.contains("a sample of 1, so")
   })
 }
 
 test "two commands that save to one folder act as if one ran after the other" with scenarios {
-  with_study(() => {
+  with_study(small_study, () => {
     check_concurrent("study out --heights 1 --periods 100", "study out --heights 2 --periods 500")
   })
 }
 
-fn refusal(message: Str) -> CommandResult {
-  CommandResult { exit_code: 2, stderr: "coastal-hazard: {message}\n" }
-}
-
 test "a study that can't be read is refused, and nothing is saved" with scenarios {
-  with_study(() => {
+  with_study(small_study, () => {
     expect run_command("nowhere out") == refusal("nowhere/tree.csv: no such file or folder")
     write_file("study/towns.csv", "town,point\nKuji,\n")
     expect run_command("study out") == refusal("towns.csv: line 2: the point has no name")
@@ -151,26 +113,25 @@ test "a study that can't be read is refused, and nothing is saved" with scenario
 }
 
 test "the results can't be saved among the runs" with scenarios {
-  with_study(() => {
+  with_study(small_study, () => {
     expect run_command("study {each("study/runs", "study/runs/near/new")}")
       == refusal("OUT can't be inside the study's runs/")
   })
 }
 
 test "a file that isn't an earlier result is never replaced" with scenarios {
-  with_study(() => {
+  with_study(small_study, () => {
     expect run_command("study out").exit_code == 0
-    name = each("runs.csv", "curves.csv", "heights.csv", "ranking.csv", "report.txt")
+    name = result_names[each(0..5)]
     write_file("out/{name}", each("point,height\nP1,6.5\n", "\n1,2\n", "メモ"))
     before = saved_results()
-    expect run_command("study out --heights 1")
-      == refusal("OUT's {name} isn't an earlier result, so move it or choose another OUT")
+    expect run_command("study out --heights 1") == refusal_to_replace(name)
     expect saved_results() == before
   })
 }
 
 test "earlier results are replaced, even if a spreadsheet has saved them again" with scenarios {
-  with_study(() => {
+  with_study(small_study, () => {
     expect run_command("study out").exit_code == 0
     write_file("out/runs.csv", "\"scenario\",\"source\",\"status\",\"reason\"\r\n")
     remove_file("study/runs/far.csv")
@@ -179,30 +140,30 @@ test "earlier results are replaced, even if a spreadsheet has saved them again" 
   })
 }
 
-// Runs a study of one scenario, which rises to 12.5 m at Kuji.
-fn run_single() -> CommandResult {
-  write_study("A,only,1\n", "A,,a,0.01\n", "Kuji,P1\n", [("a", "P1,12.5\n")])
-  run_command("study out --heights 1 --periods 500")
+const single_study = StudyFiles {
+  branches: "A,only,1\n",
+  rows: "A,,a,0.01\n",
+  runs: [("a", "P1,12.5\n")],
 }
 
-fn kept(name: Str) -> CommandResult {
+fn run_single() -> CommandResult { run_command("study out --heights 1 --periods 500") }
+
+fn refusal_to_replace(name: Str) -> CommandResult {
   refusal("OUT's {name} isn't an earlier result, so move it or choose another OUT")
 }
 
 test "a column of notes is kept, whatever its heading" with scenarios {
-  scenarios.run(main, autostart: false, () => {
+  with_study(single_study, () => {
     expect run_single().exit_code == 0
     name = each("heights.csv", "ranking.csv")
     lines = (read_file("out/{name}") else panic("it was saved")).lines().map(line => "{line}")
     heading = each("note", "備考", "2027", "")
     write_file("out/{name}", "{lines[0]},{heading}\r\n{lines[1]},防潮堤を確認\r\n")
     before = saved_results()
-    expect run_single() == kept(name)
+    expect run_single() == refusal_to_replace(name)
     expect saved_results() == before
   })
 }
-
-const result_names = ["runs.csv", "curves.csv", "heights.csv", "ranking.csv", "report.txt"]
 
 type Choice = Int where 0 <= it < 3
 type Encoding = utf8 | utf16_le | utf16_be
@@ -242,7 +203,7 @@ fn Saving.file(self, lines: [Text]) -> List<u8> {
 }
 
 test "however a spreadsheet saves a result again, it's replaced" (saving: Saving) with scenarios {
-  scenarios.run(main, autostart: false, () => {
+  with_study(single_study, () => {
     first = run_single()
     saved = saved_results()
     for name in result_names { write_file("out/{name}", saving.file(saving.lines(name))) }
@@ -259,7 +220,7 @@ test "whatever is added to a result's first line, no file is changed" (
   note: Text,
   place: u8,
 ) with scenarios {
-  scenarios.run(main, autostart: false, () => {
+  with_study(single_study, () => {
     expect run_single().exit_code == 0
     name = result_names[each(0..5)]
     var lines = saving.lines(name)
@@ -276,14 +237,14 @@ test "whatever is added to a result's first line, no file is changed" (
       lines[0] = "{start}{added}{end}"
       write_file("out/{name}", saving.file(lines))
       before = result_names.map(file => read_file_bytes("out/{file}"))
-      expect run_command("study out") == kept(name)
+      expect run_command("study out") == refusal_to_replace(name)
       expect result_names.map(file => read_file_bytes("out/{file}")) == before
     }
   })
 }
 
 test "results that can't be saved end with 3" with scenarios {
-  with_study(() => {
+  with_study(small_study, () => {
     write_file("taken", "a file")
     result = run_command("study taken")
     expect result.exit_code == 3
@@ -292,7 +253,7 @@ test "results that can't be saved end with 3" with scenarios {
 }
 
 test "a reader that stops early doesn't hide that runs are missing" with scenarios {
-  with_study(() => {
+  with_study(small_study, () => {
     remove_file("study/runs/far.csv")
     process = start_command("study out")
     process.close_output()
@@ -301,11 +262,8 @@ test "a reader that stops early doesn't hide that runs are missing" with scenari
   })
 }
 
-// Returns the result files, or none for each one that isn't there.
-fn saved_results() -> List<Text?> { result_names.map(name => read_file("out/{name}")) }
-
 test "whatever fails, the results of two commands are never mixed" with scenarios {
-  with_study(() => {
+  with_study(small_study, () => {
     command = "study out --heights 2 --periods 500"
     expect run_command(command).exit_code == 0
     later = saved_results()
@@ -322,13 +280,13 @@ test "whatever fails, the results of two commands are never mixed" with scenario
     if exit_code == 0 { expect left == later }
 
     // A run that can't be read gives results of its own, so the new files needn't be `later`.
-    kept = left.filter(file => file is not none)
-    expect kept.count(file => earlier.has(file)) is 0 or kept.all(file => earlier.has(file))
+    present = left.filter(file => file is not none)
+    expect present.count(file => earlier.has(file)) is 0 or present.all(file => earlier.has(file))
   })
 }
 
 test "a run that the disk can't read is missing" with scenarios {
-  with_study(() => {
+  with_study(small_study, () => {
     simulate(replay: "error(Fs.read, 4, failed(other))", () => {
       expect run_command("study out").exit_code == 1
     })
@@ -347,7 +305,7 @@ fn run_sketch(study: Sketch, folder: Str, settings: Str = "") -> CommandResult {
 }
 
 test "a generated study's saved files say what the model does" (seed: u32) with scenarios {
-  scenarios.run(main, autostart: false, () => {
+  with_machine(() => {
     study = Sketch(seed)
     _ = run_sketch(study, "study")
     results.check_files(study)
@@ -355,7 +313,7 @@ test "a generated study's saved files say what the model does" (seed: u32) with 
 }
 
 test "a generated study's report says what the model does" (seed: u32) with scenarios {
-  scenarios.run(main, autostart: false, () => {
+  with_machine(() => {
     study = Sketch(seed)
     results.check_report(study, run_sketch(study, "study").stdout)
   })
@@ -363,7 +321,7 @@ test "a generated study's report says what the model does" (seed: u32) with scen
 
 test "what the damaged runs would have shown is between the saved bounds" (seed: u32)
     with scenarios {
-  scenarios.run(main, autostart: false, () => {
+  with_machine(() => {
     study = Sketch(seed)
     _ = run_sketch(study.undamaged(), "whole")
     truths = results.curve_rows() + results.height_rows()
@@ -376,81 +334,62 @@ test "what the damaged runs would have shown is between the saved bounds" (seed:
   })
 }
 
-// Writes a study to the folder `study`. Each file is given as its rows, without its header.
-fn write_study(branches: Str, rows: Str, places: Str, runs: [(Str, Str)]) {
-  write_file("study/tree.csv", "source,branch,weight\n{branches}")
-  write_file("study/scenarios.csv", "source,branch,scenario,rate\n{rows}")
-  write_file("study/towns.csv", "town,point\n{places}")
-  for (name, heights) in runs {
-    write_file("study/runs/{name}.csv", "point,height\n{heights}")
-  }
-}
-
-const short_command = "study out --heights 1,5 --periods 100,1000"
-
-// Runs a study of the town Kuji, where m8 rises to 2 m and m9 to 9 m.
-fn run_trench(branches: Str, rows: Str) -> CommandResult {
-  write_study(branches, rows, "Kuji,P1\n", [("m8", "P1,2\n"), ("m9", "P1,9\n")])
-  run_command(short_command)
-}
-
-fn forgotten(branch: Str) -> CommandResult {
-  advice = "If it adds no earthquakes, give it a row with no scenario and a rate of 0"
-  refusal("scenarios.csv: {branch} in Trench has no rows, though a rival has. {advice}")
-}
-
 test "a leaf whose rows were forgotten is refused, until it says that it adds none" with scenarios {
-  scenarios.run(main, autostart: false, () => {
-    branches = "Trench,whole,1\nTrench,whole/frequent,0.4\nTrench,whole/rare,0.6\n"
-    rows = "Trench,,m8,1/80\nTrench,whole/frequent,m9,1/200\n"
-    expect run_trench(branches, rows) == forgotten("whole/rare")
+  branches = "Trench,whole,1\nTrench,whole/frequent,0.4\nTrench,whole/rare,0.6\n"
+  rows = "Trench,,m8,1/80\nTrench,whole/frequent,m9,1/200\n"
+  with_study(trench_study(branches, rows), () => {
+    expect run_command(short_command) == refusal("scenarios.csv: {no_rows("whole/rare", "Trench")}")
     expect read_file("out/runs.csv") is none
 
-    result = run_trench(branches, "{rows}Trench,whole/rare,,0\n")
+    trench_study(branches, "{rows}Trench,whole/rare,,0\n").write()
+    result = run_command(short_command)
     expect result.exit_code == 0 and result.stdout == report_named("quiet_branch")
   })
 }
 
 test "a forgotten branch is named, and not the leaves below it" with scenarios {
-  scenarios.run(main, autostart: false, () => {
-    branches = """
-      Trench,whole,0.6
-      Trench,whole/frequent,0.5
-      Trench,whole/rare,0.5
-      Trench,segments,0.4
-      Trench,segments/north,0.5
-      Trench,segments/south,0.5
-      """
-    above = each("Trench,,m8,1/80\n", "")
-    rows = "{above}Trench,whole/frequent,m9,1/200\nTrench,whole/rare,m9,1/800\n"
-    expect run_trench(branches, rows) == forgotten("segments")
+  branches = """
+    Trench,whole,0.6
+    Trench,whole/frequent,0.5
+    Trench,whole/rare,0.5
+    Trench,segments,0.4
+    Trench,segments/north,0.5
+    Trench,segments/south,0.5
+    """
+  above = each("Trench,,m8,1/80\n", "")
+  rows = "{above}Trench,whole/frequent,m9,1/200\nTrench,whole/rare,m9,1/800\n"
+  study = trench_study(branches, rows)
+  with_study(study, () => {
+    expect run_command(short_command) == refusal("scenarios.csv: {no_rows("segments", "Trench")}")
   })
 }
 
 test "a branch needs no row if it has no weight, or if no rival has one" with scenarios {
-  scenarios.run(main, autostart: false, () => {
-    branches = """
-      Trench,whole,1
-      Trench,whole/deep,0.5
-      Trench,whole/shallow,0.5
-      Trench,segments,0
-      Trench,old,0
-      Trench,old/a,0.5
-      Trench,old/b,0.5
-      """
-    result = run_trench(branches, "Trench,,m8,1/80\nTrench,old/a,m9,1/200\nTrench,whole,m9,1/500")
+  branches = """
+    Trench,whole,1
+    Trench,whole/deep,0.5
+    Trench,whole/shallow,0.5
+    Trench,segments,0
+    Trench,old,0
+    Trench,old/a,0.5
+    Trench,old/b,0.5
+    """
+  study = trench_study(branches, "Trench,,m8,1/80\nTrench,old/a,m9,1/200\nTrench,whole,m9,1/500")
+  with_study(study, () => {
+    result = run_command(short_command)
     expect result.exit_code == 0 and result.stdout == report_named("needless_rows")
   })
 }
 
 test "a height that's named as no data is missing" with scenarios {
-  scenarios.run(main, autostart: false, () => {
-    write_study(
-      "Trench,only,1\n",
-      "Trench,,m8,1/80\nTrench,,m9,1/500\nTrench,,failed,1/2000\n",
-      "Kuji,P1\nMiyako,P2\n",
-      [("m8", "P1,2\nP2,3\n"), ("m9", "P1,9.999E+01\nP2,8\n"), ("failed", "P1,0.000\nP2,0\n")],
-    )
+  study = StudyFiles {
+    branches: "Trench,only,1\n",
+    rows: "Trench,,m8,1/80\nTrench,,m9,1/500\nTrench,,failed,1/2000\n",
+    towns: "Kuji,P1\nMiyako,P2\n",
+    runs: [("m8", "P1,2\nP2,3\n"), ("m9", "P1,9.999E+01\nP2,8\n"), ("failed", "P1,0.000\nP2,0\n")],
+  }
+
+  with_study(study, () => {
     result =
       run_command("{short_command} {each("--no-data 99.99,0", "--no-data 99.99 --no-data 0")}")
     expect result.exit_code == 1 and result.stdout == report_named("marked")
@@ -462,11 +401,14 @@ test "a height that's named as no data is missing" with scenarios {
 }
 
 test "a height that's only near a mark is real" with scenarios {
-  scenarios.run(main, autostart: false, () => {
-    write_study("Trench,only,1\n", "Trench,,m8,1/80\nTrench,,m9,1/500\n", "Kuji,P1\nMiyako,P2\n", [
-      ("m8", "P1,0.001\nP2,3\n"),
-      ("m9", "P1,99.985\nP2,8\n"),
-    ])
+  study = StudyFiles {
+    branches: "Trench,only,1\n",
+    rows: "Trench,,m8,1/80\nTrench,,m9,1/500\n",
+    towns: "Kuji,P1\nMiyako,P2\n",
+    runs: [("m8", "P1,0.001\nP2,3\n"), ("m9", "P1,99.985\nP2,8\n")],
+  }
+
+  with_study(study, () => {
     marks = each("99.99,0,-9999,9999", "-2,602,1e999,-1e999")
     result = run_command("{short_command} --no-data {marks}")
     expect result.exit_code == 0 and result.stdout == report_named("near_marks")
@@ -474,7 +416,7 @@ test "a height that's only near a mark is real" with scenarios {
 }
 
 test "a mark that isn't a number is refused" with scenarios {
-  with_study(() => {
+  with_study(small_study, () => {
     marks = each("99.99,none", "", "0,", ",0", "0,,99", "NaN", "inf", "1/2", "99m")
     result = run_command("study out --no-data={marks}")
     expect result.exit_code == 2 and result.stdout == ""
@@ -487,7 +429,7 @@ test "whichever heights are named as no data, every result is as if they were bl
   seed: u32,
   choices: [u8; 3],
 ) with scenarios {
-  scenarios.run(main, autostart: false, () => {
+  with_machine(() => {
     // Most marks are the study's own heights, and many others round to the same centimeter.
     study = Sketch(seed)
     heights = [0, 1000] + study.waves.flat_map(wave => wave.millimeters)
@@ -504,13 +446,13 @@ test "whichever heights are named as no data, every result is as if they were bl
 }
 
 test "a rate of 0.01 ties with three of 1/300, so the first source is ranked first" with scenarios {
-  scenarios.run(main, autostart: false, () => {
-    write_study(
-      "A,only,1\nB,only,1\n",
-      "A,,a,0.01\nB,,b1,1/300\nB,,b2,1/300\nB,,b3,1/300\n",
-      "Kuji,P1\n",
-      [("a", "P1,2\n"), ("b1", "P1,2\n"), ("b2", "P1,2\n"), ("b3", "P1,2\n")],
-    )
+  study = StudyFiles {
+    branches: "A,only,1\nB,only,1\n",
+    rows: "A,,a,0.01\nB,,b1,1/300\nB,,b2,1/300\nB,,b3,1/300\n",
+    runs: [("a", "P1,2\n"), ("b1", "P1,2\n"), ("b2", "P1,2\n"), ("b3", "P1,2\n")],
+  }
+
+  with_study(study, () => {
     result = run_command(short_command)
     expect kuji_rows("ranking.csv")[..2] == [
       "Kuji,100,2.00,1,A,1.00000e-02,1.00000e-02,0.500000,0.500000",
@@ -530,18 +472,18 @@ test "however near the sources' rates are, they're ranked as they're printed" (
   nearby: [Nearby; 6],
   exponent: Exponent,
 ) with scenarios {
-  scenarios.run(main, autostart: false, () => {
+  with_machine(() => {
     half_digit = 5 * 10.pow(exponent)
     shared = each(100_000, 123_456, 999_998) * 2 * half_digit
     names: List<Text> = ["F", "B", "E", "A", "D", "C"]
-    var rows = ""
+    var rows = "", runs = List<(Text, Text)>()
     for at, source in reverse nearby {
       name = names[at]
       sure = shared + source.half_digits * half_digit + source.parts
       pieces = if source.is_in_thirds { 3 } else { 1 }
       for piece in 0..pieces {
         rows += "{name},,{name}{piece},{F64(sure) / F64(pieces)}e-15\n"
-        write_file("study/runs/{name}{piece}.csv", "point,height\nP1,2\n")
+        runs.push(("{name}{piece}", "P1,2\n"))
       }
 
       if source.unsure is some((half_digits, parts)) {
@@ -549,7 +491,7 @@ test "however near the sources' rates are, they're ranked as they're printed" (
       }
     }
 
-    write_study(names.map(name => "{name},only,1\n").join(""), rows, "Kuji,P1\n", [])
+    StudyFiles { branches: names.map(name => "{name},only,1\n").join(""), rows, runs }.write()
     expect run_command("study out --heights 1 --periods 1").exit_code
       == Int(nearby.any(source => source.unsure is not none))
     expect rows_of("ranking.csv").size == names.size
@@ -558,8 +500,13 @@ test "however near the sources' rates are, they're ranked as they're printed" (
 }
 
 test "--kappa scatters a simulated height" with scenarios {
-  scenarios.run(main, autostart: false, () => {
-    write_study("Trench,only,1\n", "Trench,,m9,1/200\n", "Kuji,P1\n", [("m9", "P1,4\n")])
+  study = StudyFiles {
+    branches: "Trench,only,1\n",
+    rows: "Trench,,m9,1/200\n",
+    runs: [("m9", "P1,4\n")],
+  }
+
+  with_study(study, () => {
     result =
       run_command("study out --heights 0,1,4,8,12,14 --periods 100,250,1000,10000 --kappa 1.5")
     expect result.exit_code == 0 and result.stdout == report_named("scattered")
@@ -567,13 +514,14 @@ test "--kappa scatters a simulated height" with scenarios {
 }
 
 test "only the lower bound scatters what's known of a height that's missing" with scenarios {
-  scenarios.run(main, autostart: false, () => {
-    write_study(
-      "Trench,only,1\nChile,only,1\n",
-      "Trench,,m8,1/80\nTrench,,m9,1/2000\nChile,,dry,1/100\nChile,,lost,1/4000\n",
-      "Miyako,P1\nMiyako,P2\n",
-      [("m8", "P1,1.5\nP2,1.995\n"), ("m9", "P1,6\nP2,99.99\n"), ("dry", "P1,0\nP2,0\n")],
-    )
+  study = StudyFiles {
+    branches: "Trench,only,1\nChile,only,1\n",
+    rows: "Trench,,m8,1/80\nTrench,,m9,1/2000\nChile,,dry,1/100\nChile,,lost,1/4000\n",
+    towns: "Miyako,P1\nMiyako,P2\n",
+    runs: [("m8", "P1,1.5\nP2,1.995\n"), ("m9", "P1,6\nP2,99.99\n"), ("dry", "P1,0\nP2,0\n")],
+  }
+
+  with_study(study, () => {
     questions = "--heights 0,2,5,30 --periods 100,1000,5000"
     result = run_command("study out {questions} --kappa 1.45 --no-data 99.99")
     expect result.exit_code == 1 and result.stdout == report_named("scattered_gaps")
@@ -581,8 +529,13 @@ test "only the lower bound scatters what's known of a height that's missing" wit
 }
 
 test "a height that's scattered above 600 m has no upper bound, and exits with 0" with scenarios {
-  scenarios.run(main, autostart: false, () => {
-    write_study("Trench,only,1\n", "Trench,,slide,1/100\n", "Kuji,P1\n", [("slide", "P1,400\n")])
+  study = StudyFiles {
+    branches: "Trench,only,1\n",
+    rows: "Trench,,slide,1/100\n",
+    runs: [("slide", "P1,400\n")],
+  }
+
+  with_study(study, () => {
     result = run_command("study out --heights 100,600 --periods 110,1000 --kappa 2")
     expect result.exit_code == 0 and result.stdout == report_named("landslide")
     expect kuji_rows("heights.csv").has("Kuji,1000,mean,600.00,inf")
@@ -591,7 +544,7 @@ test "a height that's scattered above 600 m has no upper bound, and exits with 0
 
 test "an option's setting is refused if it's out of range, or has too many decimals"
     with scenarios {
-  with_study(() => {
+  with_study(small_study, () => {
     (option, too_high) = each(("--kappa", "3.01"), ("--truncation", "10.01"))
     value = each(too_high, "0", "0.99", "-2", "1.455", "", "NaN", "inf", "3/2", "1,5", "2x")
     result = run_command("study out {option}={value} {each("", "--kappa 1.45 --truncation 2")}")
@@ -602,7 +555,7 @@ test "an option's setting is refused if it's out of range, or has too many decim
 }
 
 test "with a kappa of 1, the truncation changes no result" with scenarios {
-  with_study(() => {
+  with_study(small_study, () => {
     plain = run_command("study out")
     saved = saved_results()
     expect run_command("study out --kappa 2 --kappa 1 --truncation {each("1", "2.3", "10.00")}")
@@ -611,50 +564,57 @@ test "with a kappa of 1, the truncation changes no result" with scenarios {
   })
 }
 
-// Writes a study of the town Kuji, whose tree.csv has a column for each setting.
-fn write_settings_study(branches: Str, rows: Str, runs: [(Str, Str)]) {
-  write_study("", rows, "Kuji,P1\n", runs)
-  write_file("study/tree.csv", "source,branch,weight,kappa,truncation\n{branches}")
-}
+const settings_header = "source,branch,weight,kappa,truncation"
 
 test "rivals may differ in their kappas alone, which scatter the rows above them" with scenarios {
-  scenarios.run(main, autostart: false, () => {
-    branches = """
-      Trench,whole,1,,2.3
-      Trench,whole/narrow,0.4,1.25,
-      Trench,whole/wide,0.6,1.55,
-      Chile,only,1,,
-      """
-    write_settings_study(branches, "Trench,,m8,1/80\nTrench,whole,m9,1/600\nChile,,far,1/300\n", [
-      ("m8", "P1,2\n"),
-      ("m9", "P1,9\n"),
-      ("far", "P1,4.4\n"),
-    ])
+  branches = """
+    Trench,whole,1,,2.3
+    Trench,whole/narrow,0.4,1.25,
+    Trench,whole/wide,0.6,1.55,
+    Chile,only,1,,
+    """
+  study = StudyFiles {
+    tree_header: settings_header,
+    branches,
+    rows: "Trench,,m8,1/80\nTrench,whole,m9,1/600\nChile,,far,1/300\n",
+    runs: [("m8", "P1,2\n"), ("m9", "P1,9\n"), ("far", "P1,4.4\n")],
+  }
+
+  with_study(study, () => {
     result = run_command("study out --heights 1,3,10,16 --periods 100,1000,10000 --kappa 1.35")
     expect result.exit_code == 0 and result.stdout == report_named("rival_kappas")
   })
 }
 
 test "the nearest setting counts, and the report leaves out those with no weight" with scenarios {
-  scenarios.run(main, autostart: false, () => {
-    branches = """
-      Trench,whole,1,1.45,
-      Trench,whole/exact,0.3,1,
-      Trench,whole/usual,0.7,,
-      Trench,old,0,3,10
-      """
-    write_settings_study(branches, "Trench,whole,m9,1/300\n", [("m9", "P1,5\n")])
+  branches = """
+    Trench,whole,1,1.45,
+    Trench,whole/exact,0.3,1,
+    Trench,whole/usual,0.7,,
+    Trench,old,0,3,10
+    """
+  study = StudyFiles {
+    tree_header: settings_header,
+    branches,
+    rows: "Trench,whole,m9,1/300\n",
+    runs: [("m9", "P1,5\n")],
+  }
+
+  with_study(study, () => {
     result = run_command("study out --heights 3,5,8,20 --periods 500,5000 --kappa 2 --truncation 2")
     expect result.exit_code == 0 and result.stdout == report_named("nearest_kappa")
   })
 }
 
 test "a tree whose kappas are all 1 is exact, whatever the options say" with scenarios {
-  scenarios.run(main, autostart: false, () => {
-    write_settings_study("Trench,only,1,1.00,\n", "Trench,,m8,1/80\nTrench,,m9,1/500\n", [
-      ("m8", "P1,2\n"),
-      ("m9", "P1,9\n"),
-    ])
+  study = StudyFiles {
+    tree_header: settings_header,
+    branches: "Trench,only,1,1.00,\n",
+    rows: "Trench,,m8,1/80\nTrench,,m9,1/500\n",
+    runs: [("m8", "P1,2\n"), ("m9", "P1,9\n")],
+  }
+
+  with_study(study, () => {
     result =
       run_command("study out --heights 1,2,5 --periods 100,1000 --kappa 1.45 --truncation 2.3")
     expect result.exit_code == 0 and result.stdout == report_named("exact_branch")
@@ -662,22 +622,29 @@ test "a tree whose kappas are all 1 is exact, whatever the options say" with sce
 }
 
 test "a bad setting in the tree is refused, by its column and line" with scenarios {
-  scenarios.run(main, autostart: false, () => {
-    branches = "Trench,new,1,1.45,\nTrench,old,0,0.37,\n"
-    write_settings_study(branches, "Trench,,m9,1/500\n", [("m9", "P1,9\n")])
+  study = StudyFiles {
+    tree_header: settings_header,
+    branches: "Trench,new,1,1.45,\nTrench,old,0,0.37,\n",
+    rows: "Trench,,m9,1/500\n",
+    runs: [("m9", "P1,9\n")],
+  }
+
+  with_study(study, () => {
     why = "the kappa \"0.37\" isn't a number from 1 to 3, with up to two decimals"
     expect run_command(short_command) == refusal("tree.csv: line 3: {why}")
   })
 }
 
 test "a setting doesn't count as a branch's row" with scenarios {
-  scenarios.run(main, autostart: false, () => {
-    write_settings_study(
-      "Trench,narrow,0.4,,\nTrench,wide,0.6,1.55,2\n",
-      "Trench,,m8,1/80\nTrench,narrow,m9,1/500\n",
-      [("m8", "P1,2\n"), ("m9", "P1,9\n")],
-    )
-    expect run_command(short_command) == forgotten("wide")
+  study = StudyFiles {
+    tree_header: settings_header,
+    branches: "Trench,narrow,0.4,,\nTrench,wide,0.6,1.55,2\n",
+    rows: "Trench,,m8,1/80\nTrench,narrow,m9,1/500\n",
+    runs: [("m8", "P1,2\n"), ("m9", "P1,9\n")],
+  }
+
+  with_study(study, () => {
+    expect run_command(short_command) == refusal("scenarios.csv: {no_rows("wide", "Trench")}")
   })
 }
 
@@ -689,7 +656,7 @@ test "with any settings, a generated study's results say what the model does" (
   seed: u32,
   settings: u32,
 ) with scenarios {
-  scenarios.run(main, autostart: false, () => {
+  with_machine(() => {
     study = Sketch(seed).with_scatter(settings)
     expect run_scattered(study, "study").stdout.lines()[2] == (expected.error_line(study) else "")
     results.check_scattered_files(study)
@@ -700,7 +667,7 @@ test "with any settings, the chance of exceeding 0 m is the same, and falls from
   seed: u32,
   settings: u32,
 ) with scenarios {
-  scenarios.run(main, autostart: false, () => {
+  with_machine(() => {
     _ = run_sketch(Sketch(seed), "exact")
     exact = results.curve_rows()
     _ = run_scattered(Sketch(seed).with_scatter(settings), "scattered")
@@ -717,7 +684,7 @@ test "with any settings, what the damaged runs would have shown is between the b
   seed: u32,
   settings: u32,
 ) with scenarios {
-  scenarios.run(main, autostart: false, () => {
+  with_machine(() => {
     study = Sketch(seed).with_scatter(settings)
     _ = run_scattered(study.undamaged(), "whole")
     truths = results.curve_rows() + results.height_rows()
@@ -729,39 +696,34 @@ test "with any settings, what the damaged runs would have shown is between the b
   })
 }
 
-const experts_tree = """
-  Japan Trench,whole,0.6
-  Japan Trench,whole/frequent,1/3
-  Japan Trench,whole/rare,2/3
-  Japan Trench,segments,0.4
-  Japan Trench,worst,0
-  Outer rise,steep,0.3
-  Outer rise,shallow,0.7
-  """
-
-const experts_rows = """
-  Japan Trench,,m8,1/80
-  Japan Trench,whole/frequent,m9,1/400
-  Japan Trench,whole/rare,m9,1/1200
-  Japan Trench,segments,north,1/300
-  Japan Trench,worst,giant,1/800
-  Outer rise,steep,steep,1/550
-  Outer rise,shallow,shallow,1/700
-  """
-
-// Runs a test's commands on a study of the town Kuji, whose experts disagree about two sources.
-fn with_experts(scene: fn(), branches: Str = experts_tree, rows: Str = experts_rows) {
-  scenarios.run(main, autostart: false, () => {
-    write_study(branches, rows, "Kuji,P1\n", [
-      ("m8", "P1,2\n"),
-      ("m9", "P1,9\n"),
-      ("north", "P1,5\n"),
-      ("giant", "P1,15\n"),
-      ("steep", "P1,6\n"),
-      ("shallow", "P1,3.5\n"),
-    ])
-    scene()
-  })
+// The experts disagree about two sources.
+const experts = StudyFiles {
+  branches: """
+    Japan Trench,whole,0.6
+    Japan Trench,whole/frequent,1/3
+    Japan Trench,whole/rare,2/3
+    Japan Trench,segments,0.4
+    Japan Trench,worst,0
+    Outer rise,steep,0.3
+    Outer rise,shallow,0.7
+    """,
+  rows: """
+    Japan Trench,,m8,1/80
+    Japan Trench,whole/frequent,m9,1/400
+    Japan Trench,whole/rare,m9,1/1200
+    Japan Trench,segments,north,1/300
+    Japan Trench,worst,giant,1/800
+    Outer rise,steep,steep,1/550
+    Outer rise,shallow,shallow,1/700
+    """,
+  runs: [
+    ("m8", "P1,2\n"),
+    ("m9", "P1,9\n"),
+    ("north", "P1,5\n"),
+    ("giant", "P1,15\n"),
+    ("steep", "P1,6\n"),
+    ("shallow", "P1,3.5\n"),
+  ],
 }
 
 fn assume_options(values: [Str]) -> Text {
@@ -774,21 +736,21 @@ fn run_assuming(values: [Str], settings: Str = "") -> CommandResult {
 }
 
 test "an assumed leaf is its source's only alternative" with scenarios {
-  with_experts(() => {
+  with_study(experts, () => {
     result = run_assuming(["Japan Trench:whole/rare"])
     expect result.exit_code == 0 and result.stdout == report_named("assumed_leaf")
   })
 }
 
 test "the branches below an assumed one keep their weights" with scenarios {
-  with_experts(() => {
+  with_study(experts, () => {
     result = run_assuming(["Japan Trench:whole"])
     expect result.exit_code == 0 and result.stdout == report_named("assumed_branch")
   })
 }
 
 test "each assumption counts, and is reported once, without its spaces" with scenarios {
-  with_experts(() => {
+  with_study(experts, () => {
     again = each("Outer rise:steep", "\u{3000}Outer rise: steep ")
     result = run_assuming(["Outer rise:steep", " Japan Trench : whole / frequent", again])
     expect result.exit_code == 0 and result.stdout == report_named("assumed_twice")
@@ -796,34 +758,30 @@ test "each assumption counts, and is reported once, without its spaces" with sce
 }
 
 test "a branch that has no weight can be assumed" with scenarios {
-  with_experts(() => {
+  with_study(experts, () => {
     result = run_assuming(["Japan Trench:worst"])
     expect result.exit_code == 0 and result.stdout == report_named("assumed_worst")
   })
 }
 
 test "a setting above an assumed branch holds, and its rivals' aren't reported" with scenarios {
-  with_experts(() => {
-    write_file(
-      "study/tree.csv",
-      """
-        source,branch,weight,kappa
-        Japan Trench,whole,0.6,1.25
-        Japan Trench,whole/frequent,1/3,
-        Japan Trench,whole/rare,2/3,
-        Japan Trench,segments,0.4,1.55
-        Japan Trench,worst,0,
-        Outer rise,steep,0.3,
-        Outer rise,shallow,0.7,
-        """,
-    )
+  branches = """
+    Japan Trench,whole,0.6,1.25
+    Japan Trench,whole/frequent,1/3,
+    Japan Trench,whole/rare,2/3,
+    Japan Trench,segments,0.4,1.55
+    Japan Trench,worst,0,
+    Outer rise,steep,0.3,
+    Outer rise,shallow,0.7,
+    """
+  with_study(StudyFiles { ..experts, tree_header: "source,branch,weight,kappa", branches }, () => {
     result = run_assuming(["Japan Trench:whole/rare"], "--kappa 1.35")
     expect result.exit_code == 0 and result.stdout == report_named("assumed_kappa")
   })
 }
 
 test "a run that only a rival needs is still listed as missing" with scenarios {
-  with_experts(() => {
+  with_study(experts, () => {
     remove_file("study/runs/north.csv")
     result = run_assuming(["Japan Trench:whole"])
     expect result.exit_code == 1 and result.stdout == report_named("assumed_gaps")
@@ -831,7 +789,7 @@ test "a run that only a rival needs is still listed as missing" with scenarios {
 }
 
 test "a branch and one below it may both be assumed, in either order" with scenarios {
-  with_experts(() => {
+  with_study(experts, () => {
     (branch, leaf) = ("Japan Trench:whole", "Japan Trench:whole/rare")
     alone = run_assuming([leaf]).stdout
     (first, second) = each((branch, leaf), (leaf, branch))
@@ -842,7 +800,7 @@ test "a branch and one below it may both be assumed, in either order" with scena
 
 test "a value is split at its first colon, and can't forge a line of the report" with scenarios {
   branches = "A/B,\"1:2\nRuns\",1\nA:B,only,1\n"
-  with_experts(branches: branches, rows: "A/B,,m8,1/80\nA:B,,m9,1/400\n", scene: () => {
+  with_study(StudyFiles { ..experts, branches, rows: "A/B,,m8,1/80\nA:B,,m9,1/400\n" }, () => {
     expect run_assuming(["A/B:1:2\nRuns"]).stdout.lines()[2..4]
       == ["Assumed: A/B:1:2\u{fffd}Runs", ""]
     expect run_assuming(["A:B:only"])
@@ -851,7 +809,7 @@ test "a value is split at its first colon, and can't forge a line of the report"
 }
 
 test "a value that names no branch is refused, wherever it comes" with scenarios {
-  with_experts(() => {
+  with_study(experts, () => {
     (value, why) = each(
       ("Japan Trench", "it needs a colon between a source and a branch"),
       ("", "it needs a colon between a source and a branch"),
@@ -872,7 +830,7 @@ test "a value that names no branch is refused, wherever it comes" with scenarios
 }
 
 test "rivals can't both be assumed, and nor can the branches below them" with scenarios {
-  with_experts(() => {
+  with_study(experts, () => {
     rare = "Japan Trench:whole/rare"
     rival = each("Japan Trench:whole/frequent", "Japan Trench:segments", "Japan Trench:worst")
     between = each("Japan Trench:whole", "Outer rise:steep")
@@ -885,7 +843,8 @@ test "rivals can't both be assumed, and nor can the branches below them" with sc
 }
 
 test "an assumption doesn't excuse weights that don't add up to 1" with scenarios {
-  with_experts(branches: experts_tree.replace("shallow,0.7", "shallow,0.6"), scene: () => {
+  branches = experts.branches.replace("shallow,0.7", "shallow,0.6")
+  with_study(StudyFiles { ..experts, branches }, () => {
     why = "the weights of steep and its rivals in Outer rise add up to 0.9, and not to 1"
     expect run_assuming(["Outer rise:steep"]) == refusal("tree.csv: line 7: {why}")
   })
@@ -893,24 +852,23 @@ test "an assumption doesn't excuse weights that don't add up to 1" with scenario
 
 // Each of these would be refused if the branch had any weight.
 fn bad_rows(branch: Str) -> List<Text> {
-  others = experts_rows.lines().filter(row => not row.contains(",{branch},")).join("\n")
+  others = experts.rows.lines().filter(row => not row.contains(",{branch},")).join("\n")
   [others, "{others}\nJapan Trench,{branch},m8,1/100"]
 }
 
 test "an assumption doesn't hide a mistake in a rival's rows" with scenarios {
-  with_experts(rows: bad_rows("segments")[each(0, 1)], scene: () => {
+  with_study(StudyFiles { ..experts, rows: bad_rows("segments")[each(0, 1)] }, () => {
     plain = run_assuming([])
     expect plain.exit_code == 2 and run_assuming(["Japan Trench:whole"]) == plain
   })
 }
 
 test "a branch that had no weight has its rows checked once it's assumed" with scenarios {
-  advice = "If it adds no earthquakes, give it a row with no scenario and a rate of 0"
   (at, why) = each(
-    (0, "worst in Japan Trench has no rows, though a rival has. {advice}"),
+    (0, no_rows("worst", "Japan Trench")),
     (1, "line 8: m8 would count twice in worst, since it's also on line 2"),
   )
-  with_experts(rows: bad_rows("worst")[at], scene: () => {
+  with_study(StudyFiles { ..experts, rows: bad_rows("worst")[at] }, () => {
     expect run_assuming([]).exit_code == 0 and run_assuming(["Japan Trench:whole"]).exit_code == 0
     saved = saved_results()
     expect run_assuming(["Japan Trench:worst"]) == refusal("scenarios.csv, with --assume: {why}")
@@ -923,7 +881,7 @@ test "whatever is assumed, the results are those of a study that was edited by h
   choices: u32,
   is_sampled: Bool,
 ) with scenarios {
-  scenarios.run(main, autostart: false, () => {
+  with_machine(() => {
     study = Sketch(seed).with_scatter(choices)
     limit = if is_sampled { 3 } else { 100 }
     settings = "--kappa {study.usual[0]} --truncation {study.usual[1]} --combinations {limit}"
@@ -963,15 +921,14 @@ fn run_quiet(active: Str, quiet: Str, is_z_first: Bool = true) -> CommandResult 
   z = "Z,active,{active}\nZ,quiet,{quiet}\n{leaves}"
   others = List.filled_by(15, at => "f{at},a,1/3\nf{at},b,2/3\n").join("")
   rows = "Z,active,z,0.01\nZ,quiet,,0\n" + List.filled_by(15, at => "f{at},,,0\n").join("")
-  write_study(if is_z_first { z + others } else { others + z }, rows, "Kuji,P1\n", [
-    ("z", "P1,10\n"),
-  ])
+  branches = if is_z_first { z + others } else { others + z }
+  StudyFiles { branches, rows, runs: [("z", "P1,10\n")] }.write()
   run_command("study out --heights 1 --periods 500 --combinations 1000000")
 }
 
 test "among nearly a million combinations, a tied percentile is the higher value" with scenarios {
   set_time_limit(120s)
-  scenarios.run(main, autostart: false, () => {
+  with_machine(() => {
     result = run_quiet("0.95", "0.05", is_z_first: each(true, false))
     expect result.exit_code == 0 and result.stdout == report_named("tied_percentile")
   })
@@ -979,19 +936,21 @@ test "among nearly a million combinations, a tied percentile is the higher value
 
 test "a weight that misses a percentile by a millionth is no tie" with scenarios {
   set_time_limit(120s)
-  scenarios.run(main, autostart: false, () => {
+  with_machine(() => {
     result = run_quiet("0.949999", "0.050001")
     expect result.exit_code == 0 and result.stdout == report_named("untied_percentile")
   })
 }
 
 test "a run that gives just a height of 0 is partly missing" with scenarios {
-  scenarios.run(main, autostart: false, () => {
-    write_study("A,only,1\n", "A,,a,1/100\nA,,b,1/2000\nA,,c,1/4000\n", "Kuji,P1\nKuji,P2\n", [
-      ("a", "P1,3\nP2,2\n"),
-      ("b", "P1,0\n"),
-      ("c", "P1,99.99\n"),
-    ])
+  study = StudyFiles {
+    branches: "A,only,1\n",
+    rows: "A,,a,1/100\nA,,b,1/2000\nA,,c,1/4000\n",
+    towns: "Kuji,P1\nKuji,P2\n",
+    runs: [("a", "P1,3\nP2,2\n"), ("b", "P1,0\n"), ("c", "P1,99.99\n")],
+  }
+
+  with_study(study, () => {
     result = run_command("study out --heights 1 --periods 500 --no-data 99.99")
     expect rows_of("runs.csv")[1] == "b,A,partly missing,no valid height at P2"
     expect result.exit_code == 1 and result.stdout == report_named("calm_point")
@@ -999,40 +958,47 @@ test "a run that gives just a height of 0 is partly missing" with scenarios {
 }
 
 test "rows that rivals share are scattered by each rival's own kappa" with scenarios {
-  scenarios.run(main, autostart: false, () => {
-    branches = """
-      Trench,whole,0.6,,
-      Trench,whole/narrow,1/3,1.25,
-      Trench,whole/wide,2/3,,
-      Trench,segments,0.4,1,
-      Chile,only,1,,
-      Kuril,only,1,1,
-      """
-    rows = """
-      Trench,,m8,1/80
-      Trench,,m8.2,1/350
-      Trench,whole,m8.6,1/700
-      Trench,whole/narrow,m9,1/400
-      Trench,whole/wide,m9,1/1200
-      Trench,segments,north,1/300
-      Chile,,chile,1/320
-      Kuril,,kuril,1/3000
-      """
-    write_settings_study(branches, rows, [
+  branches = """
+    Trench,whole,0.6,,
+    Trench,whole/narrow,1/3,1.25,
+    Trench,whole/wide,2/3,,
+    Trench,segments,0.4,1,
+    Chile,only,1,,
+    Kuril,only,1,1,
+    """
+  rows = """
+    Trench,,m8,1/80
+    Trench,,m8.2,1/350
+    Trench,whole,m8.6,1/700
+    Trench,whole/narrow,m9,1/400
+    Trench,whole/wide,m9,1/1200
+    Trench,segments,north,1/300
+    Chile,,chile,1/320
+    Kuril,,kuril,1/3000
+    """
+  study = StudyFiles {
+    tree_header: settings_header,
+    branches,
+    rows,
+    runs: [
       ("m8", "P1,2\n"),
       ("m8.2", "P1,3.1\n"),
       ("m8.6", "P1,6\n"),
       ("m9", "P1,9\n"),
       ("north", "P1,5\n"),
       ("chile", "P1,4.2\n"),
-    ])
+    ],
+  }
+
+  with_study(study, () => {
     result = run_command("study out --heights 1,4,8,12 --periods 100,500,2000 --kappa 1.45")
     expect result.exit_code == 1 and result.stdout == report_named("shared_rows")
   })
 }
 
 test "two rivals can't both be assumed, even if they have the same rows" with scenarios {
-  with_experts(branches: "A,steep,0.5\nA,shallow,0.5\n", rows: "A,,m9,0.01\n", scene: () => {
+  branches = "A,steep,0.5\nA,shallow,0.5\n"
+  with_study(StudyFiles { ..experts, branches, rows: "A,,m9,0.01\n" }, () => {
     expect run_assuming(["A:steep", "A:shallow"])
       == refusal("--assume \"A:shallow\": it can't be true together with \"A:steep\"")
   })
