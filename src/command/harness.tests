@@ -1,7 +1,10 @@
 // What the tests of the whole command share. They run the real main on a simulated machine, which
 // has a study in the folder `study`, and gets its results in `out`.
-import server/scenarios { CommandResult, read_file, write_file }
+import server/scenarios { CommandResult, read_file, run_command, write_file }
+import ../expected
 import ../main
+import ../results
+import ../sketch { Sketch }
 
 // Each file is given as its rows, without its header. `runs` has each scenario's name and rows.
 pub data StudyFiles {
@@ -49,6 +52,19 @@ pub fn trench_study(branches: Str, rows: Str) -> StudyFiles {
 }
 
 pub const short_command = "study out --heights 1,5 --periods 100,1000"
+
+// Puts a made-up study in `folder`, runs the command on it, and checks its exit code.
+pub fn run_sketch(study: Sketch, folder: Str, settings: Str = "") -> CommandResult {
+  for (name, contents) in study.files() { write_file("{folder}/{name}", contents) }
+  result = run_command("{folder} out {results.options} {settings}")
+  is_complete = study.waves.all(wave => expected.status(wave, study.places) == "used")
+  expect result.exit_code == if is_complete { 0 } else { 1 }
+  result
+}
+
+pub fn run_scattered(study: Sketch, folder: Str) -> CommandResult {
+  run_sketch(study, folder, "--kappa {study.usual[0]} --truncation {study.usual[1]}")
+}
 
 pub fn refusal(message: Str) -> CommandResult {
   CommandResult { exit_code: 2, stderr: "coastal-hazard: {message}\n" }
