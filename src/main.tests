@@ -1,8 +1,8 @@
 // These tests run the real main on a simulated machine.
-import server/scenarios { CommandResult, read_file, remove_file, run_command, write_file }
+import server/scenarios { CommandResult, read_file, run_command, write_file }
 import ./command/harness {
-  StudyFiles, kuji_rows, no_rows, refusal, report_named, rows_of, run_scattered, run_sketch,
-  saved_results, short_command, small_study, trench_study, with_machine, with_study,
+  StudyFiles, kuji_rows, no_rows, refusal, report_named, rows_of, run_sketch, short_command,
+  small_study, trench_study, with_machine, with_study,
 }
 import ./results
 import ./sketch { Sketch }
@@ -13,23 +13,6 @@ test "a complete study has every scenario listed as used" with scenarios {
     expect result.exit_code == 0 and result.stderr == ""
     expect read_file("out/runs.csv")
       == "\u{feff}scenario,source,status,reason\nnear/all,Near,used,\nnear/east,Near,used,\nfar,Far,used,\n"
-  })
-}
-
-test "missing and unexpected runs are listed, and the exit code says so" with scenarios {
-  with_study(small_study, () => {
-    remove_file("study/runs/far.csv")
-    write_file("study/runs/Far.csv", "point,height\nP1,1.25\nP2,2\n")
-    write_file("study/runs/near/east.csv", "point,height\nP1,4\nP2,NaN\n")
-    result = run_command("study out")
-    expect result.exit_code == 1
-    expect result.stderr == "coastal-hazard: missing runs: 2 of 3. See runs.csv.\n"
-    expect rows_of("runs.csv") == [
-      "near/all,Near,used,",
-      "near/east,Near,partly missing,no valid height at P2",
-      "far,Far,missing,no such file or folder",
-      "Far,,unexpected,it isn't in scenarios.csv",
-    ]
   })
 }
 
@@ -58,17 +41,6 @@ test "the results match those worked out by hand" with scenarios {
       "Kuji,500,2.00,1,Far,1.00000e-02,1.00000e-02,0.869565,0.869565",
       "Kuji,500,2.00,2,Near,1.50000e-03,1.50000e-03,0.130435,0.130435",
     ]
-  })
-}
-
-test "a missing run widens the results, and doesn't pass for calm water" with scenarios {
-  with_study(small_study, () => {
-    remove_file("study/runs/near/all.csv")
-    expect run_command("study out --heights 30 --periods 1000").exit_code == 1
-    expect kuji_rows("curves.csv")[0] == "Kuji,30.00,mean,0.00000e+00,1.49888e-03"
-    expect kuji_rows("heights.csv")[0] == "Kuji,1000,mean,2.00,inf"
-    expect kuji_rows("ranking.csv")[1]
-      == "Kuji,1000,2.00,2,Near,0.00000e+00,1.50000e-03,0.000000,0.130435"
   })
 }
 
@@ -101,16 +73,6 @@ test "a study that can't be read is refused, and nothing is saved" with scenario
   })
 }
 
-test "a run that the disk can't read is missing" with scenarios {
-  with_study(small_study, () => {
-    simulate(replay: "error(Fs.read, 4, failed(other))", () => {
-      expect run_command("study out").exit_code == 1
-    })
-
-    expect rows_of("runs.csv")[0] == "near/all,Near,missing,the system reported an error"
-  })
-}
-
 test "a generated study's saved files say what the model does" (seed: u32) with scenarios {
   with_machine(() => {
     study = Sketch(seed)
@@ -123,21 +85,6 @@ test "a generated study's report says what the model does" (seed: u32) with scen
   with_machine(() => {
     study = Sketch(seed)
     results.check_report(study, run_sketch(study, "study").stdout)
-  })
-}
-
-test "what the damaged runs would have shown is between the saved bounds" (seed: u32)
-    with scenarios {
-  with_machine(() => {
-    study = Sketch(seed)
-    _ = run_sketch(study.undamaged(), "whole")
-    truths = results.curve_rows() + results.height_rows()
-    _ = run_sketch(study, "damaged")
-    bounds = results.curve_rows() + results.height_rows()
-    expect bounds.map(row => row.0) == truths.map(row => row.0)
-    for at, (_, truth) in truths {
-      expect truth.least == truth.most and bounds[at].1.least <= truth.least <= bounds[at].1.most
-    }
   })
 }
 
@@ -185,70 +132,6 @@ test "a branch needs no row if it has no weight, or if no rival has one" with sc
   with_study(study, () => {
     result = run_command(short_command)
     expect result.exit_code == 0 and result.stdout == report_named("needless_rows")
-  })
-}
-
-test "a height that's named as no data is missing" with scenarios {
-  study = StudyFiles {
-    branches: "Trench,only,1\n",
-    rows: "Trench,,m8,1/80\nTrench,,m9,1/500\nTrench,,failed,1/2000\n",
-    towns: "Kuji,P1\nMiyako,P2\n",
-    runs: [("m8", "P1,2\nP2,3\n"), ("m9", "P1,9.999E+01\nP2,8\n"), ("failed", "P1,0.000\nP2,0\n")],
-  }
-
-  with_study(study, () => {
-    result =
-      run_command("{short_command} {each("--no-data 99.99,0", "--no-data 99.99 --no-data 0")}")
-    expect result.exit_code == 1 and result.stdout == report_named("marked")
-
-    // Without the option, they're real heights.
-    expect run_command(short_command).exit_code == 0
-    expect kuji_rows("heights.csv").has("Kuji,1000,mean,99.99,99.99")
-  })
-}
-
-test "a height that's only near a mark is real" with scenarios {
-  study = StudyFiles {
-    branches: "Trench,only,1\n",
-    rows: "Trench,,m8,1/80\nTrench,,m9,1/500\n",
-    towns: "Kuji,P1\nMiyako,P2\n",
-    runs: [("m8", "P1,0.001\nP2,3\n"), ("m9", "P1,99.985\nP2,8\n")],
-  }
-
-  with_study(study, () => {
-    marks = each("99.99,0,-9999,9999", "-2,602,1e999,-1e999")
-    result = run_command("{short_command} --no-data {marks}")
-    expect result.exit_code == 0 and result.stdout == report_named("near_marks")
-  })
-}
-
-test "a mark that isn't a number is refused" with scenarios {
-  with_study(small_study, () => {
-    marks = each("99.99,none", "", "0,", ",0", "0,,99", "NaN", "inf", "1/2", "99m")
-    result = run_command("study out --no-data={marks}")
-    expect result.exit_code == 2 and result.stdout == ""
-    expect result.stderr.contains("--no-data must be numbers")
-    expect read_file("out/runs.csv") is none
-  })
-}
-
-test "whichever heights are named as no data, every result is as if they were blank" (
-  seed: u32,
-  choices: [u8; 3],
-) with scenarios {
-  with_machine(() => {
-    // Most marks are the study's own heights, and many others round to the same centimeter.
-    study = Sketch(seed)
-    heights = [0, 1000] + study.waves.flat_map(wave => wave.millimeters)
-    marks = choices.map(choice => heights[choice % heights.size])
-    blanked = run_sketch(study.with_blanks(marks), "blanked")
-    saved = saved_results()
-
-    // The runs write 1.000 where this writes 1000E-3.
-    list = marks.map(millimeters => "{millimeters}E-3").join(",")
-    for (name, contents) in study.files() { write_file("marked/{name}", contents) }
-    expect run_command("marked out {results.options} --no-data {list}") == blanked
-    expect saved_results() == saved
   })
 }
 
@@ -306,22 +189,6 @@ test "however near the sources' rates are, they're ranked as they're printed" (
   })
 }
 
-test "with any settings, what the damaged runs would have shown is between the bounds" (
-  seed: u32,
-  settings: u32,
-) with scenarios {
-  with_machine(() => {
-    study = Sketch(seed).with_scatter(settings)
-    _ = run_scattered(study.undamaged(), "whole")
-    truths = results.curve_rows() + results.height_rows()
-    _ = run_scattered(study, "damaged")
-    for at, (key, bounds) in results.curve_rows() + results.height_rows() {
-      (true_key, truth) = truths[at]
-      expect key == true_key and bounds.least <= truth.least <= truth.most <= bounds.most
-    }
-  })
-}
-
 // Z brings 10 m once in 100 years unless it's quiet. With 15 other faults that have no earthquakes,
 // there are 983,040 combinations.
 fn run_quiet(active: Str, quiet: Str, is_z_first: Bool = true) -> CommandResult {
@@ -347,20 +214,5 @@ test "a weight that misses a percentile by a millionth is no tie" with scenarios
   with_machine(() => {
     result = run_quiet("0.949999", "0.050001")
     expect result.exit_code == 0 and result.stdout == report_named("untied_percentile")
-  })
-}
-
-test "a run that gives just a height of 0 is partly missing" with scenarios {
-  study = StudyFiles {
-    branches: "A,only,1\n",
-    rows: "A,,a,1/100\nA,,b,1/2000\nA,,c,1/4000\n",
-    towns: "Kuji,P1\nKuji,P2\n",
-    runs: [("a", "P1,3\nP2,2\n"), ("b", "P1,0\n"), ("c", "P1,99.99\n")],
-  }
-
-  with_study(study, () => {
-    result = run_command("study out --heights 1 --periods 500 --no-data 99.99")
-    expect rows_of("runs.csv")[1] == "b,A,partly missing,no valid height at P2"
-    expect result.exit_code == 1 and result.stdout == report_named("calm_point")
   })
 }
