@@ -2,7 +2,7 @@
 // file of tests in command/.
 import server/scenarios { read_file, run_command, write_file }
 import ./command/harness {
-  kuji_rows, report_named, run_sketch, small_study, with_machine, with_study,
+  StudyFiles, kuji_rows, report_named, run_sketch, small_study, with_machine, with_study,
 }
 import ./results
 import ./sketch { Sketch }
@@ -50,6 +50,87 @@ test "the report is printed, and saved too" with scenarios {
     result = run_command("study out --heights 1,5 --periods 100,1000")
     expect result.stdout == report_named("small")
     expect read_file("out/report.txt") == result.stdout
+  })
+}
+
+test "a spreadsheet's files are read, and the usual heights and periods are reported"
+    with scenarios {
+  files: [(Str, [Str])] = [
+    (
+      "tree",
+      [
+        "Weight,Source,Branch,note",
+        "0.7,日本海溝,whole,\"Jogan, 869\"",
+        "0.3,日本海溝,segments,",
+        ",,,",
+        "1,Chile,only,",
+      ],
+    ),
+    (
+      "scenarios",
+      [
+        "source,branch,scenario,RATE",
+        "日本海溝,,m8,1/80",
+        "日本海溝,whole,m9,1/600",
+        "日本海溝,segments,north,2.2e-3",
+        "Chile,,chile,0.003",
+      ],
+    ),
+    ("towns", ["prefecture,town,point", "岩手,宮古,P1", "岩手,宮古,P2"]),
+    ("runs/m8", ["point,height", "P1,1.001", "P2,0.4", "P9,50"]),
+    ("runs/m9", ["height,point", "9.5,P1", "1.52E+01,P2"]),
+    ("runs/north", ["point,height", "P1,5", "P2,4"]),
+    ("runs/chile", ["point,height", "P1,2.9", "P2,3.25"]),
+  ]
+
+  with_machine(() => {
+    for (name, lines) in files {
+      write_file("study/{name}.csv", "\u{feff}{lines.join("\r\n")}\r\n")
+    }
+
+    result = run_command("study out")
+    expect result.exit_code == 0 and result.stdout == report_named("spreadsheet")
+  })
+}
+
+test "the report names three sources, or none where the water never rises" with scenarios {
+  study = StudyFiles {
+    branches: "A,only,1\nB,only,1\nC,only,1\nD,only,1\nE,only,1\n",
+    rows: "A,,a,1e-5\nB,,b,0.004\nC,,c,0.012\nD,,d,2e-5\nE,,e,0.1\n",
+    towns: "Kuji,P1\nInland,P2\n",
+    runs: [
+      ("a", "P1,6\nP2,0\n"),
+      ("b", "P1,4\nP2,0\n"),
+      ("c", "P1,2\nP2,0\n"),
+      ("d", "P1,5\nP2,0\n"),
+      ("e", "P1,0\nP2,0\n"),
+      ("spare", "P1,30\nP2,30\n"),
+    ],
+  }
+
+  with_study(study, () => {
+    result = run_command("study out --heights 1,3 --periods 10,100,2000")
+    expect result.exit_code == 0 and result.stdout == report_named("five_sources")
+  })
+}
+
+test "a sample gives the percentiles, and the mean is still exact" with scenarios {
+  far = List.filled_by(40, at => "Far,b{at},1/40\n").join("")
+  study = StudyFiles {
+    branches: "Chile,only,1\nTrench,small,0.1\nTrench,middle,0.7\nTrench,large,0.2\n{far}",
+    rows: """
+      Chile,,chile,1/300
+      Trench,small,m8,1/80
+      Trench,middle,m8.5,1/90
+      Trench,large,m9,1/400
+      Far,,,0
+      """,
+    runs: [("chile", "P1,1.5\n"), ("m8", "P1,2\n"), ("m8.5", "P1,4\n"), ("m9", "P1,9\n")],
+  }
+
+  with_study(study, () => {
+    result = run_command("study out --heights 1,5 --periods 100,500 --combinations 100")
+    expect result.exit_code == 0 and result.stdout == report_named("sampled")
   })
 }
 

@@ -49,6 +49,34 @@ test "a run that gives just a height of 0 is partly missing" with scenarios {
   })
 }
 
+test "a run that repeats a point is missing, and one that's cut short is partly so" with scenarios {
+  study = StudyFiles {
+    branches: "Trench,only,1\n",
+    rows: "Trench,,m8,1/80\nTrench,,twice,1/3000\nTrench,,cut,1/900\n",
+    towns: "Kuji,P1\nKuji,P2\n",
+    runs: [("m8", "P1,2\nP2,1\n"), ("twice", "P1,7\nP2,7\nP1,7\n"), ("cut", "P1,3\nP2,1")],
+  }
+
+  with_study(study, () => {
+    result = run_command(short_command)
+    expect result.exit_code == 1 and result.stdout == report_named("damaged_runs")
+  })
+}
+
+test "the report lists the first 20 missing runs, and the bounds cover them all" with scenarios {
+  lost = List.filled_by(23, at => "Trench,,lost{at + 1},1e-4\n").join("")
+  study = StudyFiles {
+    branches: "Trench,only,1\n",
+    rows: "Trench,,m8,1/80\n{lost}",
+    runs: [("m8", "P1,2\n")],
+  }
+
+  with_study(study, () => {
+    result = run_command("study out --heights 1 --periods 100,1000")
+    expect result.exit_code == 1 and result.stdout == report_named("many_missing")
+  })
+}
+
 test "a missing run widens the results, and doesn't pass for calm water" with scenarios {
   with_study(small_study, () => {
     remove_file("study/runs/near/all.csv")

@@ -18,6 +18,22 @@ test "a study that can't be read is refused, and nothing is saved" with scenario
   })
 }
 
+test "a scenario can't belong to two sources" with scenarios {
+  study = trench_study("North,only,1\nSouth,only,1\n", "North,,m9,1/500\nSouth,,m9,1/800\n")
+  with_study(study, () => {
+    expect run_command("study out")
+      == refusal("scenarios.csv: line 3: m9 already belongs to the source North")
+  })
+}
+
+test "a scenario can't count twice on the way to a leaf" with scenarios {
+  rows = "Trench,,m9,1/800\nTrench,frequent,m9,1/400\nTrench,rare,,0\n"
+  with_study(trench_study("Trench,frequent,0.5\nTrench,rare,0.5\n", rows), () => {
+    why = "m9 would count twice in frequent, since it's also on line 2"
+    expect run_command("study out") == refusal("scenarios.csv: line 3: {why}")
+  })
+}
+
 test "a leaf whose rows were forgotten is refused, until it says that it adds none" with scenarios {
   branches = "Trench,whole,1\nTrench,whole/frequent,0.4\nTrench,whole/rare,0.6\n"
   rows = "Trench,,m8,1/80\nTrench,whole/frequent,m9,1/200\n"

@@ -9,7 +9,7 @@ import ./harness {
 
 test "the results can't be saved among the runs" with scenarios {
   with_study(small_study, () => {
-    expect run_command("study {each("study/runs", "study/runs/near/new")}")
+    expect run_command("study {each("study/runs", "study/runs/out", "study/runs/near/new")}")
       == refusal("OUT can't be inside the study's runs/")
   })
 }
