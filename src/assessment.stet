@@ -4,10 +4,11 @@ part proofs/assessment
 import parallel
 import ./catalog { Catalog }
 import ./combinations { Combination }
-import ./curve { Level, is_no_higher, lower_bound, unbounded }
-import ./hazard { Hazard, Source }
+import ./hazard { Hazard }
+import ./level { Level, is_no_higher, lower_bound, unbounded }
 import ./ranking { Contribution }
 import ./runs { Bounds, Peak, Run }
+import ./source { Source }
 import ./spread { Spread }
 import ./towns { Towns }
 import ./units { Height, ReturnPeriod, max_height }

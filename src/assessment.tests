@@ -1,6 +1,7 @@
+import ./level { unbounded }
+import ./source { Term }
 import ./tables
 import ./tree
-import ./curve { Term, unbounded }
 import ./flat { Leaf }
 import ./scatter { Scatter }
 import ./units { one }

@@ -1,6 +1,6 @@
 import ./catalog
-import ./curve { Level }
 import ./hazard { SourceHazard }
+import ./level { Level }
 import ./sketch { Sketch }
 
 test "assuming a branch changes no other source's rate of exceeding any height" (

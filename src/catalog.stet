@@ -1,7 +1,6 @@
 // Reads scenarios.csv, which says what can happen on each branch of the trees, and how often.
-import ./curve { Term, gather, terms_in }
-import ./hazard { Alternative, Source }
 import ./sheet { Problem, Row }
+import ./source { Alternative, Source, Term, gather, terms_come_from_groups, terms_in }
 import ./tree { Leaf, Tree, are_rivals, is_on_path, parent_of }
 import ./units { Fraction, one, read_fraction }
 
@@ -341,7 +340,7 @@ fn Index.groups_along(
   if has_repeat(gather(groups, own)) { fail @first_repeat(source, leaf) }
 
   // Each group that was found is on the leaf's path, and each row on that path is in one of them.
-  proof curve.terms_come_from_groups(groups, own)
+  proof terms_come_from_groups(groups, own)
   prove every path: Text { leaf.lineage.has(path) == is_on_path(path, leaf.path) }
   prove every at in own { at < groups.size and is_on_path(paths.keys()[at], leaf.path) }
   prove every entry in @entries {

@@ -1,6 +1,7 @@
 import ./expected { forgotten_branches }
 import ./sketch { Sketch }
 import ./units { to_float }
+import ./hazard
 
 const trees_file = """
   source,branch,weight

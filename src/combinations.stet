@@ -1,6 +1,6 @@
 // The ways that the world could be, each of which takes one alternative from every source.
 import random
-import ./hazard { Source, Weight }
+import ./source { Source, Weight }
 import ./units { multiply, one, share }
 
 // `picks` has the position of the chosen alternative for each source that has rivals. Percentiles

@@ -1,4 +1,4 @@
-import ./hazard { Alternative }
+import ./source { Alternative }
 
 fn source_of(percents: [Int]) -> Source {
   alternatives = percents.map(percent => Alternative { weight: one / 100 * percent, groups: [] })

@@ -1,40 +1,10 @@
 // The hazard curve of one set of scenarios that can all happen, at one town.
 part proofs/curve
 
+import ./level { Level, is_no_higher, unbounded }
 import ./scatter { Scatter }
+import ./source { Term, gather, terms_in }
 import ./units { Fraction, Height, Rate, max_height }
-
-// The level of a wave that exceeds every height.
-pub const unbounded = max_height + 1
-
-// A height, or `unbounded`.
-pub type Level = Int where 0 <= it <= unbounded
-
-// Scatter can lift even a lower bound above every height, and then it stops at the highest.
-pub fn lower_bound(level: Level) -> Height { min(level, max_height) }
-
-// A scenario, by its position in the study's list, and the yearly rate that it's assumed to have.
-pub data Term { scenario: Size, rate: Fraction }
-
-// The terms of the groups at `positions`.
-pub spec fn terms_in(groups: [List<Term>], positions: [Size]) -> [Term] {
-  positions.flat_map(at => groups.get(at) else [])
-}
-
-pub proof fn terms_come_from_groups(groups: [List<Term>], positions: [Size]) {
-  claim every term: Term {
-    terms_in(groups, positions).has(term)
-      == any at in positions { at < groups.size and groups[at].has(term) }
-  }
-}
-
-pub fn gather(groups: [List<Term>], positions: [Size]) -> List<Term> {
-  claim result == terms_in(groups, positions)
-
-  var terms = List<Term>()
-  for at in positions { terms.extend(groups[at]) }
-  terms
-}
 
 // The yearly rate of the scenarios whose water rises above `height`. `levels` has each scenario's.
 pub spec fn exact_rate(terms: [Term], levels: [Level], height: Int) -> Int {
@@ -350,20 +320,6 @@ fn highest_bounded(terms: [Term], levels: [Level]) -> Height {
 // Returns the yearly rate of exceeding `height`.
 fn Steps.above(self, height: Height) -> Rate { @rates[min(height, @rates.size - 1)] }
 
-// Returns the greatest level that's reached at `rate` or more often, on a curve that never rises.
-pub fn level_at(rate: Rate, above: pure fn(Height) -> Rate) -> Level {
-  claim result == 0 or above(result - 1) >= rate
-  claim result == unbounded or above(result) < rate
-
-  var low: Level = 0, high: Level = unbounded
-  while low < high {
-    middle = (low + high) / 2
-    if above(middle) >= rate { low = middle + 1 } else { high = middle }
-  }
-
-  low
-}
-
 // More water, or a lower height, never gives a lower rate.
 pub proof fn rate_is_ordered(
   terms: [Term],
@@ -392,9 +348,4 @@ pub proof fn error_only_moves_rates(
   }
 
   parts_are_within_rates(terms, levels, scatter, height)
-}
-
-// Whether each scenario's level in `less` is at most its level in `more`.
-pub spec fn is_no_higher(less: [Level], more: [Level]) -> Bool {
-  less.size == more.size and every at in 0..less.size { less[at] <= more[at] }
 }

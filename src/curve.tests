@@ -1,3 +1,4 @@
+import ./level { level_at }
 import ./units { one }
 
 fn curve_of(runs: [(Level, Fraction)], settings: Scatter = scatter.exact) -> Curve {

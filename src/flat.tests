@@ -1,7 +1,6 @@
 // Makes sources whose alternatives share no rows.
-import ./curve { Term }
-import ./hazard { Alternative, Source, Weight }
 import ./scatter { Scatter }
+import ./source { Alternative, Source, Term, Weight }
 
 pub data Leaf { weight: Weight, terms: List<Term>, scatter: Scatter = scatter.exact }
 

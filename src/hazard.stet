@@ -2,27 +2,10 @@
 // rivals, so they're averaged or chosen among. Sources are independent, so they're added.
 part proofs/hazard
 
-import ./curve {
-  Batches, Curve, Level, Term, Usage, is_no_higher, level_at, rate_above, terms_in, unbounded,
-}
-import ./scatter { Scatter }
-import ./units { Fraction, Height, Rate, ReturnPeriod, max_height, once_in, one }
-
-pub type Weight = Fraction where it > 0
-
-// One complete set of assumptions about a source, and the scenarios that can happen if it's true.
-// `groups` has their positions among the source's.
-pub data Alternative { weight: Weight, groups: List<Size>, scatter: Scatter = scatter.exact }
-
-// A fault, or any other cause of tsunamis. Just one of its alternatives is true. `groups` has the
-// terms of each branch just once, however many alternatives are below it.
-pub data Source { name: Text, groups: List<List<Term>>, alternatives: List<Alternative> }
-  where alternatives.size > 0
-
-pub fn Source.has_rivals(self) -> Bool { @alternatives.size > 1 }
-
-// Weights are divided by this, and not by 1, so that three thirds make a whole once rounded.
-pub fn Source.total_weight(self) -> Int { @alternatives.sum(alternative => alternative.weight) }
+import ./curve { Batches, Curve, Usage, rate_above }
+import ./level { Level, is_no_higher, level_at, unbounded }
+import ./source { Source, Weight, terms_in }
+import ./units { Height, Rate, ReturnPeriod, max_height, once_in, one }
 
 // How far rounding has lifted the sources' weights above 1, in all.
 spec fn excess_weight(sources: [Source]) -> Int {

@@ -1,5 +1,7 @@
 import ./flat { Leaf }
-import ./units { one, read_fraction }
+import ./scatter { Scatter }
+import ./source { Alternative, Term }
+import ./units { Fraction, one, read_fraction }
 
 fn fraction(text: Str) -> Fraction { read_fraction(text) else panic("that's a fraction") }
 

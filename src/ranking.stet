@@ -1,8 +1,9 @@
 // Ranks the sources by how often they bring the water to a height.
 part proofs/ranking
 
-import ./hazard { Hazard, Source, SourceHazard }
+import ./hazard { Hazard, SourceHazard }
 import ./runs { Bounds }
+import ./source { Source }
 import ./units { Fraction, Height, Rate, as_printed, one, share }
 
 // `rate` is the source's mean yearly rate of reaching the height, and `share` is its part of all

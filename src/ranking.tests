@@ -1,5 +1,6 @@
-import ./curve { Level, Term, unbounded }
 import ./flat { Leaf }
+import ./level { Level, unbounded }
+import ./source { Term }
 import ./units { one }
 
 // Ranks the sources A, B and C at 1 m. Each has one scenario, at rates in the ratio 1 : 3 : 6.

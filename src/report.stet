@@ -4,12 +4,12 @@ import unicode
 import ./assessment { TownResult }
 import ./assumptions { Assumption }
 import ./combinations { Combinations }
-import ./curve { Level, lower_bound, unbounded }
-import ./hazard { Source }
 import ./ledger { Entry }
+import ./level { Level, lower_bound, unbounded }
 import ./ranking { Contribution }
 import ./runs { Bounds, Status }
 import ./scatter { Hundredths }
+import ./source { Source }
 import ./spread { Spread }
 import ./units { Fraction, Rate, meters_text, to_float, yearly_chance }
 

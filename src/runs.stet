@@ -1,5 +1,5 @@
 // What a scenario's simulation says about each town, including what it leaves unknown.
-import ./curve { Level, unbounded }
+import ./level { Level, unbounded }
 import ./sheet { Problem }
 import ./towns { Town, Towns }
 import ./units { Height, read_height }

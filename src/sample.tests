@@ -3,9 +3,10 @@
 // at a time, with none of the program's code.
 import random
 import ./combinations { choose }
-import ./curve { Level, Term }
 import ./flat { Leaf }
-import ./hazard { Hazard, Source }
+import ./hazard { Hazard }
+import ./level { Level }
+import ./source { Source, Term }
 import ./spread
 import ./units { one }
 

@@ -2,8 +2,9 @@
 part proofs/spread
 
 import ./combinations { Combination }
-import ./curve { Level, is_no_higher, unbounded }
-import ./hazard { Hazard, Source, Weight }
+import ./hazard { Hazard }
+import ./level { Level, is_no_higher, unbounded }
+import ./source { Source, Weight }
 import ./units { Height, ReturnPeriod, once_in, one }
 
 pub type Percent = Int where 0 < it < 100

@@ -1,8 +1,9 @@
 import ./combinations { choose }
 import ./catalog
-import ./curve { Term, level_at }
 import ./flat { Leaf }
+import ./level { level_at }
 import ./sketch { Sketch }
+import ./source { Term }
 import ./tree
 
 // Each value's weight is its share of the pairs' weights.

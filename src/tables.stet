@@ -1,8 +1,8 @@
 // Writes the results as CSV.
 import csv
 import ./assessment { TownResult }
-import ./curve { Level, lower_bound, unbounded }
 import ./ledger { Entry }
+import ./level { Level, lower_bound, unbounded }
 import ./runs { Bounds }
 import ./spread { Spread }
 import ./units { Rate, meters_text, rate_text, scientific, to_float, yearly_chance }
