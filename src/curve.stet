@@ -1,37 +1,14 @@
 // The hazard curve of one set of scenarios that can all happen, at one town.
 part proofs/curve
 
-import ./level { Level, is_no_higher, unbounded }
+import ./exceedance {
+  error_only_moves_rates, exact_rate, part_above, rate_above, rates_in_parts, rounded_up,
+}
+import ./level { Level }
 import ./scatter { Scatter }
 import ./source { Term, gather, terms_in }
+import ./steps { Steps }
 import ./units { Fraction, Height, Rate, max_height }
-
-// The yearly rate of the scenarios whose water rises above `height`. `levels` has each scenario's.
-pub spec fn exact_rate(terms: [Term], levels: [Level], height: Int) -> Int {
-  terms.sum(term => if (levels.get(term.scenario) else 0) > height { term.rate } else { 0 })
-}
-
-// Returns the part of a scenario's rate that exceeds `height`, out of `scatter.whole()`. A level
-// that's unbounded isn't scattered, so all of its rate does.
-fn part_above(scatter: Scatter, level: Level, height: Height) -> Int {
-  claim never panics
-  claim 0 <= result <= scatter.whole()
-
-  if level == unbounded { scatter.whole() } else { scatter.part(level, height) }
-}
-
-spec fn rates_in_parts(terms: [Term], levels: [Level], scatter: Scatter, height: Height) -> Int {
-  terms.sum(term => term.rate * part_above(scatter, levels.get(term.scenario) else 0, height))
-}
-
-spec fn rounded_up(scatter: Scatter, in_parts: Int) -> Int { in_parts.ceil_div(scatter.whole()) }
-
-// The yearly rate of exceeding `height`, rounded up, if real waves scatter about `levels`.
-pub spec fn rate_above(terms: [Term], levels: [Level], scatter: Scatter, height: Height) -> Int {
-  opaque
-
-  rounded_up(scatter, rates_in_parts(terms, levels, scatter, height))
-}
 
 // A level and its scatter, which together settle the part of a rate that exceeds each height.
 data Shape { level: Level, scatter: Scatter }
@@ -268,84 +245,4 @@ fn to_rate(scatter: Scatter, in_parts: i128) -> Rate {
   claim if in_parts >= 0 { result == rounded_up(scatter, in_parts) }
 
   Int((in_parts + (scatter.whole() - 1)) / scatter.whole())
-}
-
-// The curve of heights that are exact.
-// `rates` has the rate of exceeding each centimeter. The last one holds for all greater heights.
-type Steps { rates: List<Rate> } where rates.size > 0
-
-fn Steps.new(terms: [Term], levels: [Level]) -> Steps {
-  claim every height in 0..=max_height { result.above(height) == exact_rate(terms, levels, height) }
-
-  top = highest_bounded(terms, levels)
-
-  // Put each rate at the greatest height that its scenario exceeds, and add them up from the top.
-  var rates: List<Rate> = List.filled(top + 1, 0)
-  for at, term in terms {
-    invariant rates[top] == exact_rate(terms[..at], levels, top)
-    invariant every h in 0..top {
-      rates[h] == exact_rate(terms[..at], levels, h) - exact_rate(terms[..at], levels, h + 1)
-    }
-
-    level = levels[term.scenario]
-    if level > 0 { rates[min(level - 1, top)] += term.rate }
-  }
-
-  for height in reverse 0..top {
-    invariant every h in height..=top { rates[h] == exact_rate(terms, levels, h) }
-    invariant every h in 0..height {
-      rates[h] == exact_rate(terms, levels, h) - exact_rate(terms, levels, h + 1)
-    }
-
-    rates[height] += rates[height + 1]
-  }
-
-  Steps { rates }
-}
-
-fn highest_bounded(terms: [Term], levels: [Level]) -> Height {
-  claim every term in terms {
-    term.scenario < levels.size and not (result < levels[term.scenario] < unbounded)
-  }
-
-  var top: Height = 0
-  for term in terms {
-    level = levels[term.scenario]
-    if top < level < unbounded { top = level }
-  }
-
-  top
-}
-
-// Returns the yearly rate of exceeding `height`.
-fn Steps.above(self, height: Height) -> Rate { @rates[min(height, @rates.size - 1)] }
-
-// More water, or a lower height, never gives a lower rate.
-pub proof fn rate_is_ordered(
-  terms: [Term],
-  scatter: Scatter,
-  less: [Level],
-  high: Height,
-  more: [Level],
-  low: Height,
-) {
-  require is_no_higher(less, more), low <= high
-  claim 0 <= rate_above(terms, less, scatter, high) <= rate_above(terms, more, scatter, low)
-
-  parts_are_ordered(terms, scatter, less, high, more, low)
-}
-
-// The error only moves a scenario's rate among heights, and with a kappa of 1 it moves none.
-pub proof fn error_only_moves_rates(
-  terms: [Term],
-  levels: [Level],
-  scatter: Scatter,
-  height: Height,
-) {
-  claim rate_above(terms, levels, scatter, height) <= terms.sum(term => term.rate)
-  claim if height == 0 or scatter.kappa == 1 {
-    rate_above(terms, levels, scatter, height) == exact_rate(terms, levels, height)
-  }
-
-  parts_are_within_rates(terms, levels, scatter, height)
 }

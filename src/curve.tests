@@ -1,4 +1,4 @@
-import ./level { level_at }
+import ./level { level_at, unbounded }
 import ./units { one }
 
 fn curve_of(runs: [(Level, Fraction)], settings: Scatter = scatter.exact) -> Curve {

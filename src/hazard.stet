@@ -2,7 +2,8 @@
 // rivals, so they're averaged or chosen among. Sources are independent, so they're added.
 part proofs/hazard
 
-import ./curve { Batches, Curve, Usage, rate_above }
+import ./curve { Batches, Curve, Usage }
+import ./exceedance { rate_above }
 import ./level { Level, is_no_higher, level_at, unbounded }
 import ./source { Source, Weight, terms_in }
 import ./units { Height, Rate, ReturnPeriod, max_height, once_in, one }

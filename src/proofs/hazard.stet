@@ -62,7 +62,14 @@ proof fn source_is_ordered(
     a.rivals[at].curve.rate(high) <= b.rivals[at].curve.rate(low)
   } by {
     each = source.alternatives[at]
-    curve.rate_is_ordered(terms_in(source.groups, each.groups), each.scatter, less, high, more, low)
+    exceedance.rate_is_ordered(
+      terms_in(source.groups, each.groups),
+      each.scatter,
+      less,
+      high,
+      more,
+      low,
+    )
   }
 
   weighted_is_ordered(a.rivals, high, b.rivals, low)
