@@ -1,6 +1,6 @@
 // Reads scenarios.csv, which says what can happen on each branch of the trees, and how often.
 import ./sheet { Problem, Row }
-import ./source { Alternative, Source, Term, gather, terms_come_from_groups, terms_in }
+import ./source { Alternative, Source, Term, gather, terms_come_from_branches, terms_in }
 import ./tree { Leaf, Tree, are_rivals, is_on_path, parent_of }
 import ./units { Fraction, one, read_fraction }
 
@@ -117,7 +117,7 @@ spec fn is_source_of(
     each.weight == weighted[at].weight
       and each.scatter == weighted[at].scatter
       and are_terms_of(
-        terms_in(source.groups, each.groups),
+        terms_in(source.branch_terms, each.branches),
         source.name,
         weighted[at].path,
         entries,
@@ -234,14 +234,14 @@ fn Index.source(self, name: Str, source_tree: Tree) -> Source {
 
   weighted = source_tree.leaves().filter(leaf => leaf.weight > 0)
   paths = @paths_with_rows(name, weighted)
-  groups = paths.keys().map(path => @terms_on(name, path))
+  branch_terms = paths.keys().map(path => @terms_on(name, path))
   alternatives = weighted.map(leaf => Alternative {
     weight: leaf.weight,
-    groups: @groups_along(name, leaf, paths, groups),
+    branches: @branches_along(name, leaf, paths, branch_terms),
     scatter: leaf.scatter,
   })
 
-  Source { name, groups, alternatives }
+  Source { name, branch_terms, alternatives }
 }
 
 // Returns the branches that have rows of their own, on the way to any of the leaves.
@@ -312,20 +312,20 @@ fn Index.refuse_forgotten(self, source: Str, leaf: Leaf) {
   }
 }
 
-// Returns the positions of the groups on a leaf and on the branches that lead to it, and of none of
-// its rivals'. `groups` has the terms on each of `paths`.
-fn Index.groups_along(
+// Returns the positions of a leaf and of the branches that lead to it, and of none of
+// its rivals'. `branch_terms` has the terms on each of `paths`.
+fn Index.branches_along(
   self,
   source: Str,
   leaf: Leaf,
   paths: Set<Text>,
-  groups: [List<Term>],
+  branch_terms: [List<Term>],
 ) -> List<Size> {
   proved require leaf.has_own_lineage() and @are_listed_along(paths, source, leaf)
-  proved require groups.size == paths.size
-    and every at, path in paths.keys() { @are_terms_on(groups[at], source, path) }
+  proved require branch_terms.size == paths.size
+    and every at, path in paths.keys() { @are_terms_on(branch_terms[at], source, path) }
   claim if succeeds {
-    are_terms_of(terms_in(groups, result), source, leaf.path, @entries, @scenarios)
+    are_terms_of(terms_in(branch_terms, result), source, leaf.path, @entries, @scenarios)
       and is_remembered(source, leaf, @entries)
   }
 
@@ -337,12 +337,15 @@ fn Index.groups_along(
     fail Problem { line: none, message: "{leaf.path} in {source} has no scenarios. {advice}" }
   }
 
-  if has_repeat(gather(groups, own)) { fail @first_repeat(source, leaf) }
+  if has_repeat(gather(branch_terms, own)) { fail @first_repeat(source, leaf) }
 
-  // Each group that was found is on the leaf's path, and each row on that path is in one of them.
-  proof terms_come_from_groups(groups, own)
+  // Each branch that was found is on the leaf's path, and each row on that path is on one of them.
+  proof terms_come_from_branches(branch_terms, own)
   prove every path: Text { leaf.lineage.has(path) == is_on_path(path, leaf.path) }
-  prove every at in own { at < groups.size and is_on_path(paths.keys()[at], leaf.path) }
+  prove every at in own {
+    at < branch_terms.size and is_on_path(paths.keys()[at], leaf.path)
+  }
+
   prove every entry in @entries {
     if entry.holds_at(source, leaf.path) { @by_branch.has((source, entry.path)) }
   }
@@ -408,7 +411,7 @@ fn Index.first_repeat(self, source: Str, leaf: Leaf) -> Problem {
 fn highest_rate(sources: [Source]) -> i128 {
   sources.sum(source => {
     totals = source.alternatives.map(
-      each => gather(source.groups, each.groups).sum(term => i128(term.rate))
+      each => gather(source.branch_terms, each.branches).sum(term => i128(term.rate))
     )
     totals.max() else panic("a source has an alternative")
   })

@@ -25,7 +25,7 @@ fn alternatives_of(rows: Str) -> Text {
   var lines = List<Text>()
   for source in catalog.sources {
     for alternative in source.alternatives {
-      terms = gather(source.groups, alternative.groups)
+      terms = gather(source.branch_terms, alternative.branches)
         .sorted_by(term => term.scenario)
         .map(term => "{catalog.scenarios[term.scenario].name}={to_float(term.rate)}")
       lines.push("{source.name} {to_float(alternative.weight)}: {terms.join(" ")}")
@@ -111,7 +111,7 @@ test "in a tree of any shape, a leaf has its path's rows and the product of its 
     found = source.alternatives.map(
       each => describe(
         to_float(each.weight),
-        gather(source.groups, each.groups)
+        gather(source.branch_terms, each.branches)
           .map(term => (catalog.scenarios[term.scenario].name, to_float(term.rate))),
       )
     )

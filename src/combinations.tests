@@ -1,8 +1,8 @@
 import ./source { Alternative }
 
 fn source_of(percents: [Int]) -> Source {
-  alternatives = percents.map(percent => Alternative { weight: one / 100 * percent, groups: [] })
-  Source { name: "fault", groups: [], alternatives }
+  alternatives = percents.map(percent => Alternative { weight: one / 100 * percent, branches: [] })
+  Source { name: "fault", branch_terms: [], alternatives }
 }
 
 test "a few combinations are all listed, with the products of their weights" {

@@ -69,8 +69,8 @@ spec fn waves_in_parts(waves: [Wave], scatter: Scatter, height: Height) -> Int {
   waves.sum(wave => wave.rate * part_above(scatter, wave.level, height))
 }
 
-// A group of terms, by its position, and a scatter that some alternative gives it.
-pub data Usage { group: Size, scatter: Scatter }
+// A branch, by its position, and a scatter that some alternative gives it.
+pub data Usage { branch: Size, scatter: Scatter }
 
 // The waves of one usage. `at` is its position among the Batches.
 data Batch { at: Size, scatter: Scatter, waves: Frozen<List<Wave>> }
@@ -88,9 +88,9 @@ pub type Batches { usages: Set<Usage>, list: List<Batch>, shapes: Shapes }
     batch.at == at and @shapes.are_of(batch.waves.value, batch.scatter)
   }
 
-pub spec fn Batches.are_for(self, groups: [List<Term>], levels: [Level]) -> Bool {
+pub spec fn Batches.are_for(self, branch_terms: [List<Term>], levels: [Level]) -> Bool {
   @list.size == @usages.size and every at, usage in @usages.keys() {
-    @list[at].is_for(groups.get(usage.group) else [], levels, usage.scatter)
+    @list[at].is_for(branch_terms.get(usage.branch) else [], levels, usage.scatter)
   }
 }
 
@@ -100,15 +100,22 @@ spec fn Batch.is_for(self, terms: [Term], levels: [Level], scatter: Scatter) -> 
   }
 }
 
-pub fn Batches.new(groups: [List<Term>], levels: [Level], take usages: Set<Usage>) -> Batches {
-  claim result.are_for(groups, levels)
+pub fn Batches.new(
+  branch_terms: [List<Term>],
+  levels: [Level],
+  take usages: Set<Usage>,
+) -> Batches {
+  claim result.are_for(branch_terms, levels)
 
   var shapes = Shapes {}
   in_order = usages.keys()
-  for usage in in_order { shapes.add(groups[usage.group], levels, usage.scatter) }
+  for usage in in_order {
+    shapes.add(branch_terms[usage.branch], levels, usage.scatter)
+  }
+
   list = List.filled_by(in_order.size, at => {
     usage = in_order[at]
-    waves = shapes.waves(groups[usage.group], levels, usage.scatter)
+    waves = shapes.waves(branch_terms[usage.branch], levels, usage.scatter)
     Batch { at, scatter: usage.scatter, waves: Frozen.of(waves) }
   })
 
@@ -141,22 +148,22 @@ fn Batch.sum_from(self, parts: [Int], height: Height) -> i128 {
 // about. So it keeps its waves, and works out each rate when it's needed.
 pub type Curve = exact(Steps) | scattered(Scatter, List<Batch>)
 
-// Returns the curve of the groups at the positions `own`.
+// Returns the curve of the branches at the positions `own`.
 pub fn Curve.new(
-  groups: [List<Term>],
+  branch_terms: [List<Term>],
   own: [Size],
   levels: [Level],
   scatter: Scatter,
   batches: Batches,
 ) -> Curve {
-  proved require batches.are_for(groups, levels)
+  proved require batches.are_for(branch_terms, levels)
   claim result.is_among(batches)
   claim every height in 0..=max_height {
-    result.rate(height) == rate_above(terms_in(groups, own), levels, scatter, height)
+    result.rate(height) == rate_above(terms_in(branch_terms, own), levels, scatter, height)
   }
 
   if scatter.is_exact() {
-    terms = gather(groups, own)
+    terms = gather(branch_terms, own)
     prove every height in 0..=max_height {
       rate_above(terms, levels, scatter, height) == exact_rate(terms, levels, height)
     } by {
@@ -166,17 +173,20 @@ pub fn Curve.new(
     return :exact(Steps(terms, levels))
   }
 
-  found = own.map(group => {
-    at = batches.usages.position(Usage { group, scatter }) else panic("each usage has a batch")
+  found = own.map(branch => {
+    at = batches.usages.position(Usage { branch, scatter }) else panic("each usage has a batch")
     batches.list[at]
   })
 
-  prove every at, group in own { found[at].is_for(groups.get(group) else [], levels, scatter) }
+  prove every at, branch in own {
+    found[at].is_for(branch_terms.get(branch) else [], levels, scatter)
+  }
+
   prove every height in 0..=max_height {
     found.sum(batch => batch.in_parts(height))
-      == rates_in_parts(terms_in(groups, own), levels, scatter, height)
+      == rates_in_parts(terms_in(branch_terms, own), levels, scatter, height)
   } by {
-    batches_match_terms(found, groups, own, levels, scatter, height)
+    batches_match_terms(found, branch_terms, own, levels, scatter, height)
   }
 
   :scattered(scatter, found)

@@ -4,7 +4,7 @@ import ./units { one }
 fn curve_of(runs: [(Level, Fraction)], settings: Scatter = scatter.exact) -> Curve {
   terms = List.filled_by(runs.size, scenario => Term { scenario, rate: runs[scenario].1 })
   levels = runs.map(run => run.0)
-  batches = Batches([terms], levels, Set.of([Usage { group: 0, scatter: settings }]))
+  batches = Batches([terms], levels, Set.of([Usage { branch: 0, scatter: settings }]))
   Curve([terms], [0], levels, settings, batches)
 }
 

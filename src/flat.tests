@@ -7,9 +7,9 @@ pub data Leaf { weight: Weight, terms: List<Term>, scatter: Scatter = scatter.ex
 pub fn source(name: Str, leaves: [Leaf]) -> Source {
   alternatives = List.filled_by(leaves.size, at => Alternative {
     weight: leaves[at].weight,
-    groups: [at],
+    branches: [at],
     scatter: leaves[at].scatter,
   })
 
-  Source { name, groups: leaves.map(leaf => leaf.terms), alternatives }
+  Source { name, branch_terms: leaves.map(leaf => leaf.terms), alternatives }
 }

@@ -26,7 +26,7 @@ pub spec fn SourceHazard.is_for(self, source: Source, levels: [Level]) -> Bool {
     each = source.alternatives[at]
     @rivals[at].weight == each.weight and every height in 0..=max_height {
       @rivals[at].curve.rate(height)
-        == rate_above(terms_in(source.groups, each.groups), levels, each.scatter, height)
+        == rate_above(terms_in(source.branch_terms, each.branches), levels, each.scatter, height)
     }
   }
 }
@@ -37,13 +37,13 @@ pub fn SourceHazard.new(source: Source, levels: [Level]) -> SourceHazard {
   var usages = Set<Usage>()
   for each in source.alternatives {
     if each.scatter.is_exact() { continue }
-    for group in each.groups { _ = usages.add(Usage { group, scatter: each.scatter }) }
+    for branch in each.branches { _ = usages.add(Usage { branch, scatter: each.scatter }) }
   }
 
-  batches = Batches(source.groups, levels, usages)
+  batches = Batches(source.branch_terms, levels, usages)
   rivals = source.alternatives.map(each => Rival {
     weight: each.weight,
-    curve: Curve(source.groups, each.groups, levels, each.scatter, batches),
+    curve: Curve(source.branch_terms, each.branches, levels, each.scatter, batches),
   })
 
   SourceHazard { rivals, batches }

@@ -90,20 +90,20 @@ test "rivals that share rows get just the rates that they would with copies of t
   height: Height,
 ) {
   terms = List.filled_by(6, scenario => Term { scenario, rate: rates[scenario] })
-  groups = [copy terms[..1], copy terms[1..3], copy terms[3..]]
-  alternatives = choices.map(((is_first, has_group)) => Alternative {
+  branch_terms = [copy terms[..1], copy terms[1..3], copy terms[3..]]
+  alternatives = choices.map(((is_first, has_branch)) => Alternative {
     weight: 1,
-    groups: [Size(0), 1, 2].filter(at => has_group[at]),
+    branches: [Size(0), 1, 2].filter(at => has_branch[at]),
     scatter: settings[Int(is_first)],
   })
 
   copies = alternatives.map(each => Leaf {
     weight: 1,
-    terms: each.groups.flat_map(at => groups[at]),
+    terms: each.branches.flat_map(at => branch_terms[at]),
     scatter: each.scatter,
   })
 
-  source = SourceHazard(Source { name: "fault", groups, alternatives }, levels)
+  source = SourceHazard(Source { name: "fault", branch_terms, alternatives }, levels)
   expected = SourceHazard(flat.source("fault", copies), levels).rates_above(height)
   expect source.rates_above(height) == expected
   expect source.rivals.map(rival => rival.curve.above(height)) == expected

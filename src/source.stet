@@ -5,35 +5,36 @@ import ./units { Fraction }
 // A scenario, by its position in the study's list, and the yearly rate that it's assumed to have.
 pub data Term { scenario: Size, rate: Fraction }
 
-// The terms of the groups at `positions`.
-pub spec fn terms_in(groups: [List<Term>], positions: [Size]) -> [Term] {
-  positions.flat_map(at => groups.get(at) else [])
+// The terms of the branches at `positions`.
+pub spec fn terms_in(branch_terms: [List<Term>], positions: [Size]) -> [Term] {
+  positions.flat_map(at => branch_terms.get(at) else [])
 }
 
-pub proof fn terms_come_from_groups(groups: [List<Term>], positions: [Size]) {
+pub proof fn terms_come_from_branches(branch_terms: [List<Term>], positions: [Size]) {
   claim every term: Term {
-    terms_in(groups, positions).has(term)
-      == any at in positions { at < groups.size and groups[at].has(term) }
+    terms_in(branch_terms, positions).has(term)
+      == any at in positions { at < branch_terms.size and branch_terms[at].has(term) }
   }
 }
 
-pub fn gather(groups: [List<Term>], positions: [Size]) -> List<Term> {
-  claim result == terms_in(groups, positions)
+pub fn gather(branch_terms: [List<Term>], positions: [Size]) -> List<Term> {
+  claim result == terms_in(branch_terms, positions)
 
   var terms = List<Term>()
-  for at in positions { terms.extend(groups[at]) }
+  for at in positions { terms.extend(branch_terms[at]) }
   terms
 }
 
 pub type Weight = Fraction where it > 0
 
 // One complete set of assumptions about a source, and the scenarios that can happen if it's true.
-// `groups` has their positions among the source's.
-pub data Alternative { weight: Weight, groups: List<Size>, scatter: Scatter = scatter.exact }
+// `branches` has the positions in `Source.branch_terms` of the branches on its path.
+pub data Alternative { weight: Weight, branches: List<Size>, scatter: Scatter = scatter.exact }
 
-// A fault, or any other cause of tsunamis. Just one of its alternatives is true. `groups` has the
-// terms of each branch just once, however many alternatives are below it.
-pub data Source { name: Text, groups: List<List<Term>>, alternatives: List<Alternative> }
+// A fault, or any other cause of tsunamis. Just one of its alternatives is true. `branch_terms` has
+// a list for each branch that has rows of its own in scenarios.csv, with a term for each scenario
+// there. So a row is kept just once, however many alternatives are below it.
+pub data Source { name: Text, branch_terms: List<List<Term>>, alternatives: List<Alternative> }
   where alternatives.size > 0
 
 pub fn Source.has_rivals(self) -> Bool { @alternatives.size > 1 }

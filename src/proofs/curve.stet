@@ -22,23 +22,24 @@ proof fn waves_match_terms(
 
 proof fn batches_match_terms(
   batches: [Batch],
-  groups: [List<Term>],
+  branch_terms: [List<Term>],
   own: [Size],
   levels: [Level],
   scatter: Scatter,
   height: Height,
 ) {
   require batches.size == own.size
-  require every at, group in own {
-    batches[at].is_for(groups.get(group) else [], levels, scatter)
+  require every at, branch in own {
+    batches[at].is_for(branch_terms.get(branch) else [], levels, scatter)
   }
 
   claim batches.sum(batch => batch.in_parts(height))
-    == rates_in_parts(terms_in(groups, own), levels, scatter, height)
+    == rates_in_parts(terms_in(branch_terms, own), levels, scatter, height)
 
   if own.last() is some(last) {
     spec rest = own[..own.size - 1]
-    batches_match_terms(batches[..batches.size - 1], groups, rest, levels, scatter, height)
-    prove terms_in(groups, own) == terms_in(groups, rest) + (groups.get(last) else [])
+    batches_match_terms(batches[..batches.size - 1], branch_terms, rest, levels, scatter, height)
+    prove terms_in(branch_terms, own)
+      == terms_in(branch_terms, rest) + (branch_terms.get(last) else [])
   }
 }

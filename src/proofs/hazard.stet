@@ -63,7 +63,7 @@ proof fn source_is_ordered(
   } by {
     each = source.alternatives[at]
     exceedance.rate_is_ordered(
-      terms_in(source.groups, each.groups),
+      terms_in(source.branch_terms, each.branches),
       each.scatter,
       less,
       high,
