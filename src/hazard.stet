@@ -2,9 +2,10 @@
 // rivals, so they're averaged or chosen among. Sources are independent, so they're added.
 part proofs/hazard
 
-import ./curve { Batches, Curve, Usage }
+import ./curve { Curve }
 import ./exceedance { rate_above }
 import ./level { Level, is_no_higher, level_at, unbounded }
+import ./scattered { Batches }
 import ./source { Source, Weight, terms_in }
 import ./units { Height, Rate, ReturnPeriod, max_height, once_in, one }
 
@@ -34,16 +35,10 @@ pub spec fn SourceHazard.is_for(self, source: Source, levels: [Level]) -> Bool {
 pub fn SourceHazard.new(source: Source, levels: [Level]) -> SourceHazard {
   claim result.is_for(source, levels)
 
-  var usages = Set<Usage>()
-  for each in source.alternatives {
-    if each.scatter.is_exact() { continue }
-    for branch in each.branches { _ = usages.add(Usage { branch, scatter: each.scatter }) }
-  }
-
-  batches = Batches(source.branch_terms, levels, usages)
+  batches = Batches(source, levels)
   rivals = source.alternatives.map(each => Rival {
     weight: each.weight,
-    curve: Curve(source.branch_terms, each.branches, levels, each.scatter, batches),
+    curve: Curve(source, each, levels, batches),
   })
 
   SourceHazard { rivals, batches }
@@ -54,8 +49,8 @@ fn SourceHazard.rates_above(self, height: Height) -> List<Rate> {
   claim result.size == @rivals.size
   claim every at, rival in @rivals { result[at] == rival.curve.rate(height) }
 
-  sums = @batches.sums_above(height)
-  @rivals.map(rival => rival.curve.above_from(sums, height))
+  sums = @batches.all_sums(height)
+  @rivals.map(rival => rival.curve.rate_from_sums(sums, height))
 }
 
 spec fn total_weight(rivals: [Rival]) -> Int { rivals.sum(rival => rival.weight) }
@@ -77,13 +72,13 @@ pub fn SourceHazard.mean_above(self, height: Height) -> Rate {
   claim any rival in @rivals { result >= rival.curve.rate(height) }
 
   proof mean_is_between(@rivals, height)
-  sums = @batches.sums_above(height)
+  sums = @batches.all_sums(height)
   var weighted: i128 = 0, total: i128 = 0
   for at, rival in @rivals {
     invariant weighted == weighted_rates(@rivals[..at], height)
       and total == total_weight(@rivals[..at])
 
-    weighted += i128(rival.weight) * rival.curve.above_from(sums, height)
+    weighted += i128(rival.weight) * rival.curve.rate_from_sums(sums, height)
     total += rival.weight
   }
 
@@ -219,7 +214,7 @@ fn Hazard.settled_above(self, height: Height) -> Rate {
   claim result == settled_rate(@sources, height)
 
   @sources.sum(source => if source.rivals.size == 1 {
-    source.rivals[0].curve.above(height)
+    source.rivals[0].curve.rate_directly(height)
   } else {
     0
   })

@@ -79,7 +79,7 @@ test "rivals that share their waves' shapes each get their own rate" (
   })
 
   source = SourceHazard(flat.source("fault", alternatives), levels)
-  expect source.rates_above(height) == source.rivals.map(rival => rival.curve.above(height))
+  expect source.rates_above(height) == source.rivals.map(rival => rival.curve.rate_directly(height))
 }
 
 test "rivals that share rows get just the rates that they would with copies of their own" (
@@ -106,5 +106,5 @@ test "rivals that share rows get just the rates that they would with copies of t
   source = SourceHazard(Source { name: "fault", branch_terms, alternatives }, levels)
   expected = SourceHazard(flat.source("fault", copies), levels).rates_above(height)
   expect source.rates_above(height) == expected
-  expect source.rivals.map(rival => rival.curve.above(height)) == expected
+  expect source.rivals.map(rival => rival.curve.rate_directly(height)) == expected
 }

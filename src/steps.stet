@@ -8,7 +8,9 @@ import ./units { Height, Rate, max_height }
 pub type Steps { rates: List<Rate> } where rates.size > 0
 
 pub fn Steps.new(terms: [Term], levels: [Level]) -> Steps {
-  claim every height in 0..=max_height { result.above(height) == exact_rate(terms, levels, height) }
+  claim every height in 0..=max_height {
+    result.rate_at(height) == exact_rate(terms, levels, height)
+  }
 
   top = highest_bounded(terms, levels)
 
@@ -51,4 +53,4 @@ fn highest_bounded(terms: [Term], levels: [Level]) -> Height {
 }
 
 // Returns the yearly rate of exceeding `height`.
-pub fn Steps.above(self, height: Height) -> Rate { @rates[min(height, @rates.size - 1)] }
+pub fn Steps.rate_at(self, height: Height) -> Rate { @rates[min(height, @rates.size - 1)] }

@@ -1,5 +1,5 @@
-// Lemmas for the claims in curve.stet.
-part of curve
+// Lemmas for the claims in scattered.stet.
+part of scattered
 
 proof fn waves_match_terms(
   waves: [Wave],
