@@ -1,10 +1,11 @@
 // The ways that the world could be, each of which takes one alternative from every source.
 import random
-import ./source { Source, Weight }
+import ./source { Source, Weight, with_rivals }
 import ./units { multiply, one, share }
 
-// `picks` has the position of the chosen alternative for each source that has rivals. Percentiles
-// rely on `weight` being rounded up, so the weights aren't scaled to add up to exactly 1.
+// `picks` has the position of the chosen alternative for each of `source.with_rivals`.
+// Percentiles rely on `weight` being rounded up, so the weights aren't scaled to add up to
+// exactly 1.
 pub data Combination { weight: Weight, picks: List<Size> }
 
 pub data Combinations { list: List<Combination>, is_sample: Bool }
@@ -29,11 +30,10 @@ pub fn choose(sources: [Source], limit: SampleSize) -> Combinations {
 
 fn every_combination(sources: [Source]) -> List<Combination> {
   var partial: List<Combination> = [Combination { weight: one, picks: [] }]
-  for source in sources {
-    if not source.has_rivals() { continue }
+  for at in with_rivals(sources) {
     var longer = List<Combination>()
     for start in partial {
-      for pick, alternative in source.alternatives {
+      for pick, alternative in sources[at].alternatives {
         weight = multiply(start.weight, alternative.weight)
         longer.push(Combination { weight, picks: start.picks + [pick] })
       }
@@ -49,16 +49,14 @@ fn every_combination(sources: [Source]) -> List<Combination> {
 fn sample(sources: [Source], size: SampleSize) -> List<Combination> {
   var rng = random.new(seed)
   var drawn = List.filled(size, Combination { weight: share(1, size), picks: [] })
-  last = sources.find_last_where(source => source.has_rivals()) else panic("a sample has rivals")
-  for source in sources[..=last] {
-    if not source.has_rivals() {
-      skip_draws(source, size, edit rng)
-      continue
-    }
+  var next: Size = 0
+  for at in with_rivals(sources) {
+    for skipped in sources[next..at] { skip_draws(skipped, size, edit rng) }
+    next = at + 1
 
-    var picks = picks_by_weight(source, size, edit rng)
+    var picks = picks_by_weight(sources[at], size, edit rng)
     rng.shuffle(edit picks)
-    for at, pick in picks { drawn[at].picks.push(pick) }
+    for place, pick in picks { drawn[place].picks.push(pick) }
   }
 
   drawn

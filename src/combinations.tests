@@ -31,10 +31,10 @@ test "a combination has just one alternative of each source with rivals" (
   sources: [Source],
   limit: u8,
 ) {
-  disputed = sources.filter(source => source.alternatives.size > 1)
+  picked_for = sources.filter(source => source.alternatives.size > 1)
   for combination in choose(sources, Int(limit) + 1).list {
-    expect combination.picks.size == disputed.size
-    for at, pick in combination.picks { expect pick < disputed[at].alternatives.size }
+    expect combination.picks.size == picked_for.size
+    for at, pick in combination.picks { expect pick < picked_for[at].alternatives.size }
   }
 }
 

@@ -6,7 +6,7 @@ import ./curve { Curve }
 import ./exceedance { rate_above }
 import ./level { Level, is_no_higher, level_at, unbounded }
 import ./scattered { Batches }
-import ./source { Source, Weight, terms_in }
+import ./source { Source, Weight, terms_in, with_rivals, with_rivals_among }
 import ./units { Height, Rate, ReturnPeriod, max_height, once_in, one }
 
 // How far rounding has lifted the sources' weights above 1, in all.
@@ -14,19 +14,22 @@ spec fn excess_weight(sources: [Source]) -> Int {
   sources.sum(source => max(source.alternatives.sum(each => each.weight) - one, 0))
 }
 
-data Rival { weight: Weight, curve: Curve }
+// One alternative, at the town.
+data WeightedCurve { weight: Weight, curve: Curve }
 
-// The curves of one source's alternatives.
-pub type SourceHazard { rivals: List<Rival>, batches: Batches } where rivals.size > 0
-  claim every rival in @rivals { rival.curve.is_among(@batches) }
+// One source, at the town. It keeps what its Source said of `has_rivals`.
+pub type SourceHazard { alternatives: List<WeightedCurve>, batches: Batches, has_rivals: Bool }
+  where alternatives.size > 0
+  claim @has_rivals == (@alternatives.size > 1)
+  claim every each in @alternatives { each.curve.is_among(@batches) }
 
-// Whether each rival has its own alternative's weight, and the rates of just its scenarios, with
+// Whether each curve has its own alternative's weight, and the rates of just its scenarios, with
 // its scatter.
 pub spec fn SourceHazard.is_for(self, source: Source, levels: [Level]) -> Bool {
-  @rivals.size == source.alternatives.size and every at in 0..@rivals.size {
+  @alternatives.size == source.alternatives.size and every at in 0..@alternatives.size {
     each = source.alternatives[at]
-    @rivals[at].weight == each.weight and every height in 0..=max_height {
-      @rivals[at].curve.rate(height)
+    @alternatives[at].weight == each.weight and every height in 0..=max_height {
+      @alternatives[at].curve.rate(height)
         == rate_above(terms_in(source.branch_terms, each.branches), levels, each.scatter, height)
     }
   }
@@ -36,31 +39,31 @@ pub fn SourceHazard.new(source: Source, levels: [Level]) -> SourceHazard {
   claim result.is_for(source, levels)
 
   batches = Batches(source, levels)
-  rivals = source.alternatives.map(each => Rival {
+  alternatives = source.alternatives.map(each => WeightedCurve {
     weight: each.weight,
     curve: Curve(source, each, levels, batches),
   })
 
-  SourceHazard { rivals, batches }
+  SourceHazard { alternatives, batches, has_rivals: source.has_rivals() }
 }
 
 // Returns each alternative's rate of exceeding `height`.
 fn SourceHazard.rates_above(self, height: Height) -> List<Rate> {
-  claim result.size == @rivals.size
-  claim every at, rival in @rivals { result[at] == rival.curve.rate(height) }
+  claim result.size == @alternatives.size
+  claim every at, each in @alternatives { result[at] == each.curve.rate(height) }
 
   sums = @batches.all_sums(height)
-  @rivals.map(rival => rival.curve.rate_from_sums(sums, height))
+  @alternatives.map(each => each.curve.rate_from_sums(sums, height))
 }
 
-spec fn total_weight(rivals: [Rival]) -> Int { rivals.sum(rival => rival.weight) }
+spec fn total_weight(alternatives: [WeightedCurve]) -> Int { alternatives.sum(each => each.weight) }
 
-spec fn weighted_rates(rivals: [Rival], height: Height) -> Int {
-  rivals.sum(rival => rival.weight * rival.curve.rate(height))
+spec fn weighted_rates(alternatives: [WeightedCurve], height: Height) -> Int {
+  alternatives.sum(each => each.weight * each.curve.rate(height))
 }
 
 pub spec fn SourceHazard.mean(self, height: Height) -> Int {
-  weighted_rates(@rivals, height).ceil_div(total_weight(@rivals))
+  weighted_rates(@alternatives, height).ceil_div(total_weight(@alternatives))
 }
 
 // Returns the weighted mean of the alternatives' rates of exceeding `height`, rounded up.
@@ -68,18 +71,18 @@ pub fn SourceHazard.mean_above(self, height: Height) -> Rate {
   claim result == @mean(height)
 
   // Rivals are never added: together they count for no more than one of them does alone.
-  claim any rival in @rivals { result <= rival.curve.rate(height) }
-  claim any rival in @rivals { result >= rival.curve.rate(height) }
+  claim any each in @alternatives { result <= each.curve.rate(height) }
+  claim any each in @alternatives { result >= each.curve.rate(height) }
 
-  proof mean_is_between(@rivals, height)
+  proof mean_is_between(@alternatives, height)
   sums = @batches.all_sums(height)
   var weighted: i128 = 0, total: i128 = 0
-  for at, rival in @rivals {
-    invariant weighted == weighted_rates(@rivals[..at], height)
-      and total == total_weight(@rivals[..at])
+  for at, each in @alternatives {
+    invariant weighted == weighted_rates(@alternatives[..at], height)
+      and total == total_weight(@alternatives[..at])
 
-    weighted += i128(rival.weight) * rival.curve.rate_from_sums(sums, height)
-    total += rival.weight
+    weighted += i128(each.weight) * each.curve.rate_from_sums(sums, height)
+    total += each.weight
   }
 
   Int((weighted + total - 1) / total)
@@ -87,28 +90,28 @@ pub fn SourceHazard.mean_above(self, height: Height) -> Rate {
 
 type Excess = Int where it >= 0
 
-// A source with just one alternative is the same in every combination, so those are added up once
-// for each height. `disputed` has the positions of the others.
+// `with_rivals` has the position of the source that each of a combination's picks is for. The other
+// sources are the same in every combination, so they're added up once for each height.
 pub type Hazard {
   pub readonly sources: List<SourceHazard>,
-  disputed: List<Size>,
+  with_rivals: List<Size>,
   excess_weight: Excess,
 }
-  claim @disputed == disputed_among(@sources, @sources.size)
+  claim @with_rivals == picked_sources(@sources, @sources.size)
 
-spec fn settled_rate(sources: [SourceHazard], height: Height) -> Int {
-  sources.sum(source => if source.rivals.size == 1 {
-    source.rivals[0].curve.rate(height)
-  } else {
+spec fn rate_without_rivals(sources: [SourceHazard], height: Height) -> Int {
+  sources.sum(source => if source.has_rivals {
     0
+  } else {
+    source.alternatives[0].curve.rate(height)
   })
 }
 
-// The positions of those that have rivals, among the first `count` sources.
-spec fn disputed_among(sources: [SourceHazard], count: Int) -> [Size] {
+// The positions of those that take a pick, among the first `count` sources.
+spec fn picked_sources(sources: [SourceHazard], count: Int) -> [Size] {
   if count <= 0 or count > sources.size { return [] }
-  earlier = disputed_among(sources, count - 1)
-  if sources[count - 1].rivals.size == 1 { earlier } else { earlier + [Size(count - 1)] }
+  earlier = picked_sources(sources, count - 1)
+  if sources[count - 1].has_rivals { earlier + [Size(count - 1)] } else { earlier }
 }
 
 pub spec fn Hazard.is_for(self, sources: [Source], levels: [Level]) -> Bool {
@@ -122,13 +125,9 @@ pub fn Hazard.new(sources: [Source], levels: [Level]) -> Hazard {
   claim result.is_for(sources, levels)
 
   hazards = sources.map(source => SourceHazard(source, levels))
-  var disputed = List<Size>()
-  for at, source in hazards {
-    if source.rivals.size > 1 { disputed.push(at) }
-  }
-
+  proof picks_are_in_order(sources, hazards, sources.size)
   excess = sources.sum(source => max(source.total_weight() - one, 0))
-  Hazard { sources: hazards, disputed, excess_weight: excess }
+  Hazard { sources: hazards, with_rivals: with_rivals(sources), excess_weight: excess }
 }
 
 pub spec fn Hazard.mean(self, height: Height) -> Int { @sources.sum(source => source.mean(height)) }
@@ -164,15 +163,15 @@ pub fn Hazard.mean_level(self, years: ReturnPeriod) -> Level {
 
 // The rate of a source's only alternative, or else of the one that it has at `pick`, if any.
 pub spec fn SourceHazard.picked(self, pick: Int, height: Height) -> Int {
-  at = if @rivals.size == 1 { 0 } else { pick }
-  if @rivals.get(at) is some(rival) { rival.curve.rate(height) } else { 0 }
+  at = if @has_rivals { pick } else { 0 }
+  if @alternatives.get(at) is some(each) { each.curve.rate(height) } else { 0 }
 }
 
 // The sum, over the first `count` sources, of the rate of one alternative from each. Those that
 // have rivals take `picks` in turn.
 spec fn picked_rate(sources: [SourceHazard], picks: [Size], height: Height, count: Int) -> Int {
   if count <= 0 or count > sources.size { return 0 }
-  pick = picks.get(disputed_among(sources, count - 1).size) else 0
+  pick = picks.get(picked_sources(sources, count - 1).size) else 0
   picked_rate(sources, picks, height, count - 1) + sources[count - 1].picked(pick, height)
 }
 
@@ -183,25 +182,25 @@ pub spec fn Hazard.picked(self, picks: [Size], height: Height) -> Int {
 // Returns the yearly rate of exceeding `height` for each of `choices`, which has the position of an
 // alternative for each source with rivals. Every alternative's rate is worked out just once.
 pub fn Hazard.picked_above(self, choices: [[Size]], height: Height) -> List<Rate> {
-  require choices.all(picks => picks.size == @disputed.size)
+  require choices.all(picks => picks.size == @with_rivals.size)
   claim result.size == choices.size
   claim every at, picks in choices { result[at] == @picked(picks, height) }
 
-  settled = @settled_above(height)
-  rates = @disputed.map(at => @sources[at].rates_above(height))
+  without_rivals = @without_rivals_above(height)
+  rates = @with_rivals.map(at => @sources[at].rates_above(height))
 
   // Every search starts far above the water, where there's no need to read the picks.
-  is_calm = rates.all(rivals => rivals.all(rate => rate == 0))
+  is_calm = rates.all(source => source.all(rate => rate == 0))
   choices.map(picks => {
     proof picked_is_split(@sources, picks, height, @sources.size)
     if is_calm {
-      proof calm_adds_nothing(@sources, picks, height, @disputed)
-      return settled
+      proof calm_adds_nothing(@sources, picks, height, @with_rivals)
+      return without_rivals
     }
 
-    var rate = settled
+    var rate = without_rivals
     for done, pick in picks {
-      invariant rate == settled + picked_among(@sources, picks, height, @disputed[..done])
+      invariant rate == without_rivals + picked_among(@sources, picks, height, @with_rivals[..done])
 
       rate += rates[done][pick]
     }
@@ -210,13 +209,13 @@ pub fn Hazard.picked_above(self, choices: [[Size]], height: Height) -> List<Rate
   })
 }
 
-fn Hazard.settled_above(self, height: Height) -> Rate {
-  claim result == settled_rate(@sources, height)
+fn Hazard.without_rivals_above(self, height: Height) -> Rate {
+  claim result == rate_without_rivals(@sources, height)
 
-  @sources.sum(source => if source.rivals.size == 1 {
-    source.rivals[0].curve.rate_directly(height)
-  } else {
+  @sources.sum(source => if source.has_rivals {
     0
+  } else {
+    source.alternatives[0].curve.rate_directly(height)
   })
 }
 

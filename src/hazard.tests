@@ -57,7 +57,7 @@ test "each alternative scatters its own heights, whether or not its source has r
   terms: List<Term> = [Term { scenario: 0, rate: 1000 }]
   sharp = Leaf { weight: one / 2, terms }
   blurred = Leaf { ..sharp, scatter: Scatter { kappa: 1.5, truncation: 3 } }
-  sources = [flat.source("disputed", [sharp, blurred]), flat.source("settled", [blurred])]
+  sources = [flat.source("with rivals", [sharp, blurred]), flat.source("with none", [blurred])]
 
   hazard = Hazard(sources, [400])
   expect hazard.mean_above(400) == 750
@@ -79,7 +79,8 @@ test "rivals that share their waves' shapes each get their own rate" (
   })
 
   source = SourceHazard(flat.source("fault", alternatives), levels)
-  expect source.rates_above(height) == source.rivals.map(rival => rival.curve.rate_directly(height))
+  expect source.rates_above(height)
+    == source.alternatives.map(each => each.curve.rate_directly(height))
 }
 
 test "rivals that share rows get just the rates that they would with copies of their own" (
@@ -106,5 +107,5 @@ test "rivals that share rows get just the rates that they would with copies of t
   source = SourceHazard(Source { name: "fault", branch_terms, alternatives }, levels)
   expected = SourceHazard(flat.source("fault", copies), levels).rates_above(height)
   expect source.rates_above(height) == expected
-  expect source.rivals.map(rival => rival.curve.rate_directly(height)) == expected
+  expect source.alternatives.map(each => each.curve.rate_directly(height)) == expected
 }

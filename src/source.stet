@@ -37,7 +37,28 @@ pub data Alternative { weight: Weight, branches: List<Size>, scatter: Scatter = 
 pub data Source { name: Text, branch_terms: List<List<Term>>, alternatives: List<Alternative> }
   where alternatives.size > 0
 
+// A source with no rivals has just one alternative, so it's the same in every combination.
 pub fn Source.has_rivals(self) -> Bool { @alternatives.size > 1 }
 
 // Weights are divided by this, and not by 1, so that three thirds make a whole once rounded.
 pub fn Source.total_weight(self) -> Int { @alternatives.sum(alternative => alternative.weight) }
+
+// Returns the positions of the sources that have rivals. A combination has a pick for each of
+// these, in this order.
+pub fn with_rivals(sources: [Source]) -> List<Size> {
+  claim result == with_rivals_among(sources, sources.size)
+
+  var positions = List<Size>()
+  for at, source in sources {
+    if source.has_rivals() { positions.push(at) }
+  }
+
+  positions
+}
+
+// The positions of those with more than one alternative, among the first `count` sources.
+pub spec fn with_rivals_among(sources: [Source], count: Int) -> [Size] {
+  if count <= 0 or count > sources.size { return [] }
+  earlier = with_rivals_among(sources, count - 1)
+  if sources[count - 1].alternatives.size == 1 { earlier } else { earlier + [Size(count - 1)] }
+}

@@ -1,41 +1,45 @@
 // Lemmas for the claims in hazard.stet.
 part of hazard
 
-proof fn weighted_is_between(rivals: [Rival], height: Height) {
-  require rivals.size > 0
-  claim total_weight(rivals) > 0
-  claim any rival in rivals {
-    weighted_rates(rivals, height) <= rival.curve.rate(height) * total_weight(rivals)
+proof fn weighted_is_between(alternatives: [WeightedCurve], height: Height) {
+  require alternatives.size > 0
+  claim total_weight(alternatives) > 0
+  claim any each in alternatives {
+    weighted_rates(alternatives, height) <= each.curve.rate(height) * total_weight(alternatives)
   }
 
-  claim any rival in rivals {
-    weighted_rates(rivals, height) >= rival.curve.rate(height) * total_weight(rivals)
+  claim any each in alternatives {
+    weighted_rates(alternatives, height) >= each.curve.rate(height) * total_weight(alternatives)
   }
 
-  if rivals.size > 1 { weighted_is_between(rivals[..rivals.size - 1], height) }
+  if alternatives.size > 1 {
+    weighted_is_between(alternatives[..alternatives.size - 1], height)
+  }
 }
 
-proof fn mean_is_between(rivals: [Rival], height: Height) {
-  require rivals.size > 0
-  claim total_weight(rivals) > 0
-  claim any rival in rivals {
-    weighted_rates(rivals, height).ceil_div(total_weight(rivals)) <= rival.curve.rate(height)
+proof fn mean_is_between(alternatives: [WeightedCurve], height: Height) {
+  require alternatives.size > 0
+  claim total_weight(alternatives) > 0
+  claim any each in alternatives {
+    weighted_rates(alternatives, height).ceil_div(total_weight(alternatives))
+      <= each.curve.rate(height)
   }
 
-  claim any rival in rivals {
-    weighted_rates(rivals, height).ceil_div(total_weight(rivals)) >= rival.curve.rate(height)
+  claim any each in alternatives {
+    weighted_rates(alternatives, height).ceil_div(total_weight(alternatives))
+      >= each.curve.rate(height)
   }
 
-  weighted_is_between(rivals, height)
+  weighted_is_between(alternatives, height)
 }
 
-spec fn are_below(a: [Rival], high: Height, b: [Rival], low: Height) -> Bool {
+spec fn are_below(a: [WeightedCurve], high: Height, b: [WeightedCurve], low: Height) -> Bool {
   a.size == b.size and every at in 0..a.size {
     a[at].weight == b[at].weight and a[at].curve.rate(high) <= b[at].curve.rate(low)
   }
 }
 
-proof fn weighted_is_ordered(a: [Rival], high: Height, b: [Rival], low: Height) {
+proof fn weighted_is_ordered(a: [WeightedCurve], high: Height, b: [WeightedCurve], low: Height) {
   require are_below(a, high, b, low)
   claim total_weight(a) == total_weight(b)
   claim weighted_rates(a, high) <= weighted_rates(b, low)
@@ -58,8 +62,8 @@ proof fn source_is_ordered(
   claim a.mean(high) <= b.mean(low)
   claim every pick: Int { a.picked(pick, high) <= b.picked(pick, low) }
 
-  prove every at in 0..a.rivals.size {
-    a.rivals[at].curve.rate(high) <= b.rivals[at].curve.rate(low)
+  prove every at in 0..a.alternatives.size {
+    a.alternatives[at].curve.rate(high) <= b.alternatives[at].curve.rate(low)
   } by {
     each = source.alternatives[at]
     exceedance.rate_is_ordered(
@@ -72,7 +76,16 @@ proof fn source_is_ordered(
     )
   }
 
-  weighted_is_ordered(a.rivals, high, b.rivals, low)
+  weighted_is_ordered(a.alternatives, high, b.alternatives, low)
+}
+
+// A hazard takes the picks in the order in which combinations are given them.
+proof fn picks_are_in_order(sources: [Source], hazards: [SourceHazard], count: Size) {
+  require count <= sources.size == hazards.size
+  require every at, source in sources { hazards[at].alternatives.size == source.alternatives.size }
+  claim picked_sources(hazards, count) == with_rivals_among(sources, count)
+
+  if count > 0 { picks_are_in_order(sources, hazards, count - 1) }
 }
 
 proof fn picked_is_ordered(
@@ -85,11 +98,11 @@ proof fn picked_is_ordered(
 ) {
   require count <= a.size == b.size
   require every at in 0..a.size {
-    a[at].rivals.size == b[at].rivals.size
+    a[at].has_rivals == b[at].has_rivals
       and every pick: Int { a[at].picked(pick, high) <= b[at].picked(pick, low) }
   }
 
-  claim disputed_among(a, count).size == disputed_among(b, count).size
+  claim picked_sources(a, count).size == picked_sources(b, count).size
   claim picked_rate(a, picks, high, count) <= picked_rate(b, picks, low, count)
 
   if count > 0 { picked_is_ordered(a, high, b, low, picks, count - 1) }
@@ -108,12 +121,12 @@ spec fn picked_among(
     + if at < sources.size { sources[at].picked(picks.get(done) else 0, height) } else { 0 }
 }
 
-// Each of the first `count` sources is either settled or disputed, and so is added just once.
+// Each of the first `count` sources either has rivals or has none, and so is added just once.
 proof fn picked_is_split(sources: [SourceHazard], picks: [Size], height: Height, count: Size) {
   require count <= sources.size
   claim picked_rate(sources, picks, height, count)
-    == settled_rate(sources[..count], height)
-      + picked_among(sources, picks, height, disputed_among(sources, count))
+    == rate_without_rivals(sources[..count], height)
+      + picked_among(sources, picks, height, picked_sources(sources, count))
 
   if count > 0 { picked_is_split(sources, picks, height, count - 1) }
 }
@@ -125,7 +138,7 @@ proof fn calm_adds_nothing(
   positions: [Size],
 ) {
   require every at in positions {
-    at < sources.size and every rival in sources[at].rivals { rival.curve.rate(height) == 0 }
+    at < sources.size and every each in sources[at].alternatives { each.curve.rate(height) == 0 }
   }
 
   claim picked_among(sources, picks, height, positions) == 0
