@@ -6,7 +6,7 @@ import ./curve { Curve }
 import ./exceedance { rate_above }
 import ./level { Level, is_no_higher, level_at, unbounded }
 import ./scattered { Batches }
-import ./source { Source, Weight, terms_in, with_rivals, with_rivals_among }
+import ./source { Alternative, Source, Weight, terms_in, with_rivals, with_rivals_among }
 import ./units { Height, Rate, ReturnPeriod, max_height, once_in, one }
 
 // How far rounding has lifted the sources' weights above 1, in all.
@@ -17,10 +17,15 @@ spec fn excess_weight(sources: [Source]) -> Int {
 // One alternative, at the town.
 data WeightedCurve { weight: Weight, curve: Curve }
 
-// One source, at the town. It keeps what its Source said of `has_rivals`.
-pub type SourceHazard { alternatives: List<WeightedCurve>, batches: Batches, has_rivals: Bool }
-  where alternatives.size > 0
+// One source, at the town. It keeps its Source's `has_rivals` and `total_weight`.
+pub type SourceHazard {
+  alternatives: List<WeightedCurve>,
+  batches: Batches,
+  has_rivals: Bool,
+  total_weight: Int,
+} where alternatives.size > 0
   claim @has_rivals == (@alternatives.size > 1)
+  claim @total_weight == sum_of_weights(@alternatives)
   claim every each in @alternatives { each.curve.is_among(@batches) }
 
 // Whether each curve has its own alternative's weight, and the rates of just its scenarios, with
@@ -44,7 +49,13 @@ pub fn SourceHazard.new(source: Source, levels: [Level]) -> SourceHazard {
     curve: Curve(source, each, levels, batches),
   })
 
-  SourceHazard { alternatives, batches, has_rivals: source.has_rivals() }
+  proof weights_match(source.alternatives, alternatives)
+  SourceHazard {
+    alternatives,
+    batches,
+    has_rivals: source.has_rivals(),
+    total_weight: source.total_weight(),
+  }
 }
 
 // Returns each alternative's rate of exceeding `height`.
@@ -56,14 +67,16 @@ fn SourceHazard.rates_above(self, height: Height) -> List<Rate> {
   @alternatives.map(each => each.curve.rate_from_sums(sums, height))
 }
 
-spec fn total_weight(alternatives: [WeightedCurve]) -> Int { alternatives.sum(each => each.weight) }
+spec fn sum_of_weights(alternatives: [WeightedCurve]) -> Int {
+  alternatives.sum(each => each.weight)
+}
 
 spec fn weighted_rates(alternatives: [WeightedCurve], height: Height) -> Int {
   alternatives.sum(each => each.weight * each.curve.rate(height))
 }
 
 pub spec fn SourceHazard.mean(self, height: Height) -> Int {
-  weighted_rates(@alternatives, height).ceil_div(total_weight(@alternatives))
+  weighted_rates(@alternatives, height).ceil_div(sum_of_weights(@alternatives))
 }
 
 // Returns the weighted mean of the alternatives' rates of exceeding `height`, rounded up.
@@ -76,16 +89,14 @@ pub fn SourceHazard.mean_above(self, height: Height) -> Rate {
 
   proof mean_is_between(@alternatives, height)
   sums = @batches.all_sums(height)
-  var weighted: i128 = 0, total: i128 = 0
+  var weighted: i128 = 0
   for at, each in @alternatives {
     invariant weighted == weighted_rates(@alternatives[..at], height)
-      and total == total_weight(@alternatives[..at])
 
     weighted += i128(each.weight) * each.curve.rate_from_sums(sums, height)
-    total += each.weight
   }
 
-  Int((weighted + total - 1) / total)
+  Int((weighted + @total_weight - 1) / @total_weight)
 }
 
 type Excess = Int where it >= 0

@@ -1,6 +1,6 @@
 import ./flat { Leaf }
 import ./scatter { Scatter }
-import ./source { Alternative, Term }
+import ./source { Term }
 import ./units { Fraction, one, read_fraction }
 
 fn fraction(text: Str) -> Fraction { read_fraction(text) else panic("that's a fraction") }

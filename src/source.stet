@@ -40,7 +40,8 @@ pub data Source { name: Text, branch_terms: List<List<Term>>, alternatives: List
 // A source with no rivals has just one alternative, so it's the same in every combination.
 pub fn Source.has_rivals(self) -> Bool { @alternatives.size > 1 }
 
-// Weights are divided by this, and not by 1, so that three thirds make a whole once rounded.
+// A mean or a sample divides the weights by this, and not by 1, so that three thirds make a whole
+// once rounded.
 pub fn Source.total_weight(self) -> Int { @alternatives.sum(alternative => alternative.weight) }
 
 // Returns the positions of the sources that have rivals. A combination has a pick for each of

@@ -1,15 +1,25 @@
 // Lemmas for the claims in hazard.stet.
 part of hazard
 
+proof fn weights_match(alternatives: [Alternative], curves: [WeightedCurve]) {
+  require alternatives.size == curves.size
+  require every at, each in alternatives { curves[at].weight == each.weight }
+  claim sum_of_weights(curves) == alternatives.sum(each => each.weight)
+
+  if curves.size > 0 {
+    weights_match(alternatives[..alternatives.size - 1], curves[..curves.size - 1])
+  }
+}
+
 proof fn weighted_is_between(alternatives: [WeightedCurve], height: Height) {
   require alternatives.size > 0
-  claim total_weight(alternatives) > 0
+  claim sum_of_weights(alternatives) > 0
   claim any each in alternatives {
-    weighted_rates(alternatives, height) <= each.curve.rate(height) * total_weight(alternatives)
+    weighted_rates(alternatives, height) <= each.curve.rate(height) * sum_of_weights(alternatives)
   }
 
   claim any each in alternatives {
-    weighted_rates(alternatives, height) >= each.curve.rate(height) * total_weight(alternatives)
+    weighted_rates(alternatives, height) >= each.curve.rate(height) * sum_of_weights(alternatives)
   }
 
   if alternatives.size > 1 {
@@ -19,14 +29,14 @@ proof fn weighted_is_between(alternatives: [WeightedCurve], height: Height) {
 
 proof fn mean_is_between(alternatives: [WeightedCurve], height: Height) {
   require alternatives.size > 0
-  claim total_weight(alternatives) > 0
+  claim sum_of_weights(alternatives) > 0
   claim any each in alternatives {
-    weighted_rates(alternatives, height).ceil_div(total_weight(alternatives))
+    weighted_rates(alternatives, height).ceil_div(sum_of_weights(alternatives))
       <= each.curve.rate(height)
   }
 
   claim any each in alternatives {
-    weighted_rates(alternatives, height).ceil_div(total_weight(alternatives))
+    weighted_rates(alternatives, height).ceil_div(sum_of_weights(alternatives))
       >= each.curve.rate(height)
   }
 
@@ -41,7 +51,7 @@ spec fn are_below(a: [WeightedCurve], high: Height, b: [WeightedCurve], low: Hei
 
 proof fn weighted_is_ordered(a: [WeightedCurve], high: Height, b: [WeightedCurve], low: Height) {
   require are_below(a, high, b, low)
-  claim total_weight(a) == total_weight(b)
+  claim sum_of_weights(a) == sum_of_weights(b)
   claim weighted_rates(a, high) <= weighted_rates(b, low)
 
   if a.size > 0 {
