@@ -7,7 +7,8 @@ import ./exceedance { rate_above }
 import ./level { Level, is_no_higher, level_at, unbounded }
 import ./scattered { Batches }
 import ./source { Alternative, Source, Weight, terms_in, with_rivals, with_rivals_among }
-import ./units { Height, Rate, ReturnPeriod, max_height, once_in, one }
+import ./ties { Excess, mean_once_in, once_in }
+import ./units { Height, Rate, ReturnPeriod, max_height, one }
 
 // How far rounding has lifted the sources' weights above 1, in all.
 spec fn excess_weight(sources: [Source]) -> Int {
@@ -99,8 +100,6 @@ pub fn SourceHazard.mean_above(self, height: Height) -> Rate {
   Int((weighted + @total_weight - 1) / @total_weight)
 }
 
-type Excess = Int where it >= 0
-
 // `with_rivals` has the position of the source that each of a combination's picks is for. The other
 // sources are the same in every combination, so they're added up once for each height.
 pub type Hazard {
@@ -137,8 +136,8 @@ pub fn Hazard.new(sources: [Source], levels: [Level]) -> Hazard {
 
   hazards = sources.map(source => SourceHazard(source, levels))
   proof picks_are_in_order(sources, hazards, sources.size)
-  excess = sources.sum(source => max(source.total_weight() - one, 0))
-  Hazard { sources: hazards, with_rivals: with_rivals(sources), excess_weight: excess }
+  lifted = sources.sum(source => ties.excess(source.total_weight()))
+  Hazard { sources: hazards, with_rivals: with_rivals(sources), excess_weight: lifted }
 }
 
 pub spec fn Hazard.mean(self, height: Height) -> Int { @sources.sum(source => source.mean(height)) }
@@ -153,12 +152,6 @@ pub fn Hazard.mean_above(self, height: Height) -> Rate {
   rate
 }
 
-// Returns the lowest mean rate that counts as once in `years`. A mean is divided by weights that
-// were rounded up, so in a huge tree it could otherwise miss a tie.
-fn Hazard.mean_once_in(self, years: ReturnPeriod) -> Rate {
-  units.share(once_in(years), one + @excess_weight)
-}
-
 // Whether the mean curve reaches `level` once in `years`, and exceeds it less often.
 pub spec fn Hazard.is_mean_level(self, years: ReturnPeriod, level: Level) -> Bool {
   rate = (once_in(years) * one).ceil_div(one + @excess_weight)
@@ -169,7 +162,7 @@ pub spec fn Hazard.is_mean_level(self, years: ReturnPeriod, level: Level) -> Boo
 pub fn Hazard.mean_level(self, years: ReturnPeriod) -> Level {
   claim @is_mean_level(years, result)
 
-  level_at(@mean_once_in(years), height => @mean_above(height))
+  level_at(mean_once_in(years, @excess_weight), height => @mean_above(height))
 }
 
 // The rate of a source's only alternative, or else of the one that it has at `pick`, if any.
@@ -320,6 +313,6 @@ pub proof fn picked_levels_are_ordered(
   require a.is_picked_level(picks, short, x), b.is_picked_level(picks, long, y)
   claim x <= y
 
-  units.longer_is_rarer(short, long)
+  ties.longer_is_rarer(short, long)
   if x > y { rates_are_ordered(sources, a, less, x - 1, b, more, y) }
 }

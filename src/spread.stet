@@ -5,9 +5,8 @@ import ./combinations { Combination }
 import ./hazard { Hazard }
 import ./level { Level, is_no_higher, unbounded }
 import ./source { Source, Weight }
-import ./units { Height, ReturnPeriod, once_in, one }
-
-pub type Percent = Int where 0 < it < 100
+import ./ties { Percent, once_in, weight_below }
+import ./units { Height, ReturnPeriod, one }
 
 pub const percents: [Percent; 5] = [5, 16, 50, 84, 95]
 
@@ -230,15 +229,6 @@ fn percentiles(take outcomes: List<Outcome>) -> List<Int> {
   total = outcomes.sum(outcome => outcome.weight)
   outcomes.sort_by_int(outcome => outcome.value)
   percents.map(percent => first_past(outcomes, weight_below(total, percent)))
-}
-
-// Returns the most weight that may lie below a percentile, so that one that's exactly between two
-// values is the higher one. Weights are rounded up, and all that this has added to their total may
-// lie below it. The billionth covers the rounding of tree.csv's weights, as they're read.
-fn weight_below(total: Int, percent: Percent) -> Int {
-  require total >= one
-
-  one / 100 * percent + (total - one) + one / 1_000_000_000
 }
 
 // Returns the first value at which the weights so far add up to more than `limit`.

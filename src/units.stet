@@ -63,21 +63,6 @@ pub fn share(part: Int, whole: Int) -> Fraction {
   Int((i128(part) * one + (whole - 1)) / whole)
 }
 
-// Returns the lowest rate that counts as once in `years`. It's a billionth below the exact one, so
-// that the rounding of weights can't drop a wave that comes exactly that often.
-pub fn once_in(years: ReturnPeriod) -> Rate {
-  claim result > 0 and (result - 1) * years < one
-  claim result * years >= one - one / 1_000_000_000
-
-  exact = (one - 1) / years + 1
-  exact - exact / 1_000_000_000
-}
-
-pub proof fn longer_is_rarer(short: ReturnPeriod, long: ReturnPeriod) {
-  require short <= long
-  claim once_in(long) <= once_in(short)
-}
-
 pub fn to_float(parts: Int) -> F64 { F64(parts) / F64(one) }
 
 // Returns the chance of at least one event in a year, if events are independent of each other.

@@ -37,12 +37,6 @@ test "a fraction is from 0 to 1" {
   expect read_fraction(each("", "500", "1.0001", "-1e-40", "3/2", "1/0", "1/", "1/2/3")) is none
 }
 
-test "a rate of 1/N is once in N years, and not once in fewer" {
-  years = each(2, 3, 300, 475, 1000, 2475, 1_000_000)
-  rate = read_fraction("1/{years}") else panic("that's a fraction")
-  expect once_in(years) <= rate < once_in(years - 1)
-}
-
 test "a product of fractions is zero only if one of them is" (a: Fraction, b: Fraction) {
   expect (multiply(a, b) == 0) == (a == 0 or b == 0)
   expect multiply(a, one) == a
