@@ -235,12 +235,7 @@ fn Index.source(self, name: Str, source_tree: Tree) -> Source {
   weighted = source_tree.leaves().filter(leaf => leaf.weight > 0)
   paths = @paths_with_rows(name, weighted)
   branch_terms = paths.keys().map(path => @terms_on(name, path))
-  alternatives = weighted.map(leaf => Alternative {
-    weight: leaf.weight,
-    branches: @branches_along(name, leaf, paths, branch_terms),
-    scatter: leaf.scatter,
-  })
-
+  alternatives = weighted.map(leaf => @checked_alternative(name, leaf, paths, branch_terms))
   Source { name, branch_terms, alternatives }
 }
 
@@ -312,37 +307,58 @@ fn Index.refuse_forgotten(self, source: Str, leaf: Leaf) {
   }
 }
 
-// Returns the positions of a leaf and of the branches that lead to it, and of none of
-// its rivals'. `branch_terms` has the terms on each of `paths`.
-fn Index.branches_along(
+// A forgotten row mustn't pass for calm water. `branches` has those on the leaf's path that have
+// rows.
+fn refuse_bare(source: Str, leaf: Leaf, branches: [Size]) {
+  if branches.is_empty() {
+    advice = "If it has no earthquakes, give it a row with no scenario and a rate of 0"
+    fail Problem { line: none, message: "{leaf.path} in {source} has no scenarios. {advice}" }
+  }
+}
+
+// `terms` has those on the leaf's path.
+fn Index.refuse_repeats(self, source: Str, leaf: Leaf, terms: [Term]) {
+  claim if succeeds {
+    every term in terms { terms.count(other => other.scenario == term.scenario) == 1 }
+  }
+
+  if has_repeat(terms) { fail @first_repeat(source, leaf) }
+}
+
+// Returns a leaf's alternative, or refuses the study if the rows on its path are at fault.
+// `branch_terms` has the terms on each of `paths`.
+fn Index.checked_alternative(
   self,
   source: Str,
   leaf: Leaf,
   paths: Set<Text>,
   branch_terms: [List<Term>],
-) -> List<Size> {
+) -> Alternative {
   proved require leaf.has_own_lineage() and @are_listed_along(paths, source, leaf)
   proved require branch_terms.size == paths.size
     and every at, path in paths.keys() { @are_terms_on(branch_terms[at], source, path) }
   claim if succeeds {
-    are_terms_of(terms_in(branch_terms, result), source, leaf.path, @entries, @scenarios)
+    result.weight == leaf.weight
+      and result.scatter == leaf.scatter
+      and are_terms_of(
+        terms_in(branch_terms, result.branches),
+        source,
+        leaf.path,
+        @entries,
+        @scenarios,
+      )
       and is_remembered(source, leaf, @entries)
   }
 
+  branches = positions_among(paths, leaf.lineage)
   @refuse_forgotten(source, leaf)
-  own = positions_among(paths, leaf.lineage)
-  if own.is_empty() {
-    // A forgotten row mustn't pass for calm water.
-    advice = "If it has no earthquakes, give it a row with no scenario and a rate of 0"
-    fail Problem { line: none, message: "{leaf.path} in {source} has no scenarios. {advice}" }
-  }
-
-  if has_repeat(gather(branch_terms, own)) { fail @first_repeat(source, leaf) }
+  refuse_bare(source, leaf, branches)
+  @refuse_repeats(source, leaf, gather(branch_terms, branches))
 
   // Each branch that was found is on the leaf's path, and each row on that path is on one of them.
-  proof terms_come_from_branches(branch_terms, own)
+  proof terms_come_from_branches(branch_terms, branches)
   prove every path: Text { leaf.lineage.has(path) == is_on_path(path, leaf.path) }
-  prove every at in own {
+  prove every at in branches {
     at < branch_terms.size and is_on_path(paths.keys()[at], leaf.path)
   }
 
@@ -352,11 +368,11 @@ fn Index.branches_along(
 
   prove every entry in @entries {
     if entry.holds_at(source, leaf.path) {
-      any at in own { paths.keys()[at] == entry.path }
+      any at in branches { paths.keys()[at] == entry.path }
     }
   }
 
-  own
+  Alternative { weight: leaf.weight, branches, scatter: leaf.scatter }
 }
 
 // Returns the position among `all` of each of `wanted` that it has.
