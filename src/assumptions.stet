@@ -1,6 +1,6 @@
 // The branches that --assume takes to be true.
 import unicode
-import ./catalog { Catalog, Entry }
+import ./catalog { Catalog, ScenarioRow }
 import ./tree { Tree, branches_above, is_on_path }
 
 // `given` is the value as it was typed, for messages.
@@ -116,11 +116,11 @@ fn Assumption.refusal(self, reason: Str) -> BadAssumption {
 pub proof fn other_sources_are_unchanged(
   assumed: [Assumption],
   trees: Map<Text, Tree>,
-  entries: [Entry],
+  rows: [ScenarioRow],
 ) {
-  claim if Catalog(entries, trees) returns before
+  claim if Catalog(rows, trees) returns before
       and apply(assumed, trees) returns changed
-      and Catalog(entries, changed) returns after {
+      and Catalog(rows, changed) returns after {
     after.scenarios == before.scenarios and every at, source in before.sources {
       assumed.any(each => each.source == source.name) or after.sources.get(at) == source
     }

@@ -13,23 +13,23 @@ pub data Catalog { sources: List<Source>, scenarios: List<Scenario> }
 const max_events_per_year = 9000
 
 // A row of the file. One whose scenario is empty says that its branch adds no earthquakes.
-pub data Entry { line: Size, source: Text, path: Text, scenario: Text, rate: Fraction }
+pub data ScenarioRow { line: Size, source: Text, path: Text, scenario: Text, rate: Fraction }
 
 pub fn read_catalog(bytes: [u8], trees: Map<Text, Tree>) -> Catalog {
-  Catalog(read_entries(bytes, trees), trees)
+  Catalog(read_rows(bytes, trees), trees)
 }
 
-pub fn read_entries(bytes: [u8], trees: Map<Text, Tree>) -> List<Entry> {
-  var entries = List<Entry>()
+pub fn read_rows(bytes: [u8], trees: Map<Text, Tree>) -> List<ScenarioRow> {
+  var rows = List<ScenarioRow>()
   sheet.each_row(
     bytes,
     ["source", "branch", "scenario", "rate"],
-    row => entries.push(read_entry(row, trees)),
+    row => rows.push(read_row(row, trees)),
   )
-  entries
+  rows
 }
 
-fn read_entry(row: Row, trees: Map<Text, Tree>) -> Entry {
+fn read_row(row: Row, trees: Map<Text, Tree>) -> ScenarioRow {
   [source, branch, name, rate_cell] = row.cells else panic("a row has a cell for each column")
   path = tree.path_of(branch)
   source_tree = trees.get(source) else fail row.problem("the tree has no source \"{source}\"")
@@ -42,27 +42,27 @@ fn read_entry(row: Row, trees: Map<Text, Tree>) -> Entry {
     fail row.problem("\"{name}\" can't be the name of a file inside runs/")
   }
 
-  Entry { line: row.line, source, path, scenario: name, rate }
+  ScenarioRow { line: row.line, source, path, scenario: name, rate }
 }
 
 // Whether these are just the scenarios that the rows name, once each, with their rows' source.
-pub spec fn are_listed(scenarios: [Scenario], entries: [Entry]) -> Bool {
-  (every entry in entries {
-    entry.scenario.is_empty()
-      or (scenarios.count(each => each.name == entry.scenario) == 1
-        and any each in scenarios { each.name == entry.scenario and each.source == entry.source })
+pub spec fn are_listed(scenarios: [Scenario], rows: [ScenarioRow]) -> Bool {
+  (every row in rows {
+    row.scenario.is_empty()
+      or (scenarios.count(each => each.name == row.scenario) == 1
+        and any each in scenarios { each.name == row.scenario and each.source == row.source })
   })
     and every each in scenarios {
-      not each.name.is_empty() and any entry in entries { entry.scenario == each.name }
+      not each.name.is_empty() and any row in rows { row.scenario == each.name }
     }
 }
 
 // Whether the row has a scenario, and is on the way to that source's leaf.
-spec fn Entry.holds_at(self, source: Text, leaf: Text) -> Bool {
+spec fn ScenarioRow.holds_at(self, source: Text, leaf: Text) -> Bool {
   not @scenario.is_empty() and @source == source and is_on_path(@path, leaf)
 }
 
-spec fn Entry.gives(self, term: Term, scenarios: [Scenario]) -> Bool {
+spec fn ScenarioRow.gives(self, term: Term, scenarios: [Scenario]) -> Bool {
   term.rate == @rate and scenarios.get(term.scenario) is some(it) and it.name == @scenario
 }
 
@@ -72,33 +72,31 @@ spec fn are_terms_of(
   terms: [Term],
   source: Text,
   leaf: Text,
-  entries: [Entry],
+  rows: [ScenarioRow],
   scenarios: [Scenario],
 ) -> Bool {
   (every term in terms {
-    any entry in entries {
-      entry.holds_at(source, leaf) and entry.gives(term, scenarios)
-    }
+    any row in rows { row.holds_at(source, leaf) and row.gives(term, scenarios) }
   })
-    and (every entry in entries {
-      if entry.holds_at(source, leaf) {
-        any term in terms { entry.gives(term, scenarios) }
+    and (every row in rows {
+      if row.holds_at(source, leaf) {
+        any term in terms { row.gives(term, scenarios) }
       }
     })
     and every term in terms { terms.count(other => other.scenario == term.scenario) == 1 }
 }
 
 // Whether the source has a row on `branch` or below it.
-spec fn has_rows(source: Text, branch: Text, entries: [Entry]) -> Bool {
-  any entry in entries { entry.source == source and is_on_path(branch, entry.path) }
+spec fn has_rows(source: Text, branch: Text, rows: [ScenarioRow]) -> Bool {
+  any row in rows { row.source == source and is_on_path(branch, row.path) }
 }
 
 // Whether each branch on the way to the leaf has rows, if one of its rivals has.
-spec fn is_remembered(source: Text, leaf: Leaf, entries: [Entry]) -> Bool {
+spec fn is_remembered(source: Text, leaf: Leaf, rows: [ScenarioRow]) -> Bool {
   every branch in leaf.lineage {
     every rival: Text {
-      if are_rivals(branch, rival) and has_rows(source, rival, entries) {
-        has_rows(source, branch, entries)
+      if are_rivals(branch, rival) and has_rows(source, rival, rows) {
+        has_rows(source, branch, rows)
       }
     }
   }
@@ -109,7 +107,7 @@ spec fn is_remembered(source: Text, leaf: Leaf, entries: [Entry]) -> Bool {
 spec fn is_source_of(
   source: Source,
   leaves: [Leaf],
-  entries: [Entry],
+  rows: [ScenarioRow],
   scenarios: [Scenario],
 ) -> Bool {
   weighted = leaves.filter(leaf => leaf.weight > 0)
@@ -120,15 +118,15 @@ spec fn is_source_of(
         terms_in(source.branch_terms, each.branches),
         source.name,
         weighted[at].path,
-        entries,
+        rows,
         scenarios,
       )
-      and is_remembered(source.name, weighted[at], entries)
+      and is_remembered(source.name, weighted[at], rows)
   }
 }
 
-pub fn Catalog.new(entries: [Entry], trees: Map<Text, Tree>) -> Catalog {
-  claim if succeeds { are_listed(result.scenarios, entries) }
+pub fn Catalog.new(rows: [ScenarioRow], trees: Map<Text, Tree>) -> Catalog {
+  claim if succeeds { are_listed(result.scenarios, rows) }
 
   // Rivals are never added: an alternative has just its own path's rows, and its own path's weight.
   // And a branch that was forgotten never passes for one that adds no earthquakes.
@@ -136,21 +134,21 @@ pub fn Catalog.new(entries: [Entry], trees: Map<Text, Tree>) -> Catalog {
     result.sources.size == trees.size and every at, each in trees.entry_list() {
       result.sources[at].name == each.key and any leaves: List<Leaf> {
         each.value.has_leaves(leaves)
-          and is_source_of(result.sources[at], leaves, entries, result.scenarios)
+          and is_source_of(result.sources[at], leaves, rows, result.scenarios)
       }
     }
   }
 
   // Each source is worked out from its own tree, and no other.
   claim if succeeds {
-    Index(entries) returns index
+    Index(rows) returns index
       and result.scenarios == index.scenarios
       and every at, each in trees.entry_list() {
         index.source(each.key, each.value) returns source and result.sources[at] == source
       }
   }
 
-  index = Index(entries)
+  index = Index(rows)
   var sources = List<Source>()
   for name, source_tree in trees { sources.push(index.source(name, source_tree)) }
   if highest_rate(sources) > i128(max_events_per_year) * one {
@@ -164,9 +162,9 @@ pub fn Catalog.new(entries: [Entry], trees: Map<Text, Tree>) -> Catalog {
 type Index {
   scenarios: List<Scenario> = [],
   positions: Map<Text, Size> = Map(),
-  by_branch: Map<(Text, Text), List<Entry>> = Map(),  // by source and path
-  above_rows: Set<(Text, Text)> = Set(),              // the branches that have a row below them
-  entries: ProofOnly<List<Entry>> = proof_only([]),
+  by_branch: Map<(Text, Text), List<ScenarioRow>> = Map(),  // by source and path
+  above_rows: Set<(Text, Text)> = Set(),  // the branches that have a row below them
+  rows: ProofOnly<List<ScenarioRow>> = proof_only([]),
 }
   claim every name, at in @positions { at < @scenarios.size and @scenarios[at].name == name }
   claim every name: Text {
@@ -175,60 +173,58 @@ type Index {
   claim every source: Text {
     every path: Text {
       (@by_branch.get((source, path)) else [])
-        == @entries.filter(entry => entry.source == source and entry.path == path)
+        == @rows.filter(row => row.source == source and row.path == path)
     }
   }
   claim every source: Text {
     every path: Text {
-      @above_rows.has((source, path)) == any entry in @entries {
-        entry.source == source and entry.path != path and is_on_path(path, entry.path)
+      @above_rows.has((source, path)) == any row in @rows {
+        row.source == source and row.path != path and is_on_path(path, row.path)
       }
     }
   }
 
-fn Index.new(entries: [Entry]) -> Index {
-  claim if succeeds {
-    result.entries == entries and are_listed(result.scenarios, entries)
-  }
+fn Index.new(rows: [ScenarioRow]) -> Index {
+  claim if succeeds { result.rows == rows and are_listed(result.scenarios, rows) }
 
   var index = Index {}
-  for at, entry in entries {
-    invariant index.entries == entries[..at] and are_listed(index.scenarios, entries[..at])
+  for at, row in rows {
+    invariant index.rows == rows[..at] and are_listed(index.scenarios, rows[..at])
 
-    if not entry.scenario.is_empty() { index.add_scenario(entry) }
-    index.add_row(entry)
+    if not row.scenario.is_empty() { index.add_scenario(row) }
+    index.add_row(row)
   }
 
   index
 }
 
-fn Index.add_row(edit self, entry: Entry) {
-  @by_branch.get_or_insert((entry.source, entry.path), []).push(entry)
-  @above_rows.extend(tree.branches_above(entry.path).map(path => (entry.source, path)))
-  @entries = proof_only(@entries + [entry])
+fn Index.add_row(edit self, row: ScenarioRow) {
+  @by_branch.get_or_insert((row.source, row.path), []).push(row)
+  @above_rows.extend(tree.branches_above(row.path).map(path => (row.source, path)))
+  @rows = proof_only(@rows + [row])
 }
 
 // Adds the row's scenario, if it's new.
-fn Index.add_scenario(edit self, entry: Entry) {
-  name = entry.scenario
+fn Index.add_scenario(edit self, row: ScenarioRow) {
+  name = row.scenario
   if @positions.get(name) is some(at) {
     // Sources are added, so this would count one fault's rival rates as though both were true.
     owner = @scenarios[at].source
-    if owner != entry.source {
-      fail Problem { line: entry.line, message: "{name} already belongs to the source {owner}" }
+    if owner != row.source {
+      fail Problem { line: row.line, message: "{name} already belongs to the source {owner}" }
     }
 
     return
   }
 
   @positions[name] = @scenarios.size
-  @scenarios.push(Scenario { name, source: entry.source })
+  @scenarios.push(Scenario { name, source: row.source })
 }
 
 fn Index.source(self, name: Str, source_tree: Tree) -> Source {
   claim if succeeds {
     result.name == name and any leaves: List<Leaf> {
-      source_tree.has_leaves(leaves) and is_source_of(result, leaves, @entries, @scenarios)
+      source_tree.has_leaves(leaves) and is_source_of(result, leaves, @rows, @scenarios)
     }
   }
 
@@ -258,16 +254,16 @@ spec fn Index.are_listed_along(self, paths: Set<Text>, source: Text, leaf: Leaf)
 // Whether `terms` has just the rows that are on that branch itself.
 spec fn Index.are_terms_on(self, terms: [Term], source: Text, path: Text) -> Bool {
   (every term in terms {
-    any entry in @entries { entry.is_on(source, path) and entry.gives(term, @scenarios) }
+    any row in @rows { row.is_on(source, path) and row.gives(term, @scenarios) }
   })
-    and every entry in @entries {
-      if entry.is_on(source, path) {
-        any term in terms { entry.gives(term, @scenarios) }
+    and every row in @rows {
+      if row.is_on(source, path) {
+        any term in terms { row.gives(term, @scenarios) }
       }
     }
 }
 
-spec fn Entry.is_on(self, source: Text, path: Text) -> Bool {
+spec fn ScenarioRow.is_on(self, source: Text, path: Text) -> Bool {
   not @scenario.is_empty() and @source == source and @path == path
 }
 
@@ -275,24 +271,24 @@ fn Index.terms_on(self, source: Str, path: Str) -> List<Term> {
   claim @are_terms_on(result, source, path)
 
   @by_branch[(source, path)]
-    .filter(entry => not entry.scenario.is_empty())
-    .map(entry => Term { scenario: @positions[entry.scenario], rate: entry.rate })
+    .filter(row => not row.scenario.is_empty())
+    .map(row => Term { scenario: @positions[row.scenario], rate: row.rate })
 }
 
 fn Index.has_rows(self, source: Str, branch: Str) -> Bool {
-  claim if result { has_rows(source, branch, @entries) }
+  claim if result { has_rows(source, branch, @rows) }
 
   not (@by_branch.get((source, branch)) else []).is_empty() or @above_rows.has((source, branch))
 }
 
 // A branch with no rows, beside a rival that has some, would pass for one that adds no earthquakes.
 fn Index.refuse_forgotten(self, source: Str, leaf: Leaf) {
-  claim if succeeds { is_remembered(source, leaf, @entries) }
+  claim if succeeds { is_remembered(source, leaf, @rows) }
 
   // A rival's rows are below the parent that the two share.
   prove every rival: Text {
-    every entry in @entries {
-      if not rival.is_empty() and entry.source == source and is_on_path(rival, entry.path) {
+    every row in @rows {
+      if not rival.is_empty() and row.source == source and is_on_path(rival, row.path) {
         @above_rows.has((source, parent_of(rival)))
       }
     }
@@ -344,10 +340,10 @@ fn Index.checked_alternative(
         terms_in(branch_terms, result.branches),
         source,
         leaf.path,
-        @entries,
+        @rows,
         @scenarios,
       )
-      and is_remembered(source, leaf, @entries)
+      and is_remembered(source, leaf, @rows)
   }
 
   branches = positions_among(paths, leaf.lineage)
@@ -362,13 +358,13 @@ fn Index.checked_alternative(
     at < branch_terms.size and is_on_path(paths.keys()[at], leaf.path)
   }
 
-  prove every entry in @entries {
-    if entry.holds_at(source, leaf.path) { @by_branch.has((source, entry.path)) }
+  prove every row in @rows {
+    if row.holds_at(source, leaf.path) { @by_branch.has((source, row.path)) }
   }
 
-  prove every entry in @entries {
-    if entry.holds_at(source, leaf.path) {
-      any at in branches { paths.keys()[at] == entry.path }
+  prove every row in @rows {
+    if row.holds_at(source, leaf.path) {
+      any at in branches { paths.keys()[at] == row.path }
     }
   }
 
@@ -407,17 +403,16 @@ fn has_repeat(terms: [Term]) -> Bool {
 
 // Describes the first row of the file that repeats a scenario on the way to the leaf.
 fn Index.first_repeat(self, source: Str, leaf: Leaf) -> Problem {
-  rows = leaf.lineage.flat_map(path => @by_branch.get((source, path)) else [])
+  on_path = leaf.lineage.flat_map(path => @by_branch.get((source, path)) else [])
   var lines = Map<Text, Size>()
-  for entry in rows.sorted_by(row => row.line) {
-    if entry.scenario.is_empty() { continue }
-    if lines.get(entry.scenario) is some(earlier) {
-      message =
-        "{entry.scenario} would count twice in {leaf.path}, since it's also on line {earlier}"
-      return Problem { line: entry.line, message }
+  for row in on_path.sorted_by(each => each.line) {
+    if row.scenario.is_empty() { continue }
+    if lines.get(row.scenario) is some(earlier) {
+      message = "{row.scenario} would count twice in {leaf.path}, since it's also on line {earlier}"
+      return Problem { line: row.line, message }
     }
 
-    lines[entry.scenario] = entry.line
+    lines[row.scenario] = row.line
   }
 
   panic("a repeated term comes from a repeated row")

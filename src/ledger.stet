@@ -4,12 +4,12 @@ import ./catalog
 import ./runs { Status }
 import ./tree { Tree }
 
-// `reason` says what's wrong, and is empty if the run was used.
-pub data Entry { scenario: Text, source: Text, status: Status, reason: Text }
+// A row of runs.csv. `reason` says what's wrong, and is empty if the run was used.
+pub data RunRow { scenario: Text, source: Text, status: Status, reason: Text }
 
 // Lists the expected scenarios, and then any other runs that were `found`, which may be typos or
 // forgotten rows.
-pub fn entries(study: Study, found: [Text]) -> List<Entry> {
+pub fn run_rows(study: Study, found: [Text]) -> List<RunRow> {
   // Every scenario is listed, and it's called used just when its height is known at every town.
   spec scenarios = study.catalog.scenarios
   claim result.size
@@ -32,7 +32,7 @@ pub fn entries(study: Study, found: [Text]) -> List<Entry> {
   expected = List.filled_by(study.runs.size, at => {
     scenario = study.catalog.scenarios[at]
     run = study.runs[at]
-    Entry {
+    RunRow {
       scenario: scenario.name,
       source: scenario.source,
       status: run.status(),
@@ -44,7 +44,7 @@ pub fn entries(study: Study, found: [Text]) -> List<Entry> {
   unexpected = found.filter(name => not names.has(name))
   reason = "it isn't in scenarios.csv"
   expected
-    + unexpected.map(name => Entry { scenario: name, source: "", status: :unexpected, reason })
+    + unexpected.map(name => RunRow { scenario: name, source: "", status: :unexpected, reason })
 }
 
 // Each scenario that a row of scenarios.csv names is in the list just once, as used or missing.
@@ -54,10 +54,10 @@ pub proof fn every_row_is_listed_once(
   study: Study,
   found: [Text],
 ) {
-  claim if catalog.read_entries(file, trees) returns rows
+  claim if catalog.read_rows(file, trees) returns rows
       and catalog.read_catalog(file, trees) returns read
       and read.scenarios == study.catalog.scenarios
-      and entries(study, found) returns list {
+      and run_rows(study, found) returns list {
     every row in rows {
       row.scenario.is_empty()
         or (list.count(each => each.scenario == row.scenario) == 1

@@ -87,12 +87,12 @@ fn run(given: Options) -> Ending {
   }
 
   if io.is_within(out, "{folder}/runs") { fail bad_input("OUT can't be inside the study's runs/") }
-  entries = ledger.entries(study, loading.run_names(folder))
+  run_rows = ledger.run_rows(study, loading.run_names(folder))
   chosen = combinations.choose(study.catalog.sources, given.combinations)
   towns = assessment.assess(study, chosen.list, given.questions())
-  summary = report.text(entries, study.catalog.sources, chosen, assumed, towns)
+  summary = report.text(run_rows, study.catalog.sources, chosen, assumed, towns)
   files = [
-    ResultFile { name: "runs.csv", contents: tables.runs_csv(entries) },
+    ResultFile { name: "runs.csv", contents: tables.runs_csv(run_rows) },
     ResultFile { name: "curves.csv", contents: tables.curves_csv(towns) },
     ResultFile { name: "heights.csv", contents: tables.heights_csv(towns) },
     ResultFile { name: "ranking.csv", contents: tables.ranking_csv(towns) },

@@ -4,7 +4,7 @@ import unicode
 import ./assessment { TownResult }
 import ./assumptions { Assumption }
 import ./combinations { Combinations }
-import ./ledger { Entry }
+import ./ledger { RunRow }
 import ./level { Level, lower_bound, unbounded }
 import ./ranking { Contribution }
 import ./runs { Bounds, Status }
@@ -18,16 +18,16 @@ const shown_sources = 3
 const shown_runs = 20
 
 pub fn text(
-  entries: [Entry],
+  run_rows: [RunRow],
   sources: [Source],
   chosen: Combinations,
   assumed: [Assumption],
   towns: [TownResult],
 ) -> Text {
   var sections: List<Text> = [
-    overview(entries, chosen) + error_line(sources) + assumed_lines(assumed),
+    overview(run_rows, chosen) + error_line(sources) + assumed_lines(assumed),
   ]
-  gaps = entries.filter(entry => entry.status != :used)
+  gaps = run_rows.filter(row => row.status != :used)
   if not gaps.is_empty() { sections.push(gap_table(gaps)) }
   for town in towns {
     sections.append([heading(town), height_table(town), ranking_table(town), chance_table(town)])
@@ -36,9 +36,9 @@ pub fn text(
   sections.join("\n")
 }
 
-fn overview(entries: [Entry], chosen: Combinations) -> Text {
+fn overview(run_rows: [RunRow], chosen: Combinations) -> Text {
   counts = Status.all.map(
-    status => "{entries.count(entry => entry.status == status).with_commas()} {status.label}"
+    status => "{run_rows.count(row => row.status == status).with_commas()} {status.label}"
   )
   size = chosen.list.size.with_commas()
   extent = if chosen.is_sample {
@@ -73,7 +73,7 @@ fn assumed_lines(assumed: [Assumption]) -> Text {
   names.map(name => "Assumed: {name}\n").join("")
 }
 
-fn gap_table(gaps: [Entry]) -> Text {
+fn gap_table(gaps: [RunRow]) -> Text {
   rows: List<List<Text>> =
     gaps.first_items(shown_runs).map(gap => [gap.scenario, gap.status.label, gap.reason])
   var listing = unicode.format_table(rows, [])

@@ -23,7 +23,7 @@ test "only the leading sources are named, and a small share isn't shown as none"
 }
 
 test "a long list of missing runs is cut short, and says so" {
-  gaps = List.filled_by(23, n => Entry {
+  gaps = List.filled_by(23, n => RunRow {
     scenario: "run{n}",
     source: "A",
     status: :missing,

@@ -1,7 +1,7 @@
 // Writes the results as CSV.
 import csv
 import ./assessment { TownResult }
-import ./ledger { Entry }
+import ./ledger { RunRow }
 import ./level { Level, lower_bound, unbounded }
 import ./runs { Bounds }
 import ./spread { Spread }
@@ -16,10 +16,10 @@ fn writer_with(header: [Text]) -> csv.Writer {
 // Without a byte-order mark, Excel in Japan reads a file as Shift JIS.
 fn finish(take writer: csv.Writer) -> Text { "\u{feff}{writer.take_text()}" }
 
-pub fn runs_csv(entries: [Entry]) -> Text {
+pub fn runs_csv(run_rows: [RunRow]) -> Text {
   var writer = writer_with(["scenario", "source", "status", "reason"])
-  for entry in entries {
-    writer.write_row([entry.scenario, entry.source, entry.status.label, entry.reason])
+  for row in run_rows {
+    writer.write_row([row.scenario, row.source, row.status.label, row.reason])
   }
 
   finish(writer)

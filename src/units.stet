@@ -24,7 +24,9 @@ pub type ReturnPeriod = Int where it >= 1
 
 pub type Meters = Decimal(2)
 type Fine = Decimal(15)
-type Term = Decimal(6)
+
+// The number on either side of a ratio such as 1/500.
+type RatioSide = Decimal(6)
 
 // Reads a height in meters, such as 3.25 or 0.325E+01. The numbers in `no_data` aren't heights.
 pub fn read_height(text: Str, no_data: [F64]) -> Height? {
@@ -38,8 +40,8 @@ pub fn read_height(text: Str, no_data: [F64]) -> Height? {
 pub fn read_fraction(text: Str) -> Fraction? {
   value = match text.cut('/') {
     (above, some(below)) => {
-      numerator = try Term.read(above.trim())
-      denominator = try Term.read(below.trim())
+      numerator = try RatioSide.read(above.trim())
+      denominator = try RatioSide.read(below.trim())
       try Fine.from_ratio(numerator.units, denominator.units, :up)
     }
     (_, none) => try Fine.from_float(try text.to_float(), :up)
