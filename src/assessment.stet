@@ -127,6 +127,7 @@ fn assess_town(
   claim result.name == name and result.is_for(peaks, sources, combinations, questions)
 
   missing = peaks.count(peak => not peak.is_complete)
+  is_complete = missing == 0
   hazard = Bounds {
     at_least: Hazard(sources, peaks.map(peak => peak.level(:at_least))),
     at_most: Hazard(sources, peaks.map(peak => peak.level(:at_most))),
@@ -134,28 +135,32 @@ fn assess_town(
 
   prove hazard.at_least.is_for(sources, lowest(peaks))
   prove hazard.at_most.is_for(sources, highest(peaks))
-  prove if missing == 0 { lowest(peaks) == highest(peaks) }
+  prove if is_complete { lowest(peaks) == highest(peaks) }
   curve = questions.heights.map(height => {
-    rate = both(hazard, missing == 0, each => spread.of_rate(each, combinations, height))
+    rate = both(hazard, is_complete, each => spread.of_rate(each, combinations, height))
     prove is_rate(rate.at_least, sources, lowest(peaks), combinations, height)
     prove is_rate(rate.at_most, sources, highest(peaks), combinations, height)
     CurvePoint { height, rate }
   })
 
   prove curve.map(point => point.height) == questions.heights
-  rarities = rarities_of(questions.periods, hazard, peaks, sources, combinations)
+  rarities = rarities_of(questions.periods, hazard, is_complete, peaks, sources, combinations)
   TownResult { name, missing, curve, rarities }
 }
 
+// This is just a `map`, but it has a function and claims of its own to keep the proof of
+// `assess_town` quick. Here and in `rarity_of`, only the claims use `peaks`.
 fn rarities_of(
   periods: [ReturnPeriod],
   hazard: Bounds<Hazard>,
+  is_complete: Bool,
   peaks: [Peak],
   sources: [Source],
   combinations: [Combination],
 ) -> List<Rarity> {
   proved require hazard.at_least.is_for(sources, lowest(peaks))
   proved require hazard.at_most.is_for(sources, highest(peaks))
+  proved require if is_complete { lowest(peaks) == highest(peaks) }
   claim result.map(rarity => rarity.years) == periods
   claim every rarity in result {
     is_level(rarity.level.at_least, sources, lowest(peaks), combinations, rarity.years)
@@ -163,24 +168,24 @@ fn rarities_of(
       and rarity.is_ranked(peaks, sources)
   }
 
-  periods.map(years => rarity_of(years, hazard, peaks, sources, combinations))
+  periods.map(years => rarity_of(years, hazard, is_complete, peaks, sources, combinations))
 }
 
 fn rarity_of(
   years: ReturnPeriod,
   hazard: Bounds<Hazard>,
+  is_complete: Bool,
   peaks: [Peak],
   sources: [Source],
   combinations: [Combination],
 ) -> Rarity {
   proved require hazard.at_least.is_for(sources, lowest(peaks))
   proved require hazard.at_most.is_for(sources, highest(peaks))
+  proved require if is_complete { lowest(peaks) == highest(peaks) }
   claim result.years == years and result.is_ranked(peaks, sources)
   claim is_level(result.level.at_least, sources, lowest(peaks), combinations, years)
   claim is_level(result.level.at_most, sources, highest(peaks), combinations, years)
 
-  is_complete = peaks.all(peak => peak.is_complete)
-  prove if is_complete { lowest(peaks) == highest(peaks) }
   level = both(hazard, is_complete, each => spread.of_level(each, combinations, years))
 
   // Every source reaches 0 m, so there the ranking is of those that raise the water at all.
