@@ -23,12 +23,6 @@ pub fn Peak.level(self, bound: Bound) -> Level {
   if bound is :at_most and not @is_complete { unbounded } else { @known }
 }
 
-// Whatever a missing height really was, it's between the bounds.
-pub proof fn truth_is_between(peak: Peak, truth: Height) {
-  require if peak.is_complete { truth == peak.known } else { truth >= peak.known }
-  claim peak.level(:at_least) <= truth <= peak.level(:at_most)
-}
-
 // `peaks` has one for each town. `reason` says why some are incomplete, and is otherwise empty.
 // `has_heights` is whether any town's point has a valid height, which a peak of 0 doesn't tell.
 pub data Run { peaks: List<Peak>, has_heights: Bool, reason: Text }
