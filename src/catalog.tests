@@ -102,8 +102,7 @@ test "in a tree of any shape, a leaf has its path's rows and the product of its 
   seed: u32,
 ) {
   study = Sketch(seed)
-  files = study.files()
-  catalog = read_catalog(files[1].1, tree.read_trees(files[0].1))
+  catalog = read_catalog(study.scenarios_file(), tree.read_trees(study.tree_file()))
   expect catalog.scenarios
     == study.waves.map(wave => Scenario { name: wave.scenario, source: wave.fault })
   expect catalog.sources.map(source => source.name) == study.faults.map(fault => fault.name)
@@ -129,11 +128,11 @@ test "whichever rows are lost, a study is refused just if a branch or a source i
 ) {
   study = Sketch(seed).with_rows_lost(losses)
   branches = forgotten_branches(study)
-  sources = study.faults.filter(fault => not study.scenario_rows.any(row => row[0] == fault.name))
-  files = study.files()
-  _ = read_catalog(files[1].1, tree.read_trees(files[0].1)) catch problem {
+  sources =
+    study.faults.filter(fault => not study.scenario_rows.any(row => row.source == fault.name))
+  _ = read_catalog(study.scenarios_file(), tree.read_trees(study.tree_file())) catch problem {
     said = "{problem}"
-    expect branches.any(((source, path)) => said.starts_with("{path} in {source} has no rows,"))
+    expect branches.any(row => said.starts_with("{row.branch} in {row.source} has no rows,"))
       or sources.any(source => said.contains(" in {source.name} has no scenarios."))
     return
   }

@@ -1,6 +1,6 @@
 // Works out what a made-up study's results should say, slowly and from the words of README.md and
 // NOTES.md. It calls none of the program's code.
-import ./sketch { Belief, Fault, Place, Quake, Sketch, Wave }
+import ./sketch { Belief, BranchRow, Fault, Place, Quake, Ratio, Sketch, Wave }
 
 // A figure's least and most. Heights are in meters.
 pub data Range { least: F64, most: F64 }
@@ -27,38 +27,32 @@ pub fn status(wave: Wave, places: [Place]) -> Text {
 
 fn names_in(path: Str) -> List<Text> { path.split('/').map(name => "{name}") }
 
-// Whether the row, of tree.csv or scenarios.csv, is on that branch of tree.csv or below it.
-fn is_under(row: [Text], branch: [Text]) -> Bool {
-  row[0] == branch[0] and "{row[1]}/".starts_with("{branch[1]}/")
+fn are_rivals(a: BranchRow, b: BranchRow) -> Bool {
+  (x, y) = (names_in(a.branch), names_in(b.branch))
+  a.source == b.source and x != y and x[..x.size - 1] == y[..y.size - 1]
 }
 
-fn are_rivals(a: [Text], b: [Text]) -> Bool {
-  (x, y) = (names_in(a[1]), names_in(b[1]))
-  a[0] == b[0] and x != y and x[..x.size - 1] == y[..y.size - 1]
-}
-
-// Returns the source and the path of each branch for which the study should be refused.
-pub fn forgotten_branches(study: Sketch) -> List<(Text, Text)> {
-  bare = study.tree_rows.filter(branch => not study.scenario_rows.any(row => is_under(row, branch)))
-  weightless = study.tree_rows.filter(branch => branch[2].starts_with("0/"))
+// Returns each branch for which the study should be refused.
+pub fn forgotten_branches(study: Sketch) -> List<BranchRow> {
+  bare = study.tree_rows.filter(
+    each => not study.scenario_rows.any(row => each.leads_to(row.source, row.branch))
+  )
+  weightless = study.tree_rows.filter(each => each.weight.part == 0)
   bare
-    .filter(branch => not weightless.any(above => is_under(branch, above)))
-    .filter(
-      branch => study.tree_rows.any(rival => are_rivals(branch, rival) and not bare.has(rival))
-    )
-    .map(branch => (branch[0], branch[1]))
+    .filter(each => not weightless.any(above => above.leads_to(each.source, each.branch)))
+    .filter(each => study.tree_rows.any(rival => are_rivals(each, rival) and not bare.has(rival)))
 }
 
 // Returns the study as it would be edited by hand, if the `named` rows of tree.csv were true. It's
 // none if a branch would need a weight of both 1 and 0.
-pub fn assuming(study: Sketch, named: [List<Text>]) -> Sketch? {
-  certain = study.tree_rows.filter(branch => named.any(row => is_under(row, branch)))
+pub fn assuming(study: Sketch, named: [BranchRow]) -> Sketch? {
+  certain = study.tree_rows.filter(each => named.any(row => each.leads_to(row.source, row.branch)))
   var rows = copy study.tree_rows
   for edit row in rows {
     has_certain_rival = certain.any(rival => are_rivals(row, rival))
     if certain.has(row) and has_certain_rival { return none }
-    if certain.has(row) { row[2] = "1/1" }
-    if has_certain_rival { row[2] = "0/1" }
+    if certain.has(row) { row.weight = Ratio { part: 1, whole: 1 } }
+    if has_certain_rival { row.weight = Ratio { part: 0, whole: 1 } }
   }
 
   study.with_weights(rows)
@@ -72,14 +66,14 @@ fn phi(z: F64) -> F64 { 0.5 * (-z / F64(2).sqrt()).erfc() }
 
 // The part of the quake's rate that exceeds `x` meters.
 fn Quake.part(self, water: Water, x: F64) -> F64 {
-  (h, n) = (water.meters[@scenario], @truncation)
+  (h, n) = (water.meters[@scenario], @settings.truncation)
   if h == 0.0 { return 0.0 }
   if x == 0.0 or h == F64.infinity() { return 1.0 }
-  if @kappa == 1.0 {
+  if @settings.kappa == 1.0 {
     return if h > x { 1.0 } else { 0.0 }
   }
 
-  z = (x / h).ln() / @kappa.ln()
+  z = (x / h).ln() / @settings.kappa.ln()
   if z < -n { return 1.0 }
   if z > n { return 0.0 }
   (phi(n) - phi(z)) / (phi(n) - phi(-n)) + water.lean * billionth
@@ -210,12 +204,14 @@ pub fn error_line(study: Sketch) -> Text? {
       .filter(each => each.weight > 0.0)
       .map(each => study.settings_of(fault.name, each.path))
   )
-  if settings.all(pair => pair[0] == 1.0) { return none }
-  spans = [0, 1].map(at => {
-    numbers = settings.map(pair => pair[at]).sorted_by(number => number)
-    (least, greatest) = (numbers[0].to_fixed(2), numbers[numbers.size - 1].to_fixed(2))
-    if least == greatest { least } else { "{least} to {greatest}" }
-  })
+  if settings.all(each => each.kappa == 1.0) { return none }
+  kappas = span(settings.map(each => each.kappa))
+  truncations = span(settings.map(each => each.truncation))
+  "Simulation error: kappa {kappas}, truncation {truncations}"
+}
 
-  "Simulation error: kappa {spans[0]}, truncation {spans[1]}"
+fn span(numbers: [F64]) -> Text {
+  sorted = numbers.sorted_by(number => number)
+  (least, greatest) = (sorted[0].to_fixed(2), sorted[sorted.size - 1].to_fixed(2))
+  if least == greatest { least } else { "{least} to {greatest}" }
 }

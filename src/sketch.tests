@@ -1,9 +1,11 @@
 // Makes up studies of many shapes, and writes their files. It calls none of the program's code.
 import random { Rng }
 
-// A row of scenarios.csv. It comes once in `years`, or has a rate of 0 if that's none. It has
-// the settings of the leaf that it's taken for.
-pub data Quake { scenario: Text, years: Int?, kappa: F64 = 1.0, truncation: F64 = 3.0 }
+pub data Settings { kappa: F64 = 1.0, truncation: F64 = 3.0 }
+
+// A scenario on the way to a leaf, with that leaf's settings. It comes once in `years`, or has a
+// rate of 0 if that's none.
+pub data Quake { scenario: Text, years: Int?, settings: Settings = Settings {} }
 
 pub fn Quake.rate(self) -> F64 {
   if @years is some(years) { 1.0 / F64(years) } else { 0.0 }
@@ -27,16 +29,37 @@ pub data Wave {
   fate: Fate,
 }
 
-// The faults, waves and places are in the order in which the files first name them.
+// The settings as they're written. One that isn't given is blank.
+pub data SettingCells { kappa: Text = "", truncation: Text = "" }
+
+pub data Ratio { part: Int, whole: Int }
+
+// The rows of tree.csv, scenarios.csv and towns.csv. By default, a QuakeRow adds no earthquakes.
+pub data BranchRow {
+  source: Text,
+  branch: Text,
+  weight: Ratio,
+  settings: SettingCells = SettingCells {},
+}
+
+pub data QuakeRow { source: Text, branch: Text, scenario: Text = "", rate: Text = "0" }
+pub data PlaceRow { town: Text, point: Size }
+
+// Whether that source's `path` is this branch, or below it.
+pub fn BranchRow.leads_to(self, source: Str, path: Str) -> Bool {
+  source == @source and "{path}/".starts_with("{@branch}/")
+}
+
+// The faults, waves and places are in the order in which the files first name them. `usual` has the
+// values for --kappa and --truncation. If it's none, tree.csv has no columns for them either.
 pub data Sketch {
   faults: List<Fault>,
   waves: List<Wave>,
   places: List<Place>,
-  tree_rows: List<List<Text>>,
-  scenario_rows: List<List<Text>>,
-  trows_before_rivals: List<List<Text>>,
-  tree_header: Text = "source,branch,weight",
-  usual: List<Text> = ["1", "3"],  // the values for --kappa and --truncation
+  tree_rows: List<BranchRow>,
+  scenario_rows: List<QuakeRow>,
+  town_rows: List<PlaceRow>,
+  usual: SettingCells? = none,
 }
 
 const point_count = 4
@@ -55,12 +78,13 @@ fn shuffled<T>(edit rng: Rng, take items: List<T>) -> List<T> {
 
 data Growth {
   beliefs: List<Belief> = [],
-  tree_rows: List<List<Text>> = [],
-  scenario_rows: List<List<Text>> = [],
+  tree_rows: List<BranchRow> = [],
+  scenario_rows: List<QuakeRow> = [],
 }
 
 // Adds a branch's rows and all the branches below it. `above` is what leads to it.
 fn Growth.grow(edit self, edit rng: Rng, fault: Str, path: [Text], above: Belief) {
+  branch = path.join("/")
   var belief = copy above
   for _ in 0..rng.below(3) {
     // There are few names, so that rivals often give one scenario different rates.
@@ -68,13 +92,13 @@ fn Growth.grow(edit self, edit rng: Rng, fault: Str, path: [Text], above: Belief
     if belief.quakes.any(quake => quake.scenario == scenario) { continue }
     years: Int? = if rng.below(12) == 0 { none } else { pick(edit rng, [50, 100, 300, 475, 2500]) }
     rate = if years is some(n) { "1/{n}" } else { "0" }
-    @scenario_rows.push([fault, path.join("/"), scenario, rate])
+    @scenario_rows.push(QuakeRow { source: fault, branch, scenario, rate })
     belief.quakes.push(Quake { scenario, years })
   }
 
   if path.size == 4 or (path.size > 0 and rng.below(5) < 3) {
-    if belief.quakes.is_empty() { @scenario_rows.push([fault, path.join("/"), "", "0"]) }
-    @beliefs.push(Belief { ..belief, path: path.join("/") })
+    if belief.quakes.is_empty() { @scenario_rows.push(QuakeRow { source: fault, branch }) }
+    @beliefs.push(Belief { ..belief, path: branch })
     return
   }
 
@@ -85,8 +109,9 @@ fn Growth.grow(edit self, edit rng: Rng, fault: Str, path: [Text], above: Belief
   var bare = List<Text>()
   for at, part in parts {
     below = path + [names[at]]
-    @tree_rows.push([fault, below.join("/"), "{part}/{parts.sum()}"])
-    weight = belief.weight * F64(part) / F64(parts.sum())
+    share = Ratio { part, whole: parts.sum() }
+    @tree_rows.push(BranchRow { source: fault, branch: below.join("/"), weight: share })
+    weight = belief.weight * F64(share.part) / F64(share.whole)
     rows_before = @scenario_rows.size
     @grow(edit rng, fault, below, Belief { ..belief, weight })
     if @scenario_rows.size == rows_before and weight > 0.0 { bare.push(below.join("/")) }
@@ -94,7 +119,9 @@ fn Growth.grow(edit self, edit rng: Rng, fault: Str, path: [Text], above: Belief
 
   // If one rival has rows, then all that have any weight need some.
   if @scenario_rows.size > rows_before_rivals {
-    for branch in bare { @scenario_rows.push([fault, branch, "", "0"]) }
+    for rival in bare {
+      @scenario_rows.push(QuakeRow { source: fault, branch: rival })
+    }
   }
 }
 
@@ -121,11 +148,11 @@ fn wave(edit rng: Rng, scenario: Str, fault: Str, percent: Int) -> Wave {
   Wave { scenario, fault, millimeters: heights, readings, fate }
 }
 
-// Returns the first row that has each name in `column`.
-fn first_rows(rows: [List<Text>], column: Size) -> List<List<Text>> {
-  var firsts = List<List<Text>>()
+// Returns the first row that names each scenario.
+fn first_rows(rows: [QuakeRow]) -> List<QuakeRow> {
+  var firsts = List<QuakeRow>()
   for row in rows {
-    if row[column] != "" and not firsts.any(seen => seen[column] == row[column]) {
+    if row.scenario != "" and not firsts.any(seen => seen.scenario == row.scenario) {
       firsts.push(row)
     }
   }
@@ -147,26 +174,24 @@ pub fn Sketch.new(seed: u32) -> Sketch {
     all.scenario_rows.append(growth.scenario_rows)
   }
 
-  var places = List<Place>(), trows_before_rivals = List<List<Text>>()
+  var places = List<Place>(), town_rows = List<PlaceRow>()
   for name in ["Kuji", "宮古", "Taro"].first_items(1 + rng.below(3)) {
     points = List.filled_by(1 + rng.below(3), _ => Size(rng.below(point_count)))
     places.push(Place { name, points })
-    for point in points { trows_before_rivals.push([name, "P{point}"]) }
+    for point in points { town_rows.push(PlaceRow { town: name, point }) }
   }
 
   tree_rows = shuffled(edit rng, all.tree_rows)
   scenario_rows = shuffled(edit rng, all.scenario_rows)
-  rng.shuffle(edit trows_before_rivals)
+  rng.shuffle(edit town_rows)
   percent = pick(edit rng, [0, 3, 15])
   Sketch {
-    faults: faults.sorted_by(fault => tree_rows.find_where(row => row[0] == fault.name) else 0),
-    waves: first_rows(scenario_rows, 2).map(row => wave(edit rng, row[2], row[0], percent)),
-    places: places.sorted_by(
-      place => trows_before_rivals.find_where(row => row[0] == place.name) else 0
-    ),
+    faults: faults.sorted_by(fault => tree_rows.find_where(row => row.source == fault.name) else 0),
+    waves: first_rows(scenario_rows).map(row => wave(edit rng, row.scenario, row.source, percent)),
+    places: places.sorted_by(place => town_rows.find_where(row => row.town == place.name) else 0),
     tree_rows,
     scenario_rows,
-    trows_before_rivals,
+    town_rows,
   }
 }
 
@@ -198,40 +223,45 @@ pub fn Sketch.with_blanks(self, heights: [Int]) -> Sketch {
 }
 
 // Returns a kappa and a truncation. Many are round, so that heights fall on the scatter's edges.
-fn some_settings(edit rng: Rng) -> List<Text> {
+fn some_settings(edit rng: Rng) -> SettingCells {
   any_kappa = (1.0 + F64(rng.below(201)) / 100.0).to_fixed(2)
   any_truncation = (1.0 + F64(rng.below(901)) / 100.0).to_fixed(2)
   kappas: List<Text> = ["1", "1.01", "1.45", "2", "3", any_kappa]
   truncations: List<Text> = ["1", "2", "3", "10", any_truncation]
-  [pick(edit rng, kappas), pick(edit rng, truncations)]
+  SettingCells { kappa: pick(edit rng, kappas), truncation: pick(edit rng, truncations) }
 }
 
 // Returns the leaf's kappa and truncation, each from the longest path to it that gives one.
-pub fn Sketch.settings_of(self, fault: Str, leaf: Str) -> List<F64> {
-  rows = @tree_rows.filter(row => row[0] == fault and "{leaf}/".starts_with("{row[1]}/"))
-  [0, 1].map(at => {
-    giving = rows.filter(row => row[3 + at] != "")
-    cell = if giving.max_by(row => row[1].size) is some(row) { row[3 + at] } else { @usual[at] }
-    cell.to_float() else panic("a setting is a number")
-  })
+pub fn Sketch.settings_of(self, fault: Str, leaf: Str) -> Settings {
+  usual = @usual else return Settings {}
+  on_path = @tree_rows.filter(row => row.leads_to(fault, leaf)).sorted_by(row => row.branch.size)
+  given = [usual] + on_path.map(row => row.settings)
+  Settings {
+    kappa: last_number(given.map(cells => cells.kappa)),
+    truncation: last_number(given.map(cells => cells.truncation)),
+  }
+}
+
+fn last_number(cells: [Text]) -> F64 {
+  cell = cells.last_where(each => each != "") else panic("the command line gives each setting")
+  cell.to_float() else panic("a setting is a number")
 }
 
 // Returns the same study, with settings on the command line and on some of its branches.
 pub fn Sketch.with_scatter(self, seed: u32) -> Sketch {
   var rng = random.new(seed), study = copy self
-  study.tree_header += ",kappa,truncation"
   study.usual = some_settings(edit rng)
   percent = pick(edit rng, [0, 20, 60])
   for edit row in study.tree_rows {
-    for cell in some_settings(edit rng) {
-      row.push(if rng.below(100) < percent { cell } else { "" })
-    }
+    drawn = some_settings(edit rng)
+    if rng.below(100) < percent { row.settings.kappa = drawn.kappa }
+    if rng.below(100) < percent { row.settings.truncation = drawn.truncation }
   }
 
   faults = study.faults.map(fault => {
     beliefs = fault.beliefs.map(belief => {
-      [kappa, truncation] = study.settings_of(fault.name, belief.path) else panic("there are two")
-      Belief { ..belief, quakes: belief.quakes.map(quake => Quake { ..quake, kappa, truncation }) }
+      settings = study.settings_of(fault.name, belief.path)
+      Belief { ..belief, quakes: belief.quakes.map(quake => Quake { ..quake, settings }) }
     })
 
     Fault { ..fault, beliefs }
@@ -241,21 +271,20 @@ pub fn Sketch.with_scatter(self, seed: u32) -> Sketch {
 }
 
 // Returns from one to three rows of tree.csv, which may be rivals, or the same.
-pub fn Sketch.some_branches(self, seed: u32) -> List<List<Text>> {
+pub fn Sketch.some_branches(self, seed: u32) -> List<BranchRow> {
   var rng = random.new(seed)
   List.filled_by(1 + rng.below(3), _ => pick(edit rng, @tree_rows))
 }
 
 // Returns the same study, with these rows of tree.csv as its own.
-pub fn Sketch.with_weights(self, tree_rows: [List<Text>]) -> Sketch {
+pub fn Sketch.with_weights(self, tree_rows: [BranchRow]) -> Sketch {
   var study = Sketch { ..self, tree_rows }
   for edit fault in study.faults {
     for edit belief in fault.beliefs {
       belief.weight = 1.0
       for row in tree_rows {
-        if row[0] != fault.name or not "{belief.path}/".starts_with("{row[1]}/") { continue }
-        numbers = row[2].split('/').map(cell => cell.to_float() else panic("a weight is a ratio"))
-        belief.weight *= numbers[0] / numbers[1]
+        if not row.leads_to(fault.name, belief.path) { continue }
+        belief.weight *= F64(row.weight.part) / F64(row.weight.whole)
       }
     }
   }
@@ -263,8 +292,35 @@ pub fn Sketch.with_weights(self, tree_rows: [List<Text>]) -> Sketch {
   study
 }
 
-fn table_text(header: Str, rows: [List<Text>]) -> Text {
-  "{header}\n" + rows.map(row => "{row.join(",")}\n").join("")
+// Returns the study's settings as they go on the command line.
+pub fn Sketch.options(self) -> Text {
+  usual = @usual else return ""
+  "--kappa {usual.kappa} --truncation {usual.truncation}"
+}
+
+pub fn Sketch.tree_file(self) -> Text {
+  has_settings = @usual is not none
+  var text: Text = if has_settings {
+    "source,branch,weight,kappa,truncation\n"
+  } else {
+    "source,branch,weight\n"
+  }
+
+  for row in @tree_rows {
+    settings = if has_settings { ",{row.settings.kappa},{row.settings.truncation}" } else { "" }
+    text.add("{row.source},{row.branch},{row.weight.part}/{row.weight.whole}{settings}\n")
+  }
+
+  text
+}
+
+pub fn Sketch.scenarios_file(self) -> Text {
+  lines = @scenario_rows.map(row => "{row.source},{row.branch},{row.scenario},{row.rate}\n")
+  "source,branch,scenario,rate\n" + lines.join("")
+}
+
+fn Sketch.towns_file(self) -> Text {
+  "town,point\n" + @town_rows.map(row => "{row.town},P{row.point}\n").join("")
 }
 
 fn Wave.file(self) -> Text {
@@ -285,9 +341,9 @@ fn Wave.file(self) -> Text {
 // Returns each file's name in the study's folder, and its contents.
 pub fn Sketch.files(self) -> List<(Text, Text)> {
   var files: List<(Text, Text)> = [
-    ("tree.csv", table_text(@tree_header, @tree_rows)),
-    ("scenarios.csv", table_text("source,branch,scenario,rate", @scenario_rows)),
-    ("towns.csv", table_text("town,point", @trows_before_rivals)),
+    ("tree.csv", @tree_file()),
+    ("scenarios.csv", @scenarios_file()),
+    ("towns.csv", @towns_file()),
   ]
 
   for each in @waves {

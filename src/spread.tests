@@ -62,8 +62,7 @@ test "a height's percentiles are those of each combination's own height, ties an
   sample: u8,
 ) {
   study = if settings is some(given) { Sketch(seed).with_scatter(given) } else { Sketch(seed) }
-  files = study.files()
-  read = catalog.read_catalog(files[1].1, tree.read_trees(files[0].1))
+  read = catalog.read_catalog(study.scenarios_file(), tree.read_trees(study.tree_file()))
   hazard = Hazard(read.sources, List.filled_by(read.scenarios.size, at => levels[at % 4]))
   combinations = choose(read.sources, Int(sample) + 1).list
   for years in [1, 50, 100, 475, 10_000] {

@@ -204,14 +204,14 @@ test "whatever is assumed, the results are those of a study that was edited by h
   with_machine(() => {
     study = Sketch(seed).with_scatter(choices)
     limit = if is_sampled { 3 } else { 100 }
-    settings = "--kappa {study.usual[0]} --truncation {study.usual[1]} --combinations {limit}"
-    _ = run_sketch(study, "study", settings)
+    sampling = "--combinations {limit}"
+    _ = run_sketch(study, "study", sampling)
     runs = read_file("out/runs.csv")
 
     named = study.some_branches(choices)
-    values = named.map(row => "{row[0]}:{row[1]}")
+    values = named.map(row => "{row.source}:{row.branch}")
     options = assume_options(values.map(value => value[..]))
-    result = run_command("study out {results.options} {settings} {options}")
+    result = run_command("study out {results.options} {study.options()} {sampling} {options}")
     edited = expected.assuming(study, named) else {
       expect result.exit_code == 2 and result.stderr.contains("can't be true together")
       return
@@ -226,7 +226,7 @@ test "whatever is assumed, the results are those of a study that was edited by h
     if not is_sampled { results.check_scattered_files(edited) }
 
     tables = copy saved_results()[..4]
-    by_hand = run_sketch(edited, "edited", settings)
+    by_hand = run_sketch(edited, "edited", sampling)
     expect saved_results()[..4] == tables
     (opening, some(rest)) = by_hand.stdout.cut_text("\n\n") else panic("a report has sections")
     lines = Set.of(values).map(value => "Assumed: {value}\n").join("")

@@ -54,16 +54,12 @@ pub fn trench_study(branches: Str, rows: Str) -> StudyFiles {
 pub const short_command = "study out --heights 1,5 --periods 100,1000"
 
 // Puts a made-up study in `folder`, runs the command on it, and checks its exit code.
-pub fn run_sketch(study: Sketch, folder: Str, settings: Str = "") -> CommandResult {
+pub fn run_sketch(study: Sketch, folder: Str, options: Str = "") -> CommandResult {
   for (name, contents) in study.files() { write_file("{folder}/{name}", contents) }
-  result = run_command("{folder} out {results.options} {settings}")
+  result = run_command("{folder} out {results.options} {study.options()} {options}")
   is_complete = study.waves.all(wave => expected.status(wave, study.places) == "used")
   expect result.exit_code == if is_complete { 0 } else { 1 }
   result
-}
-
-pub fn run_scattered(study: Sketch, folder: Str) -> CommandResult {
-  run_sketch(study, folder, "--kappa {study.usual[0]} --truncation {study.usual[1]}")
 }
 
 pub fn refusal(message: Str) -> CommandResult {

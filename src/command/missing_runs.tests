@@ -1,8 +1,8 @@
 // Runs that are absent, damaged or marked as having no data, and the bounds that they lead to.
 import server/scenarios { read_file, remove_file, run_command, write_file }
 import ./harness {
-  StudyFiles, kuji_rows, report_named, rows_of, run_scattered, run_sketch, saved_results,
-  short_command, small_study, with_machine, with_study,
+  StudyFiles, kuji_rows, report_named, rows_of, run_sketch, saved_results, short_command,
+  small_study, with_machine, with_study,
 }
 import ../results
 import ../sketch { Sketch }
@@ -109,9 +109,9 @@ test "with any settings, what the damaged runs would have shown is between the b
 ) with scenarios {
   with_machine(() => {
     study = Sketch(seed).with_scatter(settings)
-    _ = run_scattered(study.undamaged(), "whole")
+    _ = run_sketch(study.undamaged(), "whole")
     truths = results.curve_rows() + results.height_rows()
-    _ = run_scattered(study, "damaged")
+    _ = run_sketch(study, "damaged")
     for at, (key, bounds) in results.curve_rows() + results.height_rows() {
       (true_key, truth) = truths[at]
       expect key == true_key and bounds.least <= truth.least <= truth.most <= bounds.most

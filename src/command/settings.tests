@@ -1,8 +1,8 @@
 // The simulation's own error: kappa and truncation, as options and in tree.csv.
 import server/scenarios { read_file, run_command }
 import ./harness {
-  StudyFiles, kuji_rows, no_rows, refusal, report_named, run_scattered, run_sketch, saved_results,
-  short_command, small_study, with_machine, with_study,
+  StudyFiles, kuji_rows, no_rows, refusal, report_named, run_sketch, saved_results, short_command,
+  small_study, with_machine, with_study,
 }
 import ../expected
 import ../results
@@ -202,7 +202,7 @@ test "with any settings, a generated study's results say what the model does" (
 ) with scenarios {
   with_machine(() => {
     study = Sketch(seed).with_scatter(settings)
-    expect run_scattered(study, "study").stdout.lines()[2] == (expected.error_line(study) else "")
+    expect run_sketch(study, "study").stdout.lines()[2] == (expected.error_line(study) else "")
     results.check_scattered_files(study)
   })
 }
@@ -214,7 +214,7 @@ test "with any settings, the chance of exceeding 0 m is the same, and falls from
   with_machine(() => {
     _ = run_sketch(Sketch(seed), "exact")
     exact = results.curve_rows()
-    _ = run_scattered(Sketch(seed).with_scatter(settings), "scattered")
+    _ = run_sketch(Sketch(seed).with_scatter(settings), "scattered")
     rows = results.curve_rows()
     for at, (key, chance) in rows {
       lower = if key[1] == "0.00" { exact[at].1 } else { rows[at - expected.statistics.size].1 }
