@@ -6,14 +6,7 @@ import ./sketch { Place, Sketch }
 // What the command is asked, in order.
 pub const options = "--heights 0,0.5,1,3,7.77 --periods 30,100,300,475,10000"
 
-const heights: List<(Text, F64)> = [
-  ("0.00", 0.0),
-  ("0.50", 0.5),
-  ("1.00", 1.0),
-  ("3.00", 3.0),
-  ("7.77", 7.77),
-]
-
+const heights: List<Text> = ["0.00", "0.50", "1.00", "3.00", "7.77"]
 const periods: List<Int> = [30, 100, 300, 475, 10_000]
 
 // Returns the cells of a result file's rows, after checking its header.
@@ -29,25 +22,69 @@ fn number(cell: Str) -> F64 {
 
 fn range_of(least: Str, most: Str) -> Range { Range { least: number(least), most: number(most) } }
 
-// Whether `printed` is `exact`, rounded to that many significant digits.
-fn has_digits(printed: Range, exact: Range, digits: Int) -> Bool {
-  error = 5.001 / F64(10.pow(digits))
-  (printed.least - exact.least).abs() <= exact.least * error
-    and (printed.most - exact.most).abs() <= exact.most * error
+// The least and the most that the model allows a figure to be.
+data Allowed { low: Range, high: Range }
+
+// How far a figure may be moved, as a part of itself, by being printed to that many digits.
+const no_rounding = 0.0
+const three_digits = 5.001e-3
+const six_digits = 5.001e-6
+
+fn Allowed.has(self, printed: Range, rounding: F64) -> Bool {
+  slack = 1.0 + rounding
+  @low.least <= printed.least * slack
+    and printed.least <= @high.least * slack
+    and @low.most <= printed.most * slack
+    and printed.most <= @high.most * slack
 }
+
+fn exactly(figure: Range) -> Allowed { Allowed { low: figure, high: figure } }
 
 fn is_within(printed: Range, exact: Range, error: F64) -> Bool {
   (printed.least - exact.least).abs() <= error and (printed.most - exact.most).abs() <= error
 }
 
-pub fn curve_rows() -> List<(List<Text>, Range)> {
-  saved_rows("curves.csv", "town,height_m,statistic,chance_at_least,chance_at_most")
-    .map(row => (copy row[..3], range_of(row[3], row[4])))
+// `question` is a height in curves.csv, and a period in heights.csv.
+pub data Key { town: Text, question: Text, statistic: Text }
+pub data FigureRow { key: Key, figure: Range }
+
+fn figure_rows(name: Str, header: Str) -> List<FigureRow> {
+  saved_rows(name, header).map(cells => {
+    [town, question, statistic, least, most] = cells else panic("a row of {name} has five cells")
+    FigureRow { key: Key { town, question, statistic }, figure: range_of(least, most) }
+  })
 }
 
-pub fn height_rows() -> List<(List<Text>, Range)> {
-  saved_rows("heights.csv", "town,years,statistic,height_m_at_least,height_m_at_most")
-    .map(row => (copy row[..3], range_of(row[3], row[4])))
+pub fn curve_rows() -> List<FigureRow> {
+  figure_rows("curves.csv", "town,height_m,statistic,chance_at_least,chance_at_most")
+}
+
+pub fn height_rows() -> List<FigureRow> {
+  figure_rows("heights.csv", "town,years,statistic,height_m_at_least,height_m_at_most")
+}
+
+data RankedRow {
+  town: Text,
+  years: Text,
+  height: Text,
+  rank: Text,
+  source: Text,
+  rate: Range,
+  share: Range,
+}
+
+fn ranking_rows() -> List<RankedRow> {
+  header = "town,years,height_m,rank,source,rate_at_least,rate_at_most,share_at_least,share_at_most"
+  saved_rows("ranking.csv", header).map(cells => {
+    [town, years, height, rank, source, least_rate, most_rate, least_share, most_share] =
+      cells else panic("a row of ranking.csv has nine cells")
+    (rate, share) = (range_of(least_rate, most_rate), range_of(least_share, most_share))
+    RankedRow { town, years, height, rank, source, rate, share }
+  })
+}
+
+fn ranking_for(town: Str, years: Int) -> List<RankedRow> {
+  ranking_rows().filter(row => row.town == town and row.years == "{years}")
 }
 
 fn check_runs(study: Sketch) {
@@ -57,68 +94,61 @@ fn check_runs(study: Sketch) {
   for row in rows { expect (row[3] == "") == (row[2] == "used") }
 }
 
-fn check_curves(towns: [(Text, Model)]) {
-  var rows = Deque.of(curve_rows())
-  for (town, model) in towns {
-    for (height, meters) in heights {
-      for at, chance in model.chances(meters) {
-        (key, printed) = rows.pop_front() else panic("curves.csv ends early")
-        expect key == [town, height, statistics[at]] and has_digits(printed, chance, 6)
+// A town's model at each end of the tolerance for scatter. With no scatter, the two are the same.
+data TownModels { name: Text, low: Model, high: Model }
+
+// Checks that `rows` are just these, in order: one for each town, question and statistic. `figures`
+// gives a model's statistics for the question at a position.
+fn check_figures(
+  rows: [FigureRow],
+  towns: [TownModels],
+  questions: [Text],
+  rounding: F64,
+  figures: fn(Model, Size) -> List<Range>,
+) {
+  var left = Deque.of(rows)
+  for town in towns {
+    for asked, question in questions {
+      (low, high) = (figures(town.low, asked), figures(town.high, asked))
+      for at, statistic in statistics {
+        row = left.pop_front() else panic("the file ends early")
+        expect row.key == Key { town: town.name, question, statistic }
+        expect Allowed { low: low[at], high: high[at] }.has(row.figure, rounding)
       }
     }
   }
 
-  expect rows.is_empty()
-}
-
-fn check_heights(towns: [(Text, Model)]) {
-  var rows = List<(List<Text>, Range)>()
-  for (town, model) in towns {
-    for years in periods {
-      for at, height in model.heights(years) {
-        rows.push(([town, "{years}", statistics[at]], height))
-      }
-    }
-  }
-
-  expect height_rows() == rows
-}
-
-fn ranked_at(model: Model, years: Int) -> F64 {
-  model.heights(years)[0].least.max_ignoring_nan(0.01)
-}
-
-fn ranking_rows() -> List<List<Text>> {
-  saved_rows(
-    "ranking.csv",
-    "town,years,height_m,rank,source,rate_at_least,rate_at_most,share_at_least,share_at_most",
-  )
+  expect left.is_empty()
 }
 
 // Checks that each ranking goes by the most that's printed, then by the least, and then by the
 // order of `sources`.
 pub fn check_ranking_order(sources: [Text]) {
-  for rows in ranking_rows().chunks_by(row => (row[0], row[1])) {
+  for rows in ranking_rows().chunks_by(row => (row.town, row.years)) {
     expect rows == rows.sorted_by(row => {
-      position = sources.find(row[4]) else panic("{row[4]} isn't a source")
-      (-number(row[6]), -number(row[5]), position)
+      position = sources.find(row.source) else panic("{row.source} isn't a source")
+      (-row.rate.most, -row.rate.least, position)
     })
   }
 }
 
-fn check_ranking(towns: [(Text, Model)]) {
+fn ranked_at(mean_height: Range) -> F64 { mean_height.least.max_ignoring_nan(0.01) }
+
+fn check_exact_ranking(towns: [TownModels]) {
   var rows = Deque.of(ranking_rows())
-  for (town, model) in towns {
+  for town in towns {
     for years in periods {
-      meters = ranked_at(model, years)
-      var unlisted = model.culprits(meters)
+      meters = ranked_at(town.low.heights(years)[0])
+      var unlisted = town.low.culprits(meters)
       for rank in 1..=unlisted.size {
         row = rows.pop_front() else panic("ranking.csv ends early")
-        expect row[..4] == [town, "{years}", meters.to_fixed(2), "{rank}"]
-        at = unlisted.find_where(each => each.name == row[4]) else panic("{row[4]} isn't due")
+        expect row.town == town.name and row.years == "{years}"
+        expect row.height == meters.to_fixed(2) and row.rank == "{rank}"
+        at = unlisted.find_where(each => each.name == row.source)
+          else panic("{row.source} isn't due")
         culprit = unlisted.remove(at)
-        expect has_digits(range_of(row[5], row[6]), culprit.rate, 6)
-        expect is_within(range_of(row[7], row[8]), culprit.share, 5.001e-7)
+        expect exactly(culprit.rate).has(row.rate, six_digits)
+        expect is_within(row.share, culprit.share, 5.001e-7)
       }
     }
   }
@@ -126,72 +156,63 @@ fn check_ranking(towns: [(Text, Model)]) {
   expect rows.is_empty()
 }
 
-pub fn check_files(study: Sketch) {
-  towns = study.places.map(place => (place.name, Model(study, place)))
-  check_runs(study)
-  check_curves(towns)
-  check_heights(towns)
-  check_ranking(towns)
-  check_ranking_order(study.faults.map(fault => fault.name))
-}
-
-// Whether each bound is between the model's lowest and highest, but for `error` times itself.
-fn is_between(printed: Range, low: Range, high: Range, error: F64) -> Bool {
-  low.least <= printed.least * (1.0 + error)
-    and printed.least * (1.0 - error) <= high.least
-    and low.most <= printed.most * (1.0 + error)
-    and printed.most * (1.0 - error) <= high.most
-}
-
-const six_digits = 5.001e-6
 const no_rate = Range { least: 0.0, most: 0.0 }
 
 fn rate_of(culprits: [Culprit], name: Str) -> Range {
   culprits.first_where(each => each.name == name)?.rate else no_rate
 }
 
-// Checks a study with scatter, whose parts may each be off by 1e-9.
-pub fn check_scattered_files(study: Sketch) {
-  var curves = Deque.of(curve_rows()), levels = Deque.of(height_rows())
-  ranked = ranking_rows()
-  for place in study.places {
-    (low, high) = (Model(study, place, -1.0), Model(study, place, 1.0))
-    for (height, meters) in heights {
-      (least, most) = (low.chances(meters), high.chances(meters))
-      for at, statistic in statistics {
-        (key, printed) = curves.pop_front() else panic("curves.csv ends early")
-        expect key == [place.name, height, statistic]
-        expect is_between(printed, least[at], most[at], six_digits)
-      }
-    }
-
+// With scatter, the model can't be sure of the ranked height, or of which sources reach it. So this
+// takes the height that was saved, and checks every source's rate there.
+fn check_scattered_ranking(towns: [TownModels], sources: [Text]) {
+  levels = height_rows()
+  for town in towns {
     for years in periods {
-      (least, most) = (low.heights(years), high.heights(years))
-      reached = levels[0].1.least.max_ignoring_nan(0.01)
-      for at, statistic in statistics {
-        (key, printed) = levels.pop_front() else panic("heights.csv ends early")
-        expect key == [place.name, "{years}", statistic]
-        expect is_between(printed, least[at], most[at], 0.0)
-      }
-
-      rows = ranked.filter(row => row[0] == place.name and row[1] == "{years}")
-      expect rows.all(row => row[2] == reached.to_fixed(2))
-      (fewest, all) = (low.culprits(reached), high.culprits(reached))
-      for fault in study.faults {
-        printed = rows.first_where(row => row[4] == fault.name).map(row => range_of(row[5], row[6]))
-        expect is_between(
-          printed else no_rate,
-          rate_of(fewest, fault.name),
-          rate_of(all, fault.name),
-          six_digits,
-        )
+      key = Key { town: town.name, question: "{years}", statistic: "mean" }
+      mean = levels.first_where(row => row.key == key) else panic("heights.csv has each mean")
+      meters = ranked_at(mean.figure)
+      rows = ranking_for(town.name, years)
+      expect rows.all(row => row.height == meters.to_fixed(2))
+      (fewest, all) = (town.low.culprits(meters), town.high.culprits(meters))
+      for source in sources {
+        printed = rows.first_where(row => row.source == source)?.rate else no_rate
+        allowed = Allowed { low: rate_of(fewest, source), high: rate_of(all, source) }
+        expect allowed.has(printed, six_digits)
       }
     }
   }
+}
 
-  expect curves.is_empty() and levels.is_empty()
+// If the study has settings, each part of a rate may be off by 1e-9. Otherwise nothing may be.
+pub fn check_files(study: Sketch) {
+  is_exact = study.usual is none
+  lean = if is_exact { 0.0 } else { 1.0 }
+  towns = study.places.map(place => TownModels {
+    name: place.name,
+    low: Model(study, place, -lean),
+    high: Model(study, place, lean),
+  })
+
   check_runs(study)
-  check_ranking_order(study.faults.map(fault => fault.name))
+  check_figures(
+    curve_rows(),
+    towns,
+    heights,
+    six_digits,
+    (model, at) => model.chances(number(heights[at])),
+  )
+  labels = periods.map(years => "{years}")
+  check_figures(
+    height_rows(),
+    towns,
+    labels,
+    no_rounding,
+    (model, at) => model.heights(periods[at]),
+  )
+
+  sources = study.faults.map(fault => fault.name)
+  if is_exact { check_exact_ranking(towns) } else { check_scattered_ranking(towns, sources) }
+  check_ranking_order(sources)
 }
 
 // Returns the cells of a table in the report, without its title and header.
@@ -211,20 +232,17 @@ fn shown_range(cell: Str) -> Range {
 fn shown(figures: [Range]) -> List<Range> { [0, 1, 3, 5].map(at => figures[at]) }
 
 // Checks the sources that the report names for a period, against their rows in ranking.csv.
-fn check_leaders(cell: Str, ranked: [List<Text>]) {
+fn check_leaders(cell: Str, ranked: [RankedRow]) {
   parts = cell.split_text(", ").map(part => "{part}")
   if ranked.is_empty() { expect parts == ["none"] }
   if ranked.size > 3 { expect parts[3..] == ["and {ranked.size - 3} more"] }
   if 0 < ranked.size <= 3 { expect parts.size == ranked.size }
   for at, row in ranked.first_items(3) {
-    percents = parts[at].strip_prefix("{row[4]} ") else panic("{parts[at]} isn't {row[4]}'s")
+    percents =
+      parts[at].strip_prefix("{row.source} ") else panic("{parts[at]} isn't {row.source}'s")
     printed = shown_range(percents.replace("%", "").replace("<1", "0.25"))
-    share = range_of(row[7], row[8])
-    expect is_within(
-      printed,
-      Range { least: share.least * 100.0, most: share.most * 100.0 },
-      0.5001,
-    )
+    share = Range { least: row.share.least * 100.0, most: row.share.most * 100.0 }
+    expect is_within(printed, share, 0.5001)
   }
 }
 
@@ -244,15 +262,14 @@ fn check_town(study: Sketch, place: Place, sections: [Text]) {
     label = "{years.with_commas()} years"
     expect by_rarity[at][0] == label
     expect by_rarity[at][1..].map(cell => shown_range(cell)) == shown(model.heights(years))
-    expect sources[at][..2] == [label, "{ranked_at(model, years).to_fixed(2)} m"]
-    ranked = ranking_rows().filter(row => row[0] == place.name and row[1] == "{years}")
-    check_leaders(sources[at][2], ranked)
+    expect sources[at][..2] == [label, "{ranked_at(model.heights(years)[0]).to_fixed(2)} m"]
+    check_leaders(sources[at][2], ranking_for(place.name, years))
   }
 
-  expect chances.map(row => row[0]) == heights.map(height => "{height.0} m")
-  for at, (_, meters) in heights {
-    for column, chance in shown(model.chances(meters)) {
-      expect has_digits(shown_range(chances[at][1 + column]), chance, 3)
+  expect chances.map(row => row[0]) == heights.map(height => "{height} m")
+  for at, height in heights {
+    for column, chance in shown(model.chances(number(height))) {
+      expect exactly(chance).has(shown_range(chances[at][1 + column]), three_digits)
     }
   }
 }

@@ -223,7 +223,7 @@ test "whatever is assumed, the results are those of a study that was edited by h
     }
 
     expect read_file("out/runs.csv") == runs
-    if not is_sampled { results.check_scattered_files(edited) }
+    if not is_sampled { results.check_files(edited) }
 
     tables = copy saved_results()[..4]
     by_hand = run_sketch(edited, "edited", sampling)

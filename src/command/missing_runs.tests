@@ -96,9 +96,11 @@ test "what the damaged runs would have shown is between the saved bounds" (seed:
     truths = results.curve_rows() + results.height_rows()
     _ = run_sketch(study, "damaged")
     bounds = results.curve_rows() + results.height_rows()
-    expect bounds.map(row => row.0) == truths.map(row => row.0)
-    for at, (_, truth) in truths {
-      expect truth.least == truth.most and bounds[at].1.least <= truth.least <= bounds[at].1.most
+    expect bounds.map(row => row.key) == truths.map(row => row.key)
+    for at, row in truths {
+      truth = row.figure
+      expect truth.least == truth.most
+        and bounds[at].figure.least <= truth.least <= bounds[at].figure.most
     }
   })
 }
@@ -112,9 +114,9 @@ test "with any settings, what the damaged runs would have shown is between the b
     _ = run_sketch(study.undamaged(), "whole")
     truths = results.curve_rows() + results.height_rows()
     _ = run_sketch(study, "damaged")
-    for at, (key, bounds) in results.curve_rows() + results.height_rows() {
-      (true_key, truth) = truths[at]
-      expect key == true_key and bounds.least <= truth.least <= truth.most <= bounds.most
+    for at, row in results.curve_rows() + results.height_rows() {
+      (bounds, truth) = (row.figure, truths[at].figure)
+      expect row.key == truths[at].key and bounds.least <= truth.least <= truth.most <= bounds.most
     }
   })
 }

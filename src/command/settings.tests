@@ -203,7 +203,7 @@ test "with any settings, a generated study's results say what the model does" (
   with_machine(() => {
     study = Sketch(seed).with_scatter(settings)
     expect run_sketch(study, "study").stdout.lines()[2] == (expected.error_line(study) else "")
-    results.check_scattered_files(study)
+    results.check_files(study)
   })
 }
 
@@ -216,10 +216,11 @@ test "with any settings, the chance of exceeding 0 m is the same, and falls from
     exact = results.curve_rows()
     _ = run_sketch(Sketch(seed).with_scatter(settings), "scattered")
     rows = results.curve_rows()
-    for at, (key, chance) in rows {
-      lower = if key[1] == "0.00" { exact[at].1 } else { rows[at - expected.statistics.size].1 }
-      expect chance.least <= lower.least and chance.most <= lower.most
-      if key[1] == "0.00" { expect chance == lower }
+    for at, row in rows {
+      is_at_zero = row.key.question == "0.00"
+      lower = if is_at_zero { exact[at].figure } else { rows[at - expected.statistics.size].figure }
+      expect row.figure.least <= lower.least and row.figure.most <= lower.most
+      if is_at_zero { expect row.figure == lower }
     }
   })
 }
