@@ -88,35 +88,24 @@ test "a missing run widens the results, and doesn't pass for calm water" with sc
   })
 }
 
-test "what the damaged runs would have shown is between the saved bounds" (seed: u32)
-    with scenarios {
-  with_machine(() => {
-    study = Sketch(seed)
-    _ = run_sketch(study.undamaged(), "whole")
-    truths = results.curve_rows() + results.height_rows()
-    _ = run_sketch(study, "damaged")
-    bounds = results.curve_rows() + results.height_rows()
-    expect bounds.map(row => row.key) == truths.map(row => row.key)
-    for at, row in truths {
-      truth = row.figure
-      expect truth.least == truth.most
-        and bounds[at].figure.least <= truth.least <= bounds[at].figure.most
-    }
-  })
-}
-
-test "with any settings, what the damaged runs would have shown is between the bounds" (
+test "what the damaged runs would have shown is between the saved bounds, with any settings" (
   seed: u32,
   settings: u32,
 ) with scenarios {
   with_machine(() => {
-    study = Sketch(seed).with_scatter(settings)
-    _ = run_sketch(study.undamaged(), "whole")
-    truths = results.curve_rows() + results.height_rows()
-    _ = run_sketch(study, "damaged")
-    for at, row in results.curve_rows() + results.height_rows() {
-      (bounds, truth) = (row.figure, truths[at].figure)
-      expect row.key == truths[at].key and bounds.least <= truth.least <= truth.most <= bounds.most
+    for study in [Sketch(seed), Sketch(seed).with_scatter(settings)] {
+      _ = run_sketch(study.undamaged(), "whole")
+      truths = results.curve_rows() + results.height_rows()
+      _ = run_sketch(study, "damaged")
+      rows = results.curve_rows() + results.height_rows()
+      expect rows.map(row => row.key) == truths.map(row => row.key)
+      for at, row in rows {
+        (bounds, truth) = (row.figure, truths[at].figure)
+        expect bounds.least <= truth.least <= truth.most <= bounds.most
+
+        // With every run there, only a height that's scattered above 600 m can have two bounds.
+        if study.usual is none { expect truth.least == truth.most }
+      }
     }
   })
 }
