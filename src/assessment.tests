@@ -2,7 +2,7 @@ import ./level { unbounded }
 import ./source { Term }
 import ./tables
 import ./tree
-import ./flat { Leaf }
+import ./flat { FlatAlternative }
 import ./scatter { Scatter }
 import ./units { one }
 
@@ -40,7 +40,7 @@ test "a period's ranking includes the source that sets its height" {
 }
 
 test "if even 600 m is exceeded once in a period, the lower bound and the ranking stop there" {
-  slide = Leaf {
+  slide = FlatAlternative {
     weight: one,
     terms: [Term { scenario: 0, rate: one / 100 }],
     scatter: Scatter { kappa: 2, truncation: 3 },

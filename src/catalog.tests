@@ -1,5 +1,5 @@
-import ./expected { forgotten_branches }
 import ./sketch { Sketch }
+import ./sketch_model { forgotten_branches }
 import ./units { to_float }
 import ./hazard
 

@@ -1,4 +1,4 @@
-import ./flat { Leaf }
+import ./flat { FlatAlternative }
 import ./level { level_at, unbounded }
 import ./scatter { Scatter }
 import ./source { Term }
@@ -7,7 +7,7 @@ import ./units { Fraction, one }
 fn curve_of(runs: [(Level, Fraction)], settings: Scatter = scatter.exact) -> Curve {
   terms = List.filled_by(runs.size, scenario => Term { scenario, rate: runs[scenario].1 })
   levels = runs.map(run => run.0)
-  fault = flat.source("fault", [Leaf { weight: one, terms, scatter: settings }])
+  fault = flat.source("fault", [FlatAlternative { weight: one, terms, scatter: settings }])
   Curve(fault, fault.alternatives[0], levels, Batches(fault, levels))
 }
 

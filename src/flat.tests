@@ -2,14 +2,15 @@
 import ./scatter { Scatter }
 import ./source { Alternative, Source, Term, Weight }
 
-pub data Leaf { weight: Weight, terms: List<Term>, scatter: Scatter = scatter.exact }
+// An alternative that has its terms to itself.
+pub data FlatAlternative { weight: Weight, terms: List<Term>, scatter: Scatter = scatter.exact }
 
-pub fn source(name: Str, leaves: [Leaf]) -> Source {
-  alternatives = List.filled_by(leaves.size, at => Alternative {
-    weight: leaves[at].weight,
+pub fn source(name: Str, given: [FlatAlternative]) -> Source {
+  alternatives = List.filled_by(given.size, at => Alternative {
+    weight: given[at].weight,
     branches: [at],
-    scatter: leaves[at].scatter,
+    scatter: given[at].scatter,
   })
 
-  Source { name, branch_terms: leaves.map(leaf => leaf.terms), alternatives }
+  Source { name, branch_terms: given.map(each => each.terms), alternatives }
 }

@@ -1,4 +1,4 @@
-import ./flat { Leaf }
+import ./flat { FlatAlternative }
 import ./scatter { Scatter }
 import ./source { Term }
 import ./units { Fraction, one, read_fraction }
@@ -7,12 +7,12 @@ fn fraction(text: Str) -> Fraction { read_fraction(text) else panic("that's a fr
 
 // Each alternative has a weight, and one scenario with a rate.
 fn source_of(alternatives: [(Str, Size, Str)]) -> Source {
-  leaves = alternatives.map(((weight, scenario, rate)) => Leaf {
+  given = alternatives.map(((weight, scenario, rate)) => FlatAlternative {
     weight: fraction(weight),
     terms: [Term { scenario, rate: fraction(rate) }],
   })
 
-  flat.source("fault", leaves)
+  flat.source("fault", given)
 }
 
 test "rivals are averaged by their weights" {
@@ -30,7 +30,7 @@ test "sources are added" {
 
 test "rivals that agree give the rate that they agree on" (weights: [Weight], first: Weight) {
   terms: List<Term> = [Term { scenario: 0, rate: one / 700 }]
-  alternatives = ([first] + weights).map(weight => Leaf { weight, terms })
+  alternatives = ([first] + weights).map(weight => FlatAlternative { weight, terms })
   expect Hazard([flat.source("fault", alternatives)], [100]).mean_above(0) == one / 700
 }
 
@@ -55,8 +55,8 @@ test "a period's level is unbounded if unbounded waves come that often" {
 
 test "each alternative scatters its own heights, whether or not its source has rivals" {
   terms: List<Term> = [Term { scenario: 0, rate: 1000 }]
-  sharp = Leaf { weight: one / 2, terms }
-  blurred = Leaf { ..sharp, scatter: Scatter { kappa: 1.5, truncation: 3 } }
+  sharp = FlatAlternative { weight: one / 2, terms }
+  blurred = FlatAlternative { ..sharp, scatter: Scatter { kappa: 1.5, truncation: 3 } }
   sources = [flat.source("with rivals", [sharp, blurred]), flat.source("with none", [blurred])]
 
   hazard = Hazard(sources, [400])
@@ -70,7 +70,7 @@ test "rivals that share their waves' shapes each get their own rate" (
   choices: [(Bool, [Fraction; 3]); 4],
   height: Height,
 ) {
-  alternatives = choices.map(((is_first, rates)) => Leaf {
+  alternatives = choices.map(((is_first, rates)) => FlatAlternative {
     weight: 1,
     terms: List
       .filled_by(3, scenario => Term { scenario, rate: rates[scenario] })
@@ -98,7 +98,7 @@ test "rivals that share rows get just the rates that they would with copies of t
     scatter: settings[Int(is_first)],
   })
 
-  copies = alternatives.map(each => Leaf {
+  copies = alternatives.map(each => FlatAlternative {
     weight: 1,
     terms: each.branches.flat_map(at => branch_terms[at]),
     scatter: each.scatter,

@@ -1,4 +1,4 @@
-import ./flat { Leaf }
+import ./flat { FlatAlternative }
 import ./level { Level, unbounded }
 import ./source { Term }
 import ./units { one }
@@ -8,7 +8,7 @@ import ./units { one }
 fn ranking_of(at_least: [Level], at_most: [Level]) -> List<(Text, Int, Int)> {
   sources = [("A", 0, 1), ("B", 1, 3), ("C", 2, 6)].map(
     ((name, scenario, rate)) => flat.source(name, [
-      Leaf { weight: one, terms: [Term { scenario, rate }] },
+      FlatAlternative { weight: one, terms: [Term { scenario, rate }] },
     ])
   )
 
@@ -35,7 +35,7 @@ test "a source whose run is missing keeps its place, and makes every share uncer
 
 test "a tie goes to the source that surely contributes more, and then to the first" {
   sources = [("A", 0), ("B", 1), ("C", 2), ("D", 3)].map(((name, scenario)) => flat.source(name, [
-    Leaf { weight: one, terms: [Term { scenario, rate: 5 }] },
+    FlatAlternative { weight: one, terms: [Term { scenario, rate: 5 }] },
   ]))
 
   hazard = Bounds {

@@ -1,7 +1,7 @@
-// Checks the files that the command saved in `out`, and its report, against what the model expects.
+// Checks the files that the command saved in `out`, and its report, against sketch_model.tests.
 import server/scenarios { read_file }
-import ./expected { Culprit, Model, Range, statistics, status }
 import ./sketch { Place, Sketch }
+import ./sketch_model { Culprit, Model, Range, statistics, status }
 
 // What the command is asked, in order.
 pub const options = "--heights 0,0.5,1,3,7.77 --periods 30,100,300,475,10000"

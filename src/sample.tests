@@ -3,7 +3,7 @@
 // at a time, with none of the program's code.
 import random
 import ./combinations { choose }
-import ./flat { Leaf }
+import ./flat { FlatAlternative }
 import ./hazard { Hazard }
 import ./level { Level }
 import ./source { Source, Term }
@@ -15,19 +15,19 @@ const unit_years = 100_000
 const unit = one / unit_years
 
 // An alternative with one scenario, which rises to `meters`. Weights are relative to its rivals'.
-data Belief { weight: Int, units: Size, meters: Size }
+data UnitAlternative { weight: Int, units: Size, meters: Size }
 
 // Returns the chance that the rates of the waves that reach `meters` add up to each number of
 // units.
-fn odds_of_totals(faults: [List<Belief>], meters: Int) -> List<F64> {
+fn odds_of_totals(faults: [List<UnitAlternative>], meters: Int) -> List<F64> {
   var odds: List<F64> = [1.0]
-  for beliefs in faults {
-    whole = F64(beliefs.sum(belief => belief.weight))
-    most = beliefs.map(belief => belief.units).max() else panic("a fault has an alternative")
+  for rivals in faults {
+    whole = F64(rivals.sum(each => each.weight))
+    most = rivals.map(each => each.units).max() else panic("a fault has an alternative")
     var next = List.filled(odds.size + most, 0.0)
-    for belief in beliefs {
-      added = if belief.meters >= meters { belief.units } else { 0 }
-      for total, chance in odds { next[total + added] += chance * F64(belief.weight) / whole }
+    for each in rivals {
+      added = if each.meters >= meters { each.units } else { 0 }
+      for total, chance in odds { next[total + added] += chance * F64(each.weight) / whole }
     }
 
     odds = next
@@ -37,17 +37,17 @@ fn odds_of_totals(faults: [List<Belief>], meters: Int) -> List<F64> {
 }
 
 // Returns the chance that the waves that reach `meters` add up to `units` or more.
-fn chance_of_at_least(faults: [List<Belief>], meters: Int, units: Int) -> F64 {
+fn chance_of_at_least(faults: [List<UnitAlternative>], meters: Int, units: Int) -> F64 {
   odds = odds_of_totals(faults, meters)
   odds[min(units, odds.size)..].sum()
 }
 
-fn sources_of(faults: [List<Belief>]) -> List<Source> {
-  faults.map(beliefs => {
-    whole = beliefs.sum(belief => belief.weight)
-    alternatives = beliefs.map(belief => Leaf {
-      weight: one / whole * belief.weight,
-      terms: [Term { scenario: belief.meters, rate: belief.units * unit }],
+fn sources_of(faults: [List<UnitAlternative>]) -> List<Source> {
+  faults.map(rivals => {
+    whole = rivals.sum(each => each.weight)
+    alternatives = rivals.map(each => FlatAlternative {
+      weight: one / whole * each.weight,
+      terms: [Term { scenario: each.meters, rate: each.units * unit }],
     })
 
     flat.source("fault", alternatives)
@@ -59,7 +59,7 @@ const levels: List<Level> = List.filled_by(10, meters => meters * 100)
 
 // Expects each sampled percentile to be an exact one, for a percent that's within `points` of its
 // own. The points allowed are three standard errors of a median that's drawn purely at random.
-fn expect_near_exact(faults: [List<Belief>], size: Int) {
+fn expect_near_exact(faults: [List<UnitAlternative>], size: Int) {
   points = 150.0 / F64(size).sqrt()
   sources = sources_of(faults)
   chosen = choose(sources, size)
@@ -90,7 +90,7 @@ fn expect_near_exact(faults: [List<Belief>], size: Int) {
 
 test "a national study's sampled percentiles are near the exact ones" {
   var rng = random.new(each(1, 2, 3))
-  faults = List.filled_by(25, _ => List.filled_by(36, _ => Belief {
+  faults = List.filled_by(25, _ => List.filled_by(36, _ => UnitAlternative {
     weight: 1 + rng.below(20),
     units: rng.below(10),
     meters: rng.below(10),
@@ -102,16 +102,16 @@ test "a national study's sampled percentiles are near the exact ones" {
 // If the sample stepped evenly through these, it would land on the same branch of every subtree.
 test "a sample doesn't fall into step with a tree that repeats its branches" {
   (subtrees, size) = each((1000, 1000), (2000, 2000), (900, 1000), (10_000, 10_000))
-  beliefs = List.filled_by(subtrees * 3, at => {
+  rivals = List.filled_by(subtrees * 3, at => {
     branch = at % 3
-    Belief { weight: 1, units: 1 + branch * 4, meters: 1 + branch * 4 }
+    UnitAlternative { weight: 1, units: 1 + branch * 4, meters: 1 + branch * 4 }
   })
 
-  expect_near_exact([beliefs], size)
+  expect_near_exact([rivals], size)
 }
 
 test "alternatives too unlikely for a place each in the sample still count together" {
-  calm = Belief { weight: 9996, units: 0, meters: 0 }
-  active = Belief { weight: 4, units: 5, meters: 7 }
+  calm = UnitAlternative { weight: 9996, units: 0, meters: 0 }
+  active = UnitAlternative { weight: 4, units: 5, meters: 7 }
   expect_near_exact(List.filled(400, [calm, active]), 1000)
 }

@@ -1,6 +1,6 @@
 import ./combinations { choose }
 import ./catalog
-import ./flat { Leaf }
+import ./flat { FlatAlternative }
 import ./level { level_at }
 import ./sketch { Sketch }
 import ./source { Term }
@@ -33,8 +33,8 @@ test "a tie is the higher value, however far the weights were rounded up" (error
   expect percentiles(outcomes) == [1, 2, 3, 4, 5]
 }
 
-fn alternative(percent: Int, scenario: Size, years: Int) -> Leaf {
-  Leaf { weight: one / 100 * percent, terms: [Term { scenario, rate: one / years }] }
+fn alternative(percent: Int, scenario: Size, years: Int) -> FlatAlternative {
+  FlatAlternative { weight: one / 100 * percent, terms: [Term { scenario, rate: one / years }] }
 }
 
 test "each combination adds one alternative of each source" {

@@ -4,9 +4,9 @@ import server/scenarios { CommandResult, read_file, remove_file, run_command }
 import ./harness {
   StudyFiles, no_rows, refusal, report_named, run_sketch, saved_results, with_machine, with_study,
 }
-import ../expected
 import ../results
 import ../sketch { Sketch }
+import ../sketch_model
 
 // The experts disagree about two sources.
 const experts = StudyFiles {
@@ -212,12 +212,12 @@ test "whatever is assumed, the results are those of a study that was edited by h
     values = named.map(row => "{row.source}:{row.branch}")
     options = assume_options(values.map(value => value[..]))
     result = run_command("study out {results.options} {study.options()} {sampling} {options}")
-    edited = expected.assuming(study, named) else {
+    edited = sketch_model.assuming(study, named) else {
       expect result.exit_code == 2 and result.stderr.contains("can't be true together")
       return
     }
 
-    if not expected.forgotten_branches(edited).is_empty() {
+    if not sketch_model.forgotten_branches(edited).is_empty() {
       expect result.exit_code == 2 and result.stderr.contains("has no rows, though a rival has")
       return
     }

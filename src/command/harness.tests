@@ -1,10 +1,10 @@
 // What the tests of the whole command share. They run the real main on a simulated machine, which
 // has a study in the folder `study`, and gets its results in `out`.
 import server/scenarios { CommandResult, read_file, run_command, write_file }
-import ../expected
 import ../main
 import ../results
 import ../sketch { Sketch }
+import ../sketch_model
 
 // Each file is given as its rows, without its header. `runs` has each scenario's name and rows.
 pub data StudyFiles {
@@ -57,7 +57,7 @@ pub const short_command = "study out --heights 1,5 --periods 100,1000"
 pub fn run_sketch(study: Sketch, folder: Str, options: Str = "") -> CommandResult {
   for (name, contents) in study.files() { write_file("{folder}/{name}", contents) }
   result = run_command("{folder} out {results.options} {study.options()} {options}")
-  is_complete = study.waves.all(wave => expected.status(wave, study.places) == "used")
+  is_complete = study.waves.all(wave => sketch_model.status(wave, study.places) == "used")
   expect result.exit_code == if is_complete { 0 } else { 1 }
   result
 }

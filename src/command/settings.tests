@@ -4,9 +4,9 @@ import ./harness {
   StudyFiles, kuji_rows, no_rows, refusal, report_named, run_sketch, saved_results, short_command,
   small_study, with_machine, with_study,
 }
-import ../expected
 import ../results
 import ../sketch { Sketch }
+import ../sketch_model
 
 test "--kappa scatters a simulated height" with scenarios {
   study = StudyFiles {
@@ -202,7 +202,7 @@ test "with any settings, a generated study's results say what the model does" (
 ) with scenarios {
   with_machine(() => {
     study = Sketch(seed).with_scatter(settings)
-    expect run_sketch(study, "study").stdout.lines()[2] == (expected.error_line(study) else "")
+    expect run_sketch(study, "study").stdout.lines()[2] == (sketch_model.error_line(study) else "")
     results.check_files(study)
   })
 }
@@ -218,7 +218,12 @@ test "with any settings, the chance of exceeding 0 m is the same, and falls from
     rows = results.curve_rows()
     for at, row in rows {
       is_at_zero = row.key.question == "0.00"
-      lower = if is_at_zero { exact[at].figure } else { rows[at - expected.statistics.size].figure }
+      lower = if is_at_zero {
+        exact[at].figure
+      } else {
+        rows[at - sketch_model.statistics.size].figure
+      }
+
       expect row.figure.least <= lower.least and row.figure.most <= lower.most
       if is_at_zero { expect row.figure == lower }
     }

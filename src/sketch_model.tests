@@ -1,5 +1,6 @@
-// Works out what a made-up study's results should say, slowly and from the words of README.md and
-// NOTES.md. It calls none of the program's code.
+// Works out what the command should say of a Sketch, slowly, in floats, and from the words of
+// README.md and NOTES.md. It calls none of the program's code, and results.tests compares the two.
+// fixed_tree_model.tests is an exact model, for just one shape of tree.
 import ./sketch { Belief, BranchRow, Fault, Place, Quake, Ratio, Sketch, Wave }
 
 // A figure's least and most. Heights are in meters.

@@ -1,5 +1,7 @@
-// Compares the program with a slow, plain model on small generated studies. The model is written
-// from the README's words, in exact arithmetic, and calls none of the program's code.
+// Compares a town's assessment with a slow, plain model, on studies of three faults that all have
+// one shape of tree. That lets the model work in whole numbers, so every figure has to match
+// exactly. It's written from the README's words, and calls none of the program's code.
+// sketch_model.tests is the model for trees of any shape.
 import ./assessment { Questions, Study, TownResult }
 import ./catalog
 import ./combinations
@@ -50,29 +52,36 @@ fn run_program(faults: Faults, loses_runs: Bool) -> TownResult {
   assessment.assess(Study { catalog: expected, towns: places, runs: found }, chosen, questions)[0]
 }
 
-// One alternative of a fault, with its weight in hundredths.
-data Belief { weight: Int, quakes: List<Quake> }
+// The quakes of one alternative, or of one combination.
+data WeightedQuakes { weight: Int, quakes: List<Quake> }
 
-fn beliefs(fault: Fault) -> List<Belief> {
+// A fault's alternatives, with their weights in hundredths.
+fn alternatives(fault: Fault) -> List<WeightedQuakes> {
   a = fault.weight_of_a
   x = fault.weight_of_x
   [
-    Belief { weight: a * x, quakes: fault.quakes.filter(q => q.branch is :root | :a | :a_x) },
-    Belief {
+    WeightedQuakes {
+      weight: a * x,
+      quakes: fault.quakes.filter(q => q.branch is :root | :a | :a_x),
+    },
+    WeightedQuakes {
       weight: a * (10 - x),
       quakes: fault.quakes.filter(q => q.branch is :root | :a | :a_y),
     },
-    Belief { weight: (10 - a) * 10, quakes: fault.quakes.filter(q => q.branch is :root | :b) },
+    WeightedQuakes {
+      weight: (10 - a) * 10,
+      quakes: fault.quakes.filter(q => q.branch is :root | :b),
+    },
   ]
 }
 
 // Every combination, with its weight in millionths.
-fn worlds(faults: Faults) -> List<Belief> {
-  var all = List<Belief>()
-  for p in beliefs(faults[0]) {
-    for q in beliefs(faults[1]) {
-      for r in beliefs(faults[2]) {
-        all.push(Belief {
+fn worlds(faults: Faults) -> List<WeightedQuakes> {
+  var all = List<WeightedQuakes>()
+  for p in alternatives(faults[0]) {
+    for q in alternatives(faults[1]) {
+      for r in alternatives(faults[2]) {
+        all.push(WeightedQuakes {
           weight: p.weight * q.weight * r.weight,
           quakes: p.quakes + q.quakes + r.quakes,
         })
@@ -83,12 +92,12 @@ fn worlds(faults: Faults) -> List<Belief> {
   all
 }
 
-fn Belief.reaching(self, meters: Int) -> Int {
+fn WeightedQuakes.reaching(self, meters: Int) -> Int {
   @quakes.filter(quake => quake.height >= meters).sum(quake => Int(quake.rate))
 }
 
-fn weighted_reaching(all: [Belief], meters: Int) -> Int {
-  all.sum(belief => belief.weight * belief.reaching(meters))
+fn weighted_reaching(all: [WeightedQuakes], meters: Int) -> Int {
+  all.sum(each => each.weight * each.reaching(meters))
 }
 
 // The greatest height, in centimeters, for which `is_frequent` holds.
@@ -97,7 +106,7 @@ fn greatest(is_frequent: fn(Int) -> Bool) -> Int {
 }
 
 // Each percentile is the greatest value that all the rest of the weight is at or above.
-fn model_percentiles(all: [Belief], value: fn(Belief) -> Int) -> List<Int> {
+fn model_percentiles(all: [WeightedQuakes], value: fn(WeightedQuakes) -> Int) -> List<Int> {
   pairs = all.map(world => (world.weight, value(world)))
   [5, 16, 50, 84, 95].map(percent => {
     reached = pairs.filter(
@@ -133,8 +142,9 @@ test "a complete study matches the model" (faults: Faults) {
     expect rarity.level.at_least == expected and rarity.level.at_most == expected
 
     reached = max(expected.mean / 100, 1)
-    rates =
-      [0, 1, 2].map(f => ("{f}", weighted_reaching(beliefs(faults[f]), reached) * 10_000_000_000))
+    rates = [0, 1, 2].map(
+      f => ("{f}", weighted_reaching(alternatives(faults[f]), reached) * 10_000_000_000)
+    )
     expect rarity.ranking.map(each => (each.source, Int(each.rate.at_most)))
       == rates.filter(pair => pair.1 > 0).sorted_by(pair => -pair.1)
   }
@@ -158,7 +168,7 @@ test "whatever the lost runs would have shown, the truth is between the bounds" 
     expect is_at_most(rarity.level.at_least, level) and is_at_most(level, rarity.level.at_most)
 
     reached = max(rarity.level.at_least.mean / 100, 1)
-    rates = faults.map(fault => weighted_reaching(beliefs(fault), reached))
+    rates = faults.map(fault => weighted_reaching(alternatives(fault), reached))
     for f, rate in rates {
       if rate == 0 { continue }
       listed = rarity.ranking.first_where(each => each.source == "{f}")
