@@ -1,15 +1,57 @@
 #!/bin/sh
-# Rule 6: no input is overwritten. This puts each part of a study at each result's name, by each
-# kind of link, and checks that the built program, $PROGRAM, refuses it and changes nothing.
+# No input is overwritten by the built program, $PROGRAM, wherever the study's links lead. This also
+# tries which links it follows.
 set -e
+. "$(dirname "$0")/helpers.sh"
 
+make_small_study study
+expect_exit 0 "$PROGRAM" study results
+
+# An input that's a link to a result's name isn't overwritten.
+for input in tree scenarios towns; do
+  mv study/$input.csv results/ranking.csv
+  cp results/ranking.csv before
+  ln -s ../results/ranking.csv study/$input.csv
+  expect_exit 2 "$PROGRAM" study results
+  expect_text err "OUT's ranking.csv isn't an earlier result"
+  cmp before study/$input.csv
+  mv results/ranking.csv study/$input.csv
+done
+
+# Nor is a run, though the command can't follow its link.
+mv study/runs/near/big.csv results/heights.csv
+cp results/heights.csv simulated
+ln -s ../../../results/heights.csv study/runs/near/big.csv
+expect_exit 2 "$PROGRAM" study results
+cmp simulated results/heights.csv
+mv results/heights.csv study/runs/near/big.csv
+
+# A result's name that's a link to an input is refused too, and the input is left alone.
+ln -s ../study/towns.csv results/ranking.csv
+expect_exit 2 "$PROGRAM" study results
+expect_text err "OUT's ranking.csv isn't an earlier result"
+cmp before study/towns.csv
+rm results/ranking.csv
+
+# A link inside runs/ can't lead out of it.
+mv study/runs/near outside
+ln -s ../../outside study/runs/near
+expect_exit 1 "$PROGRAM" study results
+rm study/runs/near
+mv outside study/runs/near
+
+# runs/ itself may be a link to another disk.
+mv study/runs elsewhere
+ln -s ../elsewhere study/runs
+expect_exit 0 "$PROGRAM" study results
+expect_exit 2 "$PROGRAM" study elsewhere/results
+
+# The rest puts each part of a study at each result's name, by each kind of link, and checks that it's
+# refused and that nothing changes.
 new_study() {
   rm -rf work
-  mkdir -p work/study/runs/near work/results work/elsewhere
-  printf 'source,branch,weight\nNear,only,1\n' > work/study/tree.csv
-  printf 'source,branch,scenario,rate\nNear,,near/big,1/500\n' > work/study/scenarios.csv
-  printf 'town,point\nKuji,P1\n' > work/study/towns.csv
-  printf 'point,height\nP1,6.5\n' > work/study/runs/near/big.csv
+  mkdir -p work/results work/elsewhere
+  make_small_study work/study
   printf 'point,height\nP1,9\n' > work/study/runs/unexpected.csv
 }
 

@@ -2,6 +2,7 @@
 # Runs a study of national size through the built program, $PROGRAM, and checks the rules on what it
 # saves. Set TOWNS to try another size.
 set -e
+. "$(dirname "$0")/helpers.sh"
 
 awk -v towns="${TOWNS:-40}" 'BEGIN {
   srand(1)
@@ -33,21 +34,16 @@ awk -v towns="${TOWNS:-40}" 'BEGIN {
   }
 }'
 
-code=0
-"$PROGRAM" study results > printed 2> errors || code=$?
-[ "$code" = 1 ]
-grep -q 'missing runs: 25 of 5000' errors
-grep -q 'a sample of 10,000' printed
+expect_exit 1 "$PROGRAM" study results
+grep -q 'missing runs: 25 of 5000' err
+grep -q 'a sample of 10,000' out
 [ "$(grep -c ',used,' results/runs.csv)" = 4975 ]
 [ "$(grep -c ',missing,' results/runs.csv)" = 25 ]
 
-# Neither bound of a chance rises with the height, and the missing runs keep the bounds apart.
-awk -F, 'NR > 1 {
-  key = $1 "," $3
-  if (key in least && ($4 + 0 > least[key] || $5 + 0 > most[key])) { print "it rises: " $0; exit 1 }
-  if ($4 + 0 > $5 + 0 || ($3 == "mean" && $4 == $5)) { print "wrong bounds: " $0; exit 1 }
-  least[key] = $4 + 0; most[key] = $5 + 0
-}' results/curves.csv
+expect_no_chance_rises results
+
+# The missing runs keep the bounds apart.
+expect_mean_chances results 'least < most'
 
 # The sample is the same each time.
 "$PROGRAM" study again > /dev/null 2>&1 || [ $? = 1 ]

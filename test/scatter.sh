@@ -4,6 +4,7 @@
 # SHAPES, whose product divides 36, to share those out differently. The slowest is 1 and 1, where
 # every alternative has every scenario.
 set -e
+. "$(dirname "$0")/helpers.sh"
 
 awk -v sources="${SOURCES:-12}" -v shapes="${SHAPES:-3}" 'BEGIN {
   srand(1)
@@ -34,17 +35,11 @@ awk -v sources="${SOURCES:-12}" -v shapes="${SHAPES:-3}" 'BEGIN {
 }'
 
 for truncation in 3 10; do
-  code=0
-  timeout 60 "$PROGRAM" study results --truncation $truncation > printed 2> errors || code=$?
-  [ "$code" = 1 ] || { echo "truncation $truncation: exit code $code"; exit 1; }
-  grep -q 'missing runs: 1 of 720' errors
-  grep -qx "Simulation error: kappa 1.25 to 1.55, truncation $truncation.00" printed
+  expect_exit 1 timeout 60 "$PROGRAM" study results --truncation $truncation
+  grep -q 'missing runs: 1 of 720' err
+  grep -qx "Simulation error: kappa 1.25 to 1.55, truncation $truncation.00" out
+  expect_no_chance_rises results
 
-  # Neither bound of a chance rises with the height, and 30 m is exceeded though no run reaches it.
-  awk -F, 'NR > 1 {
-    key = $1 "," $3
-    if (key in least && ($4 + 0 > least[key] || $5 + 0 > most[key])) { print "it rises: " $0; exit 1 }
-    if ($4 + 0 > $5 + 0 || ($3 == "mean" && $4 + 0 == 0)) { print "wrong bounds: " $0; exit 1 }
-    least[key] = $4 + 0; most[key] = $5 + 0
-  }' results/curves.csv
+  # Even 30 m is exceeded, though no run reaches it.
+  expect_mean_chances results 'least > 0'
 done

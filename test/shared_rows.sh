@@ -1,6 +1,7 @@
 #!/bin/sh
 # With a kappa, rows that many alternatives share should take the built program, $PROGRAM, seconds.
 set -e
+. "$(dirname "$0")/helpers.sh"
 
 # 100 towns, and 5,000 runs.
 mkdir runs
@@ -31,16 +32,13 @@ make_study() {
 }
 
 # Saves the results in $1. That takes a second or two.
-run() {
-  timeout 40 "$PROGRAM" . "$1" --kappa 1.45 > printed || { echo "$1: exit code $?"; exit 1; }
-}
+run() { expect_exit 0 timeout 40 "$PROGRAM" . "$1" --kappa 1.45; }
 
 make_study Apart
 run apart
 make_study Trench
 run shared
-cmp shared/curves.csv apart/curves.csv
-cmp shared/heights.csv apart/heights.csv
+expect_same_figures shared apart
 
 # Draws a tree of about 900 leaves that's $2 branches deep, with the 4,970 rows on any of the branches
 # that have 100 leaves or more. Its leaves have the kappas in $3, or else the option's.
