@@ -1,6 +1,5 @@
-// The curves of heights that are scattered. Such a curve may change at every centimeter up to 600
-// m, and few of those are ever asked about. So it keeps its waves, and works out a rate when it's
-// needed.
+// The curves of scattered heights. Such a curve may change at every centimeter up to 600 m, and few
+// of those are ever asked about. So it keeps its waves, and works out a rate when it's needed.
 //
 // Rivals have much in common, and these types keep that work from being repeated:
 // - A `Wave` is one term, with the level that its scenario reaches at the town.
@@ -11,8 +10,7 @@
 // - A `Scattered` is one alternative's curve, which is the sum of the batches on its path. So
 //   rivals with the same scatter share the batches of the branches above them.
 //
-// A batch's sum is its rate times its scatter's whole. That's exact, so a curve is rounded just
-// once.
+// A batch's sum is its rate times its scatter's whole. That's exact, so a rate is rounded once.
 part proofs/scattered
 
 import ./exceedance { part_above, rate_above, rates_in_parts, rounded_up }
