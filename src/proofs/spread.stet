@@ -22,6 +22,7 @@ proof fn percentiles_are_ordered(a: [Outcome], b: [Outcome], percent: Percent, x
 
   claim x <= y
 
+  // If y were below x, then b would have too little of its weight at or below y.
   weights_are_ordered(a, x - 1, b, y)
 }
 
