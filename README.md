@@ -1,13 +1,23 @@
 # Coastal Hazard Curves
 
-Rolls simulated tsunamis into the yearly chance of exceeding each water height at each town. Each
-town also gets a table of heights by rarity, and a ranking of the faults responsible.
+This command tells researchers how likely each coastal town is to be reached by a tsunami of each
+height, and which faults are most responsible.
+
+You give it a *study*. That's a folder with a simulated *run* of peak water heights for each earthquake
+*scenario*, each scenario's yearly rate, and a weighted tree of rival assumptions about each *source*,
+such as a fault. Each leaf of that tree is one *alternative* for the source. The command averages each
+source's alternatives, adds up the sources, and reports how much the alternatives disagree.
+
+## Running it
+These two lines, run from the top of the project, build the command and try it on the made-up study in
+example/. It saves its results in tmp/results, and prints a report.
 
     stet build -o tmp/coastal-hazard
     tmp/coastal-hazard example tmp/results --periods 100,500,2500 --heights 1,3,10
 
-That reads the made-up study in example/, saves the results in tmp/results, and prints a report. One
-of the example's heights is missing on purpose, so the last town's figures are ranges:
+**The example exits with 1 on purpose.** One of its heights is missing, to show what happens then. The
+results are still saved, and the last town's figures are ranges that cover all that the height could
+have been:
 
     Height in meters, by rarity
         once in          mean    p5           p50            p95
@@ -15,6 +25,76 @@ of the example's heights is missing on purpose, so the last town's figures are r
       500 years  2.90 to 5.40  2.90  2.90 to 5.40  8.35 to 11.90
     2,500 years  8.35 or more  5.40  8.35 or more   8.35 or more
 
+So on average, the water there reaches 0.88 m once in 100 years. The columns p5, p50 and p95 are
+percentiles among the *combinations*, each of which takes one alternative from every source.
+
+The results folder gets five files:
+
+| File | What it has |
+|-|-|
+| runs.csv | every scenario, as used, partly missing or missing, with the reason, and any runs that weren't expected |
+| curves.csv | the yearly chance of exceeding each height: the mean, and percentiles 5, 16, 50, 84 and 95 |
+| heights.csv | the greatest height that's reached at least once in each period, with the same statistics |
+| ranking.csv | each source's mean rate of reaching that mean height, and its share of the total |
+| report.txt | the printed report |
+
+The exit code is 0 if every run was used, and 1 if the results were saved but some runs are missing.
+It's 2 if the study or the command line was refused, or if saving would replace something that isn't
+an earlier result. It's 3 if the results couldn't be written.
+
+To start a study of your own, copy example/ and see [A study](#a-study). Read the [limits](#limits)
+before you rely on its figures.
+
+## What's proved, and what's only tested
+The compiler proves the rules below for every study that's accepted, with any options. The proofs begin
+once the files have been read, and end at each town's figures and the list of runs.
+
+- **A town's rate of exceeding a height never rises with the height,** and a longer period never gives
+  it a lower height. That holds for both bounds of the mean and of each percentile.
+- **Rivals are never added.** A source counts as the weighted mean of its alternatives, and a
+  combination adds just one alternative from each source. Each leaf with any weight is one alternative,
+  with just the scenarios on its own path, and the product of the weights along it, rounded up by a few
+  parts in 1e15. It counts no scenario twice, and no scenario belongs to two sources.
+- **Each expected scenario is in the list of runs just once,** and is "used" just when its height is
+  known at every town. Telling "missing" from "partly missing" is only tested.
+- **A missing height never counts as calm water.** Whatever the missing heights were, the figures that
+  they'd have given lie between the bounds. If only a sample of the combinations is used, the bounds
+  cover that sample's percentiles, and can miss the exact ones.
+- **A missing height can't hide a source.** One that really reaches the ranked height is in the
+  ranking, and its true rate and share there lie between their bounds. Sources go in order of the most
+  that each could contribute, then the least, and then tree.csv. That those rates are compared just as
+  ranking.csv prints them, and that no source is ranked twice, are only tested.
+- **A branch with no rows in scenarios.csv is refused if one of its rivals has some,** unless it or a
+  branch above it has a weight of 0. Rows below a branch count as its own. A branch that has lost only
+  some of its rows can still pass, and so can rivals that have all lost theirs.
+- **The simulation's own error (`--kappa`) only moves a scenario's rate among heights.** A scenario
+  never counts for more than its rate. The rate of exceeding 0 m is the same with any settings, and a
+  kappa of 1 changes no rate. Each setting comes from the nearest branch that gives one. That the rates
+  follow [the formula](#the-simulations-own-error), and stop at the truncation, is only tested.
+- **Assuming a branch (`--assume`) changes just its own source's weights.** The branch and those above
+  it get a weight of 1, their rivals get 0, and no other weight or setting changes. The same scenarios
+  are expected, and every other source keeps its mean rate of exceeding each height. That a study which
+  is refused without the option is still refused with it is only tested.
+- **Results are saved in a safe order.** Nothing is removed until a lock has been taken and the results
+  folder has been checked, and nothing is saved until the removals have succeeded. No other step
+  changes a file. That these steps keep every input from being overwritten, and two sets of results
+  from being mixed, is only tested.
+
+Those rules rely on the following jobs, which are only tested:
+
+- The command reads the options and the files, builds the trees, and checks that rivals' weights add up
+  to 1.
+- It notices an absent or damaged run, or a mark for no data, and matches a run's points to the towns.
+- It chooses the combinations and their weights, which every percentile comes from.
+- It passes each step's results on to the next, and accepts every valid study and assumption.
+- It writes the results, which means turning rates into chances, rounding them, and stopping a lower
+  bound at 600.00.
+
+The proofs don't say that the command finishes, or never panics. Indexes, overflow and ranges that
+aren't proved safe are checked as it runs, as is that a combination has one pick for each source with
+rivals. [The tests](#the-tests) are described at the end of this page.
+
+## Options
 | Option | What it sets | By default |
 |-|-|-|
 | `--heights` | the heights on each curve, in meters | 0.2,0.5,1,2,3,5,7.5,10,15,20,30 |
@@ -25,16 +105,12 @@ of the example's heights is missing on purpose, so the last town's figures are r
 | `--truncation` | how many standard deviations that error reaches, from 1 to 10, where tree.csv gives none | 3 |
 | `--assume` | a branch to take as true, such as "Japan Trench:whole/rare" | none |
 
-The exit code is 0 if every run was used, and 1 if the results were saved but some runs are missing.
-It's 2 if the study or the command line was refused, or if saving would replace something that isn't
-an earlier result. It's 3 if the results couldn't be written.
-
 ## A study
 A study is a folder of CSV files in UTF-8. Columns are found by name, and other columns are ignored.
 Weights and rates are from 0 to 1, and can be written as 0.002, 2e-3 or 1/500.
 
 **tree.csv** has each source's tree of assumptions. A branch is named by its path. Branches under one
-parent are rivals, and their weights add up to 1. Each leaf is one *alternative* for its source.
+parent are rivals, and their weights add up to 1. Each leaf is one alternative for its source.
 
     source,branch,weight
     Japan Trench,whole,0.6
@@ -113,27 +189,18 @@ That lowers Kuji's mean 500-year height from 8.70 m to 5.55 m, and the report's 
 - Give the option again to assume more. Rivals can't both be true, so one source's branches are refused
   unless they're all on one path.
 - The study has to be accepted both as it's written and with the new weights. So a worst case with a
-  weight of 0 needs its rows before it can be assumed.
+  weight of 0 needs its rows before it can be assumed, unless its rivals have none either.
 - The list of runs stays the same, so a run that only a rival needs can still make the exit code 1.
 - Other sources keep their rates of exceeding each height. Their rows in ranking.csv can still change,
   since the ranked height and the total can.
 
-## The results
-| File | What it has |
-|-|-|
-| runs.csv | every scenario, as used, partly missing or missing, with the reason, and any runs that weren't expected |
-| curves.csv | the yearly chance of exceeding each height: the mean, and percentiles 5, 16, 50, 84 and 95 |
-| heights.csv | the greatest height that's reached at least once in each period, with the same statistics |
-| ranking.csv | each source's mean rate of reaching that mean height, and its share of the total |
-| report.txt | the printed report |
-
+## Reading the results
 - **A run is partly missing** if it has a valid height at some of the towns' points, but not at all of
   them. A height of 0 is as valid as any other, but one that's named in `--no-data` isn't.
 - **The mean** averages each source's alternatives by weight, and adds the sources' rates. The chance
   is 1 − exp(−rate). A mean height is read off the mean curve, with no interpolation.
-- **The percentiles** are over *combinations*, each of which takes one alternative from every source.
-  If there are more than `--combinations`, they come from a sample of that many, which is the same
-  each time. The mean is never sampled.
+- **The percentiles** are over the combinations. If there are more than `--combinations`, they come
+  from a sample of that many, which is the same each time. The mean is never sampled.
 - **Sources whose rates are printed alike** in ranking.csv are ranked in tree.csv's order.
 - **Every figure has two bounds,** in columns that end in `at_least` and `at_most`. They're equal
   unless heights are missing, and then they cover all that those could have been.
@@ -162,76 +229,39 @@ the first line is looked at, so notes elsewhere are lost.**
 - **The bounds leave out a sample's own error,** and only the report says that there was a sample.
   Heights come in steps, so a small miss can be a large one in meters: with 14 unlikely faults and
   1,000 combinations, a p95 of 10 m came out as 0 m, in both bounds.
+- **In a sample, assuming even a harmless fault's branch can move a percentile,** since it changes
+  which combinations are drawn. In one study a height moved by 0.72 m. The means aren't affected.
+- **A rounded rate can miss a tie.** Three 12.5 m waves at 1/3000 give a 1,000-year height of 12.50 m,
+  but at 0.000333333, as a spreadsheet may save that rate, they give 0.00 m.
+- **A lone `"` as a ditto mark can join two rows.** In CSV it begins a cell that runs on to the next
+  `"`. So if two rows each end with one, in a column of notes, the second is lost with no warning.
+- **Two towns with one name are one town,** which takes the highest of all their points. A column such
+  as `prefecture` is ignored, so put the prefecture in the name.
+- **A run that's cut in mid-row can hide a repeated point.** With the lines `point,height,time`,
+  `P1,0,0` and, cut short, `P1,12.5`, the run is "used", and P1 gets 0 m.
+- **A misnamed `kappa` column is ignored,** like any other column. If it's headed `κ`, the heights take
+  the option's kappa, or else are exact. Check that the report's `Simulation error` line is there, and
+  says what you meant.
 
-On four cores, 5,000 scenarios, 900 alternatives and 600 towns take about 17 s and 115 MB, or 4 s with
-`--combinations 1000`, or 32 s with `--kappa 1.45`. That's for 25 sources. Time grows with those that
-have rivals, so 300 with three alternatives each take 2 s for every 40 towns, while 3,000 with no rivals
-take about half a second. Memory grows with the exact alternatives and their heights: 10,000 that each
-reach 30 m take 2 GB, or 7 GB if they reach 100 m.
+## Time and memory
+These figures are for four cores.
 
-With a kappa, the rows on a branch are worked out once for each setting below it. So 4,970 rows above
-900 alternatives take 0.5 s and 20 MB at 100 towns, or 1 s and 30 MB with four kappas
-(test/shared_rows.sh).
-
-At one town, six faults of ten alternatives and 3,000 with no rivals take 0.2 s and 45 MB with 100,000
-combinations, or 2 s and 210 MB with a million (test/many_combinations.sh). In a sample, a source with
-no rivals still uses up random numbers if one with rivals comes after it in tree.csv. Those 3,000 then
-add about 1 s for every 100,000 combinations, however many towns there are, so list them last.
-
-With 720 scenarios up to 20 m, 100 towns, and 432 alternatives with kappas of 1.25, 1.35, 1.45 and
-1.55, it takes as follows. One run is missing, so both bounds are worked out (test/scatter.sh).
-
-| How they're shared out | Truncation 3 | Truncation 10 |
+| Study | Time | Memory |
 |-|-|-|
-| 12 sources, and 20 scenarios in each alternative | 2 to 3 s, 20 MB | 2 to 3 s, 20 MB |
-| one source, and all 720 in each alternative | 12 to 25 s, 90 MB | 12 to 25 s, 90 MB |
+| 25 sources, 900 alternatives, 5,000 scenarios and 600 towns | 10 to 15 s | 115 MB |
+| The same, with `--combinations 1000` | 3 s | 110 MB |
+| The same, with `--kappa 1.45` | 25 to 40 s | 90 MB |
+| With kappas, one source whose 432 alternatives each have 720 scenarios, and 100 towns | 30 s | 90 MB |
+| One town, with a million combinations | 2 to 5 s | 210 MB |
 
-## What's proved, and what's tested
-These rules are proved for every study that's accepted, with any kappa, truncation and assumptions.
-The proofs cover the steps from the trees, rows and heights, once they've been read, to each town's
-figures and the list of runs. These jobs are only tested, and the rules rely on them:
+Time grows with the towns, the combinations and the sources that have rivals. Sources with no rivals
+cost little, but in a sample they slow down the drawing for those that come after them, so list them
+last in tree.csv. Memory grows with the alternatives that have no kappa, and with their heights: 10,000
+that each reach 30 m take 2 GB.
 
-- Reading the options and the files, building the trees, and checking that rivals' weights add up to 1.
-- Noticing an absent or damaged run, or a mark for no data, and matching a run's points to the towns.
-- Choosing the combinations and their weights, which every percentile comes from.
-- Passing each step's results on to the next, and accepting every valid study and assumption.
-- Writing the results: turning rates into chances, rounding, and stopping a lower bound at 600.00.
-
-The rules:
-
-- **Rivals are never added.** Each leaf with any weight is one alternative, with just the rows on its
-  own path, and the product of the weights along it, rounded up by a few parts in 1e15. It counts no
-  scenario twice, and no scenario belongs to two sources. A source counts as the weighted mean of its
-  alternatives, and a combination adds just one alternative from each source.
-- **The simulation's error only moves a scenario's rate among heights.** A scenario never counts for
-  more than its rate. The rate of exceeding 0 m is the same with any settings, and a kappa of 1 changes
-  no rate. Each setting comes from the nearest branch that gives one. That the parts follow the formula
-  above, to within 1e-9, and stop at the truncation, is only tested.
-- **An assumption changes just its own source's weights.** The branch and those above it get a weight
-  of 1, their rivals get 0, and no other weight or setting changes. The same scenarios are expected,
-  and every other source keeps its mean rate of exceeding each height. That a study which is refused
-  without `--assume` is still refused with it is only tested.
-- **A branch with no rows is refused if one of its rivals has some,** unless it or a branch above it has
-  a weight of 0. Rows below a branch count as its own. This doesn't catch every forgotten row: a branch
-  that has lost only some can still pass, and so can rivals that have all lost theirs.
-- **A missing height never counts as calm water.** The lower bounds take the water to have risen no
-  further than is known, and the upper bounds take each missing height to be above every height. So
-  whatever those heights were, the figures that they'd have given lie between the bounds. If the
-  combinations are a sample, the bounds cover that sample's percentiles, and can miss the exact ones.
-- **Nor can a missing height hide a source.** One that really reaches the ranked height is in the
-  ranking, and its true rate and share at that height lie between their bounds. Sources go in order of
-  the most that each could contribute, then the least, and then tree.csv. That those rates are compared
-  just as ranking.csv prints them, and that no source is ranked twice, are only tested.
-- **A town's rates never rise with the height,** and a longer period never gives it a lower height.
-  That holds for both bounds of the mean and of each percentile.
-- **Each scenario that a row names is in the list of runs just once,** and is "used" just when its
-  height is known at every town. Telling "missing" from "partly missing" is only tested.
-- **Results are saved in a safe order.** Nothing is removed until a lock has been taken and the results
-  folder has been checked, and nothing is saved until the removals have succeeded. No other step
-  changes a file. That these steps keep every input from being overwritten, and two sets of results
-  from being mixed, is only tested.
-
-The tests include these:
+## The tests
+`stet prove --thorough` checks the proofs, and `stet test --thorough --scripts` runs the tests, which
+include these:
 - Generated studies, with trees of many shapes, several towns and damaged runs, go through the whole
   command. Its saved figures and its report are compared with a plain model, to the digits printed.
 - With settings on their branches and the command line, their saved chances, heights and sources'
@@ -247,7 +277,3 @@ The tests include these:
 - Crashes, failing disks and two commands at once never mix two sets of results.
 - A study that's linked through a result's name is refused, and no file is changed.
 - Results that are saved again in many ways are replaced, but not with any text added to a first line.
-
-Indexes, overflow and ranges that aren't proved safe are checked at run time, as is that a combination
-has one pick for each source with rivals. The proofs don't say that the command finishes, or never
-panics.
