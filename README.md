@@ -10,7 +10,7 @@ source's alternatives, adds up the sources, and reports how much the alternative
 
 ## Running it
 These two lines, run from the top of the project, build the command and try it on the made-up study in
-example/. It saves its results in tmp/results, and prints a report.
+example/. The command saves its results in tmp/results, and prints a report.
 
     stet build -o tmp/coastal-hazard
     tmp/coastal-hazard example tmp/results --periods 100,500,2500 --heights 1,3,10
@@ -46,8 +46,9 @@ To start a study of your own, copy example/ and see [A study](#a-study). Read th
 before you rely on its figures.
 
 ## What's proved, and what's only tested
-The compiler proves the rules below for every study that's accepted, with any options. The proofs begin
-once the files have been read, and end at each town's figures and the list of runs.
+The compiler proves the rules below for every study that's accepted, with any options. The last is about
+saving. The others begin once the files have been read, and end at each town's figures and the list
+of runs.
 
 - **A town's rate of exceeding a height never rises with the height,** and a longer period never gives
   it a lower height. That holds for both bounds of the mean and of each percentile.
